@@ -1,0 +1,75 @@
+// Chooses what to ask next, and decides when a page has been read far enough.
+//
+// It always works on the leader, which is the recipe with the highest best case, or on the unseen
+// recipes if one of those could be higher. No position can be proved until that bound is dealt
+// with.
+
+import ./evidence { Evidence }
+import ./protocol { Lookup, Request, Scan }
+import ./queue { Queue }
+import ./reading { RecipeId }
+
+pub type Planner {
+  queue: Queue,
+  // How many positions are needed, counting from the very first.
+  wanted: Int = 0,
+  // How many recipes have left the queue with their position and total proved.
+  settled: Int = 0,
+}
+
+pub fn Planner.new() -> Planner { Planner { queue: Queue.new() } }
+
+pub fn Planner.aim_for(edit self, wanted: Int) { @wanted = wanted }
+
+pub fn Planner.note_score(edit self, evidence: Evidence, recipe: RecipeId) {
+  @queue.update(evidence, recipe)
+}
+
+pub fn Planner.note_check(edit self, recipe: RecipeId, has_passed: Bool) {
+  if not has_passed { @queue.remove(recipe) }
+}
+
+// Returns none when there's nothing more to ask for this page.
+pub fn Planner.next_request(edit self, evidence: Evidence) -> Request? {
+  while @settled < @wanted {
+    leader = @queue.leader(evidence) else return @ask_about_unseen(evidence)
+    if not evidence.outranks_unseen(leader) { return @ask_about_unseen(evidence) }
+    if @ask_about(evidence, leader.recipe) is some(request) { return request }
+
+    @queue.remove(leader.recipe)
+    @settled += 1
+  }
+
+  none
+}
+
+fn Planner.ask_about_unseen(self, evidence: Evidence) -> Request? {
+  // A ranking with no headroom can't lower the threshold. It only matters once totals of 0 are
+  // reached, when it may still list a recipe that no other does.
+  is_at_zero = evidence.threshold() == 0
+  useful = sources_of(evidence).filter(source => {
+    not evidence.readings[source].is_finished and (is_at_zero or evidence.headroom(source) > 0)
+  })
+
+  source = try useful.min_by(source => evidence.readings[source].depth)
+  scan(evidence, source)
+}
+
+fn Planner.ask_about(self, evidence: Evidence, recipe: RecipeId) -> Request? {
+  gaps = sources_of(evidence).filter(source => is_gap(evidence, source, recipe))
+  if gaps.first() is some(source) { return :look_up(Lookup { source, recipe }) }
+  if evidence.seen[recipe] == :unchecked { :check(recipe) } else { none }
+}
+
+// Whether this source's score for the recipe is unknown, and could change its total.
+fn is_gap(evidence: Evidence, source: Size, recipe: RecipeId) -> Bool {
+  evidence.headroom(source) > 0 and not evidence.readings[source].knows(recipe)
+}
+
+fn scan(evidence: Evidence, source: Size) -> Request {
+  :scan(Scan { source, offset: evidence.readings[source].depth })
+}
+
+fn sources_of(evidence: Evidence) -> List<Size> {
+  List.filled_by(evidence.readings.size, source => source)
+}

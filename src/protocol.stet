@@ -1,0 +1,16 @@
+// What a search asks of its caller, and what the caller replies. Sources are numbered from 0.
+
+import ./reading { Entry, RecipeId, Score }
+
+// Asks for the entries of a ranking that follow its first `offset`. The source chooses how many.
+pub data Scan { source: Size, offset: Size }
+
+// Asks for one recipe's score, which is 0 if the ranking leaves it out.
+pub data Lookup { source: Size, recipe: RecipeId }
+
+pub type Request = scan(Scan) | look_up(Lookup) | check(RecipeId)
+
+// `is_last` says that the ranking ends with these entries.
+pub data Batch { entries: List<Entry>, is_last: Bool }
+
+pub type Reply = batch(Batch) | score(Score) | verdict(Bool)

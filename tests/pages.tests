@@ -1,0 +1,59 @@
+// Pages from sources that always answer.
+
+import ../src/protocol { Lookup, Scan }
+import ./site { Few, Site, Sketch, SmallId, ranking, site_from, totals_of }
+
+test "any page matches scoring every recipe" (
+  sketches: List<Sketch>,
+  forbidden: List<SmallId>,
+  ranges: List<(Few, Few)>,
+) {
+  var site = site_from(sketches, forbidden), search = site.search()
+  for (offset, size) in ranges {
+    page = site.serve_page(edit search, offset, size)
+    expect page.is_complete and totals_of(page) == site.expected_page(offset, size)
+  }
+
+  expect site.asked.all(request => site.asked.count(other => other == request) == 1)
+}
+
+test "paging to the end gives each allowed recipe once" (
+  sketches: List<Sketch>,
+  forbidden: List<SmallId>,
+  size: Few,
+) {
+  var site = site_from(sketches, forbidden), search = site.search(), shown = List<(Int, Int)>()
+  loop {
+    page = site.serve_page(edit search, shown.size, size + 1)
+    expect page.is_complete
+    shown.append(totals_of(page))
+    if page.is_last { break }
+  }
+
+  expect shown == site.score_everything()
+}
+
+test "an unread recipe wins a tie if its id is smaller" {
+  var site = Site { rankings: [ranking(1, [(9, 50), (8, 50), (1, 50), (5, 49), (6, 48)])] }
+  var search = site.search()
+  expect totals_of(site.serve_page(edit search, 0, 1)) == [(1, 50)]
+  expect site.asked.count(request => request is :scan(_)) == 4
+}
+
+test "a ranking with no weight is only read for recipes whose total is 0" {
+  var site = Site { rankings: [ranking(2, [(7, 50), (8, 40)]), ranking(0, [(3, 99), (8, 1)])] }
+  var search = site.search()
+  expect totals_of(site.serve_page(edit search, 0, 2)) == [(7, 100), (8, 80)]
+  expect not site.asked.has(:scan(Scan { source: 1, offset: 0 }))
+  expect not site.asked.has(:look_up(Lookup { source: 1, recipe: 7 }))
+
+  expect totals_of(site.serve_page(edit search, 2, 2)) == [(3, 0)]
+}
+
+test "a page that's asked for again needs no more calls" {
+  var site = Site { rankings: [ranking(1, [(1, 9), (2, 8), (3, 1)]), ranking(1, [(2, 9), (3, 1)])] }
+  var search = site.search()
+  first = site.serve_page(edit search, 0, 2)
+  site.asked.clear()
+  expect site.serve_page(edit search, 0, 2) == first and site.asked.is_empty()
+}

@@ -1,0 +1,90 @@
+// A fake recipe site, which answers a search's requests and can also score every recipe.
+
+import ../src/evidence { Criterion }
+import ../src/page { Page }
+import ../src/protocol { Batch, Reply, Request }
+import ../src/reading { Entry }
+import ../toprank { Search }
+
+pub data Ranking { weight: u32, max_score: u32, entries: List<Entry>, batch_size: Size = 1 }
+
+pub data Site { rankings: List<Ranking>, forbidden: Set<Int> = Set(), asked: List<Request> = [] }
+
+// Makes a ranking from pairs of a recipe and its score, which are already in order.
+pub fn ranking(weight: u32, pairs: [(Int, u32)]) -> Ranking {
+  Ranking {
+    weight,
+    max_score: 100,
+    entries: pairs.map(((recipe, score)) => Entry { recipe, score }),
+  }
+}
+
+pub fn Site.search(self) -> Search {
+  Search.new(@rankings.map(each => Criterion { weight: each.weight, max_score: each.max_score }))
+}
+
+pub fn Site.answer(edit self, request: Request) -> Reply {
+  @asked.push(request)
+  match request {
+    :scan(scan) => {
+      Ranking { entries, batch_size, .. } = @rankings[scan.source]
+      end = min(scan.offset + batch_size, entries.size)
+      :batch(Batch { entries: entries[scan.offset..end], is_last: end == entries.size })
+    }
+    :look_up(lookup) => {
+      entry = @rankings[lookup.source].entries.first_where(each => each.recipe == lookup.recipe)
+      :score(entry?.score else 0)
+    }
+    :check(recipe) => :verdict(not @forbidden.has(recipe))
+  }
+}
+
+pub fn Site.serve_page(edit self, edit search: Search, offset: Int, size: Int) -> Page {
+  search.start_page(offset, size)
+  while search.next_request() is some(request) { search.reply(@answer(request)) }
+  search.page()
+}
+
+// The plain model: every allowed recipe with its total, best first.
+pub fn Site.score_everything(self) -> List<(Int, Int)> {
+  var totals = Map<Int, Int>()
+  for each in @rankings {
+    for entry in each.entries {
+      totals.get_or_insert(entry.recipe, 0) += Int(each.weight) * Int(entry.score)
+    }
+  }
+
+  allowed = totals.into_list().filter(((recipe, _)) => not @forbidden.has(recipe))
+  allowed.sorted_by(((recipe, total)) => (-total, recipe))
+}
+
+pub fn Site.expected_page(self, offset: Int, size: Int) -> List<(Int, Int)> {
+  all = @score_everything()
+  all[min(offset, all.size)..min(offset + size, all.size)]
+}
+
+pub fn totals_of(page: Page) -> List<(Int, Int)> {
+  page.places.map(place => (place.recipe, place.min_total))
+}
+
+// The values here are few, so that generated sites are full of ties, zeros and overlaps.
+pub type Few = u32 where it <= 3
+pub type SmallId = Int where -3 <= it <= 8
+
+pub data Sketch { weight: Few, batch_size: Few, scores: List<(SmallId, Few)> }
+
+pub fn site_from(sketches: [Sketch], forbidden: [SmallId]) -> Site {
+  Site { rankings: sketches.first_items(4).map(ranking_from), forbidden: Set.of(forbidden) }
+}
+
+fn ranking_from(sketch: Sketch) -> Ranking {
+  var scores = Map<Int, u32>()
+  for (recipe, score) in sketch.scores { scores[recipe] = score }
+  entries = scores.map((recipe, score) => Entry { recipe, score })
+  Ranking {
+    weight: sketch.weight,
+    max_score: 3,
+    entries: entries.sorted_by(entry => -Int(entry.score)),
+    batch_size: sketch.batch_size + 1,
+  }
+}

@@ -1,0 +1,43 @@
+import ./src/reading { Entry }
+
+fn one_source() -> Search {
+  var search = Search.new([Criterion { weight: 1, max_score: 100 }])
+  search.start_page(0, 1)
+  search
+}
+
+test "the highest total has to fit" {
+  // 2^63 - 1 is 2^31 * (2^32 - 1) + (2^31 - 1).
+  large = Criterion { weight: 1 << 31, max_score: u32.max_value() }
+  _ = Search.new([large, Criterion { weight: 1, max_score: (1 << 31) - 1 }])
+  expect Search.new([large, Criterion { weight: 1, max_score: 1 << 31 }]) fails :total_too_large
+}
+
+test "a page's range can't be negative" {
+  var search = one_source()
+  expect search.start_page(-1, 1) fails :bad_range
+  expect search.start_page(0, -1) fails :bad_range
+}
+
+test "a reply has to fit the request, which waits until one does" {
+  var search = one_source()
+  expect search.reply(:verdict(true)) fails :unexpected_reply
+  request = search.next_request()
+  expect search.reply(:verdict(true)) fails :unexpected_reply
+  expect search.next_request() == request
+}
+
+test "a contradiction ends the search" {
+  var search = one_source()
+  _ = search.next_request()
+  entries = [Entry { recipe: 1, score: 5 }, Entry { recipe: 2, score: 6 }]
+  expect search.reply(:batch(Batch { entries, is_last: true })) fails :contradiction(Contradiction {
+    source: 0,
+    recipe: 2,
+    flaw: :out_of_order,
+  })
+
+  search.start_page(0, 1)
+  expect search.next_request() fails :contradiction(_)
+  expect search.page() fails :contradiction(_)
+}
