@@ -4,11 +4,14 @@
 // A Search makes no calls itself. Its caller starts a page, answers each `next_request` with a
 // `reply` until there are no more, and then reads the `page`.
 
+import ./src/budget { Budget, Cost, Prices }
 import ./src/evidence { Criterion, Evidence }
 import ./src/page { Page, page_of }
 import ./src/planner { Planner }
 import ./src/protocol { Batch, Lookup, Reply, Request }
 import ./src/reading { Flaw, RecipeId, Score }
+
+pub data Source { criterion: Criterion, prices: Prices }
 
 // A source contradicted itself, so none of its bounds can be trusted.
 pub data Contradiction { source: Size, recipe: RecipeId, flaw: Flaw }
@@ -32,7 +35,8 @@ pub type Search {
   contradiction: Contradiction? = none,
 }
 
-export fn Search.new(criteria: [Criterion]) -> Search fails Problem {
+export fn Search.new(sources: [Source], check_cost: Cost) -> Search fails Problem {
+  criteria = sources.map(source => source.criterion)
   var highest: i128 = 0
   for criterion in criteria {
     highest += i128(criterion.weight) * i128(criterion.max_score)
@@ -40,7 +44,8 @@ export fn Search.new(criteria: [Criterion]) -> Search fails Problem {
 
   if highest > Int.max_value() { fail :total_too_large }
 
-  Search { evidence: Evidence.new(criteria), planner: Planner.new() }
+  budget = Budget.new(sources.map(source => source.prices), check_cost)
+  Search { evidence: Evidence.new(criteria), planner: Planner.new(budget) }
 }
 
 // Starts work on the `size` positions that follow the best `offset`. All that was read for other
@@ -92,10 +97,11 @@ fn Search.add_batch(edit self, source: Size, batch: Batch) {
       return
     }
 
-    if is_news { @planner.note_score(@evidence, entry.recipe) }
+    if is_news { @planner.note_entry(@evidence, entry.recipe) }
   }
 
   if batch.is_last { @evidence.finish(source) }
+  @planner.note_scan(@evidence, source)
 }
 
 fn Search.add_score(edit self, lookup: Lookup, score: Score) {
@@ -105,7 +111,7 @@ fn Search.add_score(edit self, lookup: Lookup, score: Score) {
     return
   }
 
-  @planner.note_score(@evidence, recipe)
+  @planner.note_lookup(@evidence, lookup)
 }
 
 fn Search.add_check(edit self, recipe: RecipeId, has_passed: Bool) {

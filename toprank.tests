@@ -1,16 +1,20 @@
 import ./src/reading { Entry }
 
+fn source(weight: u32, max_score: Score) -> Source {
+  Source { criterion: Criterion { weight, max_score }, prices: Prices { scan: 1, lookup: 1 } }
+}
+
 fn one_source() -> Search {
-  var search = Search.new([Criterion { weight: 1, max_score: 100 }])
+  var search = Search.new([source(1, 100)], 1)
   search.start_page(0, 1)
   search
 }
 
 test "the highest total has to fit" {
   // 2^63 - 1 is 2^31 * (2^32 - 1) + (2^31 - 1).
-  large = Criterion { weight: 1 << 31, max_score: u32.max_value() }
-  _ = Search.new([large, Criterion { weight: 1, max_score: (1 << 31) - 1 }])
-  expect Search.new([large, Criterion { weight: 1, max_score: 1 << 31 }]) fails :total_too_large
+  large = source(1 << 31, u32.max_value())
+  _ = Search.new([large, source(1, (1 << 31) - 1)], 1)
+  expect Search.new([large, source(1, 1 << 31)], 1) fails :total_too_large
 }
 
 test "a page's range can't be negative" {

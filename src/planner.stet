@@ -4,6 +4,7 @@
 // recipes if one of those could be higher. No position can be proved until that bound is dealt
 // with.
 
+import ./budget { Budget }
 import ./evidence { Evidence }
 import ./protocol { Lookup, Request, Scan }
 import ./queue { Queue }
@@ -11,21 +12,33 @@ import ./reading { RecipeId }
 
 pub type Planner {
   queue: Queue,
+  budget: Budget,
   // How many positions are needed, counting from the very first.
   wanted: Int = 0,
   // How many recipes have left the queue with their position and total proved.
   settled: Int = 0,
 }
 
-pub fn Planner.new() -> Planner { Planner { queue: Queue.new() } }
+pub fn Planner.new(take budget: Budget) -> Planner { Planner { queue: Queue.new(), budget } }
 
 pub fn Planner.aim_for(edit self, wanted: Int) { @wanted = wanted }
 
-pub fn Planner.note_score(edit self, evidence: Evidence, recipe: RecipeId) {
+// Call this when a scan reveals a score that wasn't known.
+pub fn Planner.note_entry(edit self, evidence: Evidence, recipe: RecipeId) {
   @queue.update(evidence, recipe)
 }
 
+pub fn Planner.note_scan(edit self, evidence: Evidence, source: Size) {
+  @budget.note_scan(source, evidence.readings[source].ceiling)
+}
+
+pub fn Planner.note_lookup(edit self, evidence: Evidence, lookup: Lookup) {
+  @budget.note_lookup(lookup.source)
+  @queue.update(evidence, lookup.recipe)
+}
+
 pub fn Planner.note_check(edit self, recipe: RecipeId, has_passed: Bool) {
+  @budget.note_check(has_passed)
   if not has_passed { @queue.remove(recipe) }
 }
 
@@ -51,14 +64,20 @@ fn Planner.ask_about_unseen(self, evidence: Evidence) -> Request? {
     not evidence.readings[source].is_finished and (is_at_zero or evidence.headroom(source) > 0)
   })
 
-  source = try useful.min_by(source => evidence.readings[source].depth)
+  source = try useful.min_by(source => @budget.scan_cost_per_point(evidence, source))
   scan(evidence, source)
 }
 
 fn Planner.ask_about(self, evidence: Evidence, recipe: RecipeId) -> Request? {
+  needs_check = evidence.seen[recipe] == :unchecked
   gaps = sources_of(evidence).filter(source => is_gap(evidence, source, recipe))
-  if gaps.first() is some(source) { return :look_up(Lookup { source, recipe }) }
-  if evidence.seen[recipe] == :unchecked { :check(recipe) } else { none }
+  source = gaps.min_by(gap => @budget.lookup_cost_per_point(evidence, gap)) else {
+    return if needs_check { :check(recipe) } else { none }
+  }
+
+  if needs_check and @budget.prefers_check(source) { return :check(recipe) }
+  if @budget.prefers_scan(source) { return scan(evidence, source) }
+  :look_up(Lookup { source, recipe })
 }
 
 // Whether this source's score for the recipe is unknown, and could change its total.

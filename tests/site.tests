@@ -1,14 +1,26 @@
 // A fake recipe site, which answers a search's requests and can also score every recipe.
 
+import ../src/budget { Prices }
 import ../src/evidence { Criterion }
 import ../src/page { Page }
 import ../src/protocol { Batch, Reply, Request }
 import ../src/reading { Entry }
-import ../toprank { Search }
+import ../toprank { Search, Source }
 
-pub data Ranking { weight: u32, max_score: u32, entries: List<Entry>, batch_size: Size = 1 }
+pub data Ranking {
+  weight: u32,
+  max_score: u32,
+  entries: List<Entry>,
+  batch_size: Size = 1,
+  prices: Prices = Prices { scan: 1, lookup: 1 },
+}
 
-pub data Site { rankings: List<Ranking>, forbidden: Set<Int> = Set(), asked: List<Request> = [] }
+pub data Site {
+  rankings: List<Ranking>,
+  forbidden: Set<Int> = Set(),
+  check_cost: u32 = 1,
+  asked: List<Request> = [],
+}
 
 // Makes a ranking from pairs of a recipe and its score, which are already in order.
 pub fn ranking(weight: u32, pairs: [(Int, u32)]) -> Ranking {
@@ -20,7 +32,12 @@ pub fn ranking(weight: u32, pairs: [(Int, u32)]) -> Ranking {
 }
 
 pub fn Site.search(self) -> Search {
-  Search.new(@rankings.map(each => Criterion { weight: each.weight, max_score: each.max_score }))
+  sources = @rankings.map(each => {
+    criterion = Criterion { weight: each.weight, max_score: each.max_score }
+    Source { criterion, prices: each.prices }
+  })
+
+  Search.new(sources, @check_cost)
 }
 
 pub fn Site.answer(edit self, request: Request) -> Reply {
@@ -71,7 +88,7 @@ pub fn totals_of(page: Page) -> List<(Int, Int)> {
 pub type Few = u32 where it <= 3
 pub type SmallId = Int where -3 <= it <= 8
 
-pub data Sketch { weight: Few, batch_size: Few, scores: List<(SmallId, Few)> }
+pub data Sketch { weight: Few, batch_size: Few, prices: Prices, scores: List<(SmallId, Few)> }
 
 pub fn site_from(sketches: [Sketch], forbidden: [SmallId]) -> Site {
   Site { rankings: sketches.first_items(4).map(ranking_from), forbidden: Set.of(forbidden) }
@@ -86,5 +103,6 @@ fn ranking_from(sketch: Sketch) -> Ranking {
     max_score: 3,
     entries: entries.sorted_by(entry => -Int(entry.score)),
     batch_size: sketch.batch_size + 1,
+    prices: sketch.prices,
   }
 }

@@ -1,0 +1,73 @@
+// Estimates which call is the best value, from the prices and from what earlier calls achieved.
+
+import ./evidence { Evidence }
+import ./reading { Score }
+
+// The price of one call, in any unit, so long as a search uses the same one throughout.
+pub type Cost = u32
+
+pub data Prices { scan: Cost, lookup: Cost }
+
+type Meter {
+  prices: Prices,
+  scans: Int = 0,
+  lookups: Int = 0,
+  // The ceiling after the first scan. Progress is measured from here, since the declared maximum
+  // may be far above any real score.
+  first_ceiling: Score = 0,
+}
+
+pub type Budget { meters: List<Meter>, check_cost: Cost, checks: Int = 0, rejections: Int = 0 }
+
+pub fn Budget.new(prices: [Prices], check_cost: Cost) -> Budget {
+  Budget { meters: prices.map(each => Meter { prices: each }), check_cost }
+}
+
+pub fn Budget.note_scan(edit self, source: Size, ceiling: Score) {
+  edit meter = @meters[source]
+  if meter.scans == 0 { meter.first_ceiling = ceiling }
+  meter.scans += 1
+}
+
+pub fn Budget.note_lookup(edit self, source: Size) { @meters[source].lookups += 1 }
+
+pub fn Budget.note_check(edit self, has_passed: Bool) {
+  @checks += 1
+  if not has_passed { @rejections += 1 }
+}
+
+// What scanning this source is likely to cost for each point that the threshold falls.
+pub fn Budget.scan_cost_per_point(self, evidence: Evidence, source: Size) -> F64 {
+  meter = @meters[source]
+  if evidence.headroom(source) == 0 { return F64.infinity() }
+  if meter.scans == 0 {
+    return F64(meter.prices.scan) / F64(evidence.headroom(source))
+  }
+
+  // The last term is a hope that fades, so that a long run of ties isn't given up on for good.
+  ceiling = F64(evidence.readings[source].ceiling)
+  scans = F64(meter.scans)
+  fall_per_scan = (F64(meter.first_ceiling) - ceiling + ceiling / scans) / scans
+  F64(meter.prices.scan) / (fall_per_scan * F64(evidence.criteria[source].weight))
+}
+
+// What a lookup costs for each point of doubt that it removes. The source must have some headroom.
+pub fn Budget.lookup_cost_per_point(self, evidence: Evidence, source: Size) -> F64 {
+  F64(@meters[source].prices.lookup) / F64(evidence.headroom(source))
+}
+
+// A lookup is sure to settle one recipe, while a scan may settle many or none. Nothing says in
+// advance which will pay, so this keeps a source's spending on the two level.
+pub fn Budget.prefers_scan(self, source: Size) -> Bool {
+  Meter { prices, scans, lookups, .. } = @meters[source]
+  i128(scans + 1) * prices.scan < i128(lookups + 1) * prices.lookup
+}
+
+// Whether a dietary check is likely to save more than it costs, by making the next call to this
+// source needless.
+pub fn Budget.prefers_check(self, source: Size) -> Bool {
+  prices = @meters[source].prices
+  chance_of_rejection = F64(@rejections + 1) / F64(@checks + 2)
+  saving = if @prefers_scan(source) { prices.scan } else { prices.lookup }
+  F64(@check_cost) < chance_of_rejection * F64(saving)
+}
