@@ -6,6 +6,7 @@
 
 import ./src/budget { Budget, Cost, Prices }
 import ./src/evidence { Criterion, Evidence }
+import ./src/outages { Outages, Patience }
 import ./src/page { Page, page_of }
 import ./src/planner { Planner }
 import ./src/protocol { Batch, Lookup, Reply, Request }
@@ -35,7 +36,8 @@ pub type Search {
   contradiction: Contradiction? = none,
 }
 
-export fn Search.new(sources: [Source], check_cost: Cost) -> Search fails Problem {
+export fn Search.new(sources: [Source], check_cost: Cost, patience: Patience) -> Search
+    fails Problem {
   criteria = sources.map(source => source.criterion)
   var highest: i128 = 0
   for criterion in criteria {
@@ -45,17 +47,17 @@ export fn Search.new(sources: [Source], check_cost: Cost) -> Search fails Proble
   if highest > Int.max_value() { fail :total_too_large }
 
   budget = Budget.new(sources.map(source => source.prices), check_cost)
-  Search { evidence: Evidence.new(criteria), planner: Planner.new(budget) }
+  Search { evidence: Evidence.new(criteria), planner: Planner.new(budget, Outages.new(patience)) }
 }
 
 // Starts work on the `size` positions that follow the best `offset`. All that was read for other
-// pages is kept.
+// pages is kept, and whatever went unanswered may be asked again.
 export fn Search.start_page(edit self, offset: Int, size: Int) fails Problem {
   (some(first), some(count)) = (Size.of(offset), Size.of(size)) else fail :bad_range
   @offset = first
   @size = count
   @pending = none
-  @planner.aim_for(first + count)
+  @planner.start_page(@evidence, first + count)
 }
 
 // Returns the request to answer next, or none if the page is as good as it can get.
@@ -69,6 +71,11 @@ export fn Search.next_request(edit self) -> Request? fails Problem {
 export fn Search.reply(edit self, reply: Reply) fails Problem {
   request = @pending else fail :unexpected_reply
   match (request, reply) {
+    (_, :silence) => @planner.note_silence(request)
+    // Asking again after a batch that made no progress could go on forever.
+    (:scan(_), :batch(batch)) if batch.entries.is_empty() and not batch.is_last => {
+      @planner.note_silence(request)
+    }
     (:scan(scan), :batch(batch)) => @add_batch(scan.source, batch)
     (:look_up(lookup), :score(score)) => @add_score(lookup, score)
     (:check(recipe), :verdict(has_passed)) => @add_check(recipe, has_passed)

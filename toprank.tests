@@ -5,7 +5,7 @@ fn source(weight: u32, max_score: Score) -> Source {
 }
 
 fn one_source() -> Search {
-  var search = Search.new([source(1, 100)], 1)
+  var search = Search.new([source(1, 100)], 1, 1)
   search.start_page(0, 1)
   search
 }
@@ -13,8 +13,8 @@ fn one_source() -> Search {
 test "the highest total has to fit" {
   // 2^63 - 1 is 2^31 * (2^32 - 1) + (2^31 - 1).
   large = source(1 << 31, u32.max_value())
-  _ = Search.new([large, source(1, (1 << 31) - 1)], 1)
-  expect Search.new([large, source(1, 1 << 31)], 1) fails :total_too_large
+  _ = Search.new([large, source(1, (1 << 31) - 1)], 1, 1)
+  expect Search.new([large, source(1, 1 << 31)], 1, 1) fails :total_too_large
 }
 
 test "a page's range can't be negative" {

@@ -5,7 +5,8 @@
 // with.
 
 import ./budget { Budget }
-import ./evidence { Evidence }
+import ./evidence { Evidence, Standing }
+import ./outages { Outages }
 import ./protocol { Lookup, Request, Scan }
 import ./queue { Queue }
 import ./reading { RecipeId }
@@ -13,15 +14,29 @@ import ./reading { RecipeId }
 pub type Planner {
   queue: Queue,
   budget: Budget,
+  outages: Outages,
   // How many positions are needed, counting from the very first.
   wanted: Int = 0,
   // How many recipes have left the queue with their position and total proved.
   settled: Int = 0,
+  // The recipes that have left it since a silence first got in the way, and how many of those can
+  // be shown.
+  in_doubt: List<RecipeId> = [],
+  guesses: Int = 0,
 }
 
-pub fn Planner.new(take budget: Budget) -> Planner { Planner { queue: Queue.new(), budget } }
+pub fn Planner.new(take budget: Budget, take outages: Outages) -> Planner {
+  Planner { queue: Queue.new(), budget, outages }
+}
 
-pub fn Planner.aim_for(edit self, wanted: Int) { @wanted = wanted }
+// Each page gives the silent sources another chance, so what was in doubt is taken up again.
+pub fn Planner.start_page(edit self, evidence: Evidence, wanted: Int) {
+  @wanted = wanted
+  @outages.clear()
+  for recipe in @in_doubt { @queue.restore(evidence, recipe) }
+  @in_doubt.clear()
+  @guesses = 0
+}
 
 // Call this when a scan reveals a score that wasn't known.
 pub fn Planner.note_entry(edit self, evidence: Evidence, recipe: RecipeId) {
@@ -39,21 +54,44 @@ pub fn Planner.note_lookup(edit self, evidence: Evidence, lookup: Lookup) {
 
 pub fn Planner.note_check(edit self, recipe: RecipeId, has_passed: Bool) {
   @budget.note_check(has_passed)
+  @outages.note_verdict()
   if not has_passed { @queue.remove(recipe) }
 }
 
+pub fn Planner.note_silence(edit self, request: Request) { @outages.note_silence(request) }
+
 // Returns none when there's nothing more to ask for this page.
 pub fn Planner.next_request(edit self, evidence: Evidence) -> Request? {
-  while @settled < @wanted {
+  while @needs_more() {
     leader = @queue.leader(evidence) else return @ask_about_unseen(evidence)
-    if not evidence.outranks_unseen(leader) { return @ask_about_unseen(evidence) }
-    if @ask_about(evidence, leader.recipe) is some(request) { return request }
+    if not evidence.outranks_unseen(leader) and @ask_about_unseen(evidence) is some(request) {
+      return request
+    }
 
-    @queue.remove(leader.recipe)
-    @settled += 1
+    if @ask_about(evidence, leader.recipe) is some(request) { return request }
+    if evidence.seen[leader.recipe] == :unchecked and @outages.is_checker_down() { return none }
+    @retire(evidence, leader)
   }
 
   none
+}
+
+// After a guess, one more recipe is needed, since lowering its bound may yet prove that guess.
+fn Planner.needs_more(self) -> Bool {
+  if @in_doubt.is_empty() { @settled < @wanted } else { @settled + @guesses <= @wanted }
+}
+
+// Takes the leader out of the queue, once there's nothing left to ask about it.
+fn Planner.retire(edit self, evidence: Evidence, leader: Standing) {
+  @queue.remove(leader.recipe)
+  has_passed = evidence.seen[leader.recipe] == :passed
+  is_exact = evidence.worst_case(leader.recipe) == leader
+  if @in_doubt.is_empty() and has_passed and is_exact and evidence.outranks_unseen(leader) {
+    @settled += 1
+  } else {
+    @in_doubt.push(leader.recipe)
+    if has_passed { @guesses += 1 }
+  }
 }
 
 fn Planner.ask_about_unseen(self, evidence: Evidence) -> Request? {
@@ -61,7 +99,9 @@ fn Planner.ask_about_unseen(self, evidence: Evidence) -> Request? {
   // reached, when it may still list a recipe that no other does.
   is_at_zero = evidence.threshold() == 0
   useful = sources_of(evidence).filter(source => {
-    not evidence.readings[source].is_finished and (is_at_zero or evidence.headroom(source) > 0)
+    @outages.can_scan(source)
+      and not evidence.readings[source].is_finished
+      and (is_at_zero or evidence.headroom(source) > 0)
   })
 
   source = try useful.min_by(source => @budget.scan_cost_per_point(evidence, source))
@@ -69,14 +109,18 @@ fn Planner.ask_about_unseen(self, evidence: Evidence) -> Request? {
 }
 
 fn Planner.ask_about(self, evidence: Evidence, recipe: RecipeId) -> Request? {
-  needs_check = evidence.seen[recipe] == :unchecked
-  gaps = sources_of(evidence).filter(source => is_gap(evidence, source, recipe))
+  needs_check = evidence.seen[recipe] == :unchecked and @outages.can_check(recipe)
+  gaps = sources_of(evidence).filter(source => {
+    is_gap(evidence, source, recipe) and (@outages.can_scan(source) or @outages.can_look_up(source))
+  })
+
   source = gaps.min_by(gap => @budget.lookup_cost_per_point(evidence, gap)) else {
     return if needs_check { :check(recipe) } else { none }
   }
 
   if needs_check and @budget.prefers_check(source) { return :check(recipe) }
-  if @budget.prefers_scan(source) { return scan(evidence, source) }
+  if not @outages.can_look_up(source) { return scan(evidence, source) }
+  if @outages.can_scan(source) and @budget.prefers_scan(source) { return scan(evidence, source) }
   :look_up(Lookup { source, recipe })
 }
 

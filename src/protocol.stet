@@ -13,4 +13,5 @@ pub type Request = scan(Scan) | look_up(Lookup) | check(RecipeId)
 // `is_last` says that the ranking ends with these entries.
 pub data Batch { entries: List<Entry>, is_last: Bool }
 
-pub type Reply = batch(Batch) | score(Score) | verdict(Bool)
+// Any request can be answered with `silence`, for a call that failed or took too long.
+pub type Reply = batch(Batch) | score(Score) | verdict(Bool) | silence

@@ -27,6 +27,11 @@ pub fn Queue.update(edit self, evidence: Evidence, recipe: RecipeId) {
 
 pub fn Queue.remove(edit self, recipe: RecipeId) { @removed.add(recipe) }
 
+pub fn Queue.restore(edit self, evidence: Evidence, recipe: RecipeId) {
+  @removed.swap_remove(recipe)
+  @update(evidence, recipe)
+}
+
 // Returns the highest best case of any recipe in the queue.
 pub fn Queue.leader(edit self, evidence: Evidence) -> Standing? {
   var leader: Standing? = none

@@ -6,7 +6,11 @@ type Recipe = Int where 0 <= it < 6
 type Drop = u32 where it <= 3
 
 // A drop is how far a score lies below its ranking's ceiling.
-type Step = scan(Source, Recipe, Drop) | look_up(Source, Recipe, Drop) | remove(Recipe)
+type Step =
+  | scan(Source, Recipe, Drop)
+  | look_up(Source, Recipe, Drop)
+  | remove(Recipe)
+  | restore(Recipe)
 
 test "the leader is the one that a search of every recipe finds" (steps: List<Step>) {
   var evidence = Evidence.new([u32(1), 2, 3].map(weight => Criterion { weight, max_score: 20 }))
@@ -27,6 +31,10 @@ test "the leader is the one that a search of every recipe finds" (steps: List<St
       :remove(recipe) => {
         queue.remove(recipe)
         removed.add(recipe)
+      }
+      :restore(recipe) => if evidence.seen.has(recipe) {
+        queue.restore(evidence, recipe)
+        removed.swap_remove(recipe)
       }
     }
 

@@ -15,10 +15,14 @@ pub data Ranking {
   prices: Prices = Prices { scan: 1, lookup: 1 },
 }
 
+pub type Fault = no_scans(Few) | no_lookups(Few) | no_check(SmallId) | no_checks
+
 pub data Site {
   rankings: List<Ranking>,
   forbidden: Set<Int> = Set(),
   check_cost: u32 = 1,
+  patience: u32 = 3,
+  faults: List<Fault> = [],
   asked: List<Request> = [],
 }
 
@@ -37,11 +41,12 @@ pub fn Site.search(self) -> Search {
     Source { criterion, prices: each.prices }
   })
 
-  Search.new(sources, @check_cost)
+  Search.new(sources, @check_cost, @patience)
 }
 
 pub fn Site.answer(edit self, request: Request) -> Reply {
   @asked.push(request)
+  if @faults.any(fault => silences(fault, request)) { return :silence }
   match request {
     :scan(scan) => {
       Ranking { entries, batch_size, .. } = @rankings[scan.source]
@@ -53,6 +58,15 @@ pub fn Site.answer(edit self, request: Request) -> Reply {
       :score(entry?.score else 0)
     }
     :check(recipe) => :verdict(not @forbidden.has(recipe))
+  }
+}
+
+fn silences(fault: Fault, request: Request) -> Bool {
+  match fault {
+    :no_scans(source) => request is :scan(scan) and scan.source == source
+    :no_lookups(source) => request is :look_up(lookup) and lookup.source == source
+    :no_check(recipe) => request == :check(recipe)
+    :no_checks => request is :check(_)
   }
 }
 

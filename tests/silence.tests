@@ -1,0 +1,137 @@
+// Pages from sources that stop answering.
+
+import ../src/page { Page }
+import ../src/protocol { Batch }
+import ./site { Fault, Few, Site, Sketch, SmallId, ranking, site_from, totals_of }
+
+fn marks_of(page: Page) -> List<(Int, Bool)> {
+  page.places.map(place => (place.recipe, place.is_certain))
+}
+
+// The faults begin after `healthy_calls`, and the caller gives up after `calls`.
+data Attempt { offset: Few, size: Few, faults: List<Fault>, healthy_calls: Few, calls: u8 }
+
+test "whatever goes unanswered, a page tells no lies, and a later one recovers" (
+  sketches: List<Sketch>,
+  forbidden: List<SmallId>,
+  attempts: List<Attempt>,
+) {
+  var site = site_from(sketches, forbidden), search = site.search(), passed = Set<Int>()
+  truth = site.score_everything()
+  for attempt in attempts {
+    search.start_page(attempt.offset, attempt.size)
+    for call in 0..attempt.calls {
+      site.faults = if call < attempt.healthy_calls { [] } else { attempt.faults }
+      request = search.next_request() else break
+      reply = site.answer(request)
+      if request is :check(recipe) and reply == :verdict(true) { passed.add(recipe) }
+      search.reply(reply)
+    }
+
+    page = search.page()
+    for index, place in page.places {
+      expect passed.has(place.recipe)
+      expect truth.any(((id, total)) => {
+        id == place.recipe and place.min_total <= total <= place.max_total
+      })
+
+      if place.is_certain { expect truth[attempt.offset + index].0 == place.recipe }
+    }
+
+    if page.is_complete {
+      expect totals_of(page) == site.expected_page(attempt.offset, attempt.size)
+    }
+
+    if page.is_last { expect truth.size <= attempt.offset + attempt.size }
+  }
+
+  site.faults = []
+  recovered = site.serve_page(edit search, 0, 20)
+  expect recovered.is_complete and totals_of(recovered) == truth
+}
+
+test "while an outage lasts, paging repeats nothing, and marks all that one long page would" (
+  sketches: List<Sketch>,
+  forbidden: List<SmallId>,
+  faults: List<Fault>,
+  healthy_calls: Few,
+  size: Few,
+) {
+  var site = Site { ..site_from(sketches, forbidden), patience: 100 }, search = site.search()
+  search.start_page(0, size + 1)
+  for _ in 0..healthy_calls { search.reply(site.answer(search.next_request() else break)) }
+
+  site.faults = faults.first_items(3)
+  var shown = List<(Int, Bool)>()
+  loop {
+    page = site.serve_page(edit search, shown.size, size + 1)
+    shown.append(marks_of(page))
+    if page.places.size <= size { break }
+  }
+
+  expect shown == marks_of(site.serve_page(edit search, 0, 20))
+}
+
+test "a source that dies leaves the clear winner certain, and the close ones guesses" {
+  var site = Site {
+    rankings: [ranking(10, [(1, 90), (2, 50), (3, 45), (4, 0)]), ranking(1, [(3, 99), (2, 1)])],
+    faults: [:no_scans(1), :no_lookups(1)],
+  }
+
+  var search = site.search()
+  page = site.serve_page(edit search, 0, 3)
+  expect marks_of(page) == [(1, true), (2, false), (3, false)] and not page.is_complete
+  expect page.places[0].min_total == 900 and page.places[0].max_total == 1000
+
+  site.faults = []
+  expect totals_of(site.serve_page(edit search, 0, 3)) == [(1, 900), (3, 549), (2, 501)]
+}
+
+test "scans and lookups stand in for each other" {
+  var site = Site {
+    rankings: [ranking(10, [(1, 90), (2, 50), (3, 45), (4, 0)]), ranking(1, [(3, 99), (2, 1)])],
+    faults: [each(Fault.no_scans(1), Fault.no_lookups(1))],
+  }
+
+  var search = site.search()
+  page = site.serve_page(edit search, 0, 3)
+  expect page.is_complete and totals_of(page) == site.expected_page(0, 3)
+}
+
+test "an unanswered check hides its recipe, and the page is filled from below" {
+  var site = Site {
+    rankings: [ranking(1, [(1, 90), (2, 80), (3, 70), (4, 60)])],
+    faults: [:no_check(2)],
+  }
+
+  var search = site.search()
+  expect marks_of(site.serve_page(edit search, 0, 3)) == [(1, true), (3, false), (4, false)]
+}
+
+test "an unanswered check does no harm if its recipe turns out to rank too low" {
+  var site = Site {
+    rankings: [ranking(1, [(1, 90), (2, 80), (3, 1)]), ranking(1, [(2, 80), (3, 2), (1, 1)])],
+    check_cost: 0,
+    faults: [:no_check(1), :no_scans(1)],
+  }
+
+  var search = site.search()
+  page = site.serve_page(edit search, 0, 1)
+  expect site.asked.has(:check(1)) and page.is_complete and totals_of(page) == [(2, 160)]
+}
+
+test "a dead checker isn't asked about every recipe" {
+  pairs = List.filled_by(100, id => (id, u32(100 - id)))
+  var site = Site { rankings: [ranking(1, pairs)], faults: [:no_checks] }, search = site.search()
+  page = site.serve_page(edit search, 0, 10)
+  expect page.places.is_empty() and not page.is_complete
+  expect site.asked.count(request => request is :check(_)) == 3 and site.asked.size < 10
+}
+
+test "an empty batch that isn't the last counts as silence" {
+  var search = Site { rankings: [ranking(1, [(1, 90)])] }.search()
+  search.start_page(0, 1)
+  expect search.next_request() is some(:scan(_))
+  search.reply(:batch(Batch { entries: [], is_last: false }))
+  expect search.next_request() is none and not search.page().is_complete
+}
