@@ -5,7 +5,12 @@ import ./reading { Entry, Flaw, Reading, RecipeId, Score }
 pub type Weight = u32
 
 // How one ranking counts toward a total.
-pub data Criterion { weight: Weight, max_score: Score }
+pub data Criterion {
+  weight: Weight,
+  max_score: Score,
+  // Whether the ranking lists equal scores by rising id. If so, a search can stop inside a tie.
+  ties_by_id: Bool = false,
+}
 
 pub type Diet = unchecked | passed | failed
 
@@ -25,7 +30,7 @@ pub type Evidence {
 } where readings.size == criteria.size
 
 pub fn Evidence.new(criteria: [Criterion]) -> Evidence {
-  readings = criteria.map(criterion => Reading.new(criterion.max_score))
+  readings = criteria.map(criterion => Reading.new(criterion.max_score, criterion.ties_by_id))
   Evidence { criteria, readings, seen: Map() }
 }
 
@@ -78,7 +83,20 @@ fn Evidence.points(self, source: Size, score: Score) -> Int {
 
 pub fn Evidence.has_seen_all(self) -> Bool { @readings.all(reading => reading.is_finished) }
 
-// Matching the threshold isn't enough, since an unseen recipe might tie and have a smaller id.
 pub fn Evidence.outranks_unseen(self, standing: Standing) -> Bool {
-  @has_seen_all() or standing.total > @threshold()
+  threshold = @threshold()
+  if @has_seen_all() or standing.total > threshold { return true }
+
+  // An unseen recipe might tie and have a smaller id, unless the rankings are past such ids. One of
+  // them would be proof enough. But another could then list a smaller id, whose best case would tie
+  // and put a position that was certain back in doubt.
+  standing.total == threshold and threshold > 0 and @is_past(standing.recipe)
+}
+
+fn Evidence.is_past(self, recipe: RecipeId) -> Bool {
+  for source, reading in @readings {
+    if @headroom(source) > 0 and not reading.is_past(recipe) { return false }
+  }
+
+  true
 }

@@ -1,7 +1,7 @@
 // Pages from sources that always answer.
 
 import ../src/protocol { Lookup, Scan }
-import ./site { Few, Site, Sketch, SmallId, ranking, site_from, totals_of }
+import ./site { Few, Ranking, Site, Sketch, SmallId, ranking, site_from, totals_of }
 
 test "any page matches scoring every recipe" (
   sketches: List<Sketch>,
@@ -38,6 +38,14 @@ test "an unread recipe wins a tie if its id is smaller" {
   var search = site.search()
   expect totals_of(site.serve_page(edit search, 0, 1)) == [(1, 50)]
   expect site.asked.count(request => request is :scan(_)) == 4
+}
+
+test "a ranking that lists ties by id isn't read to the end of a tie" {
+  five_stars = ranking(1, List.filled_by(100, id => (id, u32(5))))
+  var site = Site { rankings: [Ranking { ..five_stars, ties_by_id: true }] }
+  var search = site.search()
+  expect totals_of(site.serve_page(edit search, 0, 2)) == [(0, 5), (1, 5)]
+  expect site.asked.count(request => request is :scan(_)) == 2
 }
 
 test "a ranking with no weight is only read for recipes whose total is 0" {

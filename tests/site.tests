@@ -11,6 +11,7 @@ pub data Ranking {
   weight: u32,
   max_score: u32,
   entries: List<Entry>,
+  ties_by_id: Bool = false,
   batch_size: Size = 1,
   prices: Prices = Prices { scan: 1, lookup: 1 },
 }
@@ -37,7 +38,12 @@ pub fn ranking(weight: u32, pairs: [(Int, u32)]) -> Ranking {
 
 pub fn Site.search(self) -> Search {
   sources = @rankings.map(each => {
-    criterion = Criterion { weight: each.weight, max_score: each.max_score }
+    criterion = Criterion {
+      weight: each.weight,
+      max_score: each.max_score,
+      ties_by_id: each.ties_by_id,
+    }
+
     Source { criterion, prices: each.prices }
   })
 
@@ -102,7 +108,13 @@ pub fn totals_of(page: Page) -> List<(Int, Int)> {
 pub type Few = u32 where it <= 3
 pub type SmallId = Int where -3 <= it <= 8
 
-pub data Sketch { weight: Few, batch_size: Few, prices: Prices, scores: List<(SmallId, Few)> }
+pub data Sketch {
+  weight: Few,
+  ties_by_id: Bool,
+  batch_size: Few,
+  prices: Prices,
+  scores: List<(SmallId, Few)>,
+}
 
 pub fn site_from(sketches: [Sketch], forbidden: [SmallId]) -> Site {
   Site { rankings: sketches.first_items(4).map(ranking_from), forbidden: Set.of(forbidden) }
@@ -115,7 +127,10 @@ fn ranking_from(sketch: Sketch) -> Ranking {
   Ranking {
     weight: sketch.weight,
     max_score: 3,
-    entries: entries.sorted_by(entry => -Int(entry.score)),
+    entries: entries.sorted_by(
+      entry => (-Int(entry.score), if sketch.ties_by_id { entry.recipe } else { 0 })
+    ),
+    ties_by_id: sketch.ties_by_id,
     batch_size: sketch.batch_size + 1,
     prices: sketch.prices,
   }
