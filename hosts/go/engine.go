@@ -1,0 +1,238 @@
+package toprank
+
+// This file holds all of the cgo. It converts values and decides nothing.
+
+/*
+#cgo LDFLAGS: ${SRCDIR}/lib/libtoprank.a
+#include <stdlib.h>
+#include "lib/toprank.h"
+
+// The library keeps pointers to its heap, and Go doesn't know how C aligns a union. So a search
+// and the results of its calls all stay in C's memory.
+typedef struct {
+	toprank_Heap heap;
+	toprank_SearchOrProblem search;
+	toprank_NothingOrProblem outcome;
+	toprank_RequestOrNoneOrProblem request;
+	toprank_PageOrProblem page;
+} Engine;
+
+static toprank_TryStatus send_reply(Engine *e, toprank_Reply reply) {
+	return toprank_try_Search_reply(&e->heap, &e->search.ok, &reply, &e->outcome);
+}
+
+static toprank_TryStatus send_batch(Engine *e, toprank_Entry *entries, size_t size, bool is_last) {
+	toprank_Batch batch = {.entries = {entries, size, 0}, .is_last = is_last};
+	return send_reply(e, (toprank_Reply){.kind = toprank_Reply_batch, .batch = batch});
+}
+
+static toprank_TryStatus send_score(Engine *e, uint32_t score) {
+	return send_reply(e, (toprank_Reply){.kind = toprank_Reply_score, .score = score});
+}
+
+static toprank_TryStatus send_verdict(Engine *e, bool passed) {
+	return send_reply(e, (toprank_Reply){.kind = toprank_Reply_verdict, .verdict = passed});
+}
+
+static toprank_TryStatus send_silence(Engine *e) {
+	return send_reply(e, (toprank_Reply){.kind = toprank_Reply_silence});
+}
+*/
+import "C"
+
+import (
+	_ "embed"
+	"errors"
+	"fmt"
+	"runtime"
+	"unsafe"
+)
+
+// Go's cache doesn't look at an archive in LDFLAGS. This makes it notice each new build.
+//
+//go:embed lib/libtoprank.a
+var _ string
+
+// An engine is the library's Search. Only one goroutine may use it at a time.
+type engine struct {
+	c       *C.Engine
+	sources []Source
+}
+
+// A request is a scanRequest, a lookupRequest or a checkRequest.
+type request any
+
+type scanRequest struct{ source, offset int }
+
+type lookupRequest struct {
+	source int
+	recipe int64
+}
+
+type checkRequest struct{ recipe int64 }
+
+func newEngine(sources []Source, checkCost, patience uint32) (*engine, error) {
+	converted := make([]C.toprank_Source, len(sources))
+	for i, source := range sources {
+		converted[i].criterion.weight = C.uint32_t(source.Weight)
+		converted[i].criterion.max_score = C.uint32_t(source.MaxScore)
+		converted[i].criterion.ties_by_id = C.bool(source.TiesByID)
+		converted[i].prices.scan = C.uint32_t(source.ScanCost)
+		converted[i].prices.lookup = C.uint32_t(source.LookupCost)
+	}
+	slice := C.toprank_SourceSlice{data: unsafe.SliceData(converted), size: C.size_t(len(converted))}
+
+	e := &engine{c: (*C.Engine)(C.calloc(1, C.sizeof_Engine)), sources: sources}
+	err := try(func() C.toprank_TryStatus {
+		return C.toprank_try_Search_new(
+			&e.c.heap, slice, C.uint32_t(checkCost), C.uint32_t(patience), &e.c.search)
+	})
+	if err == nil && e.c.search.kind != C.toprank_SearchOrProblem_ok {
+		err = e.problem(&e.c.search.anon0[0])
+	}
+	if err != nil {
+		e.free()
+		return nil, err
+	}
+	return e, nil
+}
+
+func (e *engine) free() {
+	C.toprank_free_heap(&e.c.heap)
+	C.free(unsafe.Pointer(e.c))
+}
+
+func (e *engine) startPage(offset, size int) error {
+	return e.edit(func() C.toprank_TryStatus {
+		return C.toprank_try_Search_start_page(
+			&e.c.heap, e.search(), C.int64_t(offset), C.int64_t(size), &e.c.outcome)
+	})
+}
+
+// nextRequest returns nil when there's nothing more to ask.
+func (e *engine) nextRequest() (request, error) {
+	result := &e.c.request
+	if err := try(func() C.toprank_TryStatus {
+		return C.toprank_try_Search_next_request(&e.c.heap, e.search(), result)
+	}); err != nil {
+		return nil, err
+	}
+	if result.kind != C.toprank_RequestOrNoneOrProblem_ok {
+		return nil, e.problem(&result.anon0[0])
+	}
+
+	next := member[C.toprank_RequestOrNone](&result.anon0[0])
+	if !next.is_some {
+		return nil, nil
+	}
+	switch union := &next.value.anon0[0]; next.value.kind {
+	case C.toprank_Request_scan:
+		scan := member[C.toprank_Scan](union)
+		return scanRequest{int(scan.source), int(scan.offset)}, nil
+	case C.toprank_Request_look_up:
+		lookup := member[C.toprank_Lookup](union)
+		return lookupRequest{int(lookup.source), int64(lookup.recipe)}, nil
+	case C.toprank_Request_check:
+		return checkRequest{*member[int64](union)}, nil
+	}
+	panic("toprank: unknown kind of request")
+}
+
+func (e *engine) sendBatch(entries []Entry, last bool) error {
+	converted := make([]C.toprank_Entry, len(entries))
+	for i, entry := range entries {
+		converted[i].recipe = C.int64_t(entry.Recipe)
+		converted[i].score = C.uint32_t(entry.Score)
+	}
+	return e.edit(func() C.toprank_TryStatus {
+		return C.send_batch(e.c, unsafe.SliceData(converted), C.size_t(len(converted)), C.bool(last))
+	})
+}
+
+func (e *engine) sendScore(score uint32) error {
+	return e.edit(func() C.toprank_TryStatus { return C.send_score(e.c, C.uint32_t(score)) })
+}
+
+func (e *engine) sendVerdict(passed bool) error {
+	return e.edit(func() C.toprank_TryStatus { return C.send_verdict(e.c, C.bool(passed)) })
+}
+
+func (e *engine) sendSilence() error {
+	return e.edit(func() C.toprank_TryStatus { return C.send_silence(e.c) })
+}
+
+func (e *engine) page() (Page, error) {
+	result := &e.c.page
+	if err := try(func() C.toprank_TryStatus {
+		return C.toprank_try_Search_page(&e.c.heap, e.search(), result)
+	}); err != nil {
+		return Page{}, err
+	}
+	if result.kind != C.toprank_PageOrProblem_ok {
+		return Page{}, e.problem(&result.anon0[0])
+	}
+
+	found := member[C.toprank_Page](&result.anon0[0])
+	page := Page{Complete: bool(found.is_complete), Last: bool(found.is_last)}
+	for _, place := range unsafe.Slice(found.places.data, found.places.size) {
+		page.Places = append(page.Places, Place{
+			Recipe:   int64(place.recipe),
+			MinTotal: int64(place.min_total),
+			MaxTotal: int64(place.max_total),
+			Certain:  bool(place.is_certain),
+		})
+	}
+	return page, try(func() C.toprank_TryStatus { return C.toprank_try_drop_Page(&e.c.heap, found) })
+}
+
+func (e *engine) search() *C.toprank_Search {
+	return member[C.toprank_Search](&e.c.search.anon0[0])
+}
+
+// edit makes a call whose only result is in e.c.outcome.
+func (e *engine) edit(call func() C.toprank_TryStatus) error {
+	if err := try(call); err != nil {
+		return err
+	}
+	if e.c.outcome.kind != C.toprank_NothingOrProblem_ok {
+		return e.problem(&e.c.outcome.anon0[0])
+	}
+	return nil
+}
+
+var flaws = map[C.toprank_Flaw]string{
+	C.toprank_Flaw_out_of_order: "is out of order, or above MaxScore",
+	C.toprank_Flaw_repeated:     "is listed twice",
+	C.toprank_Flaw_changed:      "has two different scores",
+}
+
+func (e *engine) problem(union *byte) error {
+	switch problem := member[C.toprank_Problem](union); problem.kind {
+	case C.toprank_Problem_total_too_large:
+		return errors.New("toprank: the highest possible total doesn't fit in an int64")
+	case C.toprank_Problem_bad_range:
+		return errors.New("toprank: a page's offset and size must be from 0 to 1<<56")
+	case C.toprank_Problem_contradiction:
+		found := member[C.toprank_Contradiction](&problem.anon0[0])
+		return fmt.Errorf("%w: in %q, recipe %d %s",
+			ErrContradiction, e.sources[found.source].Name, found.recipe, flaws[found.flaw])
+	}
+	panic("toprank: a reply didn't match its request")
+}
+
+// try turns a call that stopped, as when memory runs out, into an error.
+func try(call func() C.toprank_TryStatus) error {
+	// The reason for a stop belongs to the thread.
+	runtime.LockOSThread()
+	defer runtime.UnlockOSThread()
+	switch call() {
+	case C.toprank_RETURNED:
+		return nil
+	case C.toprank_HEAP_LOST:
+		return errors.New("toprank: the search was lost when an earlier call stopped")
+	}
+	return errors.New("toprank: " + C.GoString(C.toprank_stopped()))
+}
+
+// member reads a C union, which cgo shows as bytes, as one of its members.
+func member[T any](union *byte) *T { return (*T)(unsafe.Pointer(union)) }

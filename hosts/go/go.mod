@@ -1,0 +1,3 @@
+module toprank
+
+go 1.24

@@ -1,0 +1,2 @@
+#include "lib/toprank_rt.c"
+#include "lib/toprank_try.c"

@@ -1,0 +1,213 @@
+// Package toprank finds the recipes with the highest weighted total over several rankings, reading
+// each ranking only as far as it has to.
+package toprank
+
+import (
+	"cmp"
+	"context"
+	"errors"
+	"fmt"
+	"runtime"
+	"slices"
+	"sync"
+)
+
+// An Entry is one row of a ranking.
+type Entry struct {
+	Recipe int64
+	Score  uint32
+}
+
+// A Source is one ranking, which must not change while a Search is using it.
+type Source struct {
+	// Name appears in errors.
+	Name string
+
+	// A recipe's total is the sum of Weight × score over all the sources.
+	Weight uint32
+
+	// No score is above MaxScore.
+	MaxScore uint32
+
+	// TiesByID promises that equal scores are listed by rising id, so that a search can stop
+	// partway through them.
+	TiesByID bool
+
+	// The price of one call of each function, in any unit that the whole Query shares.
+	ScanCost, LookupCost uint32
+
+	// Scan returns as many entries as it likes after the first offset, highest score first, and
+	// says whether they are the last.
+	Scan func(ctx context.Context, offset int) (entries []Entry, last bool, err error)
+
+	// Lookup returns one recipe's score, or 0 if the ranking leaves that recipe out.
+	Lookup func(ctx context.Context, recipe int64) (uint32, error)
+}
+
+// A Query is what one reader is looking for.
+type Query struct {
+	Sources []Source
+
+	// Check says whether a recipe suits the reader's diet. Use AnyDiet if they have none.
+	Check     func(ctx context.Context, recipe int64) (bool, error)
+	CheckCost uint32
+
+	// Patience is how many checks in a row may go unanswered before a page stops asking.
+	// Zero means 3.
+	Patience uint32
+}
+
+// AnyDiet is a Check that passes every recipe.
+func AnyDiet(context.Context, int64) (bool, error) { return true, nil }
+
+// A Place is one recipe on a page. It has passed its dietary check.
+type Place struct {
+	Recipe int64
+
+	// The recipe's total lies between these two, which are equal on a complete page.
+	MinTotal, MaxTotal int64
+
+	// Certain says that the bounds prove this position. Otherwise it's a guess.
+	Certain bool
+}
+
+// A Page is a run of positions. Higher totals come first, and then smaller ids.
+type Page struct {
+	Places []Place
+
+	// Complete says that this is exactly the page that scoring every recipe would give.
+	Complete bool
+
+	// Last says that it's certain that no recipe follows this page.
+	Last bool
+
+	// Unanswered has an error for each call that got no answer. The page may still be complete.
+	Unanswered []error
+}
+
+var (
+	// ErrContradiction means that a source said something that can't be true of an unchanging
+	// ranking. The Search gives no more pages, so start another.
+	ErrContradiction = errors.New("toprank: a source contradicted itself")
+
+	// ErrClosed means that the Search has been closed.
+	ErrClosed = errors.New("toprank: the search is closed")
+
+	errNoProgress = errors.New("no entries, though the ranking hasn't ended")
+)
+
+// A Search remembers all that it has read, so that later pages cost less. Goroutines may share
+// one, and then take turns, so a Query's functions must not call their own Search.
+type Search struct {
+	query   Query
+	mutex   sync.Mutex
+	engine  *engine // This is nil once the Search is closed.
+	cleanup runtime.Cleanup
+}
+
+// New starts a search. It calls none of the query's functions yet.
+func New(query Query) (*Search, error) {
+	if query.Check == nil {
+		return nil, errors.New("toprank: a Query needs a Check, which may be AnyDiet")
+	}
+	for _, source := range query.Sources {
+		if source.Scan == nil || source.Lookup == nil {
+			return nil, fmt.Errorf("toprank: source %q needs a Scan and a Lookup", source.Name)
+		}
+	}
+
+	query.Sources = slices.Clone(query.Sources)
+	created, err := newEngine(query.Sources, query.CheckCost, cmp.Or(query.Patience, 3))
+	if err != nil {
+		return nil, err
+	}
+	search := &Search{query: query, engine: created}
+	search.cleanup = runtime.AddCleanup(search, (*engine).free, created)
+	return search, nil
+}
+
+// Close frees the search's memory without waiting for the garbage collector.
+func (s *Search) Close() {
+	s.mutex.Lock()
+	defer s.mutex.Unlock()
+	if s.engine != nil {
+		s.cleanup.Stop()
+		s.engine.free()
+		s.engine = nil
+	}
+}
+
+// Page returns up to size recipes that follow the best offset.
+//
+// If calls go unanswered, or ctx ends, it returns what it knows with no error, so look at Complete
+// and Certain. Asking for the same page again retries what was missed.
+func (s *Search) Page(ctx context.Context, offset, size int) (Page, error) {
+	s.mutex.Lock()
+	defer s.mutex.Unlock()
+	if s.engine == nil {
+		return Page{}, ErrClosed
+	}
+	if err := s.engine.startPage(offset, size); err != nil {
+		return Page{}, err
+	}
+
+	var unanswered []error
+	for {
+		next, err := s.engine.nextRequest()
+		if err != nil {
+			return Page{}, err
+		}
+		if next == nil {
+			break
+		}
+		if ctx.Err() != nil {
+			unanswered = append(unanswered, ctx.Err())
+			break
+		}
+
+		send, silence := s.ask(ctx, next)
+		if silence != nil {
+			unanswered = append(unanswered, fmt.Errorf("%s: %w", s.describe(next), silence))
+			send = s.engine.sendSilence
+		}
+		if err := send(); err != nil {
+			return Page{}, err
+		}
+	}
+
+	page, err := s.engine.page()
+	page.Unanswered = unanswered
+	return page, err
+}
+
+// ask makes one call, and returns a function that gives its answer to the engine.
+func (s *Search) ask(ctx context.Context, next request) (send func() error, err error) {
+	switch next := next.(type) {
+	case scanRequest:
+		source := &s.query.Sources[next.source]
+		entries, last, err := source.Scan(ctx, next.offset)
+		if err == nil && len(entries) == 0 && !last {
+			err = errNoProgress
+		}
+		return func() error { return s.engine.sendBatch(entries, last) }, err
+	case lookupRequest:
+		score, err := s.query.Sources[next.source].Lookup(ctx, next.recipe)
+		return func() error { return s.engine.sendScore(score) }, err
+	case checkRequest:
+		passed, err := s.query.Check(ctx, next.recipe)
+		return func() error { return s.engine.sendVerdict(passed) }, err
+	}
+	panic("toprank: unknown kind of request")
+}
+
+func (s *Search) describe(next request) string {
+	switch next := next.(type) {
+	case scanRequest:
+		return fmt.Sprintf("scanning %q from %d", s.query.Sources[next.source].Name, next.offset)
+	case lookupRequest:
+		return fmt.Sprintf("looking up recipe %d in %q", next.recipe, s.query.Sources[next.source].Name)
+	case checkRequest:
+		return fmt.Sprintf("checking recipe %d", next.recipe)
+	}
+	panic("toprank: unknown kind of request")
+}

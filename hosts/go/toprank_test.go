@@ -1,0 +1,168 @@
+package toprank
+
+import (
+	"cmp"
+	"context"
+	"errors"
+	"math"
+	"math/rand/v2"
+	"slices"
+	"strings"
+	"sync"
+	"testing"
+)
+
+// listed makes a source from entries that are already in order.
+func listed(weight uint32, batch int, entries ...Entry) Source {
+	scores := map[int64]uint32{}
+	for _, entry := range entries {
+		scores[entry.Recipe] = entry.Score
+	}
+	return Source{
+		Name: "listed", Weight: weight, MaxScore: 1000, ScanCost: 1, LookupCost: 1,
+		Scan: func(_ context.Context, offset int) ([]Entry, bool, error) {
+			end := min(offset+batch, len(entries))
+			return entries[offset:end], end == len(entries), nil
+		},
+		Lookup: func(_ context.Context, recipe int64) (uint32, error) { return scores[recipe], nil },
+	}
+}
+
+// randomQuery returns a query, and the answer that scoring every recipe gives.
+func randomQuery(seed uint64, recipes int) (Query, []Place) {
+	rng := rand.New(rand.NewPCG(seed, 0))
+	allowed := func(recipe int64) bool { return recipe%3 != 0 }
+	query := Query{
+		CheckCost: rng.Uint32N(20),
+		Check:     func(_ context.Context, recipe int64) (bool, error) { return allowed(recipe), nil },
+	}
+
+	totals := map[int64]int64{}
+	for range 1 + rng.IntN(5) {
+		weight, levels, byID := rng.Uint32N(4), 1+rng.Uint32N(12), rng.IntN(2) == 0
+		var entries []Entry
+		for _, id := range rng.Perm(recipes)[rng.IntN(recipes/4):] {
+			entry := Entry{int64(id-recipes/2) << 33, rng.Uint32N(levels)}
+			entries = append(entries, entry)
+			totals[entry.Recipe] += int64(weight * entry.Score)
+		}
+		if byID {
+			slices.SortFunc(entries, func(a, b Entry) int { return cmp.Compare(a.Recipe, b.Recipe) })
+		}
+		slices.SortStableFunc(entries, func(a, b Entry) int { return cmp.Compare(b.Score, a.Score) })
+
+		source := listed(weight, 1+rng.IntN(8), entries...)
+		source.TiesByID, source.ScanCost, source.LookupCost = byID, rng.Uint32N(20), rng.Uint32N(20)
+		query.Sources = append(query.Sources, source)
+	}
+
+	var answer []Place
+	for recipe, total := range totals {
+		if allowed(recipe) {
+			answer = append(answer, Place{recipe, total, total, true})
+		}
+	}
+	slices.SortFunc(answer, func(a, b Place) int {
+		return cmp.Or(cmp.Compare(b.MinTotal, a.MinTotal), cmp.Compare(a.Recipe, b.Recipe))
+	})
+	return query, answer
+}
+
+func start(t *testing.T, query Query) *Search {
+	t.Helper()
+	search, err := New(query)
+	if err != nil {
+		t.Fatal(err)
+	}
+	t.Cleanup(search.Close)
+	return search
+}
+
+func TestPagesMatchScoringEveryRecipe(t *testing.T) {
+	for seed := range uint64(200) {
+		query, answer := randomQuery(seed, 200)
+		search := start(t, query)
+		var shown []Place
+		for last := false; !last; {
+			page, err := search.Page(t.Context(), len(shown), 7)
+			if err != nil || !page.Complete {
+				t.Fatalf("seed %d: %+v, %v", seed, page, err)
+			}
+			shown, last = append(shown, page.Places...), page.Last
+		}
+		if !slices.Equal(shown, answer) {
+			t.Fatalf("seed %d: got %v, want %v", seed, shown, answer)
+		}
+	}
+}
+
+func TestGoroutinesShareASearchOrHaveTheirOwn(t *testing.T) {
+	query, answer := randomQuery(1, 1000)
+	shared := start(t, query)
+	var group sync.WaitGroup
+	for i := range 32 {
+		search := shared
+		if i%2 == 0 {
+			search = start(t, query)
+		}
+		group.Add(1)
+		go func() {
+			defer group.Done()
+			page, err := search.Page(t.Context(), i*10, 10)
+			if err != nil || !slices.Equal(page.Places, answer[i*10:i*10+10]) {
+				t.Errorf("page %d: %+v, %v", i, page, err)
+			}
+		}()
+	}
+	group.Wait()
+}
+
+func TestTheLargestValuesAreExact(t *testing.T) {
+	large := listed(1<<31, 1, Entry{math.MaxInt64, math.MaxUint32}, Entry{math.MinInt64, math.MaxUint32})
+	small := listed(1, 1, Entry{math.MaxInt64, 1<<31 - 1}, Entry{math.MinInt64, 1<<31 - 2})
+	large.MaxScore, small.MaxScore = math.MaxUint32, 1<<31-1
+	page, err := start(t, Query{Sources: []Source{large, small}, Check: AnyDiet}).Page(t.Context(), 0, 1<<56)
+	want := []Place{
+		{math.MaxInt64, math.MaxInt64, math.MaxInt64, true},
+		{math.MinInt64, math.MaxInt64 - 1, math.MaxInt64 - 1, true},
+	}
+	if err != nil || !slices.Equal(page.Places, want) || !page.Last {
+		t.Errorf("%+v, %v", page, err)
+	}
+
+	small.MaxScore++
+	if _, err := New(Query{Sources: []Source{large, small}, Check: AnyDiet}); err == nil {
+		t.Error("a total that overflows was allowed")
+	}
+}
+
+func TestAContradictionEndsTheSearch(t *testing.T) {
+	search := start(t, Query{Sources: []Source{listed(1, 1, Entry{7, 5}, Entry{7, 5})}, Check: AnyDiet})
+	for range 2 {
+		_, err := search.Page(t.Context(), 0, 1)
+		if !errors.Is(err, ErrContradiction) || !strings.HasSuffix(err.Error(), `in "listed", recipe 7 is listed twice`) {
+			t.Error(err)
+		}
+	}
+}
+
+func TestMisuseIsAnError(t *testing.T) {
+	if _, err := New(Query{}); err == nil {
+		t.Error("a query with no dietary check was allowed")
+	}
+	if _, err := New(Query{Sources: []Source{{}}, Check: AnyDiet}); err == nil {
+		t.Error("a source with no functions was allowed")
+	}
+
+	search := start(t, Query{Check: AnyDiet})
+	if _, err := search.Page(t.Context(), -1, 1); err == nil {
+		t.Error("a negative offset was allowed")
+	}
+	if page, err := search.Page(t.Context(), 0, 1); err != nil || !page.Complete || !page.Last {
+		t.Errorf("with no sources: %+v, %v", page, err)
+	}
+	search.Close()
+	if _, err := search.Page(t.Context(), 0, 1); err != ErrClosed {
+		t.Errorf("after Close: %v", err)
+	}
+}
