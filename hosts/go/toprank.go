@@ -10,6 +10,7 @@ import (
 	"runtime"
 	"slices"
 	"sync"
+	"time"
 )
 
 // An Entry is one row of a ranking.
@@ -55,6 +56,10 @@ type Query struct {
 	// Patience is how many checks in a row may go unanswered before a page stops asking.
 	// Zero means 3.
 	Patience uint32
+
+	// Timeout is how long each call may take before it counts as unanswered. Zero means no limit.
+	// A call that ignores its context is left running, and may overlap later calls.
+	Timeout time.Duration
 }
 
 // AnyDiet is a Check that passes every recipe.
@@ -109,6 +114,9 @@ type Search struct {
 func New(query Query) (*Search, error) {
 	if query.Check == nil {
 		return nil, errors.New("toprank: a Query needs a Check, which may be AnyDiet")
+	}
+	if query.Timeout < 0 {
+		return nil, errors.New("toprank: a Timeout can't be negative")
 	}
 	for _, source := range query.Sources {
 		if source.Scan == nil || source.Lookup == nil {
@@ -165,7 +173,9 @@ func (s *Search) Page(ctx context.Context, offset, size int) (Page, error) {
 			break
 		}
 
-		send, silence := s.ask(ctx, next)
+		send, silence := within(ctx, s.query.Timeout, func(ctx context.Context) (func() error, error) {
+			return s.ask(ctx, next)
+		})
 		if silence != nil {
 			unanswered = append(unanswered, fmt.Errorf("%s: %w", s.describe(next), silence))
 			send = s.engine.sendSilence
@@ -180,7 +190,8 @@ func (s *Search) Page(ctx context.Context, offset, size int) (Page, error) {
 	return page, err
 }
 
-// ask makes one call, and returns a function that gives its answer to the engine.
+// ask makes one call, and returns a function that gives its answer to the engine. It may outlive
+// its page, so only that function may touch the engine.
 func (s *Search) ask(ctx context.Context, next request) (send func() error, err error) {
 	switch next := next.(type) {
 	case scanRequest:

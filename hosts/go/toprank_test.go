@@ -154,6 +154,10 @@ func TestMisuseIsAnError(t *testing.T) {
 		t.Error("a source with no functions was allowed")
 	}
 
+	if _, err := New(Query{Check: AnyDiet, Timeout: -1}); err == nil {
+		t.Error("a negative timeout was allowed")
+	}
+
 	search := start(t, Query{Check: AnyDiet})
 	if _, err := search.Page(t.Context(), -1, 1); err == nil {
 		t.Error("a negative offset was allowed")

@@ -1,0 +1,45 @@
+package toprank
+
+import (
+	"context"
+	"errors"
+	"fmt"
+	"runtime/debug"
+	"time"
+)
+
+// within waits for a call until ctx ends or the timeout passes, unless the timeout is 0.
+//
+// The call has a goroutine of its own, so that one that ignores its context can't hold up the page.
+// Nothing else could recover a panic there, so that becomes the call's error.
+func within[T any](ctx context.Context, timeout time.Duration, call func(context.Context) (T, error)) (T, error) {
+	if timeout != 0 {
+		var cancel context.CancelFunc
+		ctx, cancel = context.WithTimeout(ctx, timeout)
+		defer cancel()
+	}
+
+	type outcome struct {
+		value T
+		err   error
+	}
+	done := make(chan outcome, 1)
+	go func() {
+		result := outcome{err: errors.New("the call's goroutine exited")}
+		defer func() {
+			if reason := recover(); reason != nil {
+				result.err = fmt.Errorf("panic: %v\n%s", reason, debug.Stack())
+			}
+			done <- result
+		}()
+		result.value, result.err = call(ctx)
+	}()
+
+	select {
+	case result := <-done:
+		return result.value, result.err
+	case <-ctx.Done():
+		var nothing T
+		return nothing, ctx.Err()
+	}
+}
