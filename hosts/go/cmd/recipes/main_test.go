@@ -1,0 +1,65 @@
+package main
+
+import (
+	"cmp"
+	"slices"
+	"strings"
+	"testing"
+	"time"
+
+	"toprank"
+)
+
+func scoreEverything(s *site, rating, speed, pantry uint32) []toprank.Place {
+	var places []toprank.Place
+	for id, r := range s.recipes {
+		if r.vegetarian {
+			total := int64(rating*r.stars*2 + speed*(100-r.minutes) + pantry*r.onHand)
+			places = append(places, toprank.Place{Recipe: int64(id), MinTotal: total, MaxTotal: total, Certain: true})
+		}
+	}
+	slices.SortStableFunc(places, func(a, b toprank.Place) int { return cmp.Compare(b.MinTotal, a.MinTotal) })
+	return places
+}
+
+func TestAMillionRecipesAreRankedFromAFewOfTheirScores(t *testing.T) {
+	site := newSite(1_000_000)
+	sources := site.sources(0, 0, 0)
+	for _, weights := range [][3]uint32{{3, 2, 1}, {1, 1, 10}, {0, 0, 1}} {
+		for i, weight := range weights {
+			sources[i].Weight = weight
+		}
+		search, err := toprank.New(toprank.Query{Sources: sources, Check: site.isVegetarian, CheckCost: 2})
+		if err != nil {
+			t.Fatal(err)
+		}
+		defer search.Close()
+
+		answer := scoreEverything(site, weights[0], weights[1], weights[2])
+		for offset := 0; offset < 60; offset += 20 {
+			began := time.Now()
+			page, err := search.Page(t.Context(), offset, 20)
+			if err != nil || !page.Complete || !slices.Equal(page.Places, answer[offset:offset+20]) {
+				t.Fatalf("weights %v, offset %d: %+v, %v", weights, offset, page, err)
+			}
+			t.Logf("weights %v, offset %d: %v", weights, offset, time.Since(began))
+		}
+
+		read := site.scans.Swap(0)*batchSize + site.lookups.Swap(0)
+		t.Logf("weights %v: read %d scores", weights, read)
+		if read > 3_000_000/10 {
+			t.Errorf("weights %v: read %d of 3,000,000 scores", weights, read)
+		}
+	}
+}
+
+func TestTheOutputSaysWhatIsAGuess(t *testing.T) {
+	for down, guesses := range map[string]int{"": 0, "pantry": 10} {
+		var out strings.Builder
+		err := run(&out, options{recipes: 1000, pages: 2, size: 5, rating: 3, speed: 2, pantry: 1, down: down})
+		text := out.String()
+		if err != nil || strings.Count(text, "total") != 10 || strings.Count(text, "a guess") != guesses {
+			t.Errorf("with %q down: %v\n%s", down, err, text)
+		}
+	}
+}
