@@ -1,5 +1,7 @@
 // What has been read from one ranking, and the bounds which that puts on each recipe's score there.
 
+import ./catalog { is_in_order, is_ranking, score_in }
+
 pub type RecipeId = Int
 pub type Score = u32
 
@@ -28,6 +30,12 @@ pub type Reading {
 }
 
 pub fn Reading.new(max_score: Score, ties_by_id: Bool) -> Reading {
+  claim every ranking: List<Entry> {
+    if is_ranking(ranking, max_score, ties_by_id) { result.agrees_with(ranking) }
+  }
+
+  claim every recipe: RecipeId { not result.knows(recipe) }
+
   Reading { depth: 0, ceiling: max_score, is_finished: false, known: Map(), ties_by_id }
 }
 
@@ -47,6 +55,17 @@ pub fn Reading.is_past(self, recipe: RecipeId) -> Bool {
 
 // Takes in the ranking's next entry.
 pub fn Reading.add_entry(edit self, entry: Entry) fails Flaw {
+  claim every ranking: List<Entry> {
+    if (old self).agrees_with(ranking) and ranking.get(old @depth) == entry {
+      succeeds and @agrees_with(ranking)
+    }
+  }
+
+  claim if succeeds { @depth == old @depth + 1 }
+  claim every recipe: RecipeId {
+    @knows(recipe) == ((old self).knows(recipe) or (succeeds and recipe == entry.recipe))
+  }
+
   if @known.get(entry.recipe) is some(known) {
     if known.is_listed { fail :repeated }
     if known.score != entry.score { fail :changed }
@@ -63,12 +82,24 @@ pub fn Reading.add_entry(edit self, entry: Entry) fails Flaw {
 
 // Takes in the news that the ranking has no more entries.
 pub fn Reading.finish(edit self) {
+  claim every ranking: List<Entry> {
+    if (old self).agrees_with(ranking) and ranking.size == old @depth { @agrees_with(ranking) }
+  }
+
   @is_finished = true
   @ceiling = 0
 }
 
 // Takes in the answer to a lookup.
 pub fn Reading.add_score(edit self, recipe: RecipeId, score: Score) fails Flaw {
+  claim every ranking: List<Entry> {
+    if (old self).agrees_with(ranking) and score == score_in(ranking, recipe) {
+      succeeds and @agrees_with(ranking)
+    }
+  }
+
+  claim every other: RecipeId { other == recipe or @knows(other) == (old self).knows(other) }
+
   if @known.get(recipe) is some(known) {
     if known.score != score { fail :changed }
     return
@@ -76,4 +107,34 @@ pub fn Reading.add_score(edit self, recipe: RecipeId, score: Score) fails Flaw {
 
   if score > @ceiling { fail :out_of_order }
   @known[recipe] = Known { score, is_listed: false }
+}
+
+// Whether all that has been taken in is true of this ranking.
+pub spec fn Reading.agrees_with(self, ranking: [Entry]) -> Bool {
+  is_in_order(ranking, @ties_by_id)
+    and @depth <= ranking.size
+    and (not @is_finished or @depth == ranking.size)
+    and (every at in 0..@depth { @known.has(ranking[at].recipe) })
+    and (every recipe, known in @known { known.score == score_in(ranking, recipe) })
+    and every at in @depth..ranking.size { @may_come_later(ranking[at]) }
+}
+
+spec fn Reading.may_come_later(self, entry: Entry) -> Bool {
+  entry.score <= @ceiling
+    and not (entry.score == @ceiling and @is_past(entry.recipe))
+    and not (@known.get(entry.recipe) is some(known) and known.is_listed)
+}
+
+pub proof fn bounds_hold(reading: Reading, ranking: [Entry], recipe: RecipeId) {
+  require reading.agrees_with(ranking)
+
+  spec score = score_in(ranking, recipe)
+  claim reading.min_score(recipe) <= score <= reading.max_score(recipe)
+  claim if not reading.knows(recipe) and reading.is_past(recipe) and reading.ceiling > 0 {
+    score < reading.ceiling
+  }
+
+  claim if reading.is_finished and ranking.any(entry => entry.recipe == recipe) {
+    reading.knows(recipe)
+  }
 }
