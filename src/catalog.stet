@@ -1,7 +1,39 @@
 // The whole truth about a site, which a search never sees. The claims are stated against it, and
 // nothing here is compiled.
 
+import ./evidence { Criterion }
 import ./reading { Entry, RecipeId }
+
+pub spec data Catalog {
+  criteria: List<Criterion>,
+  // Each source's ranking, from top to bottom.
+  rankings: List<List<Entry>>,
+  // The recipes that suit the reader's diet.
+  allowed: List<RecipeId>,
+}
+
+pub spec fn Catalog.is_described_by(self, criteria: [Criterion]) -> Bool {
+  @criteria == criteria
+    and @rankings.size == criteria.size
+    and every source, criterion in criteria {
+      is_ranking(@rankings[source], criterion.max_score, criterion.ties_by_id)
+    }
+}
+
+pub spec fn Catalog.lists(self, recipe: RecipeId) -> Bool {
+  any ranking in @rankings { ranking.any(entry => entry.recipe == recipe) }
+}
+
+pub spec fn Catalog.total(self, recipe: RecipeId) -> Int { @subtotal(recipe, @criteria.size) }
+
+// The weighted sum of a recipe's scores in the first `count` rankings.
+pub spec fn Catalog.subtotal(self, recipe: RecipeId, count: Int) -> Int {
+  claim result >= 0
+
+  if not 0 < count <= min(@criteria.size, @rankings.size) { return 0 }
+  last = count - 1
+  @subtotal(recipe, last) + Int(@criteria[last].weight) * score_in(@rankings[last], recipe)
+}
 
 // Scores never rise or pass the maximum, no recipe comes twice, and any promise about ties is kept.
 pub spec fn is_ranking(ranking: [Entry], max_score: Int, ties_by_id: Bool) -> Bool {

@@ -1,6 +1,9 @@
 // All that the sources have said so far, and the bounds which that puts on each recipe's total.
 
-import ./reading { Entry, Flaw, Reading, RecipeId, Score }
+import ./catalog { Catalog, score_in }
+import ./reading { Entry, Flaw, Reading, RecipeId, Score, bounds_hold }
+
+part proofs/evidence
 
 pub type Weight = u32
 
@@ -30,19 +33,49 @@ pub type Evidence {
 } where readings.size == criteria.size
 
 pub fn Evidence.new(criteria: [Criterion]) -> Evidence {
+  claim result.seen.is_empty()
+  claim every catalog: Catalog {
+    if catalog.is_described_by(criteria) { result.agrees_with(catalog) }
+  }
+
   readings = criteria.map(criterion => Reading.new(criterion.max_score, criterion.ties_by_id))
   Evidence { criteria, readings, seen: Map() }
 }
 
 pub fn Evidence.add_entry(edit self, source: Size, entry: Entry) fails Flaw {
+  claim every catalog: Catalog {
+    if (old self).agrees_with(catalog)
+        and catalog.rankings[source].get(old @readings[source].depth) == entry {
+      succeeds and @agrees_with(catalog)
+    }
+  }
+
+  claim if succeeds { @readings[source].depth == old @readings[source].depth + 1 }
+  claim every recipe: RecipeId { @has_passed(recipe) == (old self).has_passed(recipe) }
+
   @readings[source].add_entry(entry)
   if not @seen.has(entry.recipe) { @seen[entry.recipe] = :unchecked }
 }
 
-pub fn Evidence.finish(edit self, source: Size) { @readings[source].finish() }
+pub fn Evidence.finish(edit self, source: Size) {
+  claim every catalog: Catalog {
+    if (old self).agrees_with(catalog)
+        and catalog.rankings[source].size == old @readings[source].depth {
+      @agrees_with(catalog)
+    }
+  }
+
+  @readings[source].finish()
+}
 
 pub fn Evidence.add_score(edit self, source: Size, recipe: RecipeId, score: Score) fails Flaw {
   require @seen.has(recipe)
+
+  claim every catalog: Catalog {
+    if (old self).agrees_with(catalog) and score == score_in(catalog.rankings[source], recipe) {
+      succeeds and @agrees_with(catalog)
+    }
+  }
 
   @readings[source].add_score(recipe, score)
 }
@@ -50,27 +83,68 @@ pub fn Evidence.add_score(edit self, source: Size, recipe: RecipeId, score: Scor
 pub fn Evidence.add_check(edit self, recipe: RecipeId, has_passed: Bool) {
   require @seen.has(recipe)
 
+  claim every catalog: Catalog {
+    if (old self).agrees_with(catalog) and has_passed == catalog.allowed.has(recipe) {
+      @agrees_with(catalog)
+    }
+  }
+
+  claim every other: RecipeId {
+    @has_passed(other) == if other == recipe { has_passed } else { (old self).has_passed(other) }
+  }
+
   @seen[recipe] = if has_passed { :passed } else { :failed }
 }
 
 // The lowest that the recipe's total can be.
 pub fn Evidence.worst_case(self, recipe: RecipeId) -> Standing {
+  claim result.recipe == recipe
+  claim every catalog: Catalog {
+    if @agrees_with(catalog) { result.total <= catalog.total(recipe) }
+  }
+
   var total = 0
-  for source, reading in @readings { total += @points(source, reading.min_score(recipe)) }
+  for source, reading in @readings {
+    invariant every catalog: Catalog {
+      if @agrees_with(catalog) { total <= catalog.subtotal(recipe, source) }
+    }
+
+    total += @points(source, reading.min_score(recipe))
+  }
+
   Standing { recipe, total }
 }
 
 // The highest that the recipe's total can be.
 pub fn Evidence.best_case(self, recipe: RecipeId) -> Standing {
+  claim result.recipe == recipe
+  claim every catalog: Catalog {
+    if @agrees_with(catalog) { result.total >= catalog.total(recipe) }
+  }
+
   var total = 0
-  for source, reading in @readings { total += @points(source, reading.max_score(recipe)) }
+  for source, reading in @readings {
+    invariant every catalog: Catalog {
+      if @agrees_with(catalog) { total >= catalog.subtotal(recipe, source) }
+    }
+
+    total += @points(source, reading.max_score(recipe))
+  }
+
   Standing { recipe, total }
 }
 
 // The highest that an unseen recipe's total can be.
 pub fn Evidence.threshold(self) -> Int {
+  claim result == @total_headroom(@readings.size)
+
   var total = 0
-  for source in 0..@readings.size { total += @headroom(source) }
+  for source in 0..@readings.size {
+    invariant total == @total_headroom(source)
+
+    total += @headroom(source)
+  }
+
   total
 }
 
@@ -84,7 +158,10 @@ fn Evidence.points(self, source: Size, score: Score) -> Int {
 pub fn Evidence.has_seen_all(self) -> Bool { @readings.all(reading => reading.is_finished) }
 
 pub fn Evidence.outranks_unseen(self, standing: Standing) -> Bool {
+  claim if result { @is_safe_from_unseen(standing) }
+
   threshold = @threshold()
+  proof unseen_are_outranked(self, standing)
   if @has_seen_all() or standing.total > threshold { return true }
 
   // An unseen recipe might tie and have a smaller id, unless the rankings are past such ids. One of
@@ -94,9 +171,41 @@ pub fn Evidence.outranks_unseen(self, standing: Standing) -> Bool {
 }
 
 fn Evidence.is_past(self, recipe: RecipeId) -> Bool {
+  claim if result { @has_read_past(recipe) }
+
   for source, reading in @readings {
     if @headroom(source) > 0 and not reading.is_past(recipe) { return false }
   }
 
   true
+}
+
+pub spec fn Evidence.has_passed(self, recipe: RecipeId) -> Bool { @seen.get(recipe) == :passed }
+
+// Whether all that has been taken in is true of this catalog.
+pub spec fn Evidence.agrees_with(self, catalog: Catalog) -> Bool {
+  catalog.criteria == @criteria
+    and catalog.rankings.size == @readings.size
+    and (every source, reading in @readings { reading.agrees_with(catalog.rankings[source]) })
+    and (every reading in @readings {
+      every recipe: RecipeId {
+        if reading.knows(recipe) { @seen.has(recipe) }
+      }
+    })
+    and every recipe, diet in @seen {
+      catalog.lists(recipe)
+        and (diet == :unchecked or (diet == :passed) == catalog.allowed.has(recipe))
+    }
+}
+
+// Whether the standing beats every unseen recipe, in any catalog that the evidence leaves possible.
+pub spec fn Evidence.is_safe_from_unseen(self, standing: Standing) -> Bool {
+  every catalog: Catalog {
+    every other: RecipeId {
+      if @agrees_with(catalog) and catalog.lists(other) and not @seen.has(other) {
+        catalog.total(other) < standing.total
+          or (catalog.total(other) == standing.total and standing.recipe < other)
+      }
+    }
+  }
 }

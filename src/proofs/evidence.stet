@@ -1,0 +1,69 @@
+// Why the threshold bounds the recipes that no ranking has listed yet.
+
+part of evidence
+
+spec fn Evidence.total_headroom(self, count: Int) -> Int {
+  claim result >= 0
+
+  if not 0 < count <= @readings.size { return 0 }
+  last = count - 1
+  @total_headroom(last) + Int(@criteria[last].weight) * Int(@readings[last].ceiling)
+}
+
+spec fn Evidence.has_read_past(self, recipe: RecipeId) -> Bool {
+  every source, reading in @readings {
+    @criteria[source].weight == 0 or reading.ceiling == 0 or reading.is_past(recipe)
+  }
+}
+
+// An unseen recipe can't pass the threshold, and can't even reach it if the rankings are past its
+// id.
+proof fn unseen_subtotal(evidence: Evidence, catalog: Catalog, recipe: RecipeId, count: Int) {
+  require evidence.agrees_with(catalog), not evidence.seen.has(recipe)
+  require 0 <= count <= evidence.readings.size
+
+  spec limit = evidence.total_headroom(count)
+  claim catalog.subtotal(recipe, count) <= limit
+  claim if limit > 0 and evidence.has_read_past(recipe) { catalog.subtotal(recipe, count) < limit }
+
+  if count > 0 {
+    unseen_subtotal(evidence, catalog, recipe, count - 1)
+    bounds_hold(evidence.readings[count - 1], catalog.rankings[count - 1], recipe)
+  }
+}
+
+proof fn finished_means_seen(evidence: Evidence, catalog: Catalog, recipe: RecipeId) {
+  require evidence.agrees_with(catalog), evidence.has_seen_all()
+
+  claim if catalog.lists(recipe) { evidence.seen.has(recipe) }
+
+  prove every source, ranking in catalog.rankings {
+    if ranking.any(entry => entry.recipe == recipe) { evidence.seen.has(recipe) }
+  } by {
+    bounds_hold(evidence.readings[source], ranking, recipe)
+  }
+}
+
+proof fn unseen_are_outranked(evidence: Evidence, standing: Standing) {
+  spec threshold = evidence.total_headroom(evidence.readings.size)
+  spec wins = evidence.has_seen_all()
+    or standing.total > threshold
+    or (standing.total == threshold and threshold > 0 and evidence.has_read_past(standing.recipe))
+
+  claim if wins { evidence.is_safe_from_unseen(standing) }
+
+  prove every catalog: Catalog {
+    every other: RecipeId {
+      if wins
+          and evidence.agrees_with(catalog)
+          and catalog.lists(other)
+          and not evidence.seen.has(other) {
+        catalog.total(other) < standing.total
+          or (catalog.total(other) == standing.total and standing.recipe < other)
+      }
+    }
+  } by {
+    if evidence.has_seen_all() { finished_means_seen(evidence, catalog, other) }
+    unseen_subtotal(evidence, catalog, other, evidence.readings.size)
+  }
+}
