@@ -26,6 +26,25 @@ pub spec fn Catalog.lists(self, recipe: RecipeId) -> Bool {
 
 pub spec fn Catalog.total(self, recipe: RecipeId) -> Int { @subtotal(recipe, @criteria.size) }
 
+pub spec fn Catalog.is_eligible(self, recipe: RecipeId) -> Bool {
+  @lists(recipe) and @allowed.has(recipe)
+}
+
+pub spec fn Catalog.prefers(self, first: RecipeId, second: RecipeId) -> Bool {
+  @total(first) > @total(second) or (@total(first) == @total(second) and first < second)
+}
+
+// Whether this list is what scoring every recipe gives.
+pub spec fn Catalog.has_answer(self, answer: [RecipeId]) -> Bool {
+  (every recipe in answer { @is_eligible(recipe) })
+    and (every recipe: RecipeId {
+      if @is_eligible(recipe) { answer.has(recipe) }
+    })
+    and every later in 0..answer.size {
+      every earlier in 0..later { @prefers(answer[earlier], answer[later]) }
+    }
+}
+
 // The weighted sum of a recipe's scores in the first `count` rankings.
 pub spec fn Catalog.subtotal(self, recipe: RecipeId, count: Int) -> Int {
   claim result >= 0

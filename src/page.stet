@@ -1,8 +1,11 @@
 // Turns the evidence into a page of results. Only this module decides what's shown and what's
 // certain, so a poor choice of questions can waste calls but can't make a page wrong.
 
-import ./evidence { Evidence, Standing, outranks }
+import ./catalog { Catalog }
+import ./evidence { Evidence, Standing, finished_means_seen, outranks }
 import ./reading { RecipeId }
+
+part proofs/page
 
 pub data Place {
   recipe: RecipeId,
@@ -21,20 +24,69 @@ pub data Page {
   is_last: Bool,
 }
 
+// Whether all that the page says is so, where `answer` is the result of scoring every recipe.
+pub spec fn Page.is_true(
+  self,
+  catalog: Catalog,
+  answer: [RecipeId],
+  offset: Int,
+  size: Int,
+) -> Bool {
+  @places.size <= size
+    and (every index, place in @places {
+      catalog.is_eligible(place.recipe)
+        and place.min_total <= catalog.total(place.recipe) <= place.max_total
+        and (not place.is_certain or answer.get(offset + index) == place.recipe)
+    })
+    and (not @is_last or answer.size <= offset + size)
+    and if @is_complete {
+      @places.size == min(size, max(answer.size - offset, 0))
+        and every place in @places { place.is_certain and place.min_total == place.max_total }
+    }
+}
+
 // Returns up to `size` places, starting `offset` places below the best.
 pub fn page_of(evidence: Evidence, offset: Size, size: Size) -> Page {
+  claim every place in result.places { evidence.has_passed(place.recipe) }
+  claim every catalog: Catalog {
+    every answer: List<RecipeId> {
+      if evidence.agrees_with(catalog) and catalog.has_answer(answer) {
+        result.is_true(catalog, answer, offset, size)
+      }
+    }
+  }
+
   passed = passed_in_order(evidence)
   rival = best_unchecked(evidence)
   certain = count_certain(evidence, passed, rival)
+  proof leaders_begin_every_answer(evidence, passed, certain)
 
   var places = List<Place>()
   for position in offset..min(offset + size, passed.size) {
+    invariant places.size == position - offset
+    invariant every index, place in places {
+      place.recipe == passed[offset + index].recipe
+        and place.is_certain == (offset + index < certain)
+        and evidence.has_passed(place.recipe)
+        and has_true_bounds(evidence, place)
+    }
+
     Standing { recipe, total } = passed[position]
     min_total = evidence.worst_case(recipe).total
     places.push(Place { recipe, min_total, max_total: total, is_certain: position < certain })
   }
 
   is_all_ranked = certain == passed.size and rival is none and evidence.has_seen_all()
+  prove every catalog: Catalog {
+    every answer: List<RecipeId> {
+      if is_all_ranked and evidence.agrees_with(catalog) and catalog.has_answer(answer) {
+        answer.size == passed.size
+      }
+    }
+  } by {
+    nothing_follows(evidence, catalog, answer, passed)
+  }
+
   is_last = is_all_ranked and passed.size <= offset + size
   is_exact = places.all(place => place.is_certain and place.min_total == place.max_total)
   Page { places, is_complete: is_exact and (places.size == size or is_last), is_last }
@@ -42,8 +94,18 @@ pub fn page_of(evidence: Evidence, offset: Size, size: Size) -> Page {
 
 // The best case of each recipe that has passed its dietary check, from the highest down.
 fn passed_in_order(evidence: Evidence) -> List<Standing> {
+  claim holds_the_passed(evidence, result) and is_descending(result)
+
   var passed = List<Standing>()
   for recipe, diet in evidence.seen {
+    invariant every standing in passed {
+      evidence.has_passed(standing.recipe) and is_upper_bound(evidence, standing)
+    }
+
+    invariant every other, _ in evidence.seen {
+      _rest.has(other) or not evidence.has_passed(other) or passed.any(each => each.recipe == other)
+    }
+
     if diet == :passed { passed.push(evidence.best_case(recipe)) }
   }
 
@@ -53,8 +115,14 @@ fn passed_in_order(evidence: Evidence) -> List<Standing> {
 
 // An unchecked recipe is never shown, but it might pass, so it competes for every position.
 fn best_unchecked(evidence: Evidence) -> Standing? {
+  claim covers_the_unchecked(evidence, result)
+
   var best: Standing? = none
   for recipe, diet in evidence.seen {
+    invariant every other, status in evidence.seen {
+      _rest.has(other) or status != :unchecked or covers(evidence, best, other)
+    }
+
     if diet != :unchecked { continue }
     standing = evidence.best_case(recipe)
     if best is some(other) and outranks(other, standing) { continue }
@@ -66,11 +134,19 @@ fn best_unchecked(evidence: Evidence) -> Standing? {
 
 // Counts the leading recipes whose worst case beats the best case of all that could follow them.
 fn count_certain(evidence: Evidence, passed: [Standing], rival: Standing?) -> Size {
+  proved require holds_the_passed(evidence, passed) and is_descending(passed)
+  proved require covers_the_unchecked(evidence, rival)
+
+  claim result <= passed.size and every position in 0..result { leads(evidence, passed, position) }
+
   for position, standing in passed {
+    invariant every earlier in 0..position { leads(evidence, passed, earlier) }
+
     worst = evidence.worst_case(standing.recipe)
     if not evidence.outranks_unseen(worst) { return position }
     if rival is some(unchecked) and not outranks(worst, unchecked) { return position }
     if passed.get(position + 1) is some(next) and not outranks(worst, next) { return position }
+    proof bounds_show_leader(evidence, passed, rival, position, worst)
   }
 
   passed.size

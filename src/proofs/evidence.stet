@@ -32,7 +32,7 @@ proof fn unseen_subtotal(evidence: Evidence, catalog: Catalog, recipe: RecipeId,
   }
 }
 
-proof fn finished_means_seen(evidence: Evidence, catalog: Catalog, recipe: RecipeId) {
+pub proof fn finished_means_seen(evidence: Evidence, catalog: Catalog, recipe: RecipeId) {
   require evidence.agrees_with(catalog), evidence.has_seen_all()
 
   claim if catalog.lists(recipe) { evidence.seen.has(recipe) }

@@ -1,0 +1,151 @@
+// Why the positions that are marked certain are those of the full answer.
+
+part of page
+
+spec fn is_upper_bound(evidence: Evidence, standing: Standing) -> Bool {
+  every catalog: Catalog {
+    if evidence.agrees_with(catalog) { catalog.total(standing.recipe) <= standing.total }
+  }
+}
+
+spec fn has_true_bounds(evidence: Evidence, place: Place) -> Bool {
+  every catalog: Catalog {
+    if evidence.agrees_with(catalog) {
+      place.min_total <= catalog.total(place.recipe) <= place.max_total
+    }
+  }
+}
+
+spec fn holds_the_passed(evidence: Evidence, passed: [Standing]) -> Bool {
+  (every standing in passed {
+    evidence.has_passed(standing.recipe) and is_upper_bound(evidence, standing)
+  })
+    and every recipe, diet in evidence.seen {
+      diet != :passed or passed.any(standing => standing.recipe == recipe)
+    }
+}
+
+spec fn is_descending(standings: [Standing]) -> Bool {
+  every later in 0..standings.size {
+    every earlier in 0..later { not outranks(standings[later], standings[earlier]) }
+  }
+}
+
+// Whether the recipe can rank no higher than this bound.
+spec fn covers(evidence: Evidence, bound: Standing?, recipe: RecipeId) -> Bool {
+  bound is some(standing) and every catalog: Catalog {
+    if evidence.agrees_with(catalog) {
+      catalog.total(recipe) < standing.total
+        or (catalog.total(recipe) == standing.total and standing.recipe <= recipe)
+    }
+  }
+}
+
+spec fn covers_the_unchecked(evidence: Evidence, rival: Standing?) -> Bool {
+  every recipe, diet in evidence.seen { diet != :unchecked or covers(evidence, rival, recipe) }
+}
+
+// Whether the recipe at this position beats all that follow it, and all eligible ones that are
+// missing from the list.
+spec fn leads_in(catalog: Catalog, passed: [Standing], position: Int) -> Bool {
+  0 <= position < passed.size
+    and (every later in position + 1..passed.size {
+      catalog.prefers(passed[position].recipe, passed[later].recipe)
+    })
+    and every other: RecipeId {
+      not catalog.is_eligible(other)
+        or passed.any(standing => standing.recipe == other)
+        or catalog.prefers(passed[position].recipe, other)
+    }
+}
+
+spec fn leads(evidence: Evidence, passed: [Standing], position: Int) -> Bool {
+  every catalog: Catalog {
+    if evidence.agrees_with(catalog) { leads_in(catalog, passed, position) }
+  }
+}
+
+proof fn bounds_show_leader(
+  evidence: Evidence,
+  passed: [Standing],
+  rival: Standing?,
+  position: Int,
+  worst: Standing,
+) {
+  require holds_the_passed(evidence, passed), is_descending(passed)
+  require covers_the_unchecked(evidence, rival)
+  require 0 <= position < passed.size, worst.recipe == passed[position].recipe
+  require every catalog: Catalog {
+    if evidence.agrees_with(catalog) { worst.total <= catalog.total(worst.recipe) }
+  }
+
+  require evidence.is_safe_from_unseen(worst)
+  require if rival is some(unchecked) { outranks(worst, unchecked) }
+  require if position + 1 < passed.size { outranks(worst, passed[position + 1]) }
+
+  claim leads(evidence, passed, position)
+}
+
+proof fn leaders_begin_answer(
+  catalog: Catalog,
+  answer: [RecipeId],
+  passed: [Standing],
+  count: Int,
+) {
+  require catalog.has_answer(answer), 0 <= count <= passed.size
+  require every standing in passed { catalog.is_eligible(standing.recipe) }
+  require every position in 0..count { leads_in(catalog, passed, position) }
+
+  claim count <= answer.size and every at in 0..count { answer[at] == passed[at].recipe }
+
+  if count > 0 {
+    spec last = count - 1
+    spec leader = passed[last].recipe
+    leaders_begin_answer(catalog, answer, passed, last)
+    prove answer.has(leader)
+    prove every at in 0..last { answer[at] != leader } by { prove leads_in(catalog, passed, at) }
+    prove last < answer.size
+    prove leads_in(catalog, passed, last)
+    prove catalog.is_eligible(answer[last])
+    prove every at in 0..last { passed[at].recipe != answer[last] }
+    prove answer[last] == leader or catalog.prefers(leader, answer[last])
+    prove answer[last] == leader
+  }
+}
+
+proof fn leaders_begin_every_answer(evidence: Evidence, passed: [Standing], count: Int) {
+  require holds_the_passed(evidence, passed), 0 <= count <= passed.size
+  require every position in 0..count { leads(evidence, passed, position) }
+
+  claim every catalog: Catalog {
+    every answer: List<RecipeId> {
+      if evidence.agrees_with(catalog) and catalog.has_answer(answer) {
+        count <= answer.size and every at in 0..count { answer[at] == passed[at].recipe }
+      }
+    }
+  } by {
+    leaders_begin_answer(catalog, answer, passed, count)
+  }
+}
+
+// If nothing is unchecked or unseen, then the answer has no recipes but those that passed.
+proof fn nothing_follows(
+  evidence: Evidence,
+  catalog: Catalog,
+  answer: [RecipeId],
+  passed: [Standing],
+) {
+  require evidence.agrees_with(catalog), catalog.has_answer(answer)
+  require holds_the_passed(evidence, passed), covers_the_unchecked(evidence, none)
+  require evidence.has_seen_all()
+  require passed.size <= answer.size, every at in 0..passed.size { answer[at] == passed[at].recipe }
+
+  claim answer.size == passed.size
+
+  if answer.size > passed.size {
+    spec extra = answer[passed.size]
+    prove catalog.is_eligible(extra)
+    finished_means_seen(evidence, catalog, extra)
+    prove passed.any(standing => standing.recipe == extra)
+  }
+}
