@@ -5,10 +5,11 @@
 // `reply` until there are no more, and then reads the `page`.
 
 import ./src/budget { Budget, Cost, Prices }
+import ./src/catalog { Catalog, is_part_of }
 import ./src/evidence { Criterion, Evidence }
 import ./src/outages { Outages, Patience }
 import ./src/page { Page, page_of }
-import ./src/planner { Planner }
+import ./src/planner { Planner, resumes_in_place }
 import ./src/protocol { Batch, Lookup, Reply, Request }
 import ./src/reading { Flaw, RecipeId, Score }
 
@@ -36,8 +37,29 @@ pub type Search {
   contradiction: Contradiction? = none,
 }
 
+// Whether all that the search has been told is true of this catalog. It holds for a new search, and
+// after any truthful reply, so it holds whenever a page is read.
+pub spec fn Search.agrees_with(self, catalog: Catalog) -> Bool {
+  @evidence.agrees_with(catalog)
+    and @contradiction is none
+    and if @pending is some(request) { resumes_in_place(@evidence, request) }
+}
+
+// Whether the recipe's dietary check has been answered with a pass.
+pub spec fn Search.has_passed(self, recipe: RecipeId) -> Bool { @evidence.has_passed(recipe) }
+
 export fn Search.new(sources: [Source], check_cost: Cost, patience: Patience) -> Search
     fails Problem {
+  claim if succeeds {
+    every recipe: RecipeId { not result.has_passed(recipe) }
+  }
+
+  claim every catalog: Catalog {
+    if succeeds and catalog.is_described_by(sources.map(source => source.criterion)) {
+      result.agrees_with(catalog)
+    }
+  }
+
   criteria = sources.map(source => source.criterion)
   var highest: i128 = 0
   for criterion in criteria {
@@ -53,6 +75,13 @@ export fn Search.new(sources: [Source], check_cost: Cost, patience: Patience) ->
 // Starts work on the `size` positions that follow the best `offset`. All that was read for other
 // pages is kept, and whatever went unanswered may be asked again.
 export fn Search.start_page(edit self, offset: Int, size: Int) fails Problem {
+  claim succeeds == (0 <= offset <= 1 << 56 and 0 <= size <= 1 << 56)
+  claim if succeeds { @offset == offset and @size == size }
+  claim identical(@evidence, old @evidence)
+  claim every catalog: Catalog {
+    if (old self).agrees_with(catalog) { @agrees_with(catalog) }
+  }
+
   (some(first), some(count)) = (Size.of(offset), Size.of(size)) else fail :bad_range
   @offset = first
   @size = count
@@ -62,6 +91,12 @@ export fn Search.start_page(edit self, offset: Int, size: Int) fails Problem {
 
 // Returns the request to answer next, or none if the page is as good as it can get.
 export fn Search.next_request(edit self) -> Request? fails Problem {
+  claim if succeeds { result == @pending }
+  claim identical(@evidence, old @evidence) and @offset == old @offset and @size == old @size
+  claim every catalog: Catalog {
+    if (old self).agrees_with(catalog) { succeeds and @agrees_with(catalog) }
+  }
+
   @check_consistent()
   if @pending is none { @pending = @planner.next_request(@evidence) }
   @pending
@@ -69,6 +104,22 @@ export fn Search.next_request(edit self) -> Request? fails Problem {
 
 // Answers the request that `next_request` returned.
 export fn Search.reply(edit self, reply: Reply) fails Problem {
+  claim @offset == old @offset and @size == old @size
+  claim every catalog: Catalog {
+    if (old self).agrees_with(catalog)
+        and old @pending is some(request)
+        and catalog.may_reply(request, reply) {
+      succeeds and @agrees_with(catalog)
+    }
+  }
+
+  // Nothing but a yes to its own check lets a recipe be shown, whatever else the sources say.
+  claim every recipe: RecipeId {
+    if @has_passed(recipe) and not (old self).has_passed(recipe) {
+      old @pending == :check(recipe) and reply == :verdict(true)
+    }
+  }
+
   request = @pending else fail :unexpected_reply
   match (request, reply) {
     (_, :silence) => @planner.note_silence(request)
@@ -88,6 +139,18 @@ export fn Search.reply(edit self, reply: Reply) fails Problem {
 
 // Returns the page as far as it's known. It may be called early, as when time has run out.
 export fn Search.page(self) -> Page fails Problem {
+  claim if succeeds {
+    every place in result.places { @has_passed(place.recipe) }
+  }
+
+  claim every catalog: Catalog {
+    every answer: List<RecipeId> {
+      if @agrees_with(catalog) and catalog.has_answer(answer) {
+        succeeds and result.is_true(catalog, answer, @offset, @size)
+      }
+    }
+  }
+
   @check_consistent()
   page_of(@evidence, @offset, @size)
 }
@@ -97,7 +160,23 @@ fn Search.check_consistent(self) fails Problem {
 }
 
 fn Search.add_batch(edit self, source: Size, batch: Batch) {
-  for entry in batch.entries {
+  claim every recipe: RecipeId { @has_passed(recipe) == (old self).has_passed(recipe) }
+  claim every catalog: Catalog {
+    if (old self).expects(catalog, source, batch) {
+      @evidence.agrees_with(catalog) and @contradiction is none
+    }
+  }
+
+  for at, entry in batch.entries {
+    invariant every recipe: RecipeId { @has_passed(recipe) == (old self).has_passed(recipe) }
+    invariant every catalog: Catalog {
+      if (old self).expects(catalog, source, batch) {
+        @evidence.agrees_with(catalog)
+          and @contradiction is none
+          and @evidence.readings[source].depth == old @evidence.readings[source].depth + at
+      }
+    }
+
     is_news = not @evidence.readings[source].knows(entry.recipe)
     @evidence.add_entry(source, entry) catch flaw {
       @contradiction = Contradiction { source, recipe: entry.recipe, flaw }
@@ -109,6 +188,13 @@ fn Search.add_batch(edit self, source: Size, batch: Batch) {
 
   if batch.is_last { @evidence.finish(source) }
   @planner.note_scan(@evidence, source)
+}
+
+// Whether the batch is what comes next in this catalog's ranking.
+spec fn Search.expects(self, catalog: Catalog, source: Size, batch: Batch) -> Bool {
+  @agrees_with(catalog)
+    and source < @evidence.readings.size
+    and is_part_of(batch, catalog.rankings[source], @evidence.readings[source].depth)
 }
 
 fn Search.add_score(edit self, lookup: Lookup, score: Score) {

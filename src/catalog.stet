@@ -2,6 +2,7 @@
 // nothing here is compiled.
 
 import ./evidence { Criterion }
+import ./protocol { Batch, Reply, Request }
 import ./reading { Entry, RecipeId }
 
 pub spec data Catalog {
@@ -43,6 +44,24 @@ pub spec fn Catalog.has_answer(self, answer: [RecipeId]) -> Bool {
     and every later in 0..answer.size {
       every earlier in 0..later { @prefers(answer[earlier], answer[later]) }
     }
+}
+
+// Whether the site could give this reply. It may stay silent, and its batches may be of any size.
+pub spec fn Catalog.may_reply(self, request: Request, reply: Reply) -> Bool {
+  match (request, reply) {
+    (_, :silence) => true
+    (:scan(scan), :batch(batch)) =>
+      @rankings.get(scan.source) is some(ranking) and is_part_of(batch, ranking, scan.offset)
+    (:look_up(lookup), :score(score)) =>
+      @rankings.get(lookup.source) is some(ranking) and score == score_in(ranking, lookup.recipe)
+    (:check(recipe), :verdict(has_passed)) => has_passed == @allowed.has(recipe)
+    else => false
+  }
+}
+
+pub spec fn is_part_of(batch: Batch, ranking: [Entry], offset: Int) -> Bool {
+  (every at, entry in batch.entries { ranking.get(offset + at) == entry })
+    and (not batch.is_last or ranking.size == offset + batch.entries.size)
 }
 
 // The weighted sum of a recipe's scores in the first `count` rankings.

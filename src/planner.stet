@@ -62,6 +62,8 @@ pub fn Planner.note_silence(edit self, request: Request) { @outages.note_silence
 
 // Returns none when there's nothing more to ask for this page.
 pub fn Planner.next_request(edit self, evidence: Evidence) -> Request? {
+  claim if result is some(request) { resumes_in_place(evidence, request) }
+
   while @needs_more() {
     leader = @queue.leader(evidence) else return @ask_about_unseen(evidence)
     if not evidence.outranks_unseen(leader) and @ask_about_unseen(evidence) is some(request) {
@@ -127,6 +129,11 @@ fn Planner.ask_about(self, evidence: Evidence, recipe: RecipeId) -> Request? {
 // Whether this source's score for the recipe is unknown, and could change its total.
 fn is_gap(evidence: Evidence, source: Size, recipe: RecipeId) -> Bool {
   evidence.headroom(source) > 0 and not evidence.readings[source].knows(recipe)
+}
+
+// A scan has to start just where its ranking was left.
+pub spec fn resumes_in_place(evidence: Evidence, request: Request) -> Bool {
+  if request is :scan(Scan { source, offset }) { evidence.readings.get(source)?.depth == offset }
 }
 
 fn scan(evidence: Evidence, source: Size) -> Request {

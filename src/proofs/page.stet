@@ -124,7 +124,9 @@ proof fn leaders_begin_every_answer(evidence: Evidence, passed: [Standing], coun
       }
     }
   } by {
-    leaders_begin_answer(catalog, answer, passed, count)
+    if evidence.agrees_with(catalog) and catalog.has_answer(answer) {
+      leaders_begin_answer(catalog, answer, passed, count)
+    }
   }
 }
 
