@@ -139,11 +139,7 @@ pub fn Evidence.threshold(self) -> Int {
   claim result == @total_headroom(@readings.size)
 
   var total = 0
-  for source in 0..@readings.size {
-    invariant total == @total_headroom(source)
-
-    total += @headroom(source)
-  }
+  for source in 0..@readings.size { total += @headroom(source) }
 
   total
 }

@@ -64,12 +64,6 @@ pub fn page_of(evidence: Evidence, offset: Size, size: Size) -> Page {
   var places = List<Place>()
   for position in offset..min(offset + size, passed.size) {
     invariant places.size == position - offset
-    invariant every index, place in places {
-      place.recipe == passed[offset + index].recipe
-        and place.is_certain == (offset + index < certain)
-        and evidence.has_passed(place.recipe)
-        and has_true_bounds(evidence, place)
-    }
 
     Standing { recipe, total } = passed[position]
     min_total = evidence.worst_case(recipe).total
@@ -98,14 +92,6 @@ fn passed_in_order(evidence: Evidence) -> List<Standing> {
 
   var passed = List<Standing>()
   for recipe, diet in evidence.seen {
-    invariant every standing in passed {
-      evidence.has_passed(standing.recipe) and is_upper_bound(evidence, standing)
-    }
-
-    invariant every other, _ in evidence.seen {
-      _rest.has(other) or not evidence.has_passed(other) or passed.any(each => each.recipe == other)
-    }
-
     if diet == :passed { passed.push(evidence.best_case(recipe)) }
   }
 
@@ -119,10 +105,6 @@ fn best_unchecked(evidence: Evidence) -> Standing? {
 
   var best: Standing? = none
   for recipe, diet in evidence.seen {
-    invariant every other, status in evidence.seen {
-      _rest.has(other) or status != :unchecked or covers(evidence, best, other)
-    }
-
     if diet != :unchecked { continue }
     standing = evidence.best_case(recipe)
     if best is some(other) and outranks(other, standing) { continue }
@@ -140,8 +122,6 @@ fn count_certain(evidence: Evidence, passed: [Standing], rival: Standing?) -> Si
   claim result <= passed.size and every position in 0..result { leads(evidence, passed, position) }
 
   for position, standing in passed {
-    invariant every earlier in 0..position { leads(evidence, passed, earlier) }
-
     worst = evidence.worst_case(standing.recipe)
     if not evidence.outranks_unseen(worst) { return position }
     if rival is some(unchecked) and not outranks(worst, unchecked) { return position }

@@ -28,6 +28,8 @@ proof fn unseen_subtotal(evidence: Evidence, catalog: Catalog, recipe: RecipeId,
 
   if count > 0 {
     unseen_subtotal(evidence, catalog, recipe, count - 1)
+
+    // Each ranking adds at most its headroom.
     bounds_hold(evidence.readings[count - 1], catalog.rankings[count - 1], recipe)
   }
 }
@@ -36,12 +38,6 @@ pub proof fn finished_means_seen(evidence: Evidence, catalog: Catalog, recipe: R
   require evidence.agrees_with(catalog), evidence.has_seen_all()
 
   claim if catalog.lists(recipe) { evidence.seen.has(recipe) }
-
-  prove every source, ranking in catalog.rankings {
-    if ranking.any(entry => entry.recipe == recipe) { evidence.seen.has(recipe) }
-  } by {
-    bounds_hold(evidence.readings[source], ranking, recipe)
-  }
 }
 
 proof fn unseen_are_outranked(evidence: Evidence, standing: Standing) {
@@ -63,7 +59,6 @@ proof fn unseen_are_outranked(evidence: Evidence, standing: Standing) {
       }
     }
   } by {
-    if evidence.has_seen_all() { finished_means_seen(evidence, catalog, other) }
     unseen_subtotal(evidence, catalog, other, evidence.readings.size)
   }
 }

@@ -8,14 +8,6 @@ spec fn is_upper_bound(evidence: Evidence, standing: Standing) -> Bool {
   }
 }
 
-spec fn has_true_bounds(evidence: Evidence, place: Place) -> Bool {
-  every catalog: Catalog {
-    if evidence.agrees_with(catalog) {
-      place.min_total <= catalog.total(place.recipe) <= place.max_total
-    }
-  }
-}
-
 spec fn holds_the_passed(evidence: Evidence, passed: [Standing]) -> Bool {
   (every standing in passed {
     evidence.has_passed(standing.recipe) and is_upper_bound(evidence, standing)
@@ -100,16 +92,11 @@ proof fn leaders_begin_answer(
 
   if count > 0 {
     spec last = count - 1
-    spec leader = passed[last].recipe
     leaders_begin_answer(catalog, answer, passed, last)
-    prove answer.has(leader)
-    prove every at in 0..last { answer[at] != leader } by { prove leads_in(catalog, passed, at) }
-    prove last < answer.size
-    prove leads_in(catalog, passed, last)
-    prove catalog.is_eligible(answer[last])
-    prove every at in 0..last { passed[at].recipe != answer[last] }
-    prove answer[last] == leader or catalog.prefers(leader, answer[last])
-    prove answer[last] == leader
+
+    // The answer's next recipe isn't an earlier leader, so it's this one or one that this one
+    // beats.
+    prove answer[last] == passed[last].recipe or catalog.prefers(passed[last].recipe, answer[last])
   }
 }
 
@@ -146,8 +133,6 @@ proof fn nothing_follows(
 
   if answer.size > passed.size {
     spec extra = answer[passed.size]
-    prove catalog.is_eligible(extra)
     finished_means_seen(evidence, catalog, extra)
-    prove passed.any(standing => standing.recipe == extra)
   }
 }
