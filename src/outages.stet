@@ -1,4 +1,4 @@
-// Remembers what has gone unanswered during one page, so that the search works around it.
+// Remembers what has gone unanswered lately, so that the search works around it.
 
 import ./protocol { Request }
 import ./reading { RecipeId }
@@ -12,12 +12,18 @@ pub type Outages {
   scans: Set<Size> = Set(),
   lookups: Set<Size> = Set(),
   checks: Set<RecipeId> = Set(),
-  checks_missed_in_a_row: Int = 0,
+  // Checks that an earlier page missed too are counted apart. They're retried one after another, so
+  // a few recipes that never get an answer would otherwise look like a dead checker on every page.
+  earlier_checks: Set<RecipeId> = Set(),
+  first_misses_in_a_row: Int = 0,
+  repeat_misses_in_a_row: Int = 0,
 }
 
 pub fn Outages.new(patience: Patience) -> Outages { Outages { patience } }
 
-pub fn Outages.clear(edit self) { self = Outages.new(@patience) }
+pub fn Outages.start_page(edit self) {
+  self = Outages { patience: @patience, earlier_checks: @earlier_checks.union(@checks) }
+}
 
 pub fn Outages.note_silence(edit self, request: Request) {
   match request {
@@ -25,19 +31,27 @@ pub fn Outages.note_silence(edit self, request: Request) {
     :look_up(lookup) => @lookups.add(lookup.source)
     :check(recipe) => {
       @checks.add(recipe)
-      @checks_missed_in_a_row += 1
+      if @earlier_checks.has(recipe) {
+        @repeat_misses_in_a_row += 1
+      } else {
+        @first_misses_in_a_row += 1
+      }
     }
   }
 }
 
-pub fn Outages.note_verdict(edit self) { @checks_missed_in_a_row = 0 }
+pub fn Outages.note_verdict(edit self) {
+  @first_misses_in_a_row = 0
+  @repeat_misses_in_a_row = 0
+}
 
 pub fn Outages.can_scan(self, source: Size) -> Bool { not @scans.has(source) }
 
 pub fn Outages.can_look_up(self, source: Size) -> Bool { not @lookups.has(source) }
 
 pub fn Outages.can_check(self, recipe: RecipeId) -> Bool {
-  not @is_checker_down() and not @checks.has(recipe)
+  if @is_checker_down() or @checks.has(recipe) { return false }
+  not @earlier_checks.has(recipe) or @repeat_misses_in_a_row < @patience
 }
 
-pub fn Outages.is_checker_down(self) -> Bool { @checks_missed_in_a_row >= @patience }
+pub fn Outages.is_checker_down(self) -> Bool { @first_misses_in_a_row >= @patience }

@@ -32,7 +32,7 @@ pub fn Planner.new(take budget: Budget, take outages: Outages) -> Planner {
 // Each page gives the silent sources another chance, so what was in doubt is taken up again.
 pub fn Planner.start_page(edit self, evidence: Evidence, wanted: Int) {
   @wanted = wanted
-  @outages.clear()
+  @outages.start_page()
   for recipe in @in_doubt { @queue.restore(evidence, recipe) }
   @in_doubt.clear()
   @guesses = 0

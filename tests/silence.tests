@@ -128,6 +128,31 @@ test "a dead checker isn't asked about every recipe" {
   expect site.asked.count(request => request is :check(_)) == 3 and site.asked.size < 10
 }
 
+test "recipes whose checks never answer don't stop the paging" {
+  pairs = List.filled_by(20, id => (id, u32(100 - id)))
+  var site = Site {
+    rankings: [ranking(1, pairs)],
+    faults: [:no_check(1), :no_check(3), :no_check(5), :no_check(7)],
+  }
+
+  var search = site.search()
+  expect site.serve_page(edit search, 0, 5).places.map(place => place.recipe) == [0, 2, 4, 6, 8]
+  expect site.serve_page(edit search, 5, 3).places.map(place => place.recipe) == [9, 10, 11]
+}
+
+test "retrying a dead checker doesn't get dearer each time" {
+  pairs = List.filled_by(100, id => (id, u32(100 - id)))
+  var site = Site { rankings: [ranking(1, pairs)], faults: [:no_checks] }, search = site.search()
+  for _ in 0..10 {
+    site.asked.clear()
+    expect site.serve_page(edit search, 0, 10).places.is_empty()
+    expect site.asked.count(request => request is :check(_)) <= 6
+  }
+
+  site.faults = []
+  expect site.serve_page(edit search, 0, 10).is_complete
+}
+
 test "an empty batch that isn't the last counts as silence" {
   var search = Site { rankings: [ranking(1, [(1, 90)])] }.search()
   search.start_page(0, 1)

@@ -54,7 +54,7 @@ type Query struct {
 	CheckCost uint32
 
 	// Patience is how many checks in a row may go unanswered before a page stops asking.
-	// Zero means 3.
+	// Retries of checks that an earlier page missed are counted apart. Zero means 3.
 	Patience uint32
 
 	// Timeout is how long each call may take before it counts as unanswered. Zero means no limit.
