@@ -3,9 +3,12 @@ package toprank
 // This file holds all of the cgo. It converts values and decides nothing.
 
 /*
+#cgo CFLAGS: -I${SRCDIR}/lib
 #cgo LDFLAGS: ${SRCDIR}/lib/libtoprank.a
 #include <stdlib.h>
-#include "lib/toprank.h"
+
+// With quotes, cgo would look in the temporary folder first, and might find another build's header.
+#include <toprank.h>
 
 // The library keeps pointers to its heap, and Go doesn't know how C aligns a union. So a search
 // and the results of its calls all stay in C's memory.
