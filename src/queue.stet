@@ -3,6 +3,7 @@
 // One scan lowers the best case of every recipe that lacks that ranking's score, so a single heap
 // would need constant repair. But recipes that lack the same scores all fall by the same amount. So
 // each such group has a heap of its own, ordered by worst case, and a scan never reorders it.
+// Many rankings make many groups, so those are in a heap too, which is only repaired at its top.
 
 import ./evidence { Evidence, Standing, outranks }
 import ./reading { RecipeId }
@@ -10,19 +11,31 @@ import ./reading { RecipeId }
 // Whether each ranking's score is known.
 type Pattern = List<Bool>
 
-pub type Queue {
+type Group {
   // A recipe that joins a new group stays in its old one too, until it reaches the top there.
-  groups: Map<Pattern, Heap<Standing>>,
-  removed: Set<RecipeId>,
+  members: Heap<Standing> = Heap(),
+  // No member's best case is above this. It may be out of date, and so too high.
+  bound: Standing? = none,
 }
 
-pub fn Queue.new() -> Queue { Queue { groups: Map(), removed: Set() } }
+// A group's bound. It lapses when the group gets a different one.
+data Bid { bound: Standing, group: Size }
+
+pub type Queue { groups: Map<Pattern, Group>, bids: Heap<Bid>, removed: Set<RecipeId> }
+
+pub fn Queue.new() -> Queue { Queue { groups: Map(), bids: Heap(), removed: Set() } }
 
 // Call this each time that the evidence gains one of the recipe's scores.
 pub fn Queue.update(edit self, evidence: Evidence, recipe: RecipeId) {
   if @removed.has(recipe) { return }
   pattern = evidence.readings.map(reading => reading.knows(recipe))
-  @groups.get_or_insert(pattern, Heap()).push(evidence.worst_case(recipe), outranks)
+  index = @groups.position_or_insert(pattern, Group {})
+  edit group = @groups.value_at(index)
+  group.members.push(evidence.worst_case(recipe), outranks)
+
+  best = evidence.best_case(recipe)
+  if group.bound is some(bound) and not outranks(best, bound) { return }
+  @set_bound(index, best)
 }
 
 pub fn Queue.remove(edit self, recipe: RecipeId) { @removed.add(recipe) }
@@ -34,26 +47,31 @@ pub fn Queue.restore(edit self, evidence: Evidence, recipe: RecipeId) {
 
 // Returns the highest best case of any recipe in the queue.
 pub fn Queue.leader(edit self, evidence: Evidence) -> Standing? {
-  var leader: Standing? = none
-  for index in reverse 0..@groups.size {
-    recipe = @top_of_group(index, evidence) else {
-      _ = @groups.swap_remove(copy @groups.key_at(index))
+  loop {
+    Bid { bound, group } = try @bids.peek()
+    if @groups.value_at(group).bound != bound {
+      @bids.pop(outbids)
       continue
     }
 
-    standing = evidence.best_case(recipe)
-    if leader is some(other) and outranks(other, standing) { continue }
-    leader = standing
+    best = @top_of_group(group, evidence).map(recipe => evidence.best_case(recipe))
+    if best == bound { return bound }
+    @set_bound(group, best)
   }
-
-  leader
 }
+
+fn Queue.set_bound(edit self, group: Size, bound: Standing?) {
+  @groups.value_at(group).bound = bound
+  if bound is some(standing) { @bids.push(Bid { bound: standing, group }, outbids) }
+}
+
+fn outbids(a: Bid, b: Bid) -> Bool { outranks(a.bound, b.bound) }
 
 fn Queue.top_of_group(edit self, index: Size, evidence: Evidence) -> RecipeId? {
   loop {
-    recipe = (try @groups.value_at(index).peek()).recipe
+    recipe = (try @groups.value_at(index).members.peek()).recipe
     if not @removed.has(recipe) and fits(@groups.key_at(index), evidence, recipe) { return recipe }
-    @groups.value_at(index).pop(outranks)
+    @groups.value_at(index).members.pop(outranks)
   }
 }
 

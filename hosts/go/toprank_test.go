@@ -38,7 +38,11 @@ func randomQuery(seed uint64, recipes int) (Query, []Place) {
 	}
 
 	totals := map[int64]int64{}
-	for range 1 + rng.IntN(5) {
+	sources := 1 + rng.IntN(5)
+	if seed%10 == 9 {
+		sources = 16
+	}
+	for range sources {
 		weight, levels, byID := rng.Uint32N(4), 1+rng.Uint32N(12), rng.IntN(2) == 0
 		var entries []Entry
 		for _, id := range rng.Perm(recipes)[rng.IntN(recipes/4):] {
