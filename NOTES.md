@@ -6,6 +6,9 @@
   recipe that at least one ranking lists, even a ranking whose weight is zero.
 - **Is an answer complete if a dietary check went unanswered?** Not if that recipe might belong on
   the page or before it. It's hidden, and the positions that it might have shifted aren't certain.
+- **What does the next page hold after one with guesses?** A page is a range of positions. So if a
+  source recovers between two pages, a recipe that was a guess may come again, or another may move
+  up to the page that was already shown. Certain positions never change.
 
 ## Rules that must always hold
 1. A complete page is just what I'd get by scoring every recipe: the same recipes, totals and order,
@@ -15,3 +18,17 @@
 4. While the sources answer, every page is complete, and paging neither skips nor repeats a recipe.
 5. No source is asked for something that it has already told this search, and reading stops once the
    page is settled.
+
+## Other rules
+- Weights, scores and prices are whole numbers of 32 bits, and none is negative. A query is refused
+  if its highest possible total doesn't fit in an int64.
+- A position is only marked certain if all those before it are.
+- Guesses are ordered by the highest total that they could have.
+- A complete page has exact totals, even where the bounds alone had settled its order.
+- After one unanswered scan or lookup, that page makes no more calls of that kind to that source. It
+  uses the other kind instead, whatever that costs.
+- An unanswered dietary check is passed over. After `Patience` new ones in a row, the page makes no
+  more checks, and may come back short. Retries of earlier misses have a count of their own, and
+  when that runs out only the retries stop.
+- A scan that returns nothing, but says that the ranking goes on, counts as unanswered.
+- A page that ends on the final recipe may not be marked last. The next one is then empty, and is.
