@@ -32,3 +32,5 @@
   when that runs out only the retries stop.
 - A scan that returns nothing, but says that the ranking goes on, counts as unanswered.
 - A page that ends on the final recipe may not be marked last. The next one is then empty, and is.
+- A page whose context ends while another goroutine has the search comes back empty and incomplete,
+  with the context's error in `Unanswered`. If the search is free, it has all that's already known.

@@ -9,7 +9,6 @@ import (
 	"fmt"
 	"runtime"
 	"slices"
-	"sync"
 	"time"
 )
 
@@ -105,8 +104,8 @@ var (
 // one, and then take turns, so a Query's functions must not call their own Search.
 type Search struct {
 	query   Query
-	mutex   sync.Mutex
-	engine  *engine // This is nil once the Search is closed.
+	turn    chan struct{} // This is a lock, which unlike a mutex can be waited for with a deadline.
+	engine  *engine       // This is nil once the Search is closed.
 	cleanup runtime.Cleanup
 }
 
@@ -129,15 +128,16 @@ func New(query Query) (*Search, error) {
 	if err != nil {
 		return nil, err
 	}
-	search := &Search{query: query, engine: created}
+	search := &Search{query: query, turn: make(chan struct{}, 1), engine: created}
 	search.cleanup = runtime.AddCleanup(search, (*engine).free, created)
 	return search, nil
 }
 
-// Close frees the search's memory without waiting for the garbage collector.
+// Close frees the search's memory without waiting for the garbage collector. It first waits for
+// any page that's under way.
 func (s *Search) Close() {
-	s.mutex.Lock()
-	defer s.mutex.Unlock()
+	s.turn <- struct{}{}
+	defer s.endTurn()
 	if s.engine != nil {
 		s.cleanup.Stop()
 		s.engine.free()
@@ -148,10 +148,13 @@ func (s *Search) Close() {
 // Page returns up to size recipes that follow the best offset.
 //
 // If calls go unanswered, or ctx ends, it returns what it knows with no error, so look at Complete
-// and Certain. Asking for the same page again retries what was missed.
+// and Certain. Asking for the same page again retries what was missed. If ctx ends while another
+// goroutine has the Search, the page is empty and isn't Complete.
 func (s *Search) Page(ctx context.Context, offset, size int) (Page, error) {
-	s.mutex.Lock()
-	defer s.mutex.Unlock()
+	if err := s.awaitTurn(ctx); err != nil {
+		return Page{Unanswered: []error{fmt.Errorf("waiting for another page: %w", err)}}, nil
+	}
+	defer s.endTurn()
 	if s.engine == nil {
 		return Page{}, ErrClosed
 	}
@@ -189,6 +192,25 @@ func (s *Search) Page(ctx context.Context, offset, size int) (Page, error) {
 	page.Unanswered = unanswered
 	return page, err
 }
+
+// awaitTurn takes the lock, unless ctx ends first. A free lock is taken even if ctx has ended, so
+// that a caller with no time left still gets what's known.
+func (s *Search) awaitTurn(ctx context.Context) error {
+	select {
+	case s.turn <- struct{}{}:
+		return nil
+	default:
+	}
+
+	select {
+	case s.turn <- struct{}{}:
+		return nil
+	case <-ctx.Done():
+		return ctx.Err()
+	}
+}
+
+func (s *Search) endTurn() { <-s.turn }
 
 // ask makes one call, and returns a function that gives its answer to the engine. It may outlive
 // its page, so only that function may touch the engine.

@@ -1,0 +1,90 @@
+package toprank
+
+import (
+	"context"
+	"errors"
+	"slices"
+	"sync"
+	"testing"
+	"testing/synctest"
+	"time"
+)
+
+var onlyPlace = []Place{{1, 9, 9, true}}
+
+// busySearch returns a search that another goroutine holds for the next two seconds.
+func busySearch(t *testing.T, group *sync.WaitGroup) *Search {
+	source := listed(1, 1, Entry{1, 9})
+	scan := source.Scan
+	source.Scan = func(ctx context.Context, offset int) ([]Entry, bool, error) {
+		time.Sleep(2 * time.Second)
+		return scan(ctx, offset)
+	}
+	search := start(t, Query{Sources: []Source{source}, Check: AnyDiet})
+	group.Go(func() { expectOnlyPlace(t, t.Context(), search) })
+	synctest.Wait()
+	return search
+}
+
+func expectOnlyPlace(t *testing.T, ctx context.Context, search *Search) {
+	t.Helper()
+	page, err := search.Page(ctx, 0, 1)
+	if err != nil || !page.Complete || !slices.Equal(page.Places, onlyPlace) || page.Unanswered != nil {
+		t.Errorf("%+v, %v", page, err)
+	}
+}
+
+func TestAPageKeepsItsDeadlineWhileItWaitsForItsTurn(t *testing.T) {
+	synctest.Test(t, func(t *testing.T) {
+		var group sync.WaitGroup
+		search := busySearch(t, &group)
+		for _, limit := range []time.Duration{0, 50 * time.Millisecond, time.Second} {
+			group.Go(func() {
+				ctx, cancel := context.WithTimeout(t.Context(), limit)
+				defer cancel()
+				began := time.Now()
+				page, err := search.Page(ctx, 1, 1)
+				if err != nil || time.Since(began) != limit || page.Places != nil || page.Complete || page.Last {
+					t.Errorf("with %v, after %v: %+v, %v", limit, time.Since(began), page, err)
+				}
+				if len(page.Unanswered) != 1 || !errors.Is(page.Unanswered[0], context.DeadlineExceeded) {
+					t.Errorf("with %v: %v", limit, page.Unanswered)
+				}
+			})
+		}
+
+		// Those that gave up spoil neither the page that was under way nor one that waits longer.
+		expectOnlyPlace(t, t.Context(), search)
+		group.Wait()
+	})
+}
+
+func TestAFreeSearchGivesWhatItKnowsToACallerWithNoTimeLeft(t *testing.T) {
+	search := start(t, Query{Sources: []Source{listed(1, 2, Entry{1, 9}, Entry{2, 8})}, Check: AnyDiet})
+	expectOnlyPlace(t, t.Context(), search)
+
+	ctx, cancel := context.WithCancel(t.Context())
+	cancel()
+	// A select chooses at random, so one try could pass by luck.
+	for range 100 {
+		expectOnlyPlace(t, ctx, search)
+		page, err := search.Page(ctx, 0, 2)
+		if err != nil || page.Complete || !slices.Equal(page.Places, onlyPlace) ||
+			!slices.Equal(page.Unanswered, []error{context.Canceled}) {
+			t.Fatalf("%+v, %v", page, err)
+		}
+	}
+}
+
+func TestCloseWaitsForAPageThatIsUnderWay(t *testing.T) {
+	synctest.Test(t, func(t *testing.T) {
+		var group sync.WaitGroup
+		search := busySearch(t, &group)
+		began := time.Now()
+		search.Close()
+		if _, err := search.Page(t.Context(), 0, 1); err != ErrClosed || time.Since(began) != 2*time.Second {
+			t.Errorf("after %v: %v", time.Since(began), err)
+		}
+		group.Wait()
+	})
+}
