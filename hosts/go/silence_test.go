@@ -106,3 +106,78 @@ func TestAPageThatRunsOutOfTimeCanBeResumed(t *testing.T) {
 		time.Sleep(time.Hour)
 	})
 }
+
+func TestAnEmptyBatchIsUnansweredUnlessItIsTheLast(t *testing.T) {
+	for _, last := range []bool{false, true} {
+		source := listed(1, 1)
+		source.Scan = func(context.Context, int) ([]Entry, bool, error) { return nil, last, nil }
+		page, got := countCalls(t, Query{Sources: []Source{source}, Check: AnyDiet}, 1)
+		reported := errors.Join(page.Unanswered...)
+		if got.scans != 1 || page.Complete != last || (reported == nil) != last || errors.Is(reported, errNoProgress) == last {
+			t.Errorf("last %v: got %+v for %+v", last, got, page)
+		}
+	}
+}
+
+func TestAFailedCallIsNamedAndItsResultIsIgnored(t *testing.T) {
+	pantry := listed(1, 1, Entry{2, 50}, Entry{1, 40})
+	scan := pantry.Scan
+	pantry.Name = "pantry"
+	pantry.Scan = func(ctx context.Context, offset int) ([]Entry, bool, error) {
+		if offset > 0 {
+			return []Entry{{1, 7}}, true, errDown
+		}
+		return scan(ctx, offset)
+	}
+	pantry.Lookup = func(context.Context, int64) (uint32, error) { return 7, errDown }
+
+	page, _ := countCalls(t, Query{
+		Sources: []Source{listed(10, 2, Entry{1, 900}, Entry{2, 100}), pantry},
+		Check: func(_ context.Context, recipe int64) (bool, error) {
+			if recipe == 2 {
+				return true, errDown
+			}
+			return true, nil
+		},
+	}, 2)
+	if page.Complete || !slices.Equal(page.Places, []Place{{1, 9000, 9050, true}}) {
+		t.Errorf("%+v", page)
+	}
+
+	var got []string
+	for _, err := range page.Unanswered {
+		got = append(got, err.Error())
+	}
+	slices.Sort(got)
+	want := []string{`checking recipe 2: down`, `looking up recipe 1 in "pantry": down`, `scanning "pantry" from 1: down`}
+	if !slices.Equal(got, want) {
+		t.Errorf("got %q, want %q", got, want)
+	}
+}
+
+func TestACallIsToldWhenThePageStopsWaitingForIt(t *testing.T) {
+	// The page has a minute, which is all that limits a call if there's no Timeout.
+	for timeout, want := range map[time.Duration]time.Duration{time.Second: time.Second, 0: time.Minute} {
+		synctest.Test(t, func(t *testing.T) {
+			told := make(chan struct{})
+			search := start(t, Query{
+				Sources: []Source{listed(1, 1, Entry{1, 9})},
+				Timeout: timeout,
+				Check: func(ctx context.Context, _ int64) (bool, error) {
+					<-ctx.Done()
+					close(told)
+					return false, ctx.Err()
+				},
+			})
+			ctx, cancel := context.WithTimeout(t.Context(), time.Minute)
+			defer cancel()
+
+			began := time.Now()
+			page, err := search.Page(ctx, 0, 1)
+			<-told
+			if err != nil || page.Complete || time.Since(began) != want {
+				t.Errorf("Timeout %v, after %v: %+v, %v", timeout, time.Since(began), page, err)
+			}
+		})
+	}
+}

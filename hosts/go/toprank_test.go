@@ -150,6 +150,23 @@ func TestAContradictionEndsTheSearch(t *testing.T) {
 	}
 }
 
+func TestAContradictionNamesItsSourceAndItsKind(t *testing.T) {
+	for score, want := range map[uint32]string{
+		1001: `in "speed", recipe 1 is out of order, or above MaxScore`,
+		6:    `in "speed", recipe 1 has two different scores`,
+	} {
+		sources := oneMissingScore(1000, 1)
+		sources[1].Name = "speed"
+		sources[1].Lookup = func(_ context.Context, recipe int64) (uint32, error) {
+			return map[int64]uint32{1: score, 2: 8}[recipe], nil
+		}
+		_, err := start(t, Query{Sources: sources, Check: AnyDiet}).Page(t.Context(), 0, 10)
+		if !errors.Is(err, ErrContradiction) || !strings.HasSuffix(err.Error(), want) {
+			t.Errorf("got %v, want %s", err, want)
+		}
+	}
+}
+
 func TestMisuseIsAnError(t *testing.T) {
 	if _, err := New(Query{}); err == nil {
 		t.Error("a query with no dietary check was allowed")
