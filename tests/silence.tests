@@ -1,8 +1,8 @@
 // Pages from sources that stop answering.
 
 import ../src/page { Page }
-import ../src/protocol { Batch }
-import ./site { Fault, Few, Site, Sketch, SmallId, ranking, site_from, totals_of }
+import ../src/protocol { Batch, Request }
+import ./site { Fault, Few, Ranking, Site, Sketch, SmallId, ranking, site_from, totals_of }
 
 fn marks_of(page: Page) -> List<(Int, Bool)> {
   page.places.map(place => (place.recipe, place.is_certain))
@@ -70,6 +70,87 @@ test "while an outage lasts, paging repeats nothing, and marks all that one long
   }
 
   expect shown == marks_of(site.serve_page(edit search, 0, 20))
+}
+
+test "during an outage, a page reads just one recipe past its end" {
+  pairs = List.filled_by(100, id => (id, u32(100 - id)))
+  var site = Site {
+    rankings: [Ranking { ..ranking(1, pairs), ties_by_id: true }],
+    faults: [:no_check(0)],
+  }
+
+  var search = site.search()
+  for offset in 0..15 by 5 {
+    expect site.serve_page(edit search, offset, 5).places.size == 5
+
+    // These are the hidden recipe, those shown so far, and one more.
+    expect site.asked.count(request => request is :scan(_)) == 1 + offset + 5 + 1
+  }
+}
+
+test "a dead source doesn't make a page read the others to the end" {
+  pairs = List.filled_by(100, id => (id, u32(100 - id)))
+  var site = Site {
+    rankings: [ranking(1, pairs), ranking(1, pairs)],
+    faults: [:no_scans(1), :no_lookups(1)],
+  }
+
+  var search = site.search()
+  expect marks_of(site.serve_page(edit search, 0, 3)) == [(0, false), (1, false), (2, false)]
+
+  // It takes a fifth entry to show that nothing unread ties with the fourth.
+  expect site.asked.count(request => request is :scan(scan) and scan.source == 0) == 5
+  expect site.asked.count(request => request is :check(_)) == 4
+  expect site.asked.size == 5 + 4 + 2
+}
+
+test "in any outage, dear checks pass at most one recipe more than the page needs" (
+  sketches: List<Sketch>,
+  forbidden: List<SmallId>,
+  faults: List<Fault>,
+  offset: Few,
+  size: Few,
+) {
+  var site = Site { ..site_from(sketches, forbidden), check_cost: u32.max_value() }
+  var search = site.search(), passes = 0
+  site.faults = faults.first_items(3)
+  search.start_page(offset, size)
+  while search.next_request() is some(request) {
+    reply = site.answer(request)
+    if reply == :verdict(true) { passes += 1 }
+    search.reply(reply)
+  }
+
+  expect passes <= offset + size + 1
+}
+
+fn is_retry_of(request: Request, missed: Request) -> Bool {
+  match (request, missed) {
+    (:scan(a), :scan(b)) => a.source == b.source
+    (:look_up(a), :look_up(b)) => a.source == b.source
+    else => request == missed
+  }
+}
+
+test "with flaky sources, no answer is asked for twice, and no page retries its own misses" (
+  sketches: List<Sketch>,
+  forbidden: List<SmallId>,
+  pages: List<(Few, Few, List<Bool>)>,
+) {
+  var site = site_from(sketches, forbidden), search = site.search(), answered = List<Request>()
+  for (offset, size, is_silent) in pages {
+    var missed = List<Request>(), calls = 0
+    search.start_page(offset, size)
+    while search.next_request() is some(request) {
+      expect not answered.has(request) and not missed.any(miss => is_retry_of(request, miss))
+      reply = if is_silent.get(calls) == true { :silence } else { site.answer(request) }
+      if reply is :silence { missed.push(request) } else { answered.push(request) }
+      search.reply(reply)
+      calls += 1
+    }
+
+    if missed.is_empty() { expect search.page().is_complete }
+  }
 }
 
 test "a source that dies leaves the clear winner certain, and the close ones guesses" {
