@@ -5,7 +5,7 @@
 // `reply` until there are no more, and then reads the `page`.
 
 import ./src/budget { Budget, Cost, Prices }
-import ./src/catalog { Catalog, is_part_of }
+import ./src/catalog { Catalog, highest_total, is_part_of }
 import ./src/evidence { Criterion, Evidence }
 import ./src/outages { Outages, Patience }
 import ./src/page { Page, page_of }
@@ -50,6 +50,7 @@ pub spec fn Search.has_passed(self, recipe: RecipeId) -> Bool { @evidence.has_pa
 
 export fn Search.new(sources: [Source], check_cost: Cost, patience: Patience) -> Search
     fails Problem {
+  claim succeeds == (highest_total(sources.map(source => source.criterion)) < 1 << 63)
   claim if succeeds {
     every recipe: RecipeId { not result.has_passed(recipe) }
   }
@@ -62,7 +63,9 @@ export fn Search.new(sources: [Source], check_cost: Cost, patience: Patience) ->
 
   criteria = sources.map(source => source.criterion)
   var highest: i128 = 0
-  for criterion in criteria {
+  for at, criterion in criteria {
+    invariant highest == highest_total(criteria[..at])
+
     highest += i128(criterion.weight) * i128(criterion.max_score)
   }
 

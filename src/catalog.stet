@@ -73,6 +73,10 @@ pub spec fn Catalog.subtotal(self, recipe: RecipeId, count: Int) -> Int {
   @subtotal(recipe, last) + Int(@criteria[last].weight) * score_in(@rankings[last], recipe)
 }
 
+pub spec fn highest_total(criteria: [Criterion]) -> Int {
+  criteria.sum(criterion => Int(criterion.weight) * Int(criterion.max_score))
+}
+
 // Scores never rise or pass the maximum, no recipe comes twice, and any promise about ties is kept.
 pub spec fn is_ranking(ranking: [Entry], max_score: Int, ties_by_id: Bool) -> Bool {
   (every entry in ranking { entry.score <= max_score }) and is_in_order(ranking, ties_by_id)

@@ -33,6 +33,9 @@ pub spec fn Page.is_true(
   size: Int,
 ) -> Bool {
   @places.size <= size
+    and (every later in 0..@places.size {
+      every earlier in 0..later { may_follow(@places[later], @places[earlier]) }
+    })
     and (every index, place in @places {
       catalog.is_eligible(place.recipe)
         and place.min_total <= catalog.total(place.recipe) <= place.max_total
@@ -41,8 +44,17 @@ pub spec fn Page.is_true(
     and (not @is_last or answer.size <= offset + size)
     and if @is_complete {
       @places.size == min(size, max(answer.size - offset, 0))
+        and (@places.size == size or @is_last)
         and every place in @places { place.is_certain and place.min_total == place.max_total }
     }
+}
+
+// No recipe comes twice, nothing after a guess is certain, and higher best cases come first.
+pub spec fn may_follow(later: Place, earlier: Place) -> Bool {
+  later.recipe != earlier.recipe
+    and (earlier.is_certain or not later.is_certain)
+    and earlier.max_total >= later.max_total
+    and if earlier.max_total == later.max_total { earlier.recipe < later.recipe }
 }
 
 // Returns up to `size` places, starting `offset` places below the best.
@@ -88,10 +100,13 @@ pub fn page_of(evidence: Evidence, offset: Size, size: Size) -> Page {
 
 // The best case of each recipe that has passed its dietary check, from the highest down.
 fn passed_in_order(evidence: Evidence) -> List<Standing> {
-  claim holds_the_passed(evidence, result) and is_descending(result)
+  claim holds_the_passed(evidence, result) and is_descending(result) and has_no_repeats(result)
 
   var passed = List<Standing>()
   for recipe, diet in evidence.seen {
+    invariant has_no_repeats(passed)
+    invariant every standing in passed { not _rest.has(standing.recipe) }
+
     if diet == :passed { passed.push(evidence.best_case(recipe)) }
   }
 

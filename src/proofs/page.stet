@@ -23,6 +23,12 @@ spec fn is_descending(standings: [Standing]) -> Bool {
   }
 }
 
+spec fn has_no_repeats(standings: [Standing]) -> Bool {
+  every later in 0..standings.size {
+    every earlier in 0..later { standings[earlier].recipe != standings[later].recipe }
+  }
+}
+
 // Whether the recipe can rank no higher than this bound.
 spec fn covers(evidence: Evidence, bound: Standing?, recipe: RecipeId) -> Bool {
   bound is some(standing) and every catalog: Catalog {
