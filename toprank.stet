@@ -9,9 +9,9 @@ import ./src/catalog { Catalog, highest_total, is_part_of }
 import ./src/evidence { Criterion, Evidence }
 import ./src/outages { Outages, Patience }
 import ./src/page { Page, page_of }
-import ./src/planner { Planner, resumes_in_place }
+import ./src/planner { Planner }
 import ./src/protocol { Batch, Lookup, Reply, Request }
-import ./src/reading { Flaw, RecipeId, Score }
+import ./src/reading { Entry, Flaw, RecipeId, Score }
 
 pub data Source { criterion: Criterion, prices: Prices }
 
@@ -36,17 +36,24 @@ pub type Search {
   // Once this is set, the search gives no more requests or pages.
   contradiction: Contradiction? = none,
 }
+  claim if @pending is some(request) { @planner.may_ask(@evidence, request) }
 
 // Whether all that the search has been told is true of this catalog. It holds for a new search, and
 // after any truthful reply, so it holds whenever a page is read.
 pub spec fn Search.agrees_with(self, catalog: Catalog) -> Bool {
-  @evidence.agrees_with(catalog)
-    and @contradiction is none
-    and if @pending is some(request) { resumes_in_place(@evidence, request) }
+  @evidence.agrees_with(catalog) and @contradiction is none
 }
 
 // Whether the recipe's dietary check has been answered with a pass.
 pub spec fn Search.has_passed(self, recipe: RecipeId) -> Bool { @evidence.has_passed(recipe) }
+
+// Whether a source has already told the search what this request asks.
+pub spec fn Search.was_told(self, request: Request) -> Bool { @evidence.answers(request) }
+
+// Whether this page has had no answer to this check, or to a call of this kind to this source.
+pub spec fn Search.has_missed(self, request: Request) -> Bool {
+  @planner.outages.has_missed(request)
+}
 
 export fn Search.new(sources: [Source], check_cost: Cost, patience: Patience) -> Search
     fails Problem {
@@ -80,6 +87,10 @@ export fn Search.new(sources: [Source], check_cost: Cost, patience: Patience) ->
 export fn Search.start_page(edit self, offset: Int, size: Int) fails Problem {
   claim succeeds == (0 <= offset <= 1 << 56 and 0 <= size <= 1 << 56)
   claim if succeeds { @offset == offset and @size == size }
+  claim if succeeds {
+    every request: Request { not @has_missed(request) }
+  }
+
   claim identical(@evidence, old @evidence)
   claim every catalog: Catalog {
     if (old self).agrees_with(catalog) { @agrees_with(catalog) }
@@ -99,6 +110,13 @@ export fn Search.next_request(edit self) -> Request? fails Problem {
   claim every catalog: Catalog {
     if (old self).agrees_with(catalog) { succeeds and @agrees_with(catalog) }
   }
+
+  // It never asks for what it has been told, and a page doesn't retry its own misses.
+  claim if succeeds and result is some(request) {
+    not @was_told(request) and not @has_missed(request)
+  }
+
+  claim every request: Request { @has_missed(request) == (old self).has_missed(request) }
 
   @check_consistent()
   if @pending is none { @pending = @planner.next_request(@evidence) }
@@ -123,7 +141,27 @@ export fn Search.reply(edit self, reply: Reply) fails Problem {
     }
   }
 
-  request = @pending else fail :unexpected_reply
+  // Every answer and every miss is recorded, and none is forgotten.
+  claim if succeeds {
+    old @pending is some(asked)
+      and if reply.is_answer() { @was_told(asked) } else { @has_missed(asked) }
+  }
+
+  claim if succeeds and old @pending is some(:scan(scan)) and reply is :batch(batch) {
+    @has_read(scan.source, scan.offset, batch.entries)
+  }
+
+  claim every other: Request {
+    (not (old self).was_told(other) or @was_told(other))
+      and (not (old self).has_missed(other) or @has_missed(other))
+  }
+
+  // An answer never counts as a miss.
+  claim if reply.is_answer() {
+    every other: Request { @has_missed(other) == (old self).has_missed(other) }
+  }
+
+  request = @pending.take() else fail :unexpected_reply
   match (request, reply) {
     (_, :silence) => @planner.note_silence(request)
     // Asking again after a batch that made no progress could go on forever.
@@ -133,10 +171,12 @@ export fn Search.reply(edit self, reply: Reply) fails Problem {
     (:scan(scan), :batch(batch)) => @add_batch(scan.source, batch)
     (:look_up(lookup), :score(score)) => @add_score(lookup, score)
     (:check(recipe), :verdict(has_passed)) => @add_check(recipe, has_passed)
-    else => fail :unexpected_reply
+    else => {
+      @pending = request
+      fail :unexpected_reply
+    }
   }
 
-  @pending = none
   @check_consistent()
 }
 
@@ -163,6 +203,17 @@ fn Search.check_consistent(self) fails Problem {
 }
 
 fn Search.add_batch(edit self, source: Size, batch: Batch) {
+  proved require @pending is none and source < @evidence.readings.size
+
+  claim every request: Request {
+    if (old self).was_told(request) { @was_told(request) }
+  }
+
+  claim if @contradiction is none {
+    @has_read(source, old @evidence.readings[source].depth, batch.entries)
+      and if batch.is_last { @evidence.readings[source].is_finished }
+  }
+
   claim every recipe: RecipeId { @has_passed(recipe) == (old self).has_passed(recipe) }
   claim every catalog: Catalog {
     if (old self).expects(catalog, source, batch) {
@@ -171,6 +222,11 @@ fn Search.add_batch(edit self, source: Size, batch: Batch) {
   }
 
   for at, entry in batch.entries {
+    invariant @has_read(source, old @evidence.readings[source].depth, batch.entries[..at])
+    invariant every request: Request {
+      if (old self).was_told(request) { @was_told(request) }
+    }
+
     invariant every recipe: RecipeId { @has_passed(recipe) == (old self).has_passed(recipe) }
     invariant every catalog: Catalog {
       if (old self).expects(catalog, source, batch) {
@@ -193,6 +249,13 @@ fn Search.add_batch(edit self, source: Size, batch: Batch) {
   @planner.note_scan(@evidence, source)
 }
 
+// Whether the ranking has been read to just past these entries, and their scores are known.
+spec fn Search.has_read(self, source: Size, offset: Int, entries: [Entry]) -> Bool {
+  @evidence.readings.get(source) is some(reading)
+    and reading.depth == offset + entries.size
+    and every entry in entries { reading.knows(entry.recipe) }
+}
+
 // Whether the batch is what comes next in this catalog's ranking.
 spec fn Search.expects(self, catalog: Catalog, source: Size, batch: Batch) -> Bool {
   @agrees_with(catalog)
@@ -201,6 +264,8 @@ spec fn Search.expects(self, catalog: Catalog, source: Size, batch: Batch) -> Bo
 }
 
 fn Search.add_score(edit self, lookup: Lookup, score: Score) {
+  proved require @pending is none
+
   Lookup { source, recipe } = lookup
   @evidence.add_score(source, recipe, score) catch flaw {
     @contradiction = Contradiction { source, recipe, flaw }
@@ -211,6 +276,8 @@ fn Search.add_score(edit self, lookup: Lookup, score: Score) {
 }
 
 fn Search.add_check(edit self, recipe: RecipeId, has_passed: Bool) {
+  proved require @pending is none
+
   @evidence.add_check(recipe, has_passed)
   @planner.note_check(recipe, has_passed)
 }

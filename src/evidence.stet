@@ -1,6 +1,7 @@
 // All that the sources have said so far, and the bounds which that puts on each recipe's total.
 
 import ./catalog { Catalog, score_in }
+import ./protocol { Request }
 import ./reading { Entry, Flaw, Reading, RecipeId, Score, bounds_hold }
 
 part proofs/evidence
@@ -52,6 +53,10 @@ pub fn Evidence.add_entry(edit self, source: Size, entry: Entry) fails Flaw {
 
   claim if succeeds { @readings[source].depth == old @readings[source].depth + 1 }
   claim every recipe: RecipeId { @has_passed(recipe) == (old self).has_passed(recipe) }
+
+  claim every request: Request {
+    if (old self).answers(request) { @answers(request) }
+  }
 
   @readings[source].add_entry(entry)
   if not @seen.has(entry.recipe) { @seen[entry.recipe] = :unchecked }
@@ -177,6 +182,18 @@ fn Evidence.is_past(self, recipe: RecipeId) -> Bool {
 }
 
 pub spec fn Evidence.has_passed(self, recipe: RecipeId) -> Bool { @seen.get(recipe) == :passed }
+
+// Whether the request is for something that a source has already said. A ranking that has ended has
+// given every score.
+pub spec fn Evidence.answers(self, request: Request) -> Bool {
+  match request {
+    :scan(scan) => @readings.get(scan.source) is some(reading)
+      and (reading.is_finished or scan.offset < reading.depth)
+    :look_up(lookup) => @readings.get(lookup.source) is some(reading)
+      and (reading.is_finished or reading.knows(lookup.recipe))
+    :check(recipe) => @seen.get(recipe) is some(diet) and diet != :unchecked
+  }
+}
 
 // Whether all that has been taken in is true of this catalog.
 pub spec fn Evidence.agrees_with(self, catalog: Catalog) -> Bool {

@@ -55,3 +55,12 @@ pub fn Outages.can_check(self, recipe: RecipeId) -> Bool {
 }
 
 pub fn Outages.is_checker_down(self) -> Bool { @first_misses_in_a_row >= @patience }
+
+// Whether this page has had no answer to this check, or to a call of this kind to this source.
+pub spec fn Outages.has_missed(self, request: Request) -> Bool {
+  match request {
+    :scan(scan) => @scans.has(scan.source)
+    :look_up(lookup) => @lookups.has(lookup.source)
+    :check(recipe) => @checks.has(recipe)
+  }
+}

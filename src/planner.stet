@@ -14,7 +14,7 @@ import ./reading { RecipeId }
 pub type Planner {
   queue: Queue,
   budget: Budget,
-  outages: Outages,
+  pub readonly outages: Outages,
   // How many positions are needed, counting from the very first.
   wanted: Int = 0,
   // How many recipes have left the queue with their position and total proved.
@@ -62,7 +62,7 @@ pub fn Planner.note_silence(edit self, request: Request) { @outages.note_silence
 
 // Returns none when there's nothing more to ask for this page.
 pub fn Planner.next_request(edit self, evidence: Evidence) -> Request? {
-  claim if result is some(request) { resumes_in_place(evidence, request) }
+  claim if result is some(request) { @may_ask(evidence, request) }
 
   while @needs_more() {
     leader = @queue.leader(evidence) else return @ask_about_unseen(evidence)
@@ -97,6 +97,8 @@ fn Planner.retire(edit self, evidence: Evidence, leader: Standing) {
 }
 
 fn Planner.ask_about_unseen(self, evidence: Evidence) -> Request? {
+  claim if result is some(request) { @may_ask(evidence, request) }
+
   // A ranking with no headroom can't lower the threshold. It only matters once totals of 0 are
   // reached, when it may still list a recipe that no other does.
   is_at_zero = evidence.threshold() == 0
@@ -111,6 +113,8 @@ fn Planner.ask_about_unseen(self, evidence: Evidence) -> Request? {
 }
 
 fn Planner.ask_about(self, evidence: Evidence, recipe: RecipeId) -> Request? {
+  claim if result is some(request) { @may_ask(evidence, request) }
+
   needs_check = evidence.seen[recipe] == :unchecked and @outages.can_check(recipe)
   gaps = sources_of(evidence).filter(source => {
     is_gap(evidence, source, recipe) and (@outages.can_scan(source) or @outages.can_look_up(source))
@@ -131,9 +135,14 @@ fn is_gap(evidence: Evidence, source: Size, recipe: RecipeId) -> Bool {
   evidence.headroom(source) > 0 and not evidence.readings[source].knows(recipe)
 }
 
-// A scan has to start just where its ranking was left.
-pub spec fn resumes_in_place(evidence: Evidence, request: Request) -> Bool {
-  if request is :scan(Scan { source, offset }) { evidence.readings.get(source)?.depth == offset }
+// A request has to be for something new, and a scan has to start just where its ranking was left.
+pub spec fn Planner.may_ask(self, evidence: Evidence, request: Request) -> Bool {
+  not evidence.answers(request) and not @outages.has_missed(request) and match request {
+    :scan(Scan { source, offset }) => evidence.readings.get(source)?.depth == offset
+    :look_up(Lookup { source, recipe }) =>
+      source < evidence.readings.size and evidence.seen.has(recipe)
+    :check(recipe) => evidence.seen.has(recipe)
+  }
 }
 
 fn scan(evidence: Evidence, source: Size) -> Request {

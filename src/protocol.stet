@@ -15,3 +15,12 @@ pub data Batch { entries: List<Entry>, is_last: Bool }
 
 // Any request can be answered with `silence`, for a call that failed or took too long.
 pub type Reply = batch(Batch) | score(Score) | verdict(Bool) | silence
+
+// A batch that has nothing in it, though its ranking goes on, is no better than silence.
+pub spec fn Reply.is_answer(self) -> Bool {
+  match self {
+    :batch(batch) => batch.is_last or batch.entries.size > 0
+    :score(_) | :verdict(_) => true
+    :silence => false
+  }
+}

@@ -28,6 +28,7 @@ pub type Reading {
   ties_by_id: Bool,
   last_recipe: RecipeId? = none,
 }
+  claim if @is_finished { @ceiling == 0 }
 
 pub fn Reading.new(max_score: Score, ties_by_id: Bool) -> Reading {
   claim every ranking: List<Entry> {
