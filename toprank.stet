@@ -4,6 +4,9 @@
 // A Search makes no calls itself. Its caller starts a page, answers each `next_request` with a
 // `reply` until there are no more, and then reads the `page`.
 
+// No call loops forever, whatever the sources have said.
+must terminate
+
 import ./src/budget { Budget, Cost, Prices }
 import ./src/catalog { Catalog, highest_total, is_part_of }
 import ./src/evidence { Criterion, Evidence }

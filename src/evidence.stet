@@ -103,13 +103,14 @@ pub fn Evidence.add_check(edit self, recipe: RecipeId, has_passed: Bool) {
 
 // The lowest that the recipe's total can be.
 pub fn Evidence.worst_case(self, recipe: RecipeId) -> Standing {
-  claim result.recipe == recipe
+  claim result.recipe == recipe and result.total == @lowest(recipe)
   claim every catalog: Catalog {
     if @agrees_with(catalog) { result.total <= catalog.total(recipe) }
   }
 
   var total = 0
   for source, reading in @readings {
+    invariant total == @lowest_subtotal(recipe, source)
     invariant every catalog: Catalog {
       if @agrees_with(catalog) { total <= catalog.subtotal(recipe, source) }
     }
@@ -122,13 +123,14 @@ pub fn Evidence.worst_case(self, recipe: RecipeId) -> Standing {
 
 // The highest that the recipe's total can be.
 pub fn Evidence.best_case(self, recipe: RecipeId) -> Standing {
-  claim result.recipe == recipe
+  claim result.recipe == recipe and result.total == @highest(recipe)
   claim every catalog: Catalog {
     if @agrees_with(catalog) { result.total >= catalog.total(recipe) }
   }
 
   var total = 0
   for source, reading in @readings {
+    invariant total == @highest_subtotal(recipe, source)
     invariant every catalog: Catalog {
       if @agrees_with(catalog) { total >= catalog.subtotal(recipe, source) }
     }
@@ -182,6 +184,20 @@ fn Evidence.is_past(self, recipe: RecipeId) -> Bool {
 }
 
 pub spec fn Evidence.has_passed(self, recipe: RecipeId) -> Bool { @seen.get(recipe) == :passed }
+
+// A recipe's total if each score that isn't known is 0.
+pub spec fn Evidence.lowest(self, recipe: RecipeId) -> Int {
+  @lowest_subtotal(recipe, @readings.size)
+}
+
+// A recipe's total if each score that isn't known is at its ranking's ceiling.
+pub spec fn Evidence.highest(self, recipe: RecipeId) -> Int {
+  @highest_subtotal(recipe, @readings.size)
+}
+
+pub spec fn Evidence.is_best_case(self, standing: Standing) -> Bool {
+  standing.total == @highest(standing.recipe)
+}
 
 // Whether the request is for something that a source has already said. A ranking that has ended has
 // given every score.

@@ -62,9 +62,12 @@ pub fn Planner.note_silence(edit self, request: Request) { @outages.note_silence
 
 // Returns none when there's nothing more to ask for this page.
 pub fn Planner.next_request(edit self, evidence: Evidence) -> Request? {
+  claim terminates
   claim if result is some(request) { @may_ask(evidence, request) }
 
   while @needs_more() {
+    decreases evidence.seen.entry_list().count(entry => not @queue.removed.has(entry.key))
+
     leader = @queue.leader(evidence) else return @ask_about_unseen(evidence)
     if not evidence.outranks_unseen(leader) and @ask_about_unseen(evidence) is some(request) {
       return request

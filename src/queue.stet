@@ -8,6 +8,8 @@
 import ./evidence { Evidence, Standing, outranks }
 import ./reading { RecipeId }
 
+part proofs/queue
+
 // Whether each ranking's score is known.
 type Pattern = List<Bool>
 
@@ -21,7 +23,7 @@ type Group {
 // A group's bound. It lapses when the group gets a different one.
 data Bid { bound: Standing, group: Size }
 
-pub type Queue { groups: Map<Pattern, Group>, bids: Heap<Bid>, removed: Set<RecipeId> }
+pub type Queue { groups: Map<Pattern, Group>, bids: Heap<Bid>, pub readonly removed: Set<RecipeId> }
 
 pub fn Queue.new() -> Queue { Queue { groups: Map(), bids: Heap(), removed: Set() } }
 
@@ -47,16 +49,23 @@ pub fn Queue.restore(edit self, evidence: Evidence, recipe: RecipeId) {
 
 // Returns the highest best case of any recipe in the queue.
 pub fn Queue.leader(edit self, evidence: Evidence) -> Standing? {
+  claim terminates
+  claim if result is some(leader) { not @removed.has(leader.recipe) }
+
   loop {
+    decreases (@stale_groups(evidence), @bids.size)
+
     Bid { bound, group } = try @bids.peek()
     if @groups.value_at(group).bound != bound {
       @bids.pop(outbids)
       continue
     }
 
+    spec before = self
     best = @top_of_group(group, evidence).map(recipe => evidence.best_case(recipe))
     if best == bound { return bound }
     @set_bound(group, best)
+    proof one_less_is_stale(evidence, before, self, group)
   }
 }
 
@@ -68,7 +77,16 @@ fn Queue.set_bound(edit self, group: Size, bound: Standing?) {
 fn outbids(a: Bid, b: Bid) -> Bool { outranks(a.bound, b.bound) }
 
 fn Queue.top_of_group(edit self, index: Size, evidence: Evidence) -> RecipeId? {
+  claim @differs_only_in_members(old self, index)
+  claim result == @groups.value_at(index).members.items().first()?.recipe
+  claim @has_live_top(evidence, index)
+  claim if (old self).has_live_top(evidence, index) { identical(self, old self) }
+
   loop {
+    decreases @groups.value_at(index).members.size
+    invariant @differs_only_in_members(old self, index)
+    invariant if (old self).has_live_top(evidence, index) { identical(self, old self) }
+
     recipe = (try @groups.value_at(index).members.peek()).recipe
     if not @removed.has(recipe) and fits(@groups.key_at(index), evidence, recipe) { return recipe }
     @groups.value_at(index).members.pop(outranks)
@@ -76,6 +94,8 @@ fn Queue.top_of_group(edit self, index: Size, evidence: Evidence) -> RecipeId? {
 }
 
 fn fits(pattern: [Bool], evidence: Evidence, recipe: RecipeId) -> Bool {
+  claim result == has_pattern(evidence, recipe, pattern)
+
   for source, is_known in pattern {
     if evidence.readings[source].knows(recipe) != is_known { return false }
   }

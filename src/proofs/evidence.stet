@@ -10,6 +10,20 @@ spec fn Evidence.total_headroom(self, count: Int) -> Int {
   @total_headroom(last) + Int(@criteria[last].weight) * Int(@readings[last].ceiling)
 }
 
+spec fn Evidence.lowest_subtotal(self, recipe: RecipeId, count: Int) -> Int {
+  if not 0 < count <= @readings.size { return 0 }
+  last = count - 1
+  @lowest_subtotal(recipe, last)
+    + Int(@criteria[last].weight) * Int(@readings[last].min_score(recipe))
+}
+
+spec fn Evidence.highest_subtotal(self, recipe: RecipeId, count: Int) -> Int {
+  if not 0 < count <= @readings.size { return 0 }
+  last = count - 1
+  @highest_subtotal(recipe, last)
+    + Int(@criteria[last].weight) * Int(@readings[last].max_score(recipe))
+}
+
 spec fn Evidence.has_read_past(self, recipe: RecipeId) -> Bool {
   every source, reading in @readings {
     @criteria[source].weight == 0 or reading.ceiling == 0 or reading.is_past(recipe)
