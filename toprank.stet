@@ -16,6 +16,8 @@ import ./src/planner { Planner }
 import ./src/protocol { Batch, Lookup, Reply, Request }
 import ./src/reading { Entry, Flaw, RecipeId, Score }
 
+part src/proofs/search
+
 pub data Source { criterion: Criterion, prices: Prices }
 
 // A source contradicted itself, so none of its bounds can be trusted.
@@ -56,6 +58,12 @@ pub spec fn Search.was_told(self, request: Request) -> Bool { @evidence.answers(
 // Whether this page has had no answer to this check, or to a call of this kind to this source.
 pub spec fn Search.has_missed(self, request: Request) -> Bool {
   @planner.outages.has_missed(request)
+}
+
+// How many of the site's requests this page could still make. Each truthful reply lowers it, so a
+// page comes to an end.
+pub spec fn Search.requests_left(self, catalog: Catalog) -> Int {
+  catalog.requests().count(request => not @was_told(request) and not @has_missed(request))
 }
 
 export fn Search.new(sources: [Source], check_cost: Cost, patience: Patience) -> Search
@@ -133,7 +141,9 @@ export fn Search.reply(edit self, reply: Reply) fails Problem {
     if (old self).agrees_with(catalog)
         and old @pending is some(request)
         and catalog.may_reply(request, reply) {
-      succeeds and @agrees_with(catalog)
+      succeeds
+        and @agrees_with(catalog)
+        and @requests_left(catalog) < (old self).requests_left(catalog)
     }
   }
 
@@ -180,6 +190,7 @@ export fn Search.reply(edit self, reply: Reply) fails Problem {
     }
   }
 
+  proof fewer_requests_are_left(old self, self, request)
   @check_consistent()
 }
 

@@ -2,8 +2,10 @@
 // nothing here is compiled.
 
 import ./evidence { Criterion }
-import ./protocol { Batch, Reply, Request }
+import ./protocol { Batch, Lookup, Reply, Request, Scan }
 import ./reading { Entry, RecipeId }
+
+part proofs/catalog
 
 pub spec data Catalog {
   criteria: List<Criterion>,
@@ -57,6 +59,26 @@ pub spec fn Catalog.may_reply(self, request: Request, reply: Reply) -> Bool {
     (:check(recipe), :verdict(has_passed)) => has_passed == @allowed.has(recipe)
     else => false
   }
+}
+
+// Whether the request is about a source, a position or a recipe that the site has.
+pub spec fn Catalog.covers(self, request: Request) -> Bool {
+  match request {
+    :scan(scan) => @rankings.get(scan.source) is some(ranking) and scan.offset <= ranking.size
+    :look_up(lookup) => lookup.source < @rankings.size and @lists(lookup.recipe)
+    :check(recipe) => @lists(recipe)
+  }
+}
+
+// There are only so many things to ask of a site.
+pub spec fn Catalog.requests(self) -> [Request] {
+  opaque
+
+  claim every request: Request {
+    if @covers(request) { result.has(request) }
+  }
+
+  @scans_below(@rankings.size) + @rankings.flat_map(ranking => @requests_about(ranking))
 }
 
 pub spec fn is_part_of(batch: Batch, ranking: [Entry], offset: Int) -> Bool {

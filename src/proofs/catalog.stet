@@ -1,0 +1,50 @@
+// Lists all that can be asked of a site.
+
+part of catalog
+
+// The scans of the first `count` sources.
+spec fn Catalog.scans_below(self, count: Int) -> [Request] {
+  claim every scan: Scan {
+    if scan.source < count and @covers(:scan(scan)) { result.has(:scan(scan)) }
+  }
+
+  if count <= 0 { return [] }
+  @scans_below(count - 1) + scans_up_to(count - 1, @rankings.get(count - 1)?.size else 0)
+}
+
+spec fn scans_up_to(index: Int, last: Int) -> [Request] {
+  claim every scan: Scan {
+    if scan.source == index and scan.offset <= last { result.has(:scan(scan)) }
+  }
+
+  if last < 0 { return [] }
+  earlier = scans_up_to(index, last - 1)
+  (some(source), some(offset)) = (Size.of(index), Size.of(last)) else return earlier
+  earlier + [Request.scan(Scan { source, offset })]
+}
+
+// The lookups and the checks of a ranking's recipes.
+spec fn Catalog.requests_about(self, ranking: [Entry]) -> [Request] {
+  claim every entry in ranking { result.has(:check(entry.recipe)) }
+  claim every lookup: Lookup {
+    if lookup.source < @rankings.size and ranking.any(entry => entry.recipe == lookup.recipe) {
+      result.has(:look_up(lookup))
+    }
+  }
+
+  last = ranking.last() else return []
+  @requests_about(ranking[..ranking.size - 1])
+    + lookups_below(@rankings.size, last)
+    + [Request.check(last.recipe)]
+}
+
+spec fn lookups_below(count: Int, entry: Entry) -> [Request] {
+  claim every lookup: Lookup {
+    if lookup.source < count and lookup.recipe == entry.recipe { result.has(:look_up(lookup)) }
+  }
+
+  if count <= 0 { return [] }
+  earlier = lookups_below(count - 1, entry)
+  source = Size.of(count - 1) else return earlier
+  earlier + [Request.look_up(Lookup { source, recipe: entry.recipe })]
+}

@@ -1,0 +1,20 @@
+// Why a page can't go on asking forever.
+
+part of toprank
+
+proof fn fewer_requests_are_left(before: Search, after: Search, asked: Request) {
+  spec is_progress = not before.was_told(asked)
+    and not before.has_missed(asked)
+    and (after.was_told(asked) or after.has_missed(asked))
+    and every other: Request {
+      if before.was_told(other) or before.has_missed(other) {
+        after.was_told(other) or after.has_missed(other)
+      }
+    }
+
+  claim every catalog: Catalog {
+    if is_progress and catalog.covers(asked) {
+      after.requests_left(catalog) < before.requests_left(catalog)
+    }
+  }
+}
