@@ -60,6 +60,11 @@ pub spec fn Search.has_missed(self, request: Request) -> Bool {
   @planner.outages.has_missed(request)
 }
 
+// Whether the search knows the recipe and the total at every position up to the end of this page.
+pub spec fn Search.is_settled(self) -> Bool {
+  any leaders: List<RecipeId> { @evidence.settles(leaders, @offset + @size) }
+}
+
 // How many of the site's requests this page could still make. Each truthful reply lowers it, so a
 // page comes to an end.
 pub spec fn Search.requests_left(self, catalog: Catalog) -> Int {
@@ -207,6 +212,15 @@ export fn Search.page(self) -> Page fails Problem {
       }
     }
   }
+
+  // Whatever has gone unanswered, each position that the bounds prove is marked certain.
+  claim every leaders: List<RecipeId> {
+    if succeeds and @evidence.proves_order(leaders) {
+      result.is_certain_of(leaders, @offset, @size)
+    }
+  }
+
+  claim if succeeds and @is_settled() { result.is_complete }
 
   @check_consistent()
   page_of(@evidence, @offset, @size)

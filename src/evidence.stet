@@ -162,6 +162,7 @@ pub fn Evidence.has_seen_all(self) -> Bool { @readings.all(reading => reading.is
 
 pub fn Evidence.outranks_unseen(self, standing: Standing) -> Bool {
   claim if result { @is_safe_from_unseen(standing) }
+  claim result == @clears_threshold(standing.recipe, standing.total)
 
   threshold = @threshold()
   proof unseen_are_outranked(self, standing)
@@ -174,7 +175,7 @@ pub fn Evidence.outranks_unseen(self, standing: Standing) -> Bool {
 }
 
 fn Evidence.is_past(self, recipe: RecipeId) -> Bool {
-  claim if result { @has_read_past(recipe) }
+  claim result == @has_read_past(recipe)
 
   for source, reading in @readings {
     if @headroom(source) > 0 and not reading.is_past(recipe) { return false }
@@ -192,11 +193,62 @@ pub spec fn Evidence.lowest(self, recipe: RecipeId) -> Int {
 
 // A recipe's total if each score that isn't known is at its ranking's ceiling.
 pub spec fn Evidence.highest(self, recipe: RecipeId) -> Int {
+  claim result >= @lowest(recipe) by { subtotals_are_in_order(self, recipe, @readings.size) }
+
   @highest_subtotal(recipe, @readings.size)
 }
 
 pub spec fn Evidence.is_best_case(self, standing: Standing) -> Bool {
   standing.total == @highest(standing.recipe)
+}
+
+pub spec fn Evidence.is_exact(self, recipe: RecipeId) -> Bool {
+  @lowest(recipe) == @highest(recipe)
+}
+
+// Whether the recipe has been seen, and hasn't failed its dietary check.
+pub spec fn Evidence.is_contender(self, recipe: RecipeId) -> Bool {
+  @seen.get(recipe) is some(diet) and diet != :failed
+}
+
+// Whether the first recipe at its worst ranks above the second at its best.
+pub spec fn Evidence.surely_beats(self, first: RecipeId, second: RecipeId) -> Bool {
+  @lowest(first) > @highest(second) or (@lowest(first) == @highest(second) and first < second)
+}
+
+// Whether the rankings have been read far enough to put this total above every unseen recipe.
+pub spec fn Evidence.clears_threshold(self, recipe: RecipeId, total: Int) -> Bool {
+  threshold = @total_headroom(@readings.size)
+  (every reading in @readings { reading.is_finished })
+    or total > threshold
+    or (total == threshold and threshold > 0 and @has_read_past(recipe))
+}
+
+// Whether the bounds show that the answer begins with these recipes, in this order.
+pub spec fn Evidence.proves_order(self, leaders: [RecipeId]) -> Bool {
+  (every leader in leaders {
+    @has_passed(leader) and @clears_threshold(leader, @lowest(leader))
+  })
+    and (every later in 0..leaders.size {
+      every earlier in 0..later { @surely_beats(leaders[earlier], leaders[later]) }
+    })
+    and every leader in leaders {
+      every other: RecipeId {
+        if @is_contender(other) and not leaders.has(other) { @surely_beats(leader, other) }
+      }
+    }
+}
+
+// Whether these recipes' positions and totals are all known, and they either fill the first
+// `wanted` positions or are all that there is.
+pub spec fn Evidence.settles(self, leaders: [RecipeId], wanted: Int) -> Bool {
+  is_everything = (every reading in @readings { reading.is_finished }) and every other: RecipeId {
+    if @is_contender(other) { leaders.has(other) }
+  }
+
+  @proves_order(leaders)
+    and (every leader in leaders { @is_exact(leader) })
+    and (leaders.size >= wanted or is_everything)
 }
 
 // Whether the request is for something that a source has already said. A ranking that has ended has

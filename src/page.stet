@@ -49,6 +49,15 @@ pub spec fn Page.is_true(
     }
 }
 
+// Whether each of these first recipes that falls on the page is shown in its place, as certain.
+pub spec fn Page.is_certain_of(self, leaders: [RecipeId], offset: Size, size: Size) -> Bool {
+  every position in offset..min(offset + size, leaders.size) {
+    @places.get(position - offset) is some(place)
+      and place.recipe == leaders[position]
+      and place.is_certain
+  }
+}
+
 // No recipe comes twice, nothing after a guess is certain, and higher best cases come first.
 pub spec fn may_follow(later: Place, earlier: Place) -> Bool {
   later.recipe != earlier.recipe
@@ -66,6 +75,14 @@ pub fn page_of(evidence: Evidence, offset: Size, size: Size) -> Page {
         result.is_true(catalog, answer, offset, size)
       }
     }
+  }
+
+  claim every leaders: List<RecipeId> {
+    if evidence.proves_order(leaders) { result.is_certain_of(leaders, offset, size) }
+  }
+
+  claim every leaders: List<RecipeId> {
+    if evidence.settles(leaders, offset + size) { result.is_complete }
   }
 
   passed = passed_in_order(evidence)
@@ -101,6 +118,7 @@ pub fn page_of(evidence: Evidence, offset: Size, size: Size) -> Page {
 // The best case of each recipe that has passed its dietary check, from the highest down.
 fn passed_in_order(evidence: Evidence) -> List<Standing> {
   claim holds_the_passed(evidence, result) and is_descending(result) and has_no_repeats(result)
+  claim every standing in result { evidence.is_best_case(standing) }
 
   var passed = List<Standing>()
   for recipe, diet in evidence.seen {
@@ -116,7 +134,7 @@ fn passed_in_order(evidence: Evidence) -> List<Standing> {
 
 // An unchecked recipe is never shown, but it might pass, so it competes for every position.
 fn best_unchecked(evidence: Evidence) -> Standing? {
-  claim covers_the_unchecked(evidence, result)
+  claim covers_the_unchecked(evidence, result) and is_real_rival(evidence, result)
 
   var best: Standing? = none
   for recipe, diet in evidence.seen {
@@ -132,9 +150,19 @@ fn best_unchecked(evidence: Evidence) -> Standing? {
 // Counts the leading recipes whose worst case beats the best case of all that could follow them.
 fn count_certain(evidence: Evidence, passed: [Standing], rival: Standing?) -> Size {
   proved require holds_the_passed(evidence, passed) and is_descending(passed)
-  proved require covers_the_unchecked(evidence, rival)
+  proved require has_no_repeats(passed) and every each in passed { evidence.is_best_case(each) }
+  proved require covers_the_unchecked(evidence, rival) and is_real_rival(evidence, rival)
 
   claim result <= passed.size and every position in 0..result { leads(evidence, passed, position) }
+  claim every leaders: List<RecipeId> {
+    if evidence.proves_order(leaders) { begins_with(passed, leaders) and leaders.size <= result }
+  }
+
+  prove every leaders: List<RecipeId> {
+    if evidence.proves_order(leaders) { begins_with(passed, leaders) }
+  } by {
+    leaders_come_first(evidence, passed, leaders, leaders.size)
+  }
 
   for position, standing in passed {
     worst = evidence.worst_case(standing.recipe)

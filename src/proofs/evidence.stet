@@ -76,3 +76,7 @@ proof fn unseen_are_outranked(evidence: Evidence, standing: Standing) {
     unseen_subtotal(evidence, catalog, other, evidence.readings.size)
   }
 }
+
+proof fn subtotals_are_in_order(evidence: Evidence, recipe: RecipeId, count: Int) {
+  claim 0 <= evidence.lowest_subtotal(recipe, count) <= evidence.highest_subtotal(recipe, count)
+}

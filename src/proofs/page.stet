@@ -1,4 +1,5 @@
-// Why the positions that are marked certain are those of the full answer.
+// Why the positions that are marked certain are those of the full answer, and why none that the
+// bounds prove is left unmarked.
 
 part of page
 
@@ -140,5 +141,38 @@ proof fn nothing_follows(
   if answer.size > passed.size {
     spec extra = answer[passed.size]
     finished_means_seen(evidence, catalog, extra)
+  }
+}
+
+spec fn is_real_rival(evidence: Evidence, rival: Standing?) -> Bool {
+  if rival is some(standing) {
+    evidence.seen.get(standing.recipe) == :unchecked and evidence.is_best_case(standing)
+  }
+}
+
+spec fn begins_with(passed: [Standing], leaders: [RecipeId]) -> Bool {
+  leaders.size <= passed.size and every at in 0..leaders.size { passed[at].recipe == leaders[at] }
+}
+
+// Sorting by best cases puts the recipes whose order is proved at the front, so none is overlooked.
+proof fn leaders_come_first(
+  evidence: Evidence,
+  passed: [Standing],
+  leaders: [RecipeId],
+  count: Int,
+) {
+  require holds_the_passed(evidence, passed), is_descending(passed), has_no_repeats(passed)
+  require every standing in passed { evidence.is_best_case(standing) }
+  require evidence.proves_order(leaders), 0 <= count <= leaders.size
+
+  claim count <= passed.size and every at in 0..count { passed[at].recipe == leaders[at] }
+
+  if count > 0 {
+    spec last = count - 1
+    leaders_come_first(evidence, passed, leaders, last)
+    prove every at in 0..last { leaders[at] != leaders[last] }
+    prove any at in last..passed.size { passed[at].recipe == leaders[last] }
+    prove passed[last].recipe == leaders[last]
+      or evidence.surely_beats(leaders[last], passed[last].recipe)
   }
 }
