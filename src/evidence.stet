@@ -32,6 +32,11 @@ pub type Evidence {
   // The recipes that some ranking has listed so far. All others are called unseen.
   pub readonly seen: Map<RecipeId, Diet>,
 } where readings.size == criteria.size
+  claim every reading in @readings {
+    every recipe: RecipeId {
+      if reading.knows(recipe) { @seen.has(recipe) }
+    }
+  }
 
 pub fn Evidence.new(criteria: [Criterion]) -> Evidence {
   claim result.seen.is_empty()
@@ -58,8 +63,14 @@ pub fn Evidence.add_entry(edit self, source: Size, entry: Entry) fails Flaw {
     if (old self).answers(request) { @answers(request) }
   }
 
+  claim if fails { identical(self, old self) }
+  claim if succeeds {
+    @narrows(old self, if old @readings[source].knows(entry.recipe) { none } else { entry.recipe })
+  }
+
   @readings[source].add_entry(entry)
   if not @seen.has(entry.recipe) { @seen[entry.recipe] = :unchecked }
+  proof totals_narrow(old self, self)
 }
 
 pub fn Evidence.finish(edit self, source: Size) {
@@ -70,7 +81,10 @@ pub fn Evidence.finish(edit self, source: Size) {
     }
   }
 
+  claim @narrows(old self, none)
+
   @readings[source].finish()
+  proof totals_narrow(old self, self)
 }
 
 pub fn Evidence.add_score(edit self, source: Size, recipe: RecipeId, score: Score) fails Flaw {
@@ -82,7 +96,10 @@ pub fn Evidence.add_score(edit self, source: Size, recipe: RecipeId, score: Scor
     }
   }
 
+  claim if succeeds { @narrows(old self, recipe) } else { identical(self, old self) }
+
   @readings[source].add_score(recipe, score)
+  proof totals_narrow(old self, self)
 }
 
 pub fn Evidence.add_check(edit self, recipe: RecipeId, has_passed: Bool) {
@@ -98,7 +115,10 @@ pub fn Evidence.add_check(edit self, recipe: RecipeId, has_passed: Bool) {
     @has_passed(other) == if other == recipe { has_passed } else { (old self).has_passed(other) }
   }
 
+  claim @narrows(old self, none)
+
   @seen[recipe] = if has_passed { :passed } else { :failed }
+  proof totals_narrow(old self, self)
 }
 
 // The lowest that the recipe's total can be.
@@ -251,6 +271,17 @@ pub spec fn Evidence.settles(self, leaders: [RecipeId], wanted: Int) -> Bool {
     and (leaders.size >= wanted or is_everything)
 }
 
+// Whether no total's bounds have widened, and no recipe but `changed` has gained a score.
+pub spec fn Evidence.narrows(self, earlier: Evidence, changed: RecipeId?) -> Bool {
+  @narrows_scores(earlier) and @narrows_totals(earlier) and every recipe: RecipeId {
+    if recipe == changed {
+      @seen.has(recipe)
+    } else {
+      @seen.has(recipe) == earlier.seen.has(recipe) and @knows_same_scores(earlier, recipe)
+    }
+  }
+}
+
 // Whether the request is for something that a source has already said. A ranking that has ended has
 // given every score.
 pub spec fn Evidence.answers(self, request: Request) -> Bool {
@@ -268,11 +299,6 @@ pub spec fn Evidence.agrees_with(self, catalog: Catalog) -> Bool {
   catalog.criteria == @criteria
     and catalog.rankings.size == @readings.size
     and (every source, reading in @readings { reading.agrees_with(catalog.rankings[source]) })
-    and (every reading in @readings {
-      every recipe: RecipeId {
-        if reading.knows(recipe) { @seen.has(recipe) }
-      }
-    })
     and every recipe, diet in @seen {
       catalog.lists(recipe)
         and (diet == :unchecked or (diet == :passed) == catalog.allowed.has(recipe))

@@ -62,6 +62,7 @@ pub fn Reading.add_entry(edit self, entry: Entry) fails Flaw {
     }
   }
 
+  claim @narrows(old self)
   claim if succeeds { @depth == old @depth + 1 }
   claim every recipe: RecipeId {
     @knows(recipe) == ((old self).knows(recipe) or (succeeds and recipe == entry.recipe))
@@ -99,6 +100,7 @@ pub fn Reading.add_score(edit self, recipe: RecipeId, score: Score) fails Flaw {
     }
   }
 
+  claim @narrows(old self)
   claim every other: RecipeId { other == recipe or @knows(other) == (old self).knows(other) }
 
   if @known.get(recipe) is some(known) {
@@ -108,6 +110,15 @@ pub fn Reading.add_score(edit self, recipe: RecipeId, score: Score) fails Flaw {
 
   if score > @ceiling { fail :out_of_order }
   @known[recipe] = Known { score, is_listed: false }
+}
+
+// Whether every score's bounds lie within those that it had earlier.
+pub spec fn Reading.narrows(self, earlier: Reading) -> Bool {
+  @ceiling <= earlier.ceiling and every recipe: RecipeId {
+    earlier.min_score(recipe) <= @min_score(recipe)
+      and @max_score(recipe) <= earlier.max_score(recipe)
+      and (@knows(recipe) or not earlier.knows(recipe))
+  }
 }
 
 // Whether all that has been taken in is true of this ranking.

@@ -1,4 +1,4 @@
-// Why the threshold bounds the recipes that no ranking has listed yet.
+// Why the threshold bounds the recipes that no ranking has listed yet, and why bounds never widen.
 
 part of evidence
 
@@ -79,4 +79,51 @@ proof fn unseen_are_outranked(evidence: Evidence, standing: Standing) {
 
 proof fn subtotals_are_in_order(evidence: Evidence, recipe: RecipeId, count: Int) {
   claim 0 <= evidence.lowest_subtotal(recipe, count) <= evidence.highest_subtotal(recipe, count)
+}
+
+spec fn Evidence.narrows_scores(self, earlier: Evidence) -> Bool {
+  @criteria == earlier.criteria
+    and every source, reading in @readings { reading.narrows(earlier.readings[source]) }
+}
+
+spec fn Evidence.knows_same_scores(self, other: Evidence, recipe: RecipeId) -> Bool {
+  @readings.size == other.readings.size and every source, reading in @readings {
+    reading.knows(recipe) == other.readings[source].knows(recipe)
+  }
+}
+
+spec fn Evidence.narrows_totals(self, earlier: Evidence) -> Bool {
+  every recipe: RecipeId {
+    earlier.lowest(recipe) <= @lowest(recipe)
+      and @highest(recipe) <= earlier.highest(recipe)
+      and if @knows_same_scores(earlier, recipe) { @lowest(recipe) == earlier.lowest(recipe) }
+  }
+}
+
+proof fn subtotals_narrow(before: Evidence, after: Evidence, recipe: RecipeId, count: Int) {
+  require after.narrows_scores(before), 0 <= count <= after.readings.size
+
+  claim before.lowest_subtotal(recipe, count) <= after.lowest_subtotal(recipe, count)
+  claim after.highest_subtotal(recipe, count) <= before.highest_subtotal(recipe, count)
+  claim if after.knows_same_scores(before, recipe) {
+    before.lowest_subtotal(recipe, count) == after.lowest_subtotal(recipe, count)
+  }
+
+  if count > 0 { subtotals_narrow(before, after, recipe, count - 1) }
+}
+
+proof fn totals_narrow(before: Evidence, after: Evidence) {
+  require after.narrows_scores(before)
+
+  claim after.narrows_totals(before)
+
+  prove every recipe: RecipeId {
+    before.lowest(recipe) <= after.lowest(recipe)
+      and after.highest(recipe) <= before.highest(recipe)
+      and if after.knows_same_scores(before, recipe) {
+        after.lowest(recipe) == before.lowest(recipe)
+      }
+  } by {
+    subtotals_narrow(before, after, recipe, after.readings.size)
+  }
 }
