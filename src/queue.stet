@@ -5,7 +5,7 @@
 // each such group has a heap of its own, ordered by worst case, and a scan never reorders it.
 // Many rankings make many groups, so those are in a heap too, which is only repaired at its top.
 
-import ./evidence { Evidence, Standing, outranks }
+import ./evidence { Evidence, Standing, outranks, same_gaps_same_doubt }
 import ./reading { RecipeId }
 
 part proofs/queue
@@ -25,10 +25,43 @@ data Bid { bound: Standing, group: Size }
 
 pub type Queue { groups: Map<Pattern, Group>, bids: Heap<Bid>, pub readonly removed: Set<RecipeId> }
 
-pub fn Queue.new() -> Queue { Queue { groups: Map(), bids: Heap(), removed: Set() } }
+// Whether the queue has each seen recipe that hasn't been removed, in its right place. It allows
+// for one `stale` recipe, which is waiting for its `update`.
+pub spec fn Queue.tracks(self, evidence: Evidence, stale: RecipeId?) -> Bool {
+  @has_sound_bids() and @has_sound_groups(evidence) and every recipe: RecipeId {
+    if @is_waiting(evidence, recipe) and recipe != stale {
+      any index in 0..@groups.size { @holds(evidence, index, recipe) }
+    }
+  }
+}
+
+pub spec fn Queue.is_waiting(self, evidence: Evidence, recipe: RecipeId) -> Bool {
+  evidence.seen.has(recipe) and not @removed.has(recipe)
+}
+
+// Whether this is the highest best case of any recipe that's waiting, or none if none is.
+pub spec fn Queue.is_led_by(self, evidence: Evidence, leader: Standing?) -> Bool {
+  best = leader else return every recipe: RecipeId { not @is_waiting(evidence, recipe) }
+  @is_waiting(evidence, best.recipe) and evidence.is_best_case(best) and every recipe: RecipeId {
+    if @is_waiting(evidence, recipe) { is_within(evidence, recipe, best) }
+  }
+}
+
+pub fn Queue.new() -> Queue {
+  claim result.removed.is_empty()
+  claim every evidence: Evidence {
+    if evidence.seen.is_empty() { result.tracks(evidence, none) }
+  }
+
+  Queue { groups: Map(), bids: Heap(), removed: Set() }
+}
 
 // Call this each time that the evidence gains one of the recipe's scores.
 pub fn Queue.update(edit self, evidence: Evidence, recipe: RecipeId) {
+  claim if (old self).tracks(evidence, recipe) and evidence.seen.has(recipe) {
+    @tracks(evidence, none)
+  }
+
   if @removed.has(recipe) { return }
   pattern = evidence.readings.map(reading => reading.knows(recipe))
   index = @groups.position_or_insert(pattern, Group {})
@@ -40,9 +73,23 @@ pub fn Queue.update(edit self, evidence: Evidence, recipe: RecipeId) {
   @set_bound(index, best)
 }
 
-pub fn Queue.remove(edit self, recipe: RecipeId) { @removed.add(recipe) }
+pub fn Queue.remove(edit self, recipe: RecipeId) {
+  claim every evidence: Evidence {
+    if (old self).tracks(evidence, none) { @tracks(evidence, none) }
+  }
+
+  @removed.add(recipe)
+}
 
 pub fn Queue.restore(edit self, evidence: Evidence, recipe: RecipeId) {
+  claim if (old self).tracks(evidence, none) and evidence.seen.has(recipe) {
+    @tracks(evidence, none)
+  }
+
+  claim every other: RecipeId {
+    @removed.has(other) == (other != recipe and (old @removed).has(other))
+  }
+
   @removed.swap_remove(recipe)
   @update(evidence, recipe)
 }
@@ -51,18 +98,25 @@ pub fn Queue.restore(edit self, evidence: Evidence, recipe: RecipeId) {
 pub fn Queue.leader(edit self, evidence: Evidence) -> Standing? {
   claim terminates
   claim if result is some(leader) { not @removed.has(leader.recipe) }
+  claim if (old self).tracks(evidence, none) {
+    @tracks(evidence, none) and @is_led_by(evidence, result)
+  }
 
   loop {
     decreases (@stale_groups(evidence), @bids.size)
+    invariant if (old self).tracks(evidence, none) { @tracks(evidence, none) }
 
+    spec before = self
     Bid { bound, group } = try @bids.peek()
     if @groups.value_at(group).bound != bound {
       @bids.pop(outbids)
+      proof lapsed_bid_is_needless(evidence, before, self)
       continue
     }
 
-    spec before = self
     best = @top_of_group(group, evidence).map(recipe => evidence.best_case(recipe))
+    proof top_member_is_best(evidence, self, group, best)
+    proof top_bid_is_best(evidence, self)
     if best == bound { return bound }
     @set_bound(group, best)
     proof one_less_is_stale(evidence, before, self, group)
@@ -70,6 +124,16 @@ pub fn Queue.leader(edit self, evidence: Evidence) -> Standing? {
 }
 
 fn Queue.set_bound(edit self, group: Size, bound: Standing?) {
+  claim @differs_only_in_group(old self, group)
+  claim @groups.value_at(group).bound == bound
+  claim identical(@groups.value_at(group).members, (old @groups).value_at(group).members)
+  claim if (old self).has_sound_bids() { @has_sound_bids() }
+  claim every evidence: Evidence {
+    if (old self).tracks(evidence, none) and (old self).could_bound(evidence, group, bound) {
+      @tracks(evidence, none)
+    }
+  }
+
   @groups.value_at(group).bound = bound
   if bound is some(standing) { @bids.push(Bid { bound: standing, group }, outbids) }
 }
@@ -79,12 +143,14 @@ fn outbids(a: Bid, b: Bid) -> Bool { outranks(a.bound, b.bound) }
 fn Queue.top_of_group(edit self, index: Size, evidence: Evidence) -> RecipeId? {
   claim @differs_only_in_members(old self, index)
   claim result == @groups.value_at(index).members.items().first()?.recipe
+  claim if (old self).tracks(evidence, none) { @tracks(evidence, none) }
   claim @has_live_top(evidence, index)
   claim if (old self).has_live_top(evidence, index) { identical(self, old self) }
 
   loop {
     decreases @groups.value_at(index).members.size
     invariant @differs_only_in_members(old self, index)
+    invariant if (old self).tracks(evidence, none) { @tracks(evidence, none) }
     invariant if (old self).has_live_top(evidence, index) { identical(self, old self) }
 
     recipe = (try @groups.value_at(index).members.peek()).recipe

@@ -127,3 +127,16 @@ proof fn totals_narrow(before: Evidence, after: Evidence) {
     subtotals_narrow(before, after, recipe, after.readings.size)
   }
 }
+
+// Recipes that lack the same scores have bounds that are the same distance apart.
+pub proof fn same_gaps_same_doubt(evidence: Evidence, first: RecipeId, second: RecipeId) {
+  require every reading in evidence.readings { reading.knows(first) == reading.knows(second) }
+
+  claim evidence.highest(first) - evidence.lowest(first)
+    == evidence.highest(second) - evidence.lowest(second)
+
+  prove every count in 0..=evidence.readings.size {
+    evidence.highest_subtotal(first, count) - evidence.lowest_subtotal(first, count)
+      == evidence.highest_subtotal(second, count) - evidence.lowest_subtotal(second, count)
+  }
+}

@@ -1,4 +1,4 @@
-// Why the search for the leader ends.
+// Why the search for the leader ends, and finds the right recipe.
 
 part of queue
 
@@ -57,4 +57,113 @@ proof fn one_less_is_stale(evidence: Evidence, before: Queue, after: Queue, inde
     at => not before.is_fresh(evidence, at),
     at => not after.is_fresh(evidence, at),
   )
+}
+
+spec fn is_within(evidence: Evidence, recipe: RecipeId, bound: Standing?) -> Bool {
+  bound is some(limit)
+    and (evidence.highest(recipe) < limit.total
+      or (evidence.highest(recipe) == limit.total and limit.recipe <= recipe))
+}
+
+// Each group that has a bound has bid it.
+spec fn Queue.has_sound_bids(self) -> Bool {
+  is_heap(@bids.items(), outbids) and every index in 0..@groups.size {
+    if @groups.value_at(index).bound is some(bound) {
+      any bid in @bids.items() { bid.group == index and bid.bound == bound }
+    }
+  }
+}
+
+spec fn Queue.has_sound_groups(self, evidence: Evidence) -> Bool {
+  every index in 0..@groups.size {
+    @groups.key_at(index).size == evidence.readings.size
+      and is_heap(@groups.value_at(index).members.items(), outranks)
+      and every member in @groups.value_at(index).members.items() {
+        is_sound_member(evidence, @groups.key_at(index), member)
+      }
+  }
+}
+
+// A member has at least its group's scores. Until it gains another, its worst case is up to date.
+spec fn is_sound_member(evidence: Evidence, pattern: [Bool], member: Standing) -> Bool {
+  evidence.seen.has(member.recipe)
+    and (every source, is_known in pattern {
+      if is_known {
+        evidence.readings.get(source) is some(reading) and reading.knows(member.recipe)
+      }
+    })
+    and if has_pattern(evidence, member.recipe, pattern) {
+      member.total == evidence.lowest(member.recipe)
+    }
+}
+
+spec fn Queue.holds(self, evidence: Evidence, index: Int, recipe: RecipeId) -> Bool {
+  0 <= index < @groups.size
+    and has_pattern(evidence, recipe, @groups.key_at(index))
+    and (any member in @groups.value_at(index).members.items() { member.recipe == recipe })
+    and is_within(evidence, recipe, @groups.value_at(index).bound)
+}
+
+spec fn Queue.could_bound(self, evidence: Evidence, index: Int, bound: Standing?) -> Bool {
+  every recipe: RecipeId {
+    if @is_waiting(evidence, recipe) and @holds(evidence, index, recipe) {
+      is_within(evidence, recipe, bound)
+    }
+  }
+}
+
+proof fn lapsed_bid_is_needless(evidence: Evidence, before: Queue, after: Queue) {
+  require identical(after.groups, before.groups), identical(after.removed, before.removed)
+  require if before.has_sound_bids() { after.has_sound_bids() }
+
+  claim if before.tracks(evidence, none) { after.tracks(evidence, none) }
+}
+
+// A group is ordered by worst cases, but that's the order of its best cases too.
+proof fn top_member_is_best(evidence: Evidence, queue: Queue, index: Int, best: Standing?) {
+  require queue.has_live_top(evidence, index)
+  require best?.recipe == queue.groups.value_at(index).members.items().first()?.recipe
+  require if best is some(standing) { evidence.is_best_case(standing) }
+
+  claim if queue.has_sound_groups(evidence) { queue.could_bound(evidence, index, best) }
+
+  if best is some(top) and queue.has_sound_groups(evidence) {
+    heap_root_is_minimum(queue.groups.value_at(index).members.items(), outranks)
+    prove every recipe: RecipeId {
+      if queue.holds(evidence, index, recipe) { is_within(evidence, recipe, best) }
+    } by {
+      same_gaps_same_doubt(evidence, top.recipe, recipe)
+    }
+  }
+}
+
+proof fn top_bid_is_best(evidence: Evidence, queue: Queue) {
+  claim every recipe: RecipeId {
+    if queue.tracks(evidence, none) and queue.is_waiting(evidence, recipe) {
+      is_within(evidence, recipe, queue.bids.items().first()?.bound)
+    }
+  }
+
+  heap_root_is_minimum(queue.bids.items(), outbids)
+}
+
+// Bounds only fall, so new evidence misplaces no recipe but the one that it's about.
+pub proof fn news_leaves_one_stale(
+  queue: Queue,
+  before: Evidence,
+  after: Evidence,
+  changed: RecipeId?,
+) {
+  require queue.tracks(before, none), after.narrows(before, changed)
+
+  claim queue.tracks(after, changed)
+
+  prove queue.has_sound_groups(after)
+  prove every recipe: RecipeId {
+    every index in 0..queue.groups.size {
+      if recipe != changed and queue.holds(before, index, recipe) {
+        queue.holds(after, index, recipe)
+      }
+    }
+  }
 }
