@@ -4,7 +4,7 @@ import ./catalog { Catalog, score_in }
 import ./protocol { Request }
 import ./reading { Entry, Flaw, Reading, RecipeId, Score, bounds_hold }
 
-part proofs/evidence
+part proofs/evidence, proofs/order
 
 pub type Weight = u32
 
@@ -68,9 +68,17 @@ pub fn Evidence.add_entry(edit self, source: Size, entry: Entry) fails Flaw {
     @narrows(old self, if old @readings[source].knows(entry.recipe) { none } else { entry.recipe })
   }
 
+  claim @has_same_verdicts(old self)
+  claim every leaders: List<RecipeId> {
+    if (old self).proves_order(leaders) and (old self).is_safe_to_scan(source, leaders) {
+      @proves_order(leaders) and @is_safe_to_scan(source, leaders)
+    }
+  }
+
   @readings[source].add_entry(entry)
   if not @seen.has(entry.recipe) { @seen[entry.recipe] = :unchecked }
   proof totals_narrow(old self, self)
+  proof entry_keeps_order(old self, self, source, entry)
 }
 
 pub fn Evidence.finish(edit self, source: Size) {
@@ -83,8 +91,11 @@ pub fn Evidence.finish(edit self, source: Size) {
 
   claim @narrows(old self, none)
 
+  claim @keeps_order(old self)
+
   @readings[source].finish()
   proof totals_narrow(old self, self)
+  proof order_is_kept(old self, self)
 }
 
 pub fn Evidence.add_score(edit self, source: Size, recipe: RecipeId, score: Score) fails Flaw {
@@ -98,8 +109,11 @@ pub fn Evidence.add_score(edit self, source: Size, recipe: RecipeId, score: Scor
 
   claim if succeeds { @narrows(old self, recipe) } else { identical(self, old self) }
 
+  claim @keeps_order(old self)
+
   @readings[source].add_score(recipe, score)
   proof totals_narrow(old self, self)
+  proof order_is_kept(old self, self)
 }
 
 pub fn Evidence.add_check(edit self, recipe: RecipeId, has_passed: Bool) {
@@ -117,8 +131,11 @@ pub fn Evidence.add_check(edit self, recipe: RecipeId, has_passed: Bool) {
 
   claim @narrows(old self, none)
 
+  claim if (old @seen).get(recipe) == :unchecked { @keeps_order(old self) }
+
   @seen[recipe] = if has_passed { :passed } else { :failed }
   proof totals_narrow(old self, self)
+  proof order_is_kept(old self, self)
 }
 
 // The lowest that the recipe's total can be.
@@ -163,7 +180,7 @@ pub fn Evidence.best_case(self, recipe: RecipeId) -> Standing {
 
 // The highest that an unseen recipe's total can be.
 pub fn Evidence.threshold(self) -> Int {
-  claim result == @total_headroom(@readings.size)
+  claim result == @highest_unseen()
 
   var total = 0
   for source in 0..@readings.size { total += @headroom(source) }
@@ -218,6 +235,8 @@ pub spec fn Evidence.highest(self, recipe: RecipeId) -> Int {
   @highest_subtotal(recipe, @readings.size)
 }
 
+pub spec fn Evidence.highest_unseen(self) -> Int { @total_headroom(@readings.size) }
+
 pub spec fn Evidence.is_best_case(self, standing: Standing) -> Bool {
   standing.total == @highest(standing.recipe)
 }
@@ -238,7 +257,7 @@ pub spec fn Evidence.surely_beats(self, first: RecipeId, second: RecipeId) -> Bo
 
 // Whether the rankings have been read far enough to put this total above every unseen recipe.
 pub spec fn Evidence.clears_threshold(self, recipe: RecipeId, total: Int) -> Bool {
-  threshold = @total_headroom(@readings.size)
+  threshold = @highest_unseen()
   (every reading in @readings { reading.is_finished })
     or total > threshold
     or (total == threshold and threshold > 0 and @has_read_past(recipe))
@@ -269,6 +288,31 @@ pub spec fn Evidence.settles(self, leaders: [RecipeId], wanted: Int) -> Bool {
   @proves_order(leaders)
     and (every leader in leaders { @is_exact(leader) })
     and (leaders.size >= wanted or is_everything)
+}
+
+// Whether every position that was proved earlier still is.
+pub spec fn Evidence.keeps_order(self, earlier: Evidence) -> Bool {
+  every leaders: List<RecipeId> {
+    if earlier.proves_order(leaders) { @proves_order(leaders) }
+  }
+}
+
+// A ranking with no headroom could list a new recipe whose best case is the threshold, which would
+// put a leader with that total back in doubt.
+pub spec fn Evidence.is_safe_to_scan(self, source: Size, leaders: [RecipeId]) -> Bool {
+  @readings.get(source) is some(reading)
+    and not reading.is_finished
+    and (@has_headroom(source) or every leader in leaders { @lowest(leader) > @highest_unseen() })
+}
+
+pub spec fn Evidence.has_headroom(self, source: Int) -> Bool {
+  0 <= source < @readings.size and @criteria[source].weight > 0 and @readings[source].ceiling > 0
+}
+
+pub spec fn Evidence.has_same_verdicts(self, other: Evidence) -> Bool {
+  every recipe: RecipeId {
+    (@seen.get(recipe) else :unchecked) == (other.seen.get(recipe) else :unchecked)
+  }
 }
 
 // Whether no total's bounds have widened, and no recipe but `changed` has gained a score.

@@ -112,13 +112,16 @@ pub fn Reading.add_score(edit self, recipe: RecipeId, score: Score) fails Flaw {
   @known[recipe] = Known { score, is_listed: false }
 }
 
-// Whether every score's bounds lie within those that it had earlier.
+// Whether all that was known earlier still is, so that no score's bounds have widened.
 pub spec fn Reading.narrows(self, earlier: Reading) -> Bool {
-  @ceiling <= earlier.ceiling and every recipe: RecipeId {
-    earlier.min_score(recipe) <= @min_score(recipe)
-      and @max_score(recipe) <= earlier.max_score(recipe)
-      and (@knows(recipe) or not earlier.knows(recipe))
-  }
+  @ceiling <= earlier.ceiling
+    and (@is_finished or not earlier.is_finished)
+    and every recipe: RecipeId {
+      earlier.min_score(recipe) <= @min_score(recipe)
+        and @max_score(recipe) <= earlier.max_score(recipe)
+        and (@knows(recipe) or not earlier.knows(recipe))
+        and if @ceiling == earlier.ceiling and earlier.is_past(recipe) { @is_past(recipe) }
+    }
 }
 
 // Whether all that has been taken in is true of this ranking.
