@@ -12,7 +12,7 @@ import ./src/catalog { Catalog, highest_total, is_part_of }
 import ./src/evidence { Criterion, Evidence }
 import ./src/outages { Outages, Patience }
 import ./src/page { Page, page_of }
-import ./src/planner { Planner }
+import ./src/planner { Planner, score_leaves_one_stale, verdict_moves_nothing }
 import ./src/protocol { Batch, Lookup, Reply, Request }
 import ./src/reading { Entry, Flaw, RecipeId, Score }
 
@@ -41,6 +41,7 @@ pub type Search {
   // Once this is set, the search gives no more requests or pages.
   contradiction: Contradiction? = none,
 }
+  claim @planner.follows(@evidence, none) and @planner.wanted == @offset + @size
   claim if @pending is some(request) { @planner.may_ask(@evidence, request) }
 
 // Whether all that the search has been told is true of this catalog. It holds for a new search, and
@@ -59,6 +60,9 @@ pub spec fn Search.was_told(self, request: Request) -> Bool { @evidence.answers(
 pub spec fn Search.has_missed(self, request: Request) -> Bool {
   @planner.outages.has_missed(request)
 }
+
+// Whether every request of this page has had an answer.
+pub spec fn Search.has_missed_nothing(self) -> Bool { @planner.outages.is_clear() }
 
 // Whether the search knows the recipe and the total at every position up to the end of this page.
 pub spec fn Search.is_settled(self) -> Bool {
@@ -102,9 +106,8 @@ export fn Search.new(sources: [Source], check_cost: Cost, patience: Patience) ->
 // pages is kept, and whatever went unanswered may be asked again.
 export fn Search.start_page(edit self, offset: Int, size: Int) fails Problem {
   claim succeeds == (0 <= offset <= 1 << 56 and 0 <= size <= 1 << 56)
-  claim if succeeds { @offset == offset and @size == size }
   claim if succeeds {
-    every request: Request { not @has_missed(request) }
+    @offset == offset and @size == size and @has_missed_nothing()
   }
 
   claim identical(@evidence, old @evidence)
@@ -132,7 +135,9 @@ export fn Search.next_request(edit self) -> Request? fails Problem {
     not @was_told(request) and not @has_missed(request)
   }
 
-  claim every request: Request { @has_missed(request) == (old self).has_missed(request) }
+  // While the sources answer, it keeps asking until the page is settled.
+  claim if succeeds and @has_missed_nothing() and result is none { @is_settled() }
+  claim identical(@planner.outages, old @planner.outages)
 
   @check_consistent()
   if @pending is none { @pending = @planner.next_request(@evidence) }
@@ -175,6 +180,7 @@ export fn Search.reply(edit self, reply: Reply) fails Problem {
   }
 
   // An answer never counts as a miss.
+  claim if reply.is_answer() and (old self).has_missed_nothing() { @has_missed_nothing() }
   claim if reply.is_answer() {
     every other: Request { @has_missed(other) == (old self).has_missed(other) }
   }
@@ -231,7 +237,7 @@ fn Search.check_consistent(self) fails Problem {
 }
 
 fn Search.add_batch(edit self, source: Size, batch: Batch) {
-  proved require @pending is none and source < @evidence.readings.size
+  proved require @pending is none and @evidence.is_safe_to_scan(source, @planner.leaders)
 
   claim every request: Request {
     if (old self).was_told(request) { @was_told(request) }
@@ -250,6 +256,8 @@ fn Search.add_batch(edit self, source: Size, batch: Batch) {
   }
 
   for at, entry in batch.entries {
+    invariant @planner.follows(@evidence, none)
+    invariant @evidence.is_safe_to_scan(source, @planner.leaders)
     invariant @has_read(source, old @evidence.readings[source].depth, batch.entries[..at])
     invariant every request: Request {
       if (old self).was_told(request) { @was_told(request) }
@@ -264,16 +272,28 @@ fn Search.add_batch(edit self, source: Size, batch: Batch) {
       }
     }
 
+    spec before = @evidence
     is_news = not @evidence.readings[source].knows(entry.recipe)
     @evidence.add_entry(source, entry) catch flaw {
       @contradiction = Contradiction { source, recipe: entry.recipe, flaw }
       return
     }
 
+    proof score_leaves_one_stale(
+      @planner,
+      before,
+      @evidence,
+      if is_news { entry.recipe } else { none },
+    )
     if is_news { @planner.note_entry(@evidence, entry.recipe) }
   }
 
-  if batch.is_last { @evidence.finish(source) }
+  if batch.is_last {
+    spec before = @evidence
+    @evidence.finish(source)
+    proof score_leaves_one_stale(@planner, before, @evidence, none)
+  }
+
   @planner.note_scan(@evidence, source)
 }
 
@@ -300,12 +320,14 @@ fn Search.add_score(edit self, lookup: Lookup, score: Score) {
     return
   }
 
+  proof score_leaves_one_stale(@planner, old @evidence, @evidence, recipe)
   @planner.note_lookup(@evidence, lookup)
 }
 
 fn Search.add_check(edit self, recipe: RecipeId, has_passed: Bool) {
-  proved require @pending is none
+  proved require @pending is none and @planner.may_ask(@evidence, :check(recipe))
 
   @evidence.add_check(recipe, has_passed)
+  proof verdict_moves_nothing(@planner, old @evidence, @evidence)
   @planner.note_check(recipe, has_passed)
 }

@@ -18,6 +18,7 @@ pub type Outages {
   first_misses_in_a_row: Int = 0,
   repeat_misses_in_a_row: Int = 0,
 }
+  claim if @checks.is_empty() { @first_misses_in_a_row == 0 and @repeat_misses_in_a_row == 0 }
 
 pub fn Outages.new(patience: Patience) -> Outages { Outages { patience } }
 
@@ -63,4 +64,8 @@ pub spec fn Outages.has_missed(self, request: Request) -> Bool {
     :look_up(lookup) => @lookups.has(lookup.source)
     :check(recipe) => @checks.has(recipe)
   }
+}
+
+pub spec fn Outages.is_clear(self) -> Bool {
+  @scans.is_empty() and @lookups.is_empty() and @checks.is_empty()
 }

@@ -5,41 +5,79 @@
 // with.
 
 import ./budget { Budget }
-import ./evidence { Evidence, Standing }
+import ./evidence { Evidence, Standing, exact_means_no_gaps, threshold_needs_headroom }
 import ./outages { Outages }
 import ./protocol { Lookup, Request, Scan }
-import ./queue { Queue }
+import ./queue { Queue, news_leaves_one_stale }
 import ./reading { RecipeId }
+
+part proofs/planner
 
 pub type Planner {
   queue: Queue,
   budget: Budget,
   pub readonly outages: Outages,
   // How many positions are needed, counting from the very first.
-  wanted: Int = 0,
-  // How many recipes have left the queue with their position and total proved.
+  pub readonly wanted: Int = 0,
+  // How many recipes have left the queue with their position and total proved, and which.
   settled: Int = 0,
+  pub readonly leaders: ProofOnly<List<RecipeId>> = proof_only([]),
   // The recipes that have left it since a silence first got in the way, and how many of those can
   // be shown.
   in_doubt: List<RecipeId> = [],
   guesses: Int = 0,
 }
 
+// Whether the planner's records are true of the evidence. It allows for one `stale` recipe, which
+// has a score that the planner hasn't been told of yet.
+pub spec fn Planner.follows(self, evidence: Evidence, stale: RecipeId?) -> Bool {
+  @queue.tracks(evidence, stale)
+    and @leaders.size == @settled <= Size.max_items()
+    and evidence.settles(@leaders, @settled)
+    and (@in_doubt.is_empty() or not @outages.is_clear())
+    and (every recipe in @in_doubt { evidence.is_contender(recipe) and not @leaders.has(recipe) })
+    and every recipe: RecipeId {
+      @queue.removed.has(recipe)
+        == (evidence.seen.get(recipe) == :failed or @leaders.has(recipe) or @in_doubt.has(recipe))
+    }
+}
+
 pub fn Planner.new(take budget: Budget, take outages: Outages) -> Planner {
+  claim every evidence: Evidence {
+    if evidence.seen.is_empty() { result.follows(evidence, none) }
+  }
+
   Planner { queue: Queue.new(), budget, outages }
 }
 
 // Each page gives the silent sources another chance, so what was in doubt is taken up again.
 pub fn Planner.start_page(edit self, evidence: Evidence, wanted: Int) {
+  proved require @follows(evidence, none)
+
+  claim @follows(evidence, none) and @outages.is_clear() and @wanted == wanted
+
   @wanted = wanted
   @outages.start_page()
-  for recipe in @in_doubt { @queue.restore(evidence, recipe) }
+  for at, recipe in @in_doubt {
+    invariant @queue.tracks(evidence, none)
+    invariant every other: RecipeId {
+      @queue.removed.has(other)
+        == ((old @queue).removed.has(other) and not @in_doubt[..at].has(other))
+    }
+
+    @queue.restore(evidence, recipe)
+  }
+
   @in_doubt.clear()
   @guesses = 0
 }
 
 // Call this when a scan reveals a score that wasn't known.
 pub fn Planner.note_entry(edit self, evidence: Evidence, recipe: RecipeId) {
+  proved require @follows(evidence, recipe) and evidence.seen.has(recipe)
+
+  claim @follows(evidence, none)
+
   @queue.update(evidence, recipe)
 }
 
@@ -48,11 +86,19 @@ pub fn Planner.note_scan(edit self, evidence: Evidence, source: Size) {
 }
 
 pub fn Planner.note_lookup(edit self, evidence: Evidence, lookup: Lookup) {
+  proved require @follows(evidence, lookup.recipe) and evidence.seen.has(lookup.recipe)
+
+  claim @follows(evidence, none)
+
   @budget.note_lookup(lookup.source)
   @queue.update(evidence, lookup.recipe)
 }
 
 pub fn Planner.note_check(edit self, recipe: RecipeId, has_passed: Bool) {
+  claim every evidence: Evidence {
+    if (old @queue).tracks(evidence, none) { @queue.tracks(evidence, none) }
+  }
+
   @budget.note_check(has_passed)
   @outages.note_verdict()
   if not has_passed { @queue.remove(recipe) }
@@ -62,11 +108,16 @@ pub fn Planner.note_silence(edit self, request: Request) { @outages.note_silence
 
 // Returns none when there's nothing more to ask for this page.
 pub fn Planner.next_request(edit self, evidence: Evidence) -> Request? {
+  proved require @follows(evidence, none)
+
   claim terminates
+  claim @follows(evidence, none)
   claim if result is some(request) { @may_ask(evidence, request) }
+  claim if result is none and @outages.is_clear() { evidence.settles(@leaders, @wanted) }
 
   while @needs_more() {
-    decreases evidence.seen.entry_list().count(entry => not @queue.removed.has(entry.key))
+    decreases count_waiting(evidence, @queue)
+    invariant @follows(evidence, none)
 
     leader = @queue.leader(evidence) else return @ask_about_unseen(evidence)
     if not evidence.outranks_unseen(leader) and @ask_about_unseen(evidence) is some(request) {
@@ -75,7 +126,9 @@ pub fn Planner.next_request(edit self, evidence: Evidence) -> Request? {
 
     if @ask_about(evidence, leader.recipe) is some(request) { return request }
     if evidence.seen[leader.recipe] == :unchecked and @outages.is_checker_down() { return none }
+    spec before = @queue
     @retire(evidence, leader)
+    proof one_less_is_waiting(evidence, before, @queue, leader.recipe)
   }
 
   none
@@ -88,11 +141,18 @@ fn Planner.needs_more(self) -> Bool {
 
 // Takes the leader out of the queue, once there's nothing left to ask about it.
 fn Planner.retire(edit self, evidence: Evidence, leader: Standing) {
+  proved require @follows(evidence, none) and @queue.is_led_by(evidence, leader)
+  proved require is_ready(evidence, leader) or not @outages.is_clear()
+
+  claim @follows(evidence, none)
+
   @queue.remove(leader.recipe)
   has_passed = evidence.seen[leader.recipe] == :passed
   is_exact = evidence.worst_case(leader.recipe) == leader
   if @in_doubt.is_empty() and has_passed and is_exact and evidence.outranks_unseen(leader) {
     @settled += 1
+    @leaders = proof_only(@leaders + [leader.recipe])
+    proof leaders_fit_in_a_list(evidence, @leaders)
   } else {
     @in_doubt.push(leader.recipe)
     if has_passed { @guesses += 1 }
@@ -101,6 +161,9 @@ fn Planner.retire(edit self, evidence: Evidence, leader: Standing) {
 
 fn Planner.ask_about_unseen(self, evidence: Evidence) -> Request? {
   claim if result is some(request) { @may_ask(evidence, request) }
+  claim if @outages.is_clear() { (result is none) == evidence.has_seen_all() }
+
+  proof threshold_needs_headroom(evidence)
 
   // A ranking with no headroom can't lower the threshold. It only matters once totals of 0 are
   // reached, when it may still list a recipe that no other does.
@@ -116,8 +179,14 @@ fn Planner.ask_about_unseen(self, evidence: Evidence) -> Request? {
 }
 
 fn Planner.ask_about(self, evidence: Evidence, recipe: RecipeId) -> Request? {
-  claim if result is some(request) { @may_ask(evidence, request) }
+  proved require @queue.is_waiting(evidence, recipe)
 
+  claim if result is some(request) { @may_ask(evidence, request) }
+  claim if @outages.is_clear() {
+    (result is none) == (evidence.is_exact(recipe) and evidence.seen.get(recipe) != :unchecked)
+  }
+
+  proof exact_means_no_gaps(evidence, recipe)
   needs_check = evidence.seen[recipe] == :unchecked and @outages.can_check(recipe)
   gaps = sources_of(evidence).filter(source => {
     is_gap(evidence, source, recipe) and (@outages.can_scan(source) or @outages.can_look_up(source))
@@ -142,9 +211,10 @@ fn is_gap(evidence: Evidence, source: Size, recipe: RecipeId) -> Bool {
 pub spec fn Planner.may_ask(self, evidence: Evidence, request: Request) -> Bool {
   not evidence.answers(request) and not @outages.has_missed(request) and match request {
     :scan(Scan { source, offset }) => evidence.readings.get(source)?.depth == offset
+      and (evidence.has_headroom(source) or evidence.highest_unseen() == 0)
     :look_up(Lookup { source, recipe }) =>
       source < evidence.readings.size and evidence.seen.has(recipe)
-    :check(recipe) => evidence.seen.has(recipe)
+    :check(recipe) => @queue.is_waiting(evidence, recipe)
   }
 }
 

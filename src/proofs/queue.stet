@@ -12,7 +12,8 @@ spec fn has_pattern(evidence: Evidence, recipe: RecipeId, pattern: [Bool]) -> Bo
 spec fn Queue.has_live_top(self, evidence: Evidence, index: Int) -> Bool {
   0 <= index < @groups.size
     and if @groups.value_at(index).members.items().first() is some(top) {
-      not @removed.has(top.recipe) and has_pattern(evidence, top.recipe, @groups.key_at(index))
+      not @removed.has(top.recipe)
+        and has_pattern(evidence, top.recipe, @groups.entry_list()[index].key)
     }
 }
 
@@ -32,7 +33,7 @@ spec fn Queue.differs_only_in_group(self, other: Queue, index: Int) -> Bool {
   identical(@removed, other.removed)
     and @groups.size == other.groups.size
     and every at in 0..@groups.size {
-      @groups.key_at(at) == other.groups.key_at(at)
+      @groups.entry_list()[at].key == other.groups.entry_list()[at].key
         and (at == index or identical(@groups.value_at(at), other.groups.value_at(at)))
     }
 }
@@ -76,10 +77,10 @@ spec fn Queue.has_sound_bids(self) -> Bool {
 
 spec fn Queue.has_sound_groups(self, evidence: Evidence) -> Bool {
   every index in 0..@groups.size {
-    @groups.key_at(index).size == evidence.readings.size
+    @groups.entry_list()[index].key.size == evidence.readings.size
       and is_heap(@groups.value_at(index).members.items(), outranks)
       and every member in @groups.value_at(index).members.items() {
-        is_sound_member(evidence, @groups.key_at(index), member)
+        is_sound_member(evidence, @groups.entry_list()[index].key, member)
       }
   }
 }
@@ -99,7 +100,7 @@ spec fn is_sound_member(evidence: Evidence, pattern: [Bool], member: Standing) -
 
 spec fn Queue.holds(self, evidence: Evidence, index: Int, recipe: RecipeId) -> Bool {
   0 <= index < @groups.size
-    and has_pattern(evidence, recipe, @groups.key_at(index))
+    and has_pattern(evidence, recipe, @groups.entry_list()[index].key)
     and (any member in @groups.value_at(index).members.items() { member.recipe == recipe })
     and is_within(evidence, recipe, @groups.value_at(index).bound)
 }
