@@ -43,6 +43,9 @@ pub type Search {
 }
   claim @planner.follows(@evidence, none) and @planner.wanted == @offset + @size
   claim if @pending is some(request) { @planner.may_ask(@evidence, request) }
+  claim if @planner.outages.is_clear() and @evidence.is_settled(@planner.wanted) {
+    @pending is none
+  }
 
 // Whether all that the search has been told is true of this catalog. It holds for a new search, and
 // after any truthful reply, so it holds whenever a page is read.
@@ -65,9 +68,7 @@ pub spec fn Search.has_missed(self, request: Request) -> Bool {
 pub spec fn Search.has_missed_nothing(self) -> Bool { @planner.outages.is_clear() }
 
 // Whether the search knows the recipe and the total at every position up to the end of this page.
-pub spec fn Search.is_settled(self) -> Bool {
-  any leaders: List<RecipeId> { @evidence.settles(leaders, @offset + @size) }
-}
+pub spec fn Search.is_settled(self) -> Bool { @evidence.is_settled(@offset + @size) }
 
 // How many of the site's requests this page could still make. Each truthful reply lowers it, so a
 // page comes to an end.
@@ -135,8 +136,8 @@ export fn Search.next_request(edit self) -> Request? fails Problem {
     not @was_told(request) and not @has_missed(request)
   }
 
-  // While the sources answer, it keeps asking until the page is settled.
-  claim if succeeds and @has_missed_nothing() and result is none { @is_settled() }
+  // While the sources answer, it asks until the page is settled, and no longer.
+  claim if succeeds and @has_missed_nothing() { (result is none) == @is_settled() }
   claim identical(@planner.outages, old @planner.outages)
 
   @check_consistent()

@@ -290,6 +290,10 @@ pub spec fn Evidence.settles(self, leaders: [RecipeId], wanted: Int) -> Bool {
     and (leaders.size >= wanted or is_everything)
 }
 
+pub spec fn Evidence.is_settled(self, wanted: Int) -> Bool {
+  any leaders: List<RecipeId> { @settles(leaders, wanted) }
+}
+
 // Whether every position that was proved earlier still is.
 pub spec fn Evidence.keeps_order(self, earlier: Evidence) -> Bool {
   every leaders: List<RecipeId> {

@@ -5,7 +5,9 @@
 // with.
 
 import ./budget { Budget }
-import ./evidence { Evidence, Standing, exact_means_no_gaps, threshold_needs_headroom }
+import ./evidence {
+  Evidence, Standing, exact_means_no_gaps, proved_orders_agree, threshold_needs_headroom,
+}
 import ./outages { Outages }
 import ./protocol { Lookup, Request, Scan }
 import ./queue { Queue, news_leaves_one_stale }
@@ -114,12 +116,15 @@ pub fn Planner.next_request(edit self, evidence: Evidence) -> Request? {
   claim @follows(evidence, none)
   claim if result is some(request) { @may_ask(evidence, request) }
   claim if result is none and @outages.is_clear() { evidence.settles(@leaders, @wanted) }
+  claim if @outages.is_clear() and evidence.is_settled(@wanted) { result is none }
 
   while @needs_more() {
     decreases count_waiting(evidence, @queue)
     invariant @follows(evidence, none)
 
-    leader = @queue.leader(evidence) else return @ask_about_unseen(evidence)
+    best = @queue.leader(evidence)
+    proof settled_leaves_nothing_to_ask(self, evidence, best)
+    leader = best else return @ask_about_unseen(evidence)
     if not evidence.outranks_unseen(leader) and @ask_about_unseen(evidence) is some(request) {
       return request
     }

@@ -2,6 +2,7 @@
 
 import ../src/page { Page }
 import ../src/protocol { Batch, Request }
+import ../toprank { Search }
 import ./site { Fault, Few, Ranking, Site, Sketch, SmallId, ranking, site_from, totals_of }
 
 fn marks_of(page: Page) -> List<(Int, Bool)> {
@@ -132,7 +133,13 @@ fn is_retry_of(request: Request, missed: Request) -> Bool {
   }
 }
 
-test "with flaky sources, no answer is asked for twice, and no page retries its own misses" (
+fn knows_the_first(search: Search, count: Int) -> Bool {
+  var probe = copy search
+  probe.start_page(0, count)
+  probe.page().is_complete
+}
+
+test "with flaky sources, a page repeats no answered or missed call, and stops once it's settled" (
   sketches: List<Sketch>,
   forbidden: List<SmallId>,
   pages: List<(Few, Few, List<Bool>)>,
@@ -143,6 +150,7 @@ test "with flaky sources, no answer is asked for twice, and no page retries its 
     search.start_page(offset, size)
     while search.next_request() is some(request) {
       expect not answered.has(request) and not missed.any(miss => is_retry_of(request, miss))
+      expect not knows_the_first(search, offset + size)
       reply = if is_silent.get(calls) == true { :silence } else { site.answer(request) }
       if reply is :silence { missed.push(request) } else { answered.push(request) }
       search.reply(reply)

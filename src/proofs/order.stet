@@ -97,3 +97,25 @@ proof fn subtotal_falls(
   subtotals_narrow(before, after, recipe, count - 1)
   if source < count - 1 { subtotal_falls(before, after, recipe, source, count - 1) }
 }
+
+pub proof fn proved_orders_agree(
+  evidence: Evidence,
+  one: [RecipeId],
+  other: [RecipeId],
+  count: Int,
+) {
+  require evidence.proves_order(one),
+    evidence.proves_order(other),
+    0 <= count <= min(one.size, other.size)
+
+  claim every at in 0..count { one[at] == other[at] }
+
+  if count > 0 {
+    spec last = count - 1
+    proved_orders_agree(evidence, one, other, last)
+
+    // If the two differed here, each would have to beat the other.
+    prove one[last] == other[last] or evidence.surely_beats(one[last], other[last])
+    prove one[last] == other[last] or evidence.surely_beats(other[last], one[last])
+  }
+}

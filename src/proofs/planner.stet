@@ -51,3 +51,30 @@ proof fn one_less_is_waiting(evidence: Evidence, before: Queue, after: Queue, re
 
   claim count_waiting(evidence, after) < count_waiting(evidence, before)
 }
+
+// The planner may not have noticed yet that the page is settled. But then its leader is the recipe
+// that comes next, about which all is known.
+proof fn settled_leaves_nothing_to_ask(planner: Planner, evidence: Evidence, best: Standing?) {
+  require planner.follows(evidence, none), planner.queue.is_led_by(evidence, best)
+
+  spec is_behind = planner.in_doubt.is_empty() and planner.settled < planner.wanted
+  claim if is_behind and evidence.is_settled(planner.wanted) {
+    leaves_nothing_to_ask(evidence, best)
+  }
+
+  prove every leaders: List<RecipeId> {
+    if is_behind and evidence.settles(leaders, planner.wanted) {
+      leaves_nothing_to_ask(evidence, best)
+    }
+  } by {
+    proved_orders_agree(evidence, planner.leaders, leaders, min(planner.settled, leaders.size))
+    if planner.settled < leaders.size {
+      prove planner.queue.is_waiting(evidence, leaders[planner.settled])
+      prove best?.recipe == leaders[planner.settled]
+    }
+  }
+}
+
+spec fn leaves_nothing_to_ask(evidence: Evidence, best: Standing?) -> Bool {
+  if best is some(leader) { is_ready(evidence, leader) } else { evidence.has_seen_all() }
+}
