@@ -1,10 +1,55 @@
-// The library's claims are about any catalog that fits some definitions. This shows on a small site
-// that those can be met, and that they mean what they should, so that the claims aren't empty.
+// What the library's claims add up to, and an example that shows that they aren't empty.
 
 import ./src/catalog { Catalog }
 import ./src/evidence { Criterion }
-import ./src/reading { Entry }
+import ./src/page { Page }
+import ./src/protocol { Reply, Request }
+import ./src/reading { Entry, RecipeId }
+import ./toprank { Search }
 
+// The loop that a caller runs for each page. A page makes no request twice, so a table of replies
+// can stand for any truthful site. A request that the table leaves out goes unanswered.
+pub fn serve_page(
+  edit search: Search,
+  offset: Size,
+  size: Size,
+  replies: Map<Request, Reply>,
+  catalog: ProofOnly<Catalog>,
+  answer: ProofOnly<List<RecipeId>>,
+) -> Page {
+  proved require search.agrees_with(catalog)
+    and catalog.has_answer(answer)
+    and answer.size <= Size.max_items()
+  proved require every request, reply in replies { catalog.may_reply(request, reply) }
+
+  // Whatever goes unanswered, it ends with a true page, and the search is ready for another.
+  claim terminates
+  claim succeeds and result.is_true(catalog, answer, offset, size) and search.agrees_with(catalog)
+
+  // If the sources answer, the page is just its part of the full answer, whatever went unanswered
+  // on earlier pages. So paging neither skips nor repeats a recipe.
+  spec is_healthy = every request: Request {
+    if catalog.covers(request) { replies.get(request) is some(reply) and reply.is_answer() }
+  }
+
+  spec part = answer[min(offset, answer.size)..min(offset + size, answer.size)]
+  claim if succeeds and is_healthy {
+    result.is_complete and result.places.map(place => place.recipe) == part
+  }
+
+  search.start_page(offset, size)
+  loop {
+    decreases search.requests_left(catalog)
+    invariant search.agrees_with(catalog)
+    invariant if is_healthy { search.has_missed_nothing() }
+
+    request = search.next_request() else return search.page()
+    search.reply(replies.get(request) else :silence)
+  }
+}
+
+// The claims are about any catalog that fits some definitions. This shows on a small site that
+// those can be met, and that they mean what they should.
 pub proof fn a_small_site_has_its_answer() {
   spec criteria = [
     Criterion { weight: 2, max_score: 5, ties_by_id: true },
