@@ -45,3 +45,18 @@ test "a contradiction ends the search" {
   expect search.next_request() fails :contradiction(_)
   expect search.page() fails :contradiction(_)
 }
+
+test "a lookup's contradiction ends the search too" {
+  var search = Search.new([source(100, 100), source(1, 10)], 1, 1)
+  search.start_page(0, 1)
+  _ = search.next_request()
+  search.reply(:batch(Batch { entries: [Entry { recipe: 7, score: 50 }], is_last: true }))
+  expect search.next_request() == :look_up(Lookup { source: 1, recipe: 7 })
+  expect search.reply(:score(11)) fails :contradiction(Contradiction {
+    source: 1,
+    recipe: 7,
+    flaw: :out_of_order,
+  })
+
+  expect search.page() fails :contradiction(_)
+}

@@ -96,3 +96,23 @@ test "of two rankings, the one that's cheap to scan is read further" {
   cheap_scans = site.asked.count(request => request is :scan(scan) and scan.source == cheap)
   expect cheap_scans * 2 > site.asked.count(request => request is :scan(_))
 }
+
+test "checks stop coming first once the diet turns out to forbid little" {
+  site = Site { ..large_site(Prices { scan: 100, lookup: 10 }, 4), forbidden: Set() }
+
+  // After 23 passes, the chance of a rejection is put at 1 in 25, so even a scan isn't worth
+  // saving.
+  expect calls_for_top_ten(site).checks <= 23 + 10
+}
+
+test "of two missing scores, the one that's cheap to look up comes first" {
+  var site = large_site(Prices { scan: 100_000, lookup: 1 }, 1)
+  for edit ranking in site.rankings { ranking.weight = 1 }
+  dear = each(0..3)
+  site.rankings[dear].prices.lookup = 10
+  var search = site.search()
+  _ = site.serve_page(edit search, 0, 10)
+
+  dear_lookups = site.asked.count(request => request is :look_up(lookup) and lookup.source == dear)
+  expect dear_lookups * 4 < site.asked.count(request => request is :look_up(_))
+}

@@ -229,6 +229,26 @@ test "recipes whose checks never answer don't stop the paging" {
   expect site.serve_page(edit search, 5, 3).places.map(place => place.recipe) == [9, 10, 11]
 }
 
+test "retries stop after as many misses in a row as the patience allows" {
+  pairs = List.filled_by(20, id => (id, u32(100 - id)))
+  var site = Site { rankings: [ranking(1, pairs)] }, search = site.search()
+  site.faults = [:no_check(0), :no_check(2), :no_check(4), :no_check(6), :no_check(8)]
+  expect checks_for_top_six(edit site, edit search) == List.filled_by(12, id => id)
+  for _ in 0..2 {
+    expect checks_for_top_six(edit site, edit search) == [0, 2, 4]
+  }
+
+  // An answer starts the count again.
+  site.faults.retain(fault => fault != :no_check(4))
+  expect checks_for_top_six(edit site, edit search) == [0, 2, 4, 6, 8]
+}
+
+fn checks_for_top_six(edit site: Site, edit search: Search) -> List<Int> {
+  site.asked.clear()
+  _ = site.serve_page(edit search, 0, 6)
+  site.asked.filter_map(request => if request is :check(recipe) { recipe } else { none })
+}
+
 test "retrying a dead checker doesn't get dearer each time" {
   pairs = List.filled_by(100, id => (id, u32(100 - id)))
   var site = Site { rankings: [ranking(1, pairs)], faults: [:no_checks] }, search = site.search()
