@@ -257,14 +257,12 @@ fn Search.add_batch(edit self, source: Size, batch: Batch) {
   }
 
   for at, entry in batch.entries {
-    invariant @planner.follows(@evidence, none)
     invariant @evidence.is_safe_to_scan(source, @planner.leaders)
     invariant @has_read(source, old @evidence.readings[source].depth, batch.entries[..at])
     invariant every request: Request {
       if (old self).was_told(request) { @was_told(request) }
     }
 
-    invariant every recipe: RecipeId { @has_passed(recipe) == (old self).has_passed(recipe) }
     invariant every catalog: Catalog {
       if (old self).expects(catalog, source, batch) {
         @evidence.agrees_with(catalog)

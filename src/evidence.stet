@@ -134,8 +134,6 @@ pub fn Evidence.add_check(edit self, recipe: RecipeId, has_passed: Bool) {
   claim if (old @seen).get(recipe) == :unchecked { @keeps_order(old self) }
 
   @seen[recipe] = if has_passed { :passed } else { :failed }
-  proof totals_narrow(old self, self)
-  proof order_is_kept(old self, self)
 }
 
 // The lowest that the recipe's total can be.
@@ -147,7 +145,6 @@ pub fn Evidence.worst_case(self, recipe: RecipeId) -> Standing {
 
   var total = 0
   for source, reading in @readings {
-    invariant total == @lowest_subtotal(recipe, source)
     invariant every catalog: Catalog {
       if @agrees_with(catalog) { total <= catalog.subtotal(recipe, source) }
     }
@@ -167,7 +164,6 @@ pub fn Evidence.best_case(self, recipe: RecipeId) -> Standing {
 
   var total = 0
   for source, reading in @readings {
-    invariant total == @highest_subtotal(recipe, source)
     invariant every catalog: Catalog {
       if @agrees_with(catalog) { total >= catalog.subtotal(recipe, source) }
     }

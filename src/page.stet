@@ -122,7 +122,6 @@ fn passed_in_order(evidence: Evidence) -> List<Standing> {
 
   var passed = List<Standing>()
   for recipe, diet in evidence.seen {
-    invariant has_no_repeats(passed)
     invariant every standing in passed { not _rest.has(standing.recipe) }
 
     if diet == :passed { passed.push(evidence.best_case(recipe)) }

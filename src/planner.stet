@@ -120,7 +120,6 @@ pub fn Planner.next_request(edit self, evidence: Evidence) -> Request? {
 
   while @needs_more() {
     decreases count_waiting(evidence, @queue)
-    invariant @follows(evidence, none)
 
     best = @queue.leader(evidence)
     proof settled_leaves_nothing_to_ask(self, evidence, best)

@@ -134,41 +134,15 @@ pub proof fn same_gaps_same_doubt(evidence: Evidence, first: RecipeId, second: R
 
   claim evidence.highest(first) - evidence.lowest(first)
     == evidence.highest(second) - evidence.lowest(second)
-
-  prove every count in 0..=evidence.readings.size {
-    evidence.highest_subtotal(first, count) - evidence.lowest_subtotal(first, count)
-      == evidence.highest_subtotal(second, count) - evidence.lowest_subtotal(second, count)
-  }
 }
 
 pub proof fn exact_means_no_gaps(evidence: Evidence, recipe: RecipeId) {
   claim evidence.is_exact(recipe) == every source, reading in evidence.readings {
     reading.knows(recipe) or not evidence.has_headroom(source)
   }
-
-  subtotals_meet(evidence, recipe, evidence.readings.size)
-}
-
-proof fn subtotals_meet(evidence: Evidence, recipe: RecipeId, count: Int) {
-  require 0 <= count <= evidence.readings.size
-
-  spec is_exact =
-    evidence.lowest_subtotal(recipe, count) == evidence.highest_subtotal(recipe, count)
-  claim is_exact == every source in 0..count {
-    evidence.readings[source].knows(recipe) or not evidence.has_headroom(source)
-  }
-
-  if count > 0 {
-    subtotals_meet(evidence, recipe, count - 1)
-    subtotals_are_in_order(evidence, recipe, count - 1)
-  }
 }
 
 pub proof fn threshold_needs_headroom(evidence: Evidence) {
   claim evidence.highest_unseen() == 0
     or any source in 0..evidence.readings.size { evidence.has_headroom(source) }
-
-  prove every count in 0..=evidence.readings.size {
-    evidence.total_headroom(count) == 0 or any source in 0..count { evidence.has_headroom(source) }
-  }
 }

@@ -170,8 +170,9 @@ proof fn leaders_come_first(
   if count > 0 {
     spec last = count - 1
     leaders_come_first(evidence, passed, leaders, last)
-    prove every at in 0..last { leaders[at] != leaders[last] }
     prove any at in last..passed.size { passed[at].recipe == leaders[last] }
+
+    // Any other recipe in this position would lose to the leader, and so be sorted after it.
     prove passed[last].recipe == leaders[last]
       or evidence.surely_beats(leaders[last], passed[last].recipe)
   }

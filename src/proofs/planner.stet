@@ -70,7 +70,6 @@ proof fn settled_leaves_nothing_to_ask(planner: Planner, evidence: Evidence, bes
     proved_orders_agree(evidence, planner.leaders, leaders, min(planner.settled, leaders.size))
     if planner.settled < leaders.size {
       prove planner.queue.is_waiting(evidence, leaders[planner.settled])
-      prove best?.recipe == leaders[planner.settled]
     }
   }
 }

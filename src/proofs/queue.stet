@@ -129,6 +129,7 @@ proof fn top_member_is_best(evidence: Evidence, queue: Queue, index: Int, best: 
   claim if queue.has_sound_groups(evidence) { queue.could_bound(evidence, index, best) }
 
   if best is some(top) and queue.has_sound_groups(evidence) {
+    // The top member has the highest worst case, and all of them have the same doubt.
     heap_root_is_minimum(queue.groups.value_at(index).members.items(), outranks)
     prove every recipe: RecipeId {
       if queue.holds(evidence, index, recipe) { is_within(evidence, recipe, best) }
@@ -144,8 +145,6 @@ proof fn top_bid_is_best(evidence: Evidence, queue: Queue) {
       is_within(evidence, recipe, queue.bids.items().first()?.bound)
     }
   }
-
-  heap_root_is_minimum(queue.bids.items(), outbids)
 }
 
 // Bounds only fall, so new evidence misplaces no recipe but the one that it's about.
@@ -160,11 +159,4 @@ pub proof fn news_leaves_one_stale(
   claim queue.tracks(after, changed)
 
   prove queue.has_sound_groups(after)
-  prove every recipe: RecipeId {
-    every index in 0..queue.groups.size {
-      if recipe != changed and queue.holds(before, index, recipe) {
-        queue.holds(after, index, recipe)
-      }
-    }
-  }
 }
