@@ -9,6 +9,9 @@
 - **What does the next page hold after one with guesses?** A page is a range of positions. So if a
   source recovers between two pages, a recipe that was a guess may come again, or another may move
   up to the page that was already shown. Certain positions never change.
+- **When is a page settled, so that reading stops?** When the recipe and the exact total are known at
+  every position up to its end. So a page that skips ahead, even one of size 0, pays for the
+  positions that it skipped.
 
 ## Rules that must always hold
 1. A complete page is just what I'd get by scoring every recipe: the same recipes, totals and order,
@@ -32,5 +35,4 @@
   when that runs out only the retries stop.
 - A scan that returns nothing, but says that the ranking goes on, counts as unanswered.
 - A page that ends on the final recipe may not be marked last. The next one is then empty, and is.
-- A page whose context ends while another goroutine has the search comes back empty and incomplete,
-  with the context's error in `Unanswered`. If the search is free, it has all that's already known.
+- A page whose context has already ended still has all that's known, if the search is free.

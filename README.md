@@ -77,6 +77,8 @@ func main() {
   contradicting itself ends the search with `ErrContradiction`, but not every change can be caught.
 - **A call that fails, panics or times out is unanswered.** The search works around it and still
   returns a page, so look at `Complete` and each place's `Certain`. Ask for that page again to retry.
+- **Goroutines may share a search,** and take turns. A page whose context ends while it's waiting for
+  its turn comes back then, empty and incomplete.
 - **Set `TiesByID`** if a ranking lists equal scores by rising id. Otherwise a search has to read to
   the end of a tie, which is long with scores such as stars.
 
@@ -85,23 +87,41 @@ each besides the sources' own time. A search's memory, and each page's time, gro
 recipes that it has seen. Ranking all million takes about 10 s and 400 MB.
 
 ## What's proved
-These hold for any number of sources, any weights and any order of pages, whichever calls go
-unanswered. All but the first assume that each answer is true of rankings that don't change and are
-in the promised order. The claims are in toprank.stet, and their terms are in src/catalog.stet.
+These hold for any number of sources, any weights and any order of pages. The claims are in
+toprank.stet, and their terms are in src/catalog.stet, src/evidence.stet and src/page.stet.
+proved.stet puts them together, for the loop that a caller runs.
+
+Whatever the sources say, and whichever calls go unanswered:
 - A recipe is only shown if its own dietary check was answered with a pass.
+- A search never asks for a part of a ranking, a score or a check that it has already been given.
+  A scan may still list a recipe whose score was looked up.
+- After an unanswered scan or lookup, that page makes no more calls of that kind to that source. Nor
+  does it retry an unanswered check.
+- If the bounds prove a position and all those before it, it's marked certain.
+- No call into the library loops forever.
+
+If each answer is true of rankings that don't change and are in the promised order:
 - A position that's marked certain holds the recipe that scoring every recipe would put there, ties
   included. Every recipe's true total is within the bounds that are shown for it.
-- A page that's marked complete has exactly the right recipes, order and totals, and nothing follows
-  one that's marked last.
-- Truthful sources are never accused of a contradiction.
+- No recipe comes twice on a page. The guesses follow the certain positions, in order of the highest
+  total that's shown for each.
+- A page that's marked complete has exactly the right recipes, order and totals, and if it's short
+  it's marked last. Nothing follows a page that's marked last.
+- Every page ends, whichever calls go unanswered, and no source is accused of a contradiction.
+- If all of a page's calls are answered, it's complete, even if earlier pages missed some. So such
+  pages neither skip nor repeat a recipe. Such a page stops asking as soon as the bounds give the
+  recipe and the total at every position up to its end.
+
+The proofs stop at the library's exports, so they cover none of the Go code. They're also about calls
+that don't panic. Indexes and overflow are checked at run time, and a failed check, or running out of
+memory, would end that search with an error.
 
 ## What's only tested
-- That a search ends, and that its pages do get marked complete while the sources answer. This is
-  compared with scoring every recipe, on generated sites and on the demo's million.
-- That nothing is asked again once it's been answered, and that the choice of calls is cheap. It's a
-  heuristic, which beats the textbook algorithm and a full scan on the site and prices in
-  tests/costs.tests.
-- The order of guesses, the refusal of contradictions, and all of the Go code, including its
-  timeouts and its use from several goroutines.
-
-Indexes and overflow are checked at run time. A failed check would end that search with an error.
+- That the choice of calls is cheap. It's a heuristic, which beats the textbook algorithm and a full
+  scan on the site and prices in tests/costs.tests.
+- How far a page reads once a call has gone unanswered: that it works around the gap, fills up with
+  guesses, goes at most one passing recipe past its end, stops if it's settled, and keeps to
+  `Patience`.
+- The refusal of contradictions.
+- All of the Go code, including that a `Query`'s settings reach the library, what's in `Unanswered`,
+  timeouts, and sharing a search among goroutines.
