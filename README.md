@@ -120,8 +120,7 @@ memory, would end that search with an error.
 - That the choice of calls is cheap. It's a heuristic, which beats the textbook algorithm and a full
   scan on the site and prices in tests/costs.tests.
 - How far a page reads once a call has gone unanswered: that it works around the gap, fills up with
-  guesses, goes at most one passing recipe past its end, stops if it's settled, and keeps to
-  `Patience`.
+  guesses, ranks just one recipe more than it needs, stops if it's settled, and keeps to `Patience`.
 - The refusal of contradictions.
 - All of the Go code, including that a `Query`'s settings reach the library, what's in `Unanswered`,
   timeouts, and sharing a search among goroutines.
