@@ -60,3 +60,25 @@ test "a lookup's contradiction ends the search too" {
 
   expect search.page() fails :contradiction(_)
 }
+
+test "a ranking that skips a recipe whose score was looked up ends the search" {
+  var search = Search.new([source(100, 100), source(1, 10)], 1, 1)
+  search.start_page(0, 2)
+  _ = search.next_request()
+  search.reply(:batch(Batch { entries: [Entry { recipe: 7, score: 50 }], is_last: true }))
+  expect search.next_request() == :look_up(Lookup { source: 1, recipe: 7 })
+  search.reply(:score(9))
+  expect search.next_request() == :check(7)
+  search.reply(:verdict(true))
+
+  ends_early = Batch { entries: [], is_last: true }
+  goes_past = Batch { entries: [Entry { recipe: 8, score: 3 }], is_last: false }
+  expect search.next_request() is some(:scan(_))
+  expect search.reply(:batch(each(ends_early, goes_past))) fails :contradiction(Contradiction {
+    source: 1,
+    recipe: 7,
+    ..,
+  })
+
+  expect search.page() fails :contradiction(_)
+}
