@@ -29,6 +29,10 @@ pub type Reading {
   last_recipe: RecipeId? = none,
 }
   claim if @is_finished { @ceiling == 0 }
+  // No score counts toward a total unless the ranking has listed it, or still could.
+  claim every recipe, known in @known {
+    known.is_listed or known.score == 0 or @may_come_later(Entry { recipe, score: known.score })
+  }
 
 pub fn Reading.new(max_score: Score, ties_by_id: Bool) -> Reading {
   claim every ranking: List<Entry> {

@@ -40,3 +40,63 @@ test "a ranking that promises ties by id is held to it" {
   expect reading.add_entry(Entry { recipe: 4, score: 80 }) fails :out_of_order
   reading.add_entry(Entry { recipe: 4, score: 79 })
 }
+
+type Few = u32 where it <= 2
+type Statement = next(Few, Few) | scores(Few, Few) | ends
+
+// Every ranking of up to three recipes, with scores from 0 to 2.
+fn small_rankings(ties_by_id: Bool) -> List<List<Entry>> {
+  var rankings: List<List<Entry>> = [[]], done = 0
+  while rankings.get(done) is some(start) {
+    longer = List
+      .filled_by(9, n => Entry { recipe: n / 3, score: u32(n % 3) })
+      .filter(entry => start.all(earlier => may_precede(earlier, entry, ties_by_id)))
+      .map(entry => start + [entry])
+    rankings.append(longer)
+    done += 1
+  }
+
+  rankings
+}
+
+fn may_precede(a: Entry, b: Entry, ties_by_id: Bool) -> Bool {
+  if a.score == b.score and ties_by_id { return a.recipe < b.recipe }
+  a.recipe != b.recipe and a.score >= b.score
+}
+
+fn Statement.is_true_of(self, ranking: [Entry], depth: Int) -> Bool {
+  match self {
+    :next(recipe, score) => ranking.get(depth) == Entry { recipe, score }
+    :scores(recipe, score) =>
+      (ranking.first_where(entry => entry.recipe == recipe)?.score else 0) == score
+    :ends => ranking.size == depth
+  }
+}
+
+fn Reading.accepts(edit self, statement: Statement) -> Bool {
+  {
+    match statement {
+      :next(recipe, score) => @add_entry(Entry { recipe, score })
+      :scores(recipe, score) => @add_score(recipe, score)
+      :ends => @finish()
+    }
+  } catch _ {
+    return false
+  }
+
+  true
+}
+
+test "an answer is refused just when no ranking fits it and all the earlier ones" (
+  statements: List<Statement>,
+  ties_by_id: Bool,
+) {
+  var reading = Reading.new(2, ties_by_id), possible = small_rankings(ties_by_id)
+  for statement in statements {
+    // A search never scans a ranking that has ended.
+    if reading.is_finished and statement is :next(_, _) { continue }
+    fitting = possible.filter(ranking => statement.is_true_of(ranking, reading.depth))
+    expect reading.accepts(statement) == (fitting.size > 0)
+    if fitting.size > 0 { possible = fitting }
+  }
+}
