@@ -14,7 +14,7 @@ import ./src/outages { Outages, Patience }
 import ./src/page { Page, page_of }
 import ./src/planner { Planner, score_leaves_one_stale, verdict_moves_nothing }
 import ./src/protocol { Batch, Lookup, Reply, Request }
-import ./src/reading { Entry, Flaw, RecipeId, Score }
+import ./src/reading { Conflict, Entry, Flaw, RecipeId, Score }
 
 part src/proofs/search
 
@@ -22,6 +22,10 @@ pub data Source { criterion: Criterion, prices: Prices }
 
 // A source contradicted itself, so none of its bounds can be trusted.
 pub data Contradiction { source: Size, recipe: RecipeId, flaw: Flaw }
+
+fn Contradiction.new(source: Size, conflict: Conflict) -> Contradiction {
+  Contradiction { source, recipe: conflict.recipe, flaw: conflict.flaw }
+}
 
 pub type Problem =
   // The weights and maximum scores allow a total that doesn't fit in 63 bits.
@@ -273,8 +277,8 @@ fn Search.add_batch(edit self, source: Size, batch: Batch) {
 
     spec before = @evidence
     is_news = not @evidence.readings[source].knows(entry.recipe)
-    @evidence.add_entry(source, entry) catch flaw {
-      @contradiction = Contradiction { source, recipe: entry.recipe, flaw }
+    @evidence.add_entry(source, entry) catch conflict {
+      @contradiction = Contradiction.new(source, conflict)
       return
     }
 
@@ -289,7 +293,11 @@ fn Search.add_batch(edit self, source: Size, batch: Batch) {
 
   if batch.is_last {
     spec before = @evidence
-    @evidence.finish(source)
+    @evidence.finish(source) catch conflict {
+      @contradiction = Contradiction.new(source, conflict)
+      return
+    }
+
     proof score_leaves_one_stale(@planner, before, @evidence, none)
   }
 
@@ -314,8 +322,8 @@ fn Search.add_score(edit self, lookup: Lookup, score: Score) {
   proved require @pending is none
 
   Lookup { source, recipe } = lookup
-  @evidence.add_score(source, recipe, score) catch flaw {
-    @contradiction = Contradiction { source, recipe, flaw }
+  @evidence.add_score(source, recipe, score) catch conflict {
+    @contradiction = Contradiction.new(source, conflict)
     return
   }
 

@@ -77,7 +77,7 @@ test "a ranking that skips a recipe whose score was looked up ends the search" {
   expect search.reply(:batch(each(ends_early, goes_past))) fails :contradiction(Contradiction {
     source: 1,
     recipe: 7,
-    ..,
+    flaw: :skipped,
   })
 
   expect search.page() fails :contradiction(_)

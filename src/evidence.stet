@@ -2,7 +2,7 @@
 
 import ./catalog { Catalog, score_in }
 import ./protocol { Request }
-import ./reading { Entry, Flaw, Reading, RecipeId, Score, bounds_hold }
+import ./reading { Conflict, Entry, Reading, RecipeId, Score, bounds_hold }
 
 part proofs/evidence, proofs/order
 
@@ -48,7 +48,7 @@ pub fn Evidence.new(criteria: [Criterion]) -> Evidence {
   Evidence { criteria, readings, seen: Map() }
 }
 
-pub fn Evidence.add_entry(edit self, source: Size, entry: Entry) fails Flaw {
+pub fn Evidence.add_entry(edit self, source: Size, entry: Entry) fails Conflict {
   claim every catalog: Catalog {
     if (old self).agrees_with(catalog)
         and catalog.rankings[source].get(old @readings[source].depth) == entry {
@@ -81,15 +81,15 @@ pub fn Evidence.add_entry(edit self, source: Size, entry: Entry) fails Flaw {
   proof entry_keeps_order(old self, self, source, entry)
 }
 
-pub fn Evidence.finish(edit self, source: Size) {
+pub fn Evidence.finish(edit self, source: Size) fails Conflict {
   claim every catalog: Catalog {
     if (old self).agrees_with(catalog)
         and catalog.rankings[source].size == old @readings[source].depth {
-      @agrees_with(catalog)
+      succeeds and @agrees_with(catalog)
     }
   }
 
-  claim @narrows(old self, none)
+  claim if succeeds { @narrows(old self, none) } else { identical(self, old self) }
 
   claim @keeps_order(old self)
 
@@ -98,7 +98,7 @@ pub fn Evidence.finish(edit self, source: Size) {
   proof order_is_kept(old self, self)
 }
 
-pub fn Evidence.add_score(edit self, source: Size, recipe: RecipeId, score: Score) fails Flaw {
+pub fn Evidence.add_score(edit self, source: Size, recipe: RecipeId, score: Score) fails Conflict {
   require @seen.has(recipe)
 
   claim every catalog: Catalog {

@@ -1,5 +1,5 @@
 import ./evidence { Criterion }
-import ./reading { Entry }
+import ./reading { Conflict, Entry }
 
 type Source = Int where 0 <= it < 3
 type Recipe = Int where 0 <= it < 6
@@ -23,7 +23,9 @@ test "the leader is the one that a search of every recipe finds" (steps: List<St
         if step is :look_up(_, _, _) and evidence.seen.has(recipe) {
           evidence.add_score(source, recipe, score)
         } else {
-          evidence.add_entry(source, Entry { recipe, score })
+          // An entry that skips a recipe is refused, so it never reaches the queue.
+          entry = Entry { recipe, score }
+          evidence.add_entry(source, entry) catch Conflict { flaw: :skipped, .. } { continue }
         }
 
         queue.update(evidence, recipe)

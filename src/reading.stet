@@ -15,6 +15,10 @@ pub type Flaw =
   | repeated
   // A lookup and the ranking gave a recipe different scores.
   | changed
+  // The ranking went past the score that a lookup gave, or ended, without listing that recipe.
+  | skipped
+
+pub data Conflict { recipe: RecipeId, flaw: Flaw }
 
 type Known { score: Score, is_listed: Bool }
 
@@ -27,12 +31,16 @@ pub type Reading {
   known: Map<RecipeId, Known>,
   ties_by_id: Bool,
   last_recipe: RecipeId? = none,
+  // The entries that lookups have said are still to come, with the one that's due first on top.
+  promised: Heap<Entry> = Heap(),
 }
   claim if @is_finished { @ceiling == 0 }
   // No score counts toward a total unless the ranking has listed it, or still could.
   claim every recipe, known in @known {
     known.is_listed or known.score == 0 or @may_come_later(Entry { recipe, score: known.score })
   }
+  claim holds_promises(@promised, @known)
+  claim if @promised.peek() is some(due) { @known.get(due.recipe)?.is_listed == false }
 
 pub fn Reading.new(max_score: Score, ties_by_id: Bool) -> Reading {
   claim every ranking: List<Entry> {
@@ -59,7 +67,7 @@ pub fn Reading.is_past(self, recipe: RecipeId) -> Bool {
 }
 
 // Takes in the ranking's next entry.
-pub fn Reading.add_entry(edit self, entry: Entry) fails Flaw {
+pub fn Reading.add_entry(edit self, entry: Entry) fails Conflict {
   claim every ranking: List<Entry> {
     if (old self).agrees_with(ranking) and ranking.get(old @depth) == entry {
       succeeds and @agrees_with(ranking)
@@ -72,32 +80,41 @@ pub fn Reading.add_entry(edit self, entry: Entry) fails Flaw {
     @knows(recipe) == ((old self).knows(recipe) or (succeeds and recipe == entry.recipe))
   }
 
-  if @known.get(entry.recipe) is some(known) {
-    if known.is_listed { fail :repeated }
-    if known.score != entry.score { fail :changed }
+  Entry { recipe, score } = entry
+  if @known.get(recipe) is some(known) {
+    if known.is_listed { fail Conflict { recipe, flaw: :repeated } }
+    if known.score != score { fail Conflict { recipe, flaw: :changed } }
   }
 
-  if entry.score > @ceiling { fail :out_of_order }
-  if entry.score == @ceiling and @is_past(entry.recipe) { fail :out_of_order }
+  if @is_too_late_for(entry) { fail Conflict { recipe, flaw: :out_of_order } }
+  if @promised.peek() is some(due) and comes_before(due, entry) {
+    if due.score > score or @ties_by_id { fail Conflict { recipe: due.recipe, flaw: :skipped } }
+  }
 
-  @known[entry.recipe] = Known { score: entry.score, is_listed: true }
+  @known[recipe] = Known { score, is_listed: true }
   @depth += 1
-  @ceiling = entry.score
-  @last_recipe = entry.recipe
+  @ceiling = score
+  @last_recipe = recipe
+  drop_kept_promises(edit @promised, @known)
 }
 
 // Takes in the news that the ranking has no more entries.
-pub fn Reading.finish(edit self) {
+pub fn Reading.finish(edit self) fails Conflict {
   claim every ranking: List<Entry> {
-    if (old self).agrees_with(ranking) and ranking.size == old @depth { @agrees_with(ranking) }
+    if (old self).agrees_with(ranking) and ranking.size == old @depth {
+      succeeds and @agrees_with(ranking)
+    }
   }
 
+  claim if succeeds { @is_finished }
+
+  if @promised.peek() is some(due) { fail Conflict { recipe: due.recipe, flaw: :skipped } }
   @is_finished = true
   @ceiling = 0
 }
 
 // Takes in the answer to a lookup.
-pub fn Reading.add_score(edit self, recipe: RecipeId, score: Score) fails Flaw {
+pub fn Reading.add_score(edit self, recipe: RecipeId, score: Score) fails Conflict {
   claim every ranking: List<Entry> {
     if (old self).agrees_with(ranking) and score == score_in(ranking, recipe) {
       succeeds and @agrees_with(ranking)
@@ -108,12 +125,53 @@ pub fn Reading.add_score(edit self, recipe: RecipeId, score: Score) fails Flaw {
   claim every other: RecipeId { other == recipe or @knows(other) == (old self).knows(other) }
 
   if @known.get(recipe) is some(known) {
-    if known.score != score { fail :changed }
+    if known.score != score { fail Conflict { recipe, flaw: :changed } }
     return
   }
 
-  if score > @ceiling { fail :out_of_order }
+  // A score of 0 promises nothing, since the ranking may leave that recipe out.
+  if score > 0 {
+    entry = Entry { recipe, score }
+    if @is_too_late_for(entry) { fail Conflict { recipe, flaw: :out_of_order } }
+    @promised.push(entry, comes_before)
+  }
+
   @known[recipe] = Known { score, is_listed: false }
+}
+
+fn Reading.is_too_late_for(self, entry: Entry) -> Bool {
+  entry.score > @ceiling or (entry.score == @ceiling and @is_past(entry.recipe))
+}
+
+fn comes_before(a: Entry, b: Entry) -> Bool {
+  a.score > b.score or (a.score == b.score and a.recipe < b.recipe)
+}
+
+// A promise that has been kept stays in the heap until it reaches the top.
+fn drop_kept_promises(edit promised: Heap<Entry>, known: Map<RecipeId, Known>) {
+  proved require holds_promises(promised, known)
+
+  claim holds_promises(promised, known)
+  claim if promised.peek() is some(due) { known.get(due.recipe)?.is_listed == false }
+
+  while promised.peek() is some(due) and known[due.recipe].is_listed {
+    decreases promised.size
+    invariant holds_promises(promised, known)
+
+    promised.pop(comes_before)
+  }
+}
+
+// Whether the heap has only known scores above 0, including each one that hasn't been listed.
+spec fn holds_promises(promised: Heap<Entry>, known: Map<RecipeId, Known>) -> Bool {
+  entries = promised.items()
+  is_heap(entries, comes_before)
+    and (every entry in entries {
+      entry.score > 0 and known.get(entry.recipe)?.score == entry.score
+    })
+    and every recipe, each in known {
+      each.is_listed or each.score == 0 or entries.has(Entry { recipe, score: each.score })
+    }
 }
 
 // Whether all that was known earlier still is, so that no score's bounds have widened.
@@ -133,7 +191,7 @@ pub spec fn Reading.agrees_with(self, ranking: [Entry]) -> Bool {
   is_in_order(ranking, @ties_by_id)
     and @depth <= ranking.size
     and (not @is_finished or @depth == ranking.size)
-    and (every at in 0..@depth { @known.has(ranking[at].recipe) })
+    and (every at in 0..@depth { @known.get(ranking[at].recipe)?.is_listed == true })
     and (every recipe, known in @known { known.score == score_in(ranking, recipe) })
     and every at in @depth..ranking.size { @may_come_later(ranking[at]) }
 }

@@ -21,15 +21,31 @@ test "a lookup fixes one score, and the ranking may list that recipe later" {
 
 test "what a ranking can't have said is refused" {
   var reading = Reading.new(100, false)
-  expect reading.add_entry(Entry { recipe: 1, score: 101 }) fails :out_of_order
+  expect reading.add_entry(Entry { recipe: 1, score: 101 }) fails Conflict {
+    recipe: 1,
+    flaw: :out_of_order,
+  }
+
   reading.add_entry(Entry { recipe: 1, score: 80 })
   reading.add_score(2, 30)
 
-  expect reading.add_entry(Entry { recipe: 3, score: 81 }) fails :out_of_order
-  expect reading.add_entry(Entry { recipe: 1, score: 80 }) fails :repeated
-  expect reading.add_entry(Entry { recipe: 2, score: 31 }) fails :changed
-  expect reading.add_score(3, 81) fails :out_of_order
-  expect reading.add_score(1, 79) fails :changed
+  expect reading.add_entry(Entry { recipe: 3, score: 81 }) fails Conflict {
+    recipe: 3,
+    flaw: :out_of_order,
+  }
+
+  expect reading.add_entry(Entry { recipe: 1, score: 80 }) fails Conflict {
+    recipe: 1,
+    flaw: :repeated,
+  }
+
+  expect reading.add_entry(Entry { recipe: 2, score: 31 }) fails Conflict {
+    recipe: 2,
+    flaw: :changed,
+  }
+
+  expect reading.add_score(3, 81) fails Conflict { recipe: 3, flaw: :out_of_order }
+  expect reading.add_score(1, 79) fails Conflict { recipe: 1, flaw: :changed }
 }
 
 test "a ranking that promises ties by id is held to it" {
@@ -37,7 +53,11 @@ test "a ranking that promises ties by id is held to it" {
   expect not reading.is_past(4)
   reading.add_entry(Entry { recipe: 5, score: 80 })
   expect reading.is_past(5) and not reading.is_past(6)
-  expect reading.add_entry(Entry { recipe: 4, score: 80 }) fails :out_of_order
+  expect reading.add_entry(Entry { recipe: 4, score: 80 }) fails Conflict {
+    recipe: 4,
+    flaw: :out_of_order,
+  }
+
   reading.add_entry(Entry { recipe: 4, score: 79 })
 }
 

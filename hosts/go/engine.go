@@ -207,6 +207,7 @@ var flaws = map[C.toprank_Flaw]string{
 	C.toprank_Flaw_out_of_order: "is out of order, or above MaxScore",
 	C.toprank_Flaw_repeated:     "is listed twice",
 	C.toprank_Flaw_changed:      "has two different scores",
+	C.toprank_Flaw_skipped:      "has a score by Lookup, but Scan skipped it",
 }
 
 func (e *engine) problem(union *byte) error {

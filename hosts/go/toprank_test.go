@@ -154,6 +154,7 @@ func TestAContradictionNamesItsSourceAndItsKind(t *testing.T) {
 	for score, want := range map[uint32]string{
 		1001: `in "speed", recipe 1 is out of order, or above MaxScore`,
 		6:    `in "speed", recipe 1 has two different scores`,
+		10:   `in "speed", recipe 1 has a score by Lookup, but Scan skipped it`,
 	} {
 		sources := oneMissingScore(1000, 1)
 		sources[1].Name = "speed"
