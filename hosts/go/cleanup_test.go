@@ -11,6 +11,8 @@ import (
 type session struct{ search *Search }
 
 func (*session) scan(context.Context, int) ([]Entry, bool, error) { return []Entry{{1, 9}}, true, nil }
+func (*session) lookup(context.Context, int64) (uint32, error)    { return 9, nil }
+func (*session) check(context.Context, int64) (bool, error)       { return true, nil }
 
 // isCollected says whether a search is collected once its session is dropped without a Close.
 func isCollected(t *testing.T, connect func(*session, *Query)) bool {
@@ -28,8 +30,15 @@ func isCollected(t *testing.T, connect func(*session, *Query)) bool {
 	return dropped.Value() == nil
 }
 
-func TestASearchWhoseScanRefersToItIsCollected(t *testing.T) {
-	if !isCollected(t, func(s *session, q *Query) { q.Sources[0].Scan = s.scan }) {
-		t.Error("it's still in memory")
+func TestADroppedSearchIsCollectedWhateverItsQueryRefersTo(t *testing.T) {
+	for name, connect := range map[string]func(*session, *Query){
+		"nothing": func(*session, *Query) {},
+		"Scan":    func(s *session, q *Query) { q.Sources[0].Scan = s.scan },
+		"Lookup":  func(s *session, q *Query) { q.Sources[0].Lookup = s.lookup },
+		"Check":   func(s *session, q *Query) { q.Check = s.check },
+	} {
+		if !isCollected(t, connect) {
+			t.Errorf("a search that %s refers to is still in memory", name)
+		}
 	}
 }
