@@ -57,9 +57,12 @@ import (
 var _ string
 
 // An engine is the library's Search. Only one goroutine may use it at a time.
+//
+// It must hold none of the caller's functions. The Search's cleanup holds the engine, so a function
+// that referred to that Search would keep both in memory for good.
 type engine struct {
-	c       *C.Engine
-	sources []Source
+	c     *C.Engine
+	names []string
 }
 
 // A request is a scanRequest, a lookupRequest or a checkRequest.
@@ -76,7 +79,9 @@ type checkRequest struct{ recipe int64 }
 
 func newEngine(sources []Source, checkCost, patience uint32) (*engine, error) {
 	converted := make([]C.toprank_Source, len(sources))
+	names := make([]string, len(sources))
 	for i, source := range sources {
+		names[i] = source.Name
 		converted[i].criterion.weight = C.uint32_t(source.Weight)
 		converted[i].criterion.max_score = C.uint32_t(source.MaxScore)
 		converted[i].criterion.ties_by_id = C.bool(source.TiesByID)
@@ -85,7 +90,7 @@ func newEngine(sources []Source, checkCost, patience uint32) (*engine, error) {
 	}
 	slice := C.toprank_SourceSlice{data: unsafe.SliceData(converted), size: C.size_t(len(converted))}
 
-	e := &engine{c: (*C.Engine)(C.calloc(1, C.sizeof_Engine)), sources: sources}
+	e := &engine{c: (*C.Engine)(C.calloc(1, C.sizeof_Engine)), names: names}
 	err := try(func() C.toprank_TryStatus {
 		return C.toprank_try_Search_new(
 			&e.c.heap, slice, C.uint32_t(checkCost), C.uint32_t(patience), &e.c.search)
@@ -219,7 +224,7 @@ func (e *engine) problem(union *byte) error {
 	case C.toprank_Problem_contradiction:
 		found := member[C.toprank_Contradiction](&problem.anon0[0])
 		return fmt.Errorf("%w: in %q, recipe %d %s",
-			ErrContradiction, e.sources[found.source].Name, found.recipe, flaws[found.flaw])
+			ErrContradiction, e.names[found.source], found.recipe, flaws[found.flaw])
 	}
 	panic("toprank: a reply didn't match its request")
 }
