@@ -116,3 +116,10 @@ test "of two missing scores, the one that's cheap to look up comes first" {
   dear_lookups = site.asked.count(request => request is :look_up(lookup) and lookup.source == dear)
   expect dear_lookups * 4 < site.asked.count(request => request is :look_up(_))
 }
+
+test "with no prices, a page takes fewer calls than a full scan" {
+  var site = large_site(Prices { scan: 0, lookup: 0 }, 0)
+  site.rankings.reverse()
+  calls = calls_for_top_ten(site)
+  expect calls.scans + calls.lookups < 3 * recipe_count / 10
+}
