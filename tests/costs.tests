@@ -2,8 +2,9 @@
 
 import random
 import ../src/budget { Prices }
+import ../src/protocol { Request }
 import ../src/reading { Entry }
-import ./site { Ranking, Site, totals_of }
+import ./site { Few, Ranking, Site, Sketch, SmallId, site_from, totals_of }
 
 const recipe_count = 3000
 
@@ -122,4 +123,34 @@ test "with no prices, a page takes fewer calls than a full scan" {
   site.rankings.reverse()
   calls = calls_for_top_ten(site)
   expect calls.scans + calls.lookups < 3 * recipe_count / 10
+}
+
+fn calls_at_one_price(take site: Site, price: u32, size: Int) -> List<Request> {
+  for edit ranking in site.rankings { ranking.prices = Prices { scan: price, lookup: price } }
+  site.check_cost = price
+  var search = site.search()
+  _ = site.serve_page(edit search, 0, size)
+  site.asked
+}
+
+test "if all calls have one price, it doesn't matter what that is" (
+  sketches: List<Sketch>,
+  forbidden: List<SmallId>,
+  size: Few,
+) {
+  site = site_from(sketches, forbidden)
+
+  // A power of two keeps the estimates' rounding the same.
+  for price in [u32(0), 2, 1 << 31] {
+    expect calls_at_one_price(site, price, size) == calls_at_one_price(site, 1, size)
+  }
+}
+
+test "whichever calls are free, a generous maximum doesn't get a ranking read to its end" {
+  prices = Prices { scan: each(u32(0), 1), lookup: each(u32(0), 1) }
+  var site = large_site(prices, each(u32(0), 1))
+  for edit ranking in site.rankings { ranking.max_score = 10_000 }
+  var search = site.search()
+  _ = site.serve_page(edit search, 0, 10)
+  expect not site.asked.any(request => request is :scan(scan) and scan.offset == recipe_count - 10)
 }
