@@ -8,8 +8,15 @@ pub type Cost = u32
 
 pub data Prices { scan: Cost, lookup: Cost }
 
+// A price in small parts, of which a free call costs one. If it cost nothing, all free calls would
+// tie, and the first would be chosen however little it achieved.
+type Parts = Int where it > 0
+
+fn in_parts(price: Cost) -> Parts { max(Int(price) * 1024, 1) }
+
 type Meter {
-  prices: Prices,
+  scan_price: Parts,
+  lookup_price: Parts,
   scans: Int = 0,
   lookups: Int = 0,
   // The ceiling after the first scan. Progress is measured from here, since the declared maximum
@@ -17,10 +24,15 @@ type Meter {
   first_ceiling: Score = 0,
 }
 
-pub type Budget { meters: List<Meter>, check_cost: Cost, checks: Int = 0, rejections: Int = 0 }
+pub type Budget { meters: List<Meter>, check_price: Parts, checks: Int = 0, rejections: Int = 0 }
 
 pub fn Budget.new(prices: [Prices], check_cost: Cost) -> Budget {
-  Budget { meters: prices.map(each => Meter { prices: each }), check_cost }
+  meters = prices.map(each => Meter {
+    scan_price: in_parts(each.scan),
+    lookup_price: in_parts(each.lookup),
+  })
+
+  Budget { meters, check_price: in_parts(check_cost) }
 }
 
 pub fn Budget.note_scan(edit self, source: Size, ceiling: Score) {
@@ -41,33 +53,33 @@ pub fn Budget.scan_cost_per_point(self, evidence: Evidence, source: Size) -> F64
   meter = @meters[source]
   if evidence.headroom(source) == 0 { return F64.infinity() }
   if meter.scans == 0 {
-    return F64(meter.prices.scan) / F64(evidence.headroom(source))
+    return F64(meter.scan_price) / F64(evidence.headroom(source))
   }
 
   // The last term is a hope that fades, so that a long run of ties isn't given up on for good.
   ceiling = F64(evidence.readings[source].ceiling)
   scans = F64(meter.scans)
   fall_per_scan = (F64(meter.first_ceiling) - ceiling + ceiling / scans) / scans
-  F64(meter.prices.scan) / (fall_per_scan * F64(evidence.criteria[source].weight))
+  F64(meter.scan_price) / (fall_per_scan * F64(evidence.criteria[source].weight))
 }
 
 // What a lookup costs for each point of doubt that it removes. The source must have some headroom.
 pub fn Budget.lookup_cost_per_point(self, evidence: Evidence, source: Size) -> F64 {
-  F64(@meters[source].prices.lookup) / F64(evidence.headroom(source))
+  F64(@meters[source].lookup_price) / F64(evidence.headroom(source))
 }
 
 // A lookup is sure to settle one recipe, while a scan may settle many or none. Nothing says in
 // advance which will pay, so this keeps a source's spending on the two level.
 pub fn Budget.prefers_scan(self, source: Size) -> Bool {
-  Meter { prices, scans, lookups, .. } = @meters[source]
-  i128(scans + 1) * prices.scan < i128(lookups + 1) * prices.lookup
+  Meter { scan_price, lookup_price, scans, lookups, .. } = @meters[source]
+  i128(scans + 1) * scan_price < i128(lookups + 1) * lookup_price
 }
 
 // Whether a dietary check is likely to save more than it costs, by making the next call to this
 // source needless.
 pub fn Budget.prefers_check(self, source: Size) -> Bool {
-  prices = @meters[source].prices
+  Meter { scan_price, lookup_price, .. } = @meters[source]
   chance_of_rejection = F64(@rejections + 1) / F64(@checks + 2)
-  saving = if @prefers_scan(source) { prices.scan } else { prices.lookup }
-  F64(@check_cost) < chance_of_rejection * F64(saving)
+  saving = if @prefers_scan(source) { scan_price } else { lookup_price }
+  F64(@check_price) < chance_of_rejection * F64(saving)
 }
