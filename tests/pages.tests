@@ -65,3 +65,11 @@ test "a page that's asked for again needs no more calls" {
   site.asked.clear()
   expect site.serve_page(edit search, 0, 2) == first and site.asked.is_empty()
 }
+
+test "a ranking by id can be left partway through its zeros" {
+  empty_pantry = ranking(1, List.filled_by(100, id => (id, u32(0))))
+  var site = Site { rankings: [Ranking { ..empty_pantry, ties_by_id: true }] }
+  var search = site.search()
+  expect totals_of(site.serve_page(edit search, 0, 2)) == [(0, 0), (1, 0)]
+  expect site.asked.count(request => request is :scan(_)) == 2
+}
