@@ -1,5 +1,6 @@
 // Pages from sources that always answer.
 
+import ../src/budget { Prices }
 import ../src/protocol { Lookup, Scan }
 import ./site { Few, Ranking, Site, Sketch, SmallId, ranking, site_from, totals_of }
 
@@ -72,4 +73,22 @@ test "a ranking by id can be left partway through its zeros" {
   var search = site.search()
   expect totals_of(site.serve_page(edit search, 0, 2)) == [(0, 0), (1, 0)]
   expect site.asked.count(request => request is :scan(_)) == 2
+}
+
+data Tie { weight: Few, score: Few, scan_price: Few, lookup_price: Few }
+
+test "no tie is read to its end, at any scores and prices, if the rankings list ties by id" (
+  ties: List<Tie>,
+  size: Few,
+) {
+  rankings = ties.first_items(3).map(tie => Ranking {
+    ..ranking(tie.weight + 1, List.filled_by(200, id => (id, tie.score))),
+    ties_by_id: true,
+    prices: Prices { scan: tie.scan_price + 1, lookup: tie.lookup_price + 1 },
+  })
+
+  var site = Site { rankings }, search = site.search()
+  page = site.serve_page(edit search, 0, size)
+  expect page.is_complete and totals_of(page) == site.expected_page(0, size)
+  expect not site.asked.any(request => request is :scan(scan) and scan.offset == 199)
 }
