@@ -200,11 +200,17 @@ pub fn Evidence.outranks_unseen(self, standing: Standing) -> Bool {
   threshold = @threshold()
   proof unseen_are_outranked(self, standing)
   if @has_seen_all() or standing.total > threshold { return true }
+  if standing.total < threshold { return false }
+
+  // Any ranking, even one with no weight, could still list a recipe whose total is 0.
+  if threshold == 0 {
+    return @readings.all(reading => reading.has_listed_up_to(standing.recipe))
+  }
 
   // An unseen recipe might tie and have a smaller id, unless the rankings are past such ids. One of
   // them would be proof enough. But another could then list a smaller id, whose best case would tie
   // and put a position that was certain back in doubt.
-  standing.total == threshold and threshold > 0 and @is_past(standing.recipe)
+  @is_past(standing.recipe)
 }
 
 fn Evidence.is_past(self, recipe: RecipeId) -> Bool {
@@ -256,7 +262,7 @@ pub spec fn Evidence.clears_threshold(self, recipe: RecipeId, total: Int) -> Boo
   threshold = @highest_unseen()
   (every reading in @readings { reading.is_finished })
     or total > threshold
-    or (total == threshold and threshold > 0 and @has_read_past(recipe))
+    or (total == threshold and @wins_unseen_ties(recipe))
 }
 
 // Whether the bounds show that the answer begins with these recipes, in this order.
@@ -298,11 +304,13 @@ pub spec fn Evidence.keeps_order(self, earlier: Evidence) -> Bool {
 }
 
 // A ranking with no headroom could list a new recipe whose best case is the threshold, which would
-// put a leader with that total back in doubt.
+// put a leader with that total back in doubt. At 0, each ranking is already past the leaders' ids.
 pub spec fn Evidence.is_safe_to_scan(self, source: Size, leaders: [RecipeId]) -> Bool {
   @readings.get(source) is some(reading)
     and not reading.is_finished
-    and (@has_headroom(source) or every leader in leaders { @lowest(leader) > @highest_unseen() })
+    and (@has_headroom(source)
+      or @highest_unseen() == 0
+      or every leader in leaders { @lowest(leader) > @highest_unseen() })
 }
 
 pub spec fn Evidence.has_headroom(self, source: Int) -> Bool {

@@ -30,7 +30,7 @@ test "a total that equals the threshold could still lose a tie to an unseen reci
   expect evidence.outranks_unseen(evidence.worst_case(5))
 }
 
-test "a total of 0 is only safe once every ranking has ended" {
+test "with ties in any order, a total of 0 is only safe once every ranking has ended" {
   var evidence = two_rankings()
   evidence.add_entry(0, Entry { recipe: 5, score: 0 })
   evidence.finish(1)

@@ -11,7 +11,7 @@ import ./evidence {
 import ./outages { Outages }
 import ./protocol { Lookup, Request, Scan }
 import ./queue { Queue, news_leaves_one_stale }
-import ./reading { RecipeId }
+import ./reading { Reading, RecipeId }
 
 part proofs/planner
 
@@ -123,8 +123,9 @@ pub fn Planner.next_request(edit self, evidence: Evidence) -> Request? {
 
     best = @queue.leader(evidence)
     proof settled_leaves_nothing_to_ask(self, evidence, best)
-    leader = best else return @ask_about_unseen(evidence)
-    if not evidence.outranks_unseen(leader) and @ask_about_unseen(evidence) is some(request) {
+    leader = best else return @ask_about_unseen(evidence, none)
+    if not evidence.outranks_unseen(leader)
+        and @ask_about_unseen(evidence, leader.recipe) is some(request) {
       return request
     }
 
@@ -163,9 +164,11 @@ fn Planner.retire(edit self, evidence: Evidence, leader: Standing) {
   }
 }
 
-fn Planner.ask_about_unseen(self, evidence: Evidence) -> Request? {
+fn Planner.ask_about_unseen(self, evidence: Evidence, leader: RecipeId?) -> Request? {
   claim if result is some(request) { @may_ask(evidence, request) }
-  claim if @outages.is_clear() { (result is none) == evidence.has_seen_all() }
+  claim if @outages.is_clear() {
+    (result is none) == every reading in evidence.readings { not may_hide_rival(reading, leader) }
+  }
 
   proof threshold_needs_headroom(evidence)
 
@@ -174,12 +177,21 @@ fn Planner.ask_about_unseen(self, evidence: Evidence) -> Request? {
   is_at_zero = evidence.threshold() == 0
   useful = sources_of(evidence).filter(source => {
     @outages.can_scan(source)
-      and not evidence.readings[source].is_finished
+      and may_hide_rival(evidence.readings[source], leader)
       and (is_at_zero or evidence.headroom(source) > 0)
   })
 
   source = try useful.min_by(source => @budget.scan_cost_per_point(evidence, source))
   scan(evidence, source)
+}
+
+// Whether the unread part of the ranking could matter to the leader's position.
+fn may_hide_rival(reading: Reading, leader: RecipeId?) -> Bool {
+  if leader is some(recipe) {
+    not reading.has_listed_up_to(recipe)
+  } else {
+    not reading.is_finished
+  }
 }
 
 fn Planner.ask_about(self, evidence: Evidence, recipe: RecipeId) -> Request? {

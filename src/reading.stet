@@ -66,6 +66,11 @@ pub fn Reading.is_past(self, recipe: RecipeId) -> Bool {
   @ties_by_id and @last_recipe is some(last) and recipe <= last
 }
 
+// Whether every unread entry has a larger id than this recipe, whatever its score.
+pub fn Reading.has_listed_up_to(self, recipe: RecipeId) -> Bool {
+  @is_finished or (@ceiling == 0 and @is_past(recipe))
+}
+
 // Takes in the ranking's next entry.
 pub fn Reading.add_entry(edit self, entry: Entry) fails Conflict {
   claim every ranking: List<Entry> {
@@ -211,7 +216,7 @@ pub proof fn bounds_hold(reading: Reading, ranking: [Entry], recipe: RecipeId) {
     score < reading.ceiling
   }
 
-  claim if reading.is_finished and ranking.any(entry => entry.recipe == recipe) {
+  claim if reading.has_listed_up_to(recipe) and ranking.any(entry => entry.recipe == recipe) {
     reading.knows(recipe)
   }
 }

@@ -30,6 +30,12 @@ spec fn Evidence.has_read_past(self, recipe: RecipeId) -> Bool {
   }
 }
 
+// Whether an unseen recipe would need a larger id than this one to reach the threshold.
+spec fn Evidence.wins_unseen_ties(self, recipe: RecipeId) -> Bool {
+  if @highest_unseen() > 0 { return @has_read_past(recipe) }
+  every reading in @readings { reading.has_listed_up_to(recipe) }
+}
+
 // An unseen recipe can't pass the threshold, and can't even reach it if the rankings are past its
 // id.
 proof fn unseen_subtotal(evidence: Evidence, catalog: Catalog, recipe: RecipeId, count: Int) {
@@ -58,7 +64,7 @@ proof fn unseen_are_outranked(evidence: Evidence, standing: Standing) {
   spec threshold = evidence.total_headroom(evidence.readings.size)
   spec wins = evidence.has_seen_all()
     or standing.total > threshold
-    or (standing.total == threshold and threshold > 0 and evidence.has_read_past(standing.recipe))
+    or (standing.total == threshold and evidence.wins_unseen_ties(standing.recipe))
 
   claim if wins { evidence.is_safe_from_unseen(standing) }
 
