@@ -249,6 +249,17 @@ fn checks_for_top_six(edit site: Site, edit search: Search) -> List<Int> {
   site.asked.filter_map(request => if request is :check(recipe) { recipe } else { none })
 }
 
+test "a check that was missed once is retried, even behind three that never answer" {
+  pairs = List.filled_by(20, id => (id, u32(100 - id)))
+  var site = Site { rankings: [ranking(1, pairs)] }, search = site.search()
+  site.faults = [:no_check(0), :no_check(2), :no_check(4), :no_check(6)]
+  _ = site.serve_page(edit search, 0, 4)
+
+  site.faults.retain(fault => fault != :no_check(6))
+  _ = site.serve_page(edit search, 0, 4)
+  expect site.serve_page(edit search, 0, 4).places.map(place => place.recipe) == [1, 3, 5, 6]
+}
+
 test "retrying a dead checker doesn't get dearer each time" {
   pairs = List.filled_by(100, id => (id, u32(100 - id)))
   var site = Site { rankings: [ranking(1, pairs)], faults: [:no_checks] }, search = site.search()
