@@ -260,6 +260,32 @@ test "a check that was missed once is retried, even behind three that never answ
   expect site.serve_page(edit search, 0, 4).places.map(place => place.recipe) == [1, 3, 5, 6]
 }
 
+type Checker = answers_after(Few) | never_answers
+
+test "asking for a page again and again shows every recipe whose check would now be answered" (
+  drawn: List<Checker>,
+  patience: Few,
+) {
+  checkers = drawn.first_items(9)
+  pairs = List.filled_by(checkers.size, id => (id, u32(100 - id)))
+  var site = Site { rankings: [ranking(1, pairs)], patience: patience + 1 }, search = site.search()
+
+  // This is enough for each recipe to have as many turns as any needs.
+  for _ in 0..5 * checkers.size {
+    site.faults.clear()
+    for id, checker in checkers {
+      tries = site.asked.count(request => request == :check(id))
+      is_ready = checker is :answers_after(misses) and tries >= misses
+      if not is_ready { site.faults.push(:no_check(id)) }
+    }
+
+    _ = site.serve_page(edit search, 0, 10)
+  }
+
+  shown = search.page().places.map(place => place.recipe)
+  for id, checker in checkers { expect shown.has(id) == (checker != :never_answers) }
+}
+
 test "retrying a dead checker doesn't get dearer each time" {
   pairs = List.filled_by(100, id => (id, u32(100 - id)))
   var site = Site { rankings: [ranking(1, pairs)], faults: [:no_checks] }, search = site.search()
