@@ -14,7 +14,12 @@ pub type Outages {
   checks: Set<RecipeId> = Set(),
   // Checks that an earlier page missed too are counted apart. They're retried one after another, so
   // a few recipes that never get an answer would otherwise look like a dead checker on every page.
-  earlier_checks: Set<RecipeId> = Set(),
+  // Each has the number of the latest page that missed it.
+  earlier_checks: Map<RecipeId, Int> = Map(),
+  page_number: Int = 0,
+  // Of the retries that the previous page passed over, the one that has waited longest. It gets the
+  // last retry, or those same few recipes would use them all up on every page.
+  overdue: RecipeId? = none,
   first_misses_in_a_row: Int = 0,
   repeat_misses_in_a_row: Int = 0,
 }
@@ -22,8 +27,16 @@ pub type Outages {
 
 pub fn Outages.new(patience: Patience) -> Outages { Outages { patience } }
 
-pub fn Outages.start_page(edit self) {
-  self = Outages { patience: @patience, earlier_checks: @earlier_checks.union(@checks) }
+// `hidden` has the recipes that the previous page gave up on for want of a dietary check.
+pub fn Outages.start_page(edit self, hidden: [RecipeId]) {
+  for recipe in @checks { @earlier_checks[recipe] = @page_number }
+  passed_over = hidden.filter(recipe => not @checks.has(recipe))
+  self = Outages {
+    patience: @patience,
+    earlier_checks: @earlier_checks,
+    page_number: @page_number + 1,
+    overdue: passed_over.min_by(recipe => @earlier_checks[recipe]),
+  }
 }
 
 pub fn Outages.note_silence(edit self, request: Request) {
@@ -52,7 +65,11 @@ pub fn Outages.can_look_up(self, source: Size) -> Bool { not @lookups.has(source
 
 pub fn Outages.can_check(self, recipe: RecipeId) -> Bool {
   if @is_checker_down() or @checks.has(recipe) { return false }
-  not @earlier_checks.has(recipe) or @repeat_misses_in_a_row < @patience
+  if not @earlier_checks.has(recipe) or recipe == @overdue { return true }
+
+  // One retry is always allowed, so that a page is complete if the checker has recovered.
+  retries = if @overdue is none { @patience } else { max(@patience - 1, 1) }
+  @repeat_misses_in_a_row < retries
 }
 
 pub fn Outages.is_checker_down(self) -> Bool { @first_misses_in_a_row >= @patience }

@@ -59,7 +59,7 @@ pub fn Planner.start_page(edit self, evidence: Evidence, wanted: Int) {
   claim @follows(evidence, none) and @outages.is_clear() and @wanted == wanted
 
   @wanted = wanted
-  @outages.start_page()
+  @outages.start_page(@in_doubt.filter(recipe => evidence.seen[recipe] == :unchecked))
   for at, recipe in @in_doubt {
     invariant @queue.tracks(evidence, none)
     invariant every other: RecipeId {

@@ -234,8 +234,8 @@ test "retries stop after as many misses in a row as the patience allows" {
   var site = Site { rankings: [ranking(1, pairs)] }, search = site.search()
   site.faults = [:no_check(0), :no_check(2), :no_check(4), :no_check(6), :no_check(8)]
   expect checks_for_top_six(edit site, edit search) == List.filled_by(12, id => id)
-  for _ in 0..2 {
-    expect checks_for_top_six(edit site, edit search) == [0, 2, 4]
+  for last in [4, 6, 8] {
+    expect checks_for_top_six(edit site, edit search) == [0, 2, last]
   }
 
   // An answer starts the count again.
