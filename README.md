@@ -74,13 +74,18 @@ func main() {
 }
 ```
 - **Rankings have to keep still** during a search, so read them from a snapshot. A source that's caught
-  contradicting itself ends the search with `ErrContradiction`, but not every change can be caught.
+  contradicting itself ends the search with `ErrContradiction`, but a change only shows if two of
+  its answers conflict. A ranking has to list every recipe that its `Lookup` scores above 0.
 - **A call that fails, panics or times out is unanswered.** The search works around it and still
   returns a page, so look at `Complete` and each place's `Certain`. Ask for that page again to retry.
+- **Give each page a deadline, and set `Timeout` well below it.** Otherwise a call that hangs takes
+  all of the page's time, on every try. Working around a failed scan can take very many calls,
+  especially if `MaxScore` is far above the real scores.
 - **Goroutines may share a search,** and take turns. A page whose context ends while it's waiting for
   its turn comes back then, empty and incomplete.
 - **Set `TiesByID`** if a ranking lists equal scores by rising id. Otherwise a search has to read to
-  the end of a tie, which is long with scores such as stars.
+  the end of a tie, which is long with scores such as stars. To stop inside a tie that spans
+  several rankings, it has to be set for them all.
 
 On the demo's million recipes, three pages of 20 read under 6% of the scores, and take 10 to 60 ms
 each besides the sources' own time. A search's memory, and each page's time, grow with the number of
@@ -99,6 +104,8 @@ Whatever the sources say, and whichever calls go unanswered:
   does it retry an unanswered check.
 - If the bounds prove a position and all those before it, it's marked certain.
 - No call into the library loops forever.
+- A score above 0 only counts while its ranking has listed it, or still could. That claim is in
+  src/reading.stet.
 
 If each answer is true of rankings that don't change and are in the promised order:
 - A position that's marked certain holds the recipe that scoring every recipe would put there, ties
@@ -112,6 +119,10 @@ If each answer is true of rankings that don't change and are in the promised ord
   pages neither skip nor repeat a recipe. Such a page stops asking as soon as the bounds give the
   recipe and the total at every position up to its end.
 
+"The bounds" are those that the library keeps, and it isn't proved that they're as tight as the answers
+allow. For one thing, a recipe only wins a tie with those that haven't been read if each ranking in
+that tie has `TiesByID`, though one would be enough.
+
 The proofs stop at the library's exports, so they cover none of the Go code. They're also about calls
 that don't panic. Indexes and overflow are checked at run time, and a failed check, or running out of
 memory, would end that search with an error.
@@ -119,8 +130,10 @@ memory, would end that search with an error.
 ## What's only tested
 - That the choice of calls is cheap. It's a heuristic, which beats the textbook algorithm and a full
   scan on the site and prices in tests/costs.tests.
+- That the bounds are tight enough to stop early, even inside a tie.
 - How far a page reads once a call has gone unanswered: that it works around the gap, fills up with
   guesses, ranks just one recipe more than it needs, stops if it's settled, and keeps to `Patience`.
-- The refusal of contradictions.
+- That asking for a page again comes round to every check that it missed.
+- That every conflict among a source's answers is refused, and ends the search.
 - All of the Go code, including that a `Query`'s settings reach the library, what's in `Unanswered`,
   timeouts, and sharing a search among goroutines.

@@ -33,11 +33,12 @@ type Source struct {
 	// partway through them.
 	TiesByID bool
 
-	// The price of one call of each function, in any unit that the whole Query shares.
+	// The price of one call of each function, in any unit that the whole Query shares. If a Query
+	// has no prices, all calls count the same.
 	ScanCost, LookupCost uint32
 
 	// Scan returns as many entries as it likes after the first offset, highest score first, and
-	// says whether they are the last.
+	// says whether they are the last. It can't leave out a recipe that Lookup scores above 0.
 	Scan func(ctx context.Context, offset int) (entries []Entry, last bool, err error)
 
 	// Lookup returns one recipe's score, or 0 if the ranking leaves that recipe out.
@@ -148,8 +149,9 @@ func (s *Search) Close() {
 // Page returns up to size recipes that follow the best offset.
 //
 // If calls go unanswered, or ctx ends, it returns what it knows with no error, so look at Complete
-// and Certain. Asking for the same page again retries what was missed. If ctx ends while another
-// goroutine has the Search, the page is empty and isn't Complete.
+// and Certain. Asking for the same page again retries what was missed, though checks take turns if
+// there are more than Patience allows. If ctx ends while another goroutine has the Search, the page
+// is empty and isn't Complete.
 func (s *Search) Page(ctx context.Context, offset, size int) (Page, error) {
 	if err := s.awaitTurn(ctx); err != nil {
 		return Page{Unanswered: []error{fmt.Errorf("waiting for another page: %w", err)}}, nil
