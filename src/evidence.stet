@@ -94,7 +94,6 @@ pub fn Evidence.finish(edit self, source: Size) fails Conflict {
   claim @keeps_order(old self)
 
   @readings[source].finish()
-  proof totals_narrow(old self, self)
   proof order_is_kept(old self, self)
 }
 

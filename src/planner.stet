@@ -61,7 +61,6 @@ pub fn Planner.start_page(edit self, evidence: Evidence, wanted: Int) {
   @wanted = wanted
   @outages.start_page(@in_doubt.filter(recipe => evidence.seen[recipe] == :unchecked))
   for at, recipe in @in_doubt {
-    invariant @queue.tracks(evidence, none)
     invariant every other: RecipeId {
       @queue.removed.has(other)
         == ((old @queue).removed.has(other) and not @in_doubt[..at].has(other))

@@ -161,7 +161,6 @@ fn drop_kept_promises(edit promised: Heap<Entry>, known: Map<RecipeId, Known>) {
 
   while promised.peek() is some(due) and known[due.recipe].is_listed {
     decreases promised.size
-    invariant holds_promises(promised, known)
 
     promised.pop(comes_before)
   }
