@@ -2,6 +2,9 @@ package main
 
 import (
 	"cmp"
+	"context"
+	"errors"
+	"reflect"
 	"slices"
 	"strings"
 	"testing"
@@ -50,6 +53,41 @@ func TestAMillionRecipesAreRankedFromAFewOfTheirScores(t *testing.T) {
 		if read > 3_000_000/10 {
 			t.Errorf("weights %v: read %d of 3,000,000 scores", weights, read)
 		}
+	}
+}
+
+// firstPage returns a page of 20, and the number of calls that reached the site.
+func firstPage(t *testing.T, s *site, sources []toprank.Source) (toprank.Page, int64) {
+	t.Helper()
+	search, err := toprank.New(toprank.Query{Sources: sources, Check: s.isVegetarian, CheckCost: 2})
+	if err != nil {
+		t.Fatal(err)
+	}
+	defer search.Close()
+	page, err := search.Page(t.Context(), 0, 20)
+	if err != nil {
+		t.Fatal(err)
+	}
+	return page, s.scans.Swap(0) + s.lookups.Swap(0) + s.checks.Swap(0)
+}
+
+func TestOneDroppedScanCostsOneMoreCall(t *testing.T) {
+	site := newSite(1_000_000)
+	sources := site.sources(3, 2, 1)
+	want, usual := firstPage(t, site, sources)
+
+	scan, dropped := sources[0].Scan, false
+	sources[0].Scan = func(ctx context.Context, offset int) ([]toprank.Entry, bool, error) {
+		if !dropped {
+			dropped = true
+			site.scans.Add(1)
+			return nil, false, errors.New("dropped")
+		}
+		return scan(ctx, offset)
+	}
+	page, calls := firstPage(t, site, sources)
+	if !reflect.DeepEqual(page, want) || !page.Complete || page.Unanswered != nil || calls != usual+1 {
+		t.Errorf("after %d calls in place of %d: %+v", calls, usual, page)
 	}
 }
 

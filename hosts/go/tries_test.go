@@ -1,0 +1,115 @@
+package toprank
+
+import (
+	"context"
+	"errors"
+	"maps"
+	"reflect"
+	"slices"
+	"sync/atomic"
+	"testing"
+	"testing/synctest"
+	"time"
+)
+
+// example is README.md's query, with no Timeout.
+func example() Query {
+	rating, speed := listed(2, 2, Entry{1, 90}, Entry{2, 80}), listed(1, 2, Entry{3, 99}, Entry{2, 70})
+	rating.Name, rating.MaxScore, rating.ScanCost = "rating", 100, 5
+	speed.Name, speed.MaxScore, speed.ScanCost = "speed", 100, 5
+	return Query{
+		Sources:   []Source{rating, speed},
+		Check:     func(_ context.Context, recipe int64) (bool, error) { return recipe != 1, nil },
+		CheckCost: 2,
+	}
+}
+
+func expectRightPage(t *testing.T, search *Search) {
+	t.Helper()
+	want := Page{Places: []Place{{2, 230, 230, true}, {3, 99, 99, true}}, Complete: true, Last: true}
+	if page, err := search.Page(t.Context(), 0, 10); err != nil || !reflect.DeepEqual(page, want) {
+		t.Errorf("%+v, %v", page, err)
+	}
+}
+
+func expectRecipe2Hidden(t *testing.T, search *Search) {
+	t.Helper()
+	page, err := search.Page(t.Context(), 0, 10)
+	if err != nil || page.Complete || !slices.Equal(page.Places, []Place{{3, 99, 99, false}}) ||
+		len(page.Unanswered) != 1 || !errors.Is(page.Unanswered[0], errDown) {
+		t.Errorf("%+v, %v", page, err)
+	}
+}
+
+func TestACheckThatFailsAndThenPanicsStillGetsThrough(t *testing.T) {
+	query, tries := example(), map[int64]int{}
+	query.Check = func(_ context.Context, recipe int64) (bool, error) {
+		tries[recipe]++
+		switch {
+		case recipe == 2 && tries[2] == 1:
+			return false, errDown
+		case recipe == 2 && tries[2] == 2:
+			panic("oops")
+		}
+		return recipe != 1, nil
+	}
+	expectRightPage(t, start(t, query))
+	if !maps.Equal(tries, map[int64]int{1: 1, 2: 3, 3: 1}) {
+		t.Error(tries)
+	}
+}
+
+func TestACheckThatMissesEveryTryIsOneUnansweredCall(t *testing.T) {
+	query, tries := example(), 0
+	query.Check = func(_ context.Context, recipe int64) (bool, error) {
+		if recipe == 2 {
+			tries++
+			return true, errDown
+		}
+		return recipe != 1, nil
+	}
+	expectRecipe2Hidden(t, start(t, query))
+	if tries != 3 {
+		t.Errorf("%d tries", tries)
+	}
+}
+
+func TestALateYesDoesNotOverruleTheNextTrysNo(t *testing.T) {
+	synctest.Test(t, func(t *testing.T) {
+		var tries atomic.Int64
+		query := example()
+		query.Timeout = 50 * time.Millisecond
+		query.Check = func(_ context.Context, recipe int64) (bool, error) {
+			if recipe == 1 && tries.Add(1) == 1 {
+				time.Sleep(200 * time.Millisecond)
+				return true, nil
+			}
+			return recipe != 1, nil
+		}
+		search := start(t, query)
+		expectRightPage(t, search)
+		time.Sleep(time.Second)
+		expectRightPage(t, search)
+		if tries.Load() != 2 {
+			t.Errorf("%d tries", tries.Load())
+		}
+	})
+}
+
+func TestAScanThatCancelsItsPageIsNotTriedAgain(t *testing.T) {
+	synctest.Test(t, func(t *testing.T) {
+		ctx, cancel := context.WithCancel(t.Context())
+		defer cancel()
+		query, tries := example(), 0
+		query.Sources[1].Scan = func(context.Context, int) ([]Entry, bool, error) {
+			tries++
+			cancel()
+			return nil, false, errDown
+		}
+		page, err := start(t, query).Page(ctx, 0, 10)
+		synctest.Wait()
+		if err != nil || page.Complete || tries != 1 {
+			t.Errorf("after %d tries: %+v, %v", tries, page, err)
+		}
+	})
+}
