@@ -32,6 +32,8 @@
 4. While the sources answer, every page is complete, and paging neither skips nor repeats a recipe.
 5. No source is asked for something that it has already told this search, and reading stops once the
    page is settled.
+6. If every call gets through within its tries and the deadline, I get the very page that I'd get
+   with no failures, and the repeated tries are the only extra calls.
 
 ## Other rules
 - Weights, scores and prices are whole numbers of 32 bits, and none is negative. A query is refused
@@ -47,6 +49,5 @@
   when that runs out only the retries stop.
 - If a page ran out of retries, the next keeps its last one for the check that has waited longest.
   With a `Patience` of 1, that's a second retry.
-- A scan that returns nothing, but says that the ranking goes on, counts as unanswered.
 - A page that ends on the final recipe may not be marked last. The next one is then empty, and is.
 - A page whose context has already ended still has all that's known, if the search is free.

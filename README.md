@@ -76,8 +76,13 @@ func main() {
 - **Rankings have to keep still** during a search, so read them from a snapshot. A source that's caught
   contradicting itself ends the search with `ErrContradiction`, but a change only shows if two of
   its answers conflict. A ranking has to list every recipe that its `Lookup` scores above 0.
-- **A call that fails, panics or times out is unanswered.** The search works around it and still
-  returns a page, so look at `Complete` and each place's `Certain`. Ask for that page again to retry.
+- **Each scan, lookup or check gets 3 tries in all,** unless you set `Tries`. A try misses if it fails,
+  panics or times out, or is a scan that returns nothing but says that the ranking goes on. It's then
+  made again at once, with the same arguments and a fresh `Timeout`, unless the page's context has
+  ended. An answer is never tried again, even if it's "unsuitable" or a contradiction.
+- **A call is unanswered if all its tries missed.** `Unanswered` has one error for it, which wraps its
+  last try's, and `Patience` counts it once. The search works around it and still returns a page, so
+  look at `Complete` and each place's `Certain`. Ask for that page again to retry.
 - **Give each page a deadline, and set `Timeout` well below it.** Otherwise a call that hangs takes
   all of the page's time, on every try. Working around a failed scan can take very many calls,
   especially if `MaxScore` is far above the real scores.

@@ -8,7 +8,18 @@ import (
 	"time"
 )
 
-// within waits for a call until ctx ends or the timeout passes, unless the timeout is 0.
+// persist tries a call until it's answered, its tries run out or ctx ends. It returns the last try's
+// result.
+func persist[T any](ctx context.Context, tries uint32, timeout time.Duration, call func(context.Context) (T, error)) (T, error) {
+	for made := uint32(1); ; made++ {
+		value, err := within(ctx, timeout, call)
+		if err == nil || made >= tries || ctx.Err() != nil {
+			return value, err
+		}
+	}
+}
+
+// within waits for one try until ctx ends or the timeout passes, unless the timeout is 0.
 //
 // The call has a goroutine of its own, so that one that ignores its context can't hold up the page.
 // Nothing else could recover a panic there, so that becomes the call's error.

@@ -116,6 +116,12 @@ func forDrawnQueries(t *testing.T, test func(*testing.T, *rand.Rand, Query)) {
 	}
 }
 
+// drawTries sets a query's Tries, and returns how many that means.
+func drawTries(rng *rand.Rand, query *Query) int {
+	query.Tries = rng.Uint32N(6)
+	return []int{3, 1, 2, 3, 4, 5}[query.Tries]
+}
+
 func threePages(t *testing.T, query Query) (pages []Page) {
 	t.Helper()
 	search := start(t, query)
@@ -136,8 +142,9 @@ func TestCallsThatGetThroughInTheEndChangeNothingButTheirOwnTries(t *testing.T) 
 
 		// An answer takes most of a Timeout, so each try needs a fresh one.
 		var answered []request
+		tries := drawTries(rng, &query)
 		flaky := &network{latency: 900 * time.Millisecond, choose: func(asked request, earlier int) fate {
-			if earlier < 2 && rng.IntN(2) == 0 {
+			if earlier < tries-1 && rng.IntN(2) == 0 {
 				return drawMiss(rng, asked)
 			}
 			answered = append(answered, asked)
@@ -148,6 +155,49 @@ func TestCallsThatGetThroughInTheEndChangeNothingButTheirOwnTries(t *testing.T) 
 		}
 		if !slices.Equal(answered, sound.tries()) || !slices.Equal(slices.Compact(flaky.tries()), sound.tries()) {
 			t.Errorf("tried %v in place of %v", flaky.tries(), sound.tries())
+		}
+	})
+}
+
+func TestACallThatMissesAllItsTriesIsLikeOneThatMissesItsOnlyTry(t *testing.T) {
+	errLast := errors.New("the last try")
+	forDrawnQueries(t, func(t *testing.T, rng *rand.Rand, query Query) {
+		tries := drawTries(rng, &query)
+		var wantTries []request
+		isLost, lostCalls := map[request]bool{}, 0
+		plain := &network{choose: func(asked request, _ int) fate {
+			if isLost[asked] || rng.IntN(8) == 0 {
+				isLost[asked] = true
+				lostCalls++
+				wantTries = append(wantTries, slices.Repeat([]request{asked}, tries)...)
+				return func(context.Context) error { return errLast }
+			}
+			wantTries = append(wantTries, asked)
+			return nil
+		}}
+		once := plain.connect(query)
+		once.Tries = 1
+		want := threePages(t, once)
+
+		// The next page may begin with the call that this one ended on.
+		flaky := &network{choose: func(asked request, earlier int) fate {
+			switch {
+			case !isLost[asked]:
+				return nil
+			case earlier%tries < tries-1:
+				return drawMiss(rng, asked)
+			}
+			return func(context.Context) error { return errLast }
+		}}
+		got := threePages(t, flaky.connect(query))
+		if !reflect.DeepEqual(got, want) || !slices.Equal(flaky.tries(), wantTries) {
+			t.Fatalf("got %+v after %v, want %+v after %v", got, flaky.tries(), want, wantTries)
+		}
+
+		reported := slices.Concat(got[0].Unanswered, got[1].Unanswered, got[2].Unanswered)
+		isOther := func(err error) bool { return !errors.Is(err, errLast) }
+		if len(reported) != lostCalls || slices.ContainsFunc(reported, isOther) {
+			t.Errorf("%d calls were lost, but got %v", lostCalls, reported)
 		}
 	})
 }

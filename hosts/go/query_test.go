@@ -98,13 +98,14 @@ func TestOnlyTiesByIDLetsAScanStopInsideATie(t *testing.T) {
 }
 
 func TestPatienceLimitsTheCallsToADeadChecker(t *testing.T) {
+	// Patience counts calls, and each has three tries.
 	for patience, checks := range map[uint32]int{0: 3, 1: 1, 7: 7} {
 		page, got := countCalls(t, Query{
 			Sources:  hundredTiedRecipes(true),
 			Check:    func(context.Context, int64) (bool, error) { return true, errDown },
 			Patience: patience,
 		}, 10)
-		if page.Places != nil || page.Complete || got.checks != checks || len(page.Unanswered) != checks {
+		if page.Places != nil || page.Complete || got.checks != 3*checks || len(page.Unanswered) != checks {
 			t.Errorf("Patience %d: got %+v for %+v", patience, got, page)
 		}
 	}

@@ -33,7 +33,8 @@ func TestAHungSourceLeavesOnlyProvedPositionsCertain(t *testing.T) {
 		if err != nil || page.Complete || !slices.Equal(page.Places, []Place{{1, 9000, 10000, true}, {2, 5000, 6000, false}}) {
 			t.Errorf("while hung: %+v, %v", page, err)
 		}
-		if time.Since(began) != 2*time.Second || len(page.Unanswered) != 2 || !errors.Is(page.Unanswered[0], context.DeadlineExceeded) {
+		// One scan and one lookup each had three tries.
+		if time.Since(began) != 6*time.Second || len(page.Unanswered) != 2 || !errors.Is(page.Unanswered[0], context.DeadlineExceeded) {
 			t.Errorf("after %v: %v", time.Since(began), page.Unanswered)
 		}
 
@@ -108,12 +109,12 @@ func TestAPageThatRunsOutOfTimeCanBeResumed(t *testing.T) {
 }
 
 func TestAnEmptyBatchIsUnansweredUnlessItIsTheLast(t *testing.T) {
-	for _, last := range []bool{false, true} {
+	for last, tries := range map[bool]int{false: 3, true: 1} {
 		source := listed(1, 1)
 		source.Scan = func(context.Context, int) ([]Entry, bool, error) { return nil, last, nil }
 		page, got := countCalls(t, Query{Sources: []Source{source}, Check: AnyDiet}, 1)
 		reported := errors.Join(page.Unanswered...)
-		if got.scans != 1 || page.Complete != last || (reported == nil) != last || errors.Is(reported, errNoProgress) == last {
+		if got.scans != tries || page.Complete != last || (reported == nil) != last || errors.Is(reported, errNoProgress) == last {
 			t.Errorf("last %v: got %+v for %+v", last, got, page)
 		}
 	}
@@ -162,6 +163,7 @@ func TestACallIsToldWhenThePageStopsWaitingForIt(t *testing.T) {
 			told := make(chan struct{})
 			search := start(t, Query{
 				Sources: []Source{listed(1, 1, Entry{1, 9})},
+				Tries:   1,
 				Timeout: timeout,
 				Check: func(ctx context.Context, _ int64) (bool, error) {
 					<-ctx.Done()

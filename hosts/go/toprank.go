@@ -53,12 +53,17 @@ type Query struct {
 	Check     func(ctx context.Context, recipe int64) (bool, error)
 	CheckCost uint32
 
-	// Patience is how many checks in a row may go unanswered before a page stops asking.
-	// Retries of checks that an earlier page missed are counted apart. Zero means 3.
+	// Tries is how many times in all each scan, lookup or check may be tried. Zero means 3. A try
+	// misses if it fails, panics or times out, or is a scan with no entries that isn't the last, and
+	// is then made again at once. A call is unanswered only if all of its tries missed.
+	Tries uint32
+
+	// Patience is how many checks in a row may go unanswered, each after all its tries, before a page
+	// stops asking. Retries of checks that an earlier page missed are counted apart. Zero means 3.
 	Patience uint32
 
-	// Timeout is how long each call may take before it counts as unanswered. Zero means no limit.
-	// A call that ignores its context is left running, and may overlap later calls.
+	// Timeout is how long each try may take. Zero means no limit.
+	// A try that ignores its context is left running, and may overlap later ones.
 	Timeout time.Duration
 }
 
@@ -86,7 +91,8 @@ type Page struct {
 	// Last says that it's certain that no recipe follows this page.
 	Last bool
 
-	// Unanswered has an error for each call that got no answer. The page may still be complete.
+	// Unanswered has an error for each call that got no answer, which wraps that of its last try.
+	// The page may still be complete.
 	Unanswered []error
 }
 
@@ -125,6 +131,7 @@ func New(query Query) (*Search, error) {
 	}
 
 	query.Sources = slices.Clone(query.Sources)
+	query.Tries = cmp.Or(query.Tries, 3)
 	created, err := newEngine(query.Sources, query.CheckCost, cmp.Or(query.Patience, 3))
 	if err != nil {
 		return nil, err
@@ -178,7 +185,7 @@ func (s *Search) Page(ctx context.Context, offset, size int) (Page, error) {
 			break
 		}
 
-		send, silence := within(ctx, s.query.Timeout, func(ctx context.Context) (func() error, error) {
+		send, silence := persist(ctx, s.query.Tries, s.query.Timeout, func(ctx context.Context) (func() error, error) {
 			return s.ask(ctx, next)
 		})
 		if silence != nil {
@@ -214,7 +221,7 @@ func (s *Search) awaitTurn(ctx context.Context) error {
 
 func (s *Search) endTurn() { <-s.turn }
 
-// ask makes one call, and returns a function that gives its answer to the engine. It may outlive
+// ask makes one try, and returns a function that gives its answer to the engine. It may outlive
 // its page, so only that function may touch the engine.
 func (s *Search) ask(ctx context.Context, next request) (send func() error, err error) {
 	switch next := next.(type) {

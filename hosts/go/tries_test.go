@@ -59,6 +59,21 @@ func TestACheckThatFailsAndThenPanicsStillGetsThrough(t *testing.T) {
 	}
 }
 
+func TestWithOneTryAMissedCheckWaitsForThePageToBeAskedForAgain(t *testing.T) {
+	query, failed := example(), false
+	query.Tries = 1
+	query.Check = func(_ context.Context, recipe int64) (bool, error) {
+		if recipe == 2 && !failed {
+			failed = true
+			return false, errDown
+		}
+		return recipe != 1, nil
+	}
+	search := start(t, query)
+	expectRecipe2Hidden(t, search)
+	expectRightPage(t, search)
+}
+
 func TestACheckThatMissesEveryTryIsOneUnansweredCall(t *testing.T) {
 	query, tries := example(), 0
 	query.Check = func(_ context.Context, recipe int64) (bool, error) {
