@@ -111,6 +111,32 @@ func TestALateYesDoesNotOverruleTheNextTrysNo(t *testing.T) {
 	})
 }
 
+// outlast returns at ctx's deadline by a timer of its own, as a read from a socket would. That may be
+// just before ctx is cancelled.
+func outlast(ctx context.Context) {
+	deadline, _ := ctx.Deadline()
+	time.Sleep(time.Until(deadline))
+}
+
+func TestAYesThatComesAsItsTimeRunsOutIsIgnored(t *testing.T) {
+	// The answer races the timeout, so one run could pass by luck.
+	for range 1000 {
+		synctest.Test(t, func(t *testing.T) {
+			query := example()
+			query.Timeout = time.Second
+			query.Check = func(ctx context.Context, _ int64) (bool, error) {
+				outlast(ctx)
+				return true, nil
+			}
+			page, err := start(t, query).Page(t.Context(), 0, 10)
+			if err != nil || page.Places != nil {
+				t.Errorf("%+v, %v", page, err)
+			}
+			time.Sleep(time.Hour)
+		})
+	}
+}
+
 func TestAScanThatCancelsItsPageIsNotTriedAgain(t *testing.T) {
 	synctest.Test(t, func(t *testing.T) {
 		ctx, cancel := context.WithCancel(t.Context())
