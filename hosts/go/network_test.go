@@ -27,6 +27,9 @@ func drawMiss(rng *rand.Rand, asked request) fate {
 		func(context.Context) error { panic("oops") },
 		func(context.Context) error { runtime.Goexit(); return nil },
 		func(ctx context.Context) error { <-ctx.Done(); return ctx.Err() },
+		func(ctx context.Context) error { <-ctx.Done(); return nil },
+		func(ctx context.Context) error { outlast(ctx); return errDown },
+		func(ctx context.Context) error { outlast(ctx); return nil },
 		func(context.Context) error { time.Sleep(1500 * time.Millisecond); return nil },
 	}
 	if _, isScan := asked.(scanRequest); isScan {
@@ -199,5 +202,40 @@ func TestACallThatMissesAllItsTriesIsLikeOneThatMissesItsOnlyTry(t *testing.T) {
 		if len(reported) != lostCalls || slices.ContainsFunc(reported, isOther) {
 			t.Errorf("%d calls were lost, but got %v", lostCalls, reported)
 		}
+	})
+}
+
+func TestAPageThatEndsAtAnyMomentNeitherStartsNorBelievesAnotherTry(t *testing.T) {
+	forDrawnQueries(t, func(t *testing.T, rng *rand.Rand, query Query) {
+		want := threePages(t, query)[0]
+		var deadline time.Time
+		flaky := &network{latency: 100 * time.Millisecond, choose: func(asked request, _ int) fate {
+			if !time.Now().Before(deadline) {
+				t.Errorf("%+v began after its page's deadline", asked)
+			}
+			if rng.IntN(2) == 0 {
+				return drawMiss(rng, asked)
+			}
+			return nil
+		}}
+		search := start(t, flaky.connect(query))
+
+		// Every miss is a lie, so one that was believed would show when the page is at last complete.
+		for range 1000 {
+			flaky.lock.Lock()
+			deadline = time.Now().Add(time.Duration(rng.IntN(20)) * 100 * time.Millisecond)
+			flaky.lock.Unlock()
+			ctx, cancel := context.WithDeadline(t.Context(), deadline)
+			page, err := search.Page(ctx, 0, 5)
+			cancel()
+			if err != nil || time.Now().After(deadline) || page.Complete && !slices.Equal(page.Places, want.Places) {
+				t.Fatalf("%v after its deadline, got %+v, %v, want %+v", time.Since(deadline), page, err, want)
+			}
+			if page.Complete {
+				return
+			}
+			synctest.Wait()
+		}
+		t.Error("the page was never complete")
 	})
 }
