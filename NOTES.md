@@ -34,6 +34,7 @@
    page is settled.
 6. If every call gets through within its tries and the deadline, I get the very page that I'd get
    with no failures, and the repeated tries are the only extra calls.
+7. A try that missed never counts as an answer, whatever it returns, and however late.
 
 ## Other rules
 - Weights, scores and prices are whole numbers of 32 bits, and none is negative. A query is refused
@@ -49,5 +50,6 @@
   when that runs out only the retries stop.
 - If a page ran out of retries, the next keeps its last one for the check that has waited longest.
   With a `Patience` of 1, that's a second retry.
+- A try has also missed if it returns just at its deadline, or after its page's context has ended.
 - A page that ends on the final recipe may not be marked last. The next one is then empty, and is.
 - A page whose context has already ended still has all that's known, if the search is free.

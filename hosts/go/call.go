@@ -1,6 +1,7 @@
 package toprank
 
 import (
+	"cmp"
 	"context"
 	"errors"
 	"fmt"
@@ -13,7 +14,7 @@ import (
 func persist[T any](ctx context.Context, tries uint32, timeout time.Duration, call func(context.Context) (T, error)) (T, error) {
 	for made := uint32(1); ; made++ {
 		value, err := within(ctx, timeout, call)
-		if err == nil || made >= tries || ctx.Err() != nil {
+		if err == nil || made >= tries || ended(ctx) != nil {
 			return value, err
 		}
 	}
@@ -41,6 +42,10 @@ func within[T any](ctx context.Context, timeout time.Duration, call func(context
 			if reason := recover(); reason != nil {
 				result.err = fmt.Errorf("panic: %v\n%s", reason, debug.Stack())
 			}
+			// The page may not have stopped waiting yet, even though this is too late.
+			if err := ended(ctx); err != nil {
+				result = outcome{err: err}
+			}
 			done <- result
 		}()
 		result.value, result.err = call(ctx)
@@ -53,4 +58,12 @@ func within[T any](ctx context.Context, timeout time.Duration, call func(context
 		var nothing T
 		return nothing, ctx.Err()
 	}
+}
+
+// ended is like ctx.Err, but doesn't wait for ctx's timer to notice that its deadline has passed.
+func ended(ctx context.Context) error {
+	if deadline, ok := ctx.Deadline(); ok && time.Until(deadline) <= 0 {
+		return cmp.Or(ctx.Err(), context.DeadlineExceeded)
+	}
+	return ctx.Err()
 }

@@ -180,8 +180,8 @@ func (s *Search) Page(ctx context.Context, offset, size int) (Page, error) {
 		if next == nil {
 			break
 		}
-		if ctx.Err() != nil {
-			unanswered = append(unanswered, ctx.Err())
+		if err := ended(ctx); err != nil {
+			unanswered = append(unanswered, err)
 			break
 		}
 
