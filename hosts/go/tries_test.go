@@ -154,3 +154,23 @@ func TestAScanThatCancelsItsPageIsNotTriedAgain(t *testing.T) {
 		}
 	})
 }
+
+func TestWithNoTimeoutAHungScanIsTriedAgainAfterASecond(t *testing.T) {
+	synctest.Test(t, func(t *testing.T) {
+		var tries atomic.Int64
+		query := example()
+		scan := query.Sources[1].Scan
+		query.Sources[1].Scan = func(ctx context.Context, offset int) ([]Entry, bool, error) {
+			if tries.Add(1) == 1 {
+				<-ctx.Done()
+				return nil, false, ctx.Err()
+			}
+			return scan(ctx, offset)
+		}
+		began := time.Now()
+		expectRightPage(t, start(t, query))
+		if time.Since(began) != time.Second || tries.Load() != 2 {
+			t.Errorf("%d tries in %v", tries.Load(), time.Since(began))
+		}
+	})
+}
