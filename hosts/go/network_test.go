@@ -239,3 +239,26 @@ func TestAPageThatEndsAtAnyMomentNeitherStartsNorBelievesAnotherTry(t *testing.T
 		t.Error("the page was never complete")
 	})
 }
+
+func TestAHungTryCostsItsPageOneTimeoutAndNothingElse(t *testing.T) {
+	for timeout, cost := range map[time.Duration]time.Duration{
+		0: time.Second, time.Millisecond: time.Millisecond, time.Minute: time.Minute,
+	} {
+		forDrawnQueries(t, func(t *testing.T, rng *rand.Rand, query Query) {
+			query.Timeout = timeout
+			var wantTime time.Duration
+			hanging := &network{choose: func(_ request, earlier int) fate {
+				if earlier < 2 && rng.IntN(4) == 0 {
+					wantTime += cost
+					return func(context.Context) error { time.Sleep(10 * time.Minute); return errDown }
+				}
+				return nil
+			}}
+			began := time.Now()
+			got := threePages(t, hanging.connect(query))
+			if time.Since(began) != wantTime || !reflect.DeepEqual(got, threePages(t, query)) {
+				t.Errorf("Timeout %v: took %v in place of %v, for %+v", timeout, time.Since(began), wantTime, got)
+			}
+		})
+	}
+}
