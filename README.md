@@ -83,8 +83,11 @@ func main() {
 - **A call is unanswered if all its tries missed.** `Unanswered` has one error for it, which wraps its
   last try's, and `Patience` counts it once. The search works around it and still returns a page, so
   look at `Complete` and each place's `Certain`. Ask for that page again to retry.
-- **Give each page a deadline, and set `Timeout` well below it.** Otherwise a call that hangs takes
-  all of the page's time, on every try. Working around a failed scan can take very many calls,
+- **Each try has one second, so set a longer `Timeout` if your sources are slower.** Whatever a try
+  returns after that is ignored. One that ignores its context is left running beside the next, so your
+  functions have to be safe to call from several goroutines.
+- **Give each page a deadline well above `Tries` × `Timeout`,** which is what a call that keeps hanging
+  costs. Only that deadline limits the work around an unanswered scan, which can take very many calls,
   especially if `MaxScore` is far above the real scores.
 - **Goroutines may share a search,** and take turns. A page whose context ends while it's waiting for
   its turn comes back then, empty and incomplete.

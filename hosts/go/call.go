@@ -20,16 +20,13 @@ func persist[T any](ctx context.Context, tries uint32, timeout time.Duration, ca
 	}
 }
 
-// within waits for one try until ctx ends or the timeout passes, unless the timeout is 0.
+// within waits for one try until ctx ends or the timeout passes.
 //
 // The call has a goroutine of its own, so that one that ignores its context can't hold up the page.
 // Nothing else could recover a panic there, so that becomes the call's error.
 func within[T any](ctx context.Context, timeout time.Duration, call func(context.Context) (T, error)) (T, error) {
-	if timeout != 0 {
-		var cancel context.CancelFunc
-		ctx, cancel = context.WithTimeout(ctx, timeout)
-		defer cancel()
-	}
+	ctx, cancel := context.WithTimeout(ctx, timeout)
+	defer cancel()
 
 	type outcome struct {
 		value T

@@ -20,7 +20,7 @@ func busySearch(t *testing.T, group *sync.WaitGroup) *Search {
 		time.Sleep(2 * time.Second)
 		return scan(ctx, offset)
 	}
-	search := start(t, Query{Sources: []Source{source}, Check: AnyDiet})
+	search := start(t, Query{Sources: []Source{source}, Check: AnyDiet, Timeout: time.Minute})
 	group.Go(func() { expectOnlyPlace(t, t.Context(), search) })
 	synctest.Wait()
 	return search

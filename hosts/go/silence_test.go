@@ -78,6 +78,7 @@ func TestARecipeWithAnUnansweredCheckIsHidden(t *testing.T) {
 func TestAPageThatRunsOutOfTimeCanBeResumed(t *testing.T) {
 	synctest.Test(t, func(t *testing.T) {
 		query, answer := randomQuery(2, 200)
+		query.Timeout = time.Minute
 		check := query.Check
 		query.Check = func(ctx context.Context, recipe int64) (bool, error) {
 			time.Sleep(2 * time.Second)
@@ -157,8 +158,8 @@ func TestAFailedCallIsNamedAndItsResultIsIgnored(t *testing.T) {
 }
 
 func TestACallIsToldWhenThePageStopsWaitingForIt(t *testing.T) {
-	// The page has a minute, which is all that limits a call if there's no Timeout.
-	for timeout, want := range map[time.Duration]time.Duration{time.Second: time.Second, 0: time.Minute} {
+	// The page has a minute, which cuts a longer Timeout short.
+	for timeout, want := range map[time.Duration]time.Duration{time.Second: time.Second, 0: time.Second, time.Hour: time.Minute} {
 		synctest.Test(t, func(t *testing.T) {
 			told := make(chan struct{})
 			search := start(t, Query{

@@ -62,7 +62,7 @@ type Query struct {
 	// stops asking. Retries of checks that an earlier page missed are counted apart. Zero means 3.
 	Patience uint32
 
-	// Timeout is how long each try may take. Zero means no limit.
+	// Timeout is how long each try may take. Zero means one second, so slower sources need more.
 	// A try that ignores its context is left running, and may overlap later ones.
 	Timeout time.Duration
 }
@@ -132,6 +132,7 @@ func New(query Query) (*Search, error) {
 
 	query.Sources = slices.Clone(query.Sources)
 	query.Tries = cmp.Or(query.Tries, 3)
+	query.Timeout = cmp.Or(query.Timeout, time.Second)
 	created, err := newEngine(query.Sources, query.CheckCost, cmp.Or(query.Patience, 3))
 	if err != nil {
 		return nil, err
