@@ -35,6 +35,7 @@
 6. If every call gets through within its tries and the deadline, I get the very page that I'd get
    with no failures, and the repeated tries are the only extra calls.
 7. A try that missed never counts as an answer, whatever it returns, and however late.
+8. A search that I've closed starts no more tries.
 
 ## Other rules
 - Weights, scores and prices are whole numbers of 32 bits, and none is negative. A query is refused

@@ -91,6 +91,9 @@ func main() {
   especially if `MaxScore` is far above the real scores.
 - **Goroutines may share a search,** and take turns. A page whose context ends while it's waiting for
   its turn comes back then, empty and incomplete.
+- **Call `Close` when the reader leaves.** It cancels the running try's context, and doesn't wait for
+  that try to return. The page under way, and any that are waiting, return `ErrClosed` with no places.
+  Closing twice, or from several goroutines, is harmless.
 - **Set `TiesByID`** if a ranking lists equal scores by rising id. Otherwise a search has to read to
   the end of a tie, which is long with scores such as stars. To stop inside a tie that spans
   several rankings, it has to be set for them all.

@@ -9,28 +9,29 @@ import (
 	"time"
 )
 
-// persist tries a call until it's answered, its tries run out or ctx ends. It returns the last try's
-// result.
-func persist[T any](ctx context.Context, tries uint32, timeout time.Duration, call func(context.Context) (T, error)) (T, error) {
-	for made := uint32(1); ; made++ {
-		value, err := within(ctx, timeout, call)
-		if err == nil || made >= tries || ended(ctx) != nil {
-			return value, err
+// call tries a request until it's answered, its tries run out or its page ends. It returns the last
+// try's result.
+func (s *Search) call(ctx context.Context, next request) (send func() error, err error) {
+	for range s.query.Tries {
+		send, err = s.tryOnce(ctx, next)
+		if err == nil || s.ended(ctx) != nil {
+			break
 		}
 	}
+	return send, err
 }
 
-// within waits for one try until ctx ends or the timeout passes.
+// tryOnce waits for one try until it times out or its page ends, and then cancels its context.
 //
-// The call has a goroutine of its own, so that one that ignores its context can't hold up the page.
-// Nothing else could recover a panic there, so that becomes the call's error.
-func within[T any](ctx context.Context, timeout time.Duration, call func(context.Context) (T, error)) (T, error) {
-	ctx, cancel := context.WithTimeout(ctx, timeout)
+// The try has a goroutine of its own, so that one that ignores its context can't hold up the page.
+// Nothing else could recover a panic there, so that becomes the try's error.
+func (s *Search) tryOnce(ctx context.Context, next request) (send func() error, err error) {
+	ctx, cancel := context.WithTimeout(ctx, s.query.Timeout)
 	defer cancel()
 
 	type outcome struct {
-		value T
-		err   error
+		send func() error
+		err  error
 	}
 	done := make(chan outcome, 1)
 	go func() {
@@ -40,27 +41,35 @@ func within[T any](ctx context.Context, timeout time.Duration, call func(context
 				result.err = fmt.Errorf("panic: %v\n%s", reason, debug.Stack())
 			}
 			// The page may not have stopped waiting yet, even though this is too late.
-			if err := ended(ctx); err != nil {
+			if err := s.ended(ctx); err != nil {
 				result = outcome{err: err}
 			}
 			done <- result
 		}()
-		result.value, result.err = call(ctx)
+		// This goroutine may not get to run until Close has returned.
+		if s.ended(ctx) == nil {
+			result.send, result.err = s.ask(ctx, next)
+		}
 	}()
 
 	select {
 	case result := <-done:
-		return result.value, result.err
+		return result.send, result.err
 	case <-ctx.Done():
-		var nothing T
-		return nothing, ctx.Err()
+		return nil, ctx.Err()
+	case <-s.closed:
+		return nil, ErrClosed
 	}
 }
 
-// ended is like ctx.Err, but doesn't wait for ctx's timer to notice that its deadline has passed.
-func ended(ctx context.Context) error {
+// ended is like ctx.Err, but also counts Close, and doesn't wait for ctx's timer to notice that its
+// deadline has passed.
+func (s *Search) ended(ctx context.Context) error {
 	if deadline, ok := ctx.Deadline(); ok && time.Until(deadline) <= 0 {
 		return cmp.Or(ctx.Err(), context.DeadlineExceeded)
+	}
+	if s.isClosed() {
+		return ErrClosed
 	}
 	return ctx.Err()
 }

@@ -118,3 +118,28 @@ func TestAPageThatRacesCloseIsEitherRightOrClosed(t *testing.T) {
 		group.Wait()
 	}
 }
+
+// A closingContext closes a search when it's asked for its Done channel, as it is while a try's own
+// context is being made.
+type closingContext struct {
+	context.Context
+	search *Search
+}
+
+func (c closingContext) Done() <-chan struct{} {
+	go c.search.Close()
+	synctest.Wait()
+	return nil
+}
+
+func TestATryThatIsAboutToBeginIsStoppedByClose(t *testing.T) {
+	synctest.Test(t, func(t *testing.T) {
+		sound := &network{choose: func(request, int) fate { return nil }}
+		search := start(t, sound.connect(example()))
+		expectClosed(t, closingContext{context.Background(), search}, search)
+		synctest.Wait()
+		if tries := sound.tries(); tries != nil {
+			t.Errorf("%+v began after Close", tries)
+		}
+	})
+}

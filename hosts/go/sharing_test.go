@@ -75,16 +75,3 @@ func TestAFreeSearchGivesWhatItKnowsToACallerWithNoTimeLeft(t *testing.T) {
 		}
 	}
 }
-
-func TestCloseWaitsForAPageThatIsUnderWay(t *testing.T) {
-	synctest.Test(t, func(t *testing.T) {
-		var group sync.WaitGroup
-		search := busySearch(t, &group)
-		began := time.Now()
-		search.Close()
-		if _, err := search.Page(t.Context(), 0, 1); err != ErrClosed || time.Since(began) != 2*time.Second {
-			t.Errorf("after %v: %v", time.Since(began), err)
-		}
-		group.Wait()
-	})
-}

@@ -9,6 +9,7 @@ import (
 	"fmt"
 	"runtime"
 	"slices"
+	"sync"
 	"time"
 )
 
@@ -112,7 +113,9 @@ var (
 type Search struct {
 	query   Query
 	turn    chan struct{} // This is a lock, which unlike a mutex can be waited for with a deadline.
-	engine  *engine       // This is nil once the Search is closed.
+	closed  chan struct{} // Close closes this first, to end the page that has the lock.
+	closing sync.Once
+	engine  *engine // This is nil once Close has freed it.
 	cleanup runtime.Cleanup
 }
 
@@ -137,14 +140,16 @@ func New(query Query) (*Search, error) {
 	if err != nil {
 		return nil, err
 	}
-	search := &Search{query: query, turn: make(chan struct{}, 1), engine: created}
+	search := &Search{query: query, turn: make(chan struct{}, 1), closed: make(chan struct{}), engine: created}
 	search.cleanup = runtime.AddCleanup(search, (*engine).free, created)
 	return search, nil
 }
 
-// Close frees the search's memory without waiting for the garbage collector. It first waits for
-// any page that's under way.
+// Close ends any page that's under way or waiting for its turn, and frees the search's memory. It
+// cancels the running try's context, and doesn't wait for that try to return. Closing twice, or from
+// several goroutines, is harmless.
 func (s *Search) Close() {
+	s.closing.Do(func() { close(s.closed) })
 	s.turn <- struct{}{}
 	defer s.endTurn()
 	if s.engine != nil {
@@ -154,18 +159,35 @@ func (s *Search) Close() {
 	}
 }
 
+func (s *Search) isClosed() bool {
+	select {
+	case <-s.closed:
+		return true
+	default:
+		return false
+	}
+}
+
 // Page returns up to size recipes that follow the best offset.
 //
 // If calls go unanswered, or ctx ends, it returns what it knows with no error, so look at Complete
 // and Certain. Asking for the same page again retries what was missed, though checks take turns if
 // there are more than Patience allows. If ctx ends while another goroutine has the Search, the page
-// is empty and isn't Complete.
+// is empty and isn't Complete. If the Search is closed, even meanwhile, it returns ErrClosed.
 func (s *Search) Page(ctx context.Context, offset, size int) (Page, error) {
+	page, err := s.readPage(ctx, offset, size)
+	if s.isClosed() {
+		return Page{}, ErrClosed
+	}
+	return page, err
+}
+
+func (s *Search) readPage(ctx context.Context, offset, size int) (Page, error) {
 	if err := s.awaitTurn(ctx); err != nil {
 		return Page{Unanswered: []error{fmt.Errorf("waiting for another page: %w", err)}}, nil
 	}
 	defer s.endTurn()
-	if s.engine == nil {
+	if s.isClosed() {
 		return Page{}, ErrClosed
 	}
 	if err := s.engine.startPage(offset, size); err != nil {
@@ -181,14 +203,12 @@ func (s *Search) Page(ctx context.Context, offset, size int) (Page, error) {
 		if next == nil {
 			break
 		}
-		if err := ended(ctx); err != nil {
+		if err := s.ended(ctx); err != nil {
 			unanswered = append(unanswered, err)
 			break
 		}
 
-		send, silence := persist(ctx, s.query.Tries, s.query.Timeout, func(ctx context.Context) (func() error, error) {
-			return s.ask(ctx, next)
-		})
+		send, silence := s.call(ctx, next)
 		if silence != nil {
 			unanswered = append(unanswered, fmt.Errorf("%s: %w", s.describe(next), silence))
 			send = s.engine.sendSilence
@@ -198,6 +218,10 @@ func (s *Search) Page(ctx context.Context, offset, size int) (Page, error) {
 		}
 	}
 
+	// Close shouldn't have to wait while a large page is put together.
+	if s.isClosed() {
+		return Page{}, ErrClosed
+	}
 	page, err := s.engine.page()
 	page.Unanswered = unanswered
 	return page, err
