@@ -105,7 +105,8 @@ recipes that it has seen. Ranking all million takes about 10 s and 400 MB.
 ## What's proved
 These hold for any number of sources, any weights and any order of pages. The claims are in
 toprank.stet, and their terms are in src/catalog.stet, src/evidence.stet and src/page.stet.
-proved.stet puts them together, for the loop that a caller runs.
+proved.stet puts them together, for the loop that a caller runs. A "call" here is one request from the
+library, however many tries the Go code gives it.
 
 Whatever the sources say, and whichever calls go unanswered:
 - A recipe is only shown if its own dietary check was answered with a pass.
@@ -147,4 +148,6 @@ memory, would end that search with an error.
 - That asking for a page again comes round to every check that it missed.
 - That every conflict among a source's answers is refused, and ends the search.
 - All of the Go code, including that a `Query`'s settings reach the library, what's in `Unanswered`,
-  timeouts, and sharing a search among goroutines.
+  tries, timeouts, `Close`, and sharing a search among goroutines. Drawn queries over a simulated
+  network test that calls which get through in the end change no page, that a try which missed is never
+  believed, and that a closed search starts no more tries.
