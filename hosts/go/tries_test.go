@@ -3,7 +3,9 @@ package toprank
 import (
 	"context"
 	"errors"
+	"fmt"
 	"maps"
+	"math"
 	"reflect"
 	"slices"
 	"sync/atomic"
@@ -173,4 +175,26 @@ func TestWithNoTimeoutAHungScanIsTriedAgainAfterASecond(t *testing.T) {
 			t.Errorf("%d tries in %v", tries.Load(), time.Since(began))
 		}
 	})
+}
+
+func TestAPagesDeadlineEndsACallHoweverManyTriesItHasLeft(t *testing.T) {
+	// The last try races the deadline, so one run could pass by luck.
+	for range 1000 {
+		synctest.Test(t, func(t *testing.T) {
+			query := example()
+			query.Tries = math.MaxUint32
+			query.Sources[0].Scan = func(ctx context.Context, _ int) ([]Entry, bool, error) {
+				outlast(ctx)
+				return nil, false, errDown
+			}
+			ctx, cancel := context.WithTimeout(t.Context(), 4500*time.Millisecond)
+			defer cancel()
+			page, err := start(t, query).Page(ctx, 0, 10)
+			want := `[scanning "rating" from 0: context deadline exceeded context deadline exceeded]`
+			if err != nil || page.Complete || fmt.Sprint(page.Unanswered) != want {
+				t.Errorf("%+v, %v", page, err)
+			}
+			time.Sleep(time.Hour)
+		})
+	}
 }
