@@ -1,7 +1,10 @@
 # Notes
 
 ## Open questions
-None.
+- If a group call's first try settles the page but leaves recipes out, should the rest still be tried?
+  I took "no call is made once the page is settled" to be about calls and not tries, so they are.
+  Stopping would save that page up to `Tries` - 1 tries, but a later page might then need a call that
+  it wouldn't have needed with no failures, against rule 6.
 
 ## Rules that must always hold
 1. A complete page is just what I'd get by scoring every recipe: the same recipes, totals and order,
@@ -15,6 +18,10 @@ None.
    with no failures, and the repeated tries are the only extra calls.
 7. A try that missed never counts as an answer, whatever it returns, and however late.
 8. A search that I've closed starts no more tries.
+9. A recipe that a group answer leaves out is never taken to have scored 0, passed or failed, and an
+   answer counts only for the recipes that its try named.
+10. While the sources answer, I get the same recipes, totals and order with group calls as without,
+    whatever the limits.
 
 ## Other rules
 - Ties go to the smaller id.
@@ -32,12 +39,18 @@ None.
 - A position is only marked certain if all those before it are.
 - Guesses are ordered by the highest total that they could have.
 - A complete page has exact totals, even where the bounds alone had settled its order.
+- A group call names the recipe that's needed next. It's filled up to its limit with the listed recipes
+  that lack that answer and could have the highest totals, whether or not the page will need them.
+- No call names a recipe twice, or asks for the score of one that's known to be unsuitable.
+- A group call is only unanswered if none of its recipes got an answer in any try.
+- A page doesn't name a recipe again in the lookups of a source that left it out, but may scan for it
+  there, look it up elsewhere and check it. Nor does it check a recipe again that a check left out.
 - After one unanswered scan or lookup, that page makes no more calls of that kind to that source. It
   uses the other kind instead, and only its deadline limits that work.
 - An unanswered dietary check is passed over, and leaves in doubt the positions that it might shift.
 - After `Patience` new unanswered checks in a row, the page makes no more checks, and may come back
-  short. Retries, which are calls for checks that an earlier page left unanswered, have a count of
-  their own, and when that runs out only the retries stop.
+  short. Retries, which are calls that name only recipes whose checks an earlier page missed, have a
+  count of their own, and when that runs out only the retries stop.
 - If a page ran out of retries, the next keeps its last one for the check that has waited longest.
   With a `Patience` of 1, that's a second retry.
 - A try has also missed if it returns just at its deadline, or after its page's context has ended.
