@@ -57,9 +57,9 @@ func TestAMillionRecipesAreRankedFromAFewOfTheirScores(t *testing.T) {
 }
 
 // firstPage returns a page of 20, and the number of calls that reached the site.
-func firstPage(t *testing.T, s *site, sources []toprank.Source) (toprank.Page, int64) {
+func firstPage(t *testing.T, s *site, query toprank.Query) (toprank.Page, int64) {
 	t.Helper()
-	search, err := toprank.New(toprank.Query{Sources: sources, Check: s.isVegetarian, CheckCost: 2})
+	search, err := toprank.New(query)
 	if err != nil {
 		t.Fatal(err)
 	}
@@ -71,10 +71,33 @@ func firstPage(t *testing.T, s *site, sources []toprank.Source) (toprank.Page, i
 	return page, s.scans.Swap(0) + s.lookups.Swap(0) + s.checks.Swap(0)
 }
 
+// makeDietRare leaves one recipe in 32 suitable.
+func makeDietRare(s *site) {
+	for id := range s.recipes {
+		s.recipes[id].vegetarian = id%32 == 0
+	}
+}
+
+func TestTheCallsThatAFirstPageTakes(t *testing.T) {
+	site := newSite(1_000_000)
+	query := toprank.Query{Sources: site.sources(3, 2, 1), Check: site.isVegetarian, CheckCost: 2}
+	expectCalls := func(singly int64) {
+		t.Helper()
+		want, calls := firstPage(t, site, query)
+		if !slices.Equal(want.Places, scoreEverything(site, 3, 2, 1)[:20]) || calls != singly {
+			t.Errorf("after %d single calls in place of %d: %+v", calls, singly, want)
+		}
+	}
+	expectCalls(8_656)
+	makeDietRare(site)
+	expectCalls(72_947)
+}
+
 func TestOneDroppedScanCostsOneMoreCall(t *testing.T) {
 	site := newSite(1_000_000)
 	sources := site.sources(3, 2, 1)
-	want, usual := firstPage(t, site, sources)
+	query := toprank.Query{Sources: sources, Check: site.isVegetarian, CheckCost: 2}
+	want, usual := firstPage(t, site, query)
 
 	scan, dropped := sources[0].Scan, false
 	sources[0].Scan = func(ctx context.Context, offset int) ([]toprank.Entry, bool, error) {
@@ -85,7 +108,7 @@ func TestOneDroppedScanCostsOneMoreCall(t *testing.T) {
 		}
 		return scan(ctx, offset)
 	}
-	page, calls := firstPage(t, site, sources)
+	page, calls := firstPage(t, site, query)
 	if !reflect.DeepEqual(page, want) || !page.Complete || page.Unanswered != nil || calls != usual+1 {
 		t.Errorf("after %d calls in place of %d: %+v", calls, usual, page)
 	}
