@@ -39,7 +39,7 @@ pub fn serve_page(
 
   search.start_page(offset, size)
   loop {
-    decreases search.requests_left(catalog)
+    decreases search.questions_left(catalog)
     invariant search.agrees_with(catalog)
     invariant if is_healthy { search.has_missed_nothing() }
 

@@ -13,7 +13,7 @@ import ./src/evidence { Criterion, Evidence }
 import ./src/outages { Outages, Patience }
 import ./src/page { Page, page_of }
 import ./src/planner { Planner, score_leaves_one_stale, verdict_moves_nothing }
-import ./src/protocol { Batch, Lookup, Reply, Request }
+import ./src/protocol { Batch, Lookup, Question, Reply, Request }
 import ./src/reading { Conflict, Entry, Flaw, RecipeId, Score }
 
 part src/proofs/search
@@ -60,12 +60,12 @@ pub spec fn Search.agrees_with(self, catalog: Catalog) -> Bool {
 // Whether the recipe's dietary check has been answered with a pass.
 pub spec fn Search.has_passed(self, recipe: RecipeId) -> Bool { @evidence.has_passed(recipe) }
 
-// Whether a source has already told the search what this request asks.
-pub spec fn Search.was_told(self, request: Request) -> Bool { @evidence.answers(request) }
+// Whether a source has already told the search the answer to this question.
+pub spec fn Search.was_told(self, question: Question) -> Bool { @evidence.answers(question) }
 
 // Whether this page has had no answer to this check, or to a call of this kind to this source.
-pub spec fn Search.has_missed(self, request: Request) -> Bool {
-  @planner.outages.has_missed(request)
+pub spec fn Search.has_missed(self, question: Question) -> Bool {
+  @planner.outages.has_missed(question)
 }
 
 // Whether every request of this page has had an answer.
@@ -74,10 +74,10 @@ pub spec fn Search.has_missed_nothing(self) -> Bool { @planner.outages.is_clear(
 // Whether the search knows the recipe and the total at every position up to the end of this page.
 pub spec fn Search.is_settled(self) -> Bool { @evidence.is_settled(@offset + @size) }
 
-// How many of the site's requests this page could still make. Each truthful reply lowers it, so a
+// How many of the site's questions this page could still ask. Each truthful reply lowers it, so a
 // page comes to an end.
-pub spec fn Search.requests_left(self, catalog: Catalog) -> Int {
-  catalog.requests().count(request => not @was_told(request) and not @has_missed(request))
+pub spec fn Search.questions_left(self, catalog: Catalog) -> Int {
+  catalog.questions().count(question => not @was_told(question) and not @has_missed(question))
 }
 
 export fn Search.new(sources: [Source], check_cost: Cost, patience: Patience) -> Search
@@ -145,7 +145,7 @@ export fn Search.next_request(edit self) -> Request? fails Problem {
   claim identical(@planner.outages, old @planner.outages)
 
   @check_consistent()
-  if @pending is none { @pending = @planner.next_request(@evidence) }
+  if @pending is none { @pending = @planner.next_question(@evidence) }
   @pending
 }
 
@@ -158,7 +158,7 @@ export fn Search.reply(edit self, reply: Reply) fails Problem {
         and catalog.may_reply(request, reply) {
       succeeds
         and @agrees_with(catalog)
-        and @requests_left(catalog) < (old self).requests_left(catalog)
+        and @questions_left(catalog) < (old self).questions_left(catalog)
     }
   }
 
@@ -179,7 +179,7 @@ export fn Search.reply(edit self, reply: Reply) fails Problem {
     @has_read(scan.source, scan.offset, batch.entries)
   }
 
-  claim every other: Request {
+  claim every other: Question {
     (not (old self).was_told(other) or @was_told(other))
       and (not (old self).has_missed(other) or @has_missed(other))
   }
@@ -187,7 +187,7 @@ export fn Search.reply(edit self, reply: Reply) fails Problem {
   // An answer never counts as a miss.
   claim if reply.is_answer() and (old self).has_missed_nothing() { @has_missed_nothing() }
   claim if reply.is_answer() {
-    every other: Request { @has_missed(other) == (old self).has_missed(other) }
+    every other: Question { @has_missed(other) == (old self).has_missed(other) }
   }
 
   request = @pending.take() else fail :unexpected_reply
@@ -206,7 +206,7 @@ export fn Search.reply(edit self, reply: Reply) fails Problem {
     }
   }
 
-  proof fewer_requests_are_left(old self, self, request)
+  proof fewer_questions_are_left(old self, self, request)
   @check_consistent()
 }
 
@@ -244,8 +244,8 @@ fn Search.check_consistent(self) fails Problem {
 fn Search.add_batch(edit self, source: Size, batch: Batch) {
   proved require @pending is none and @evidence.is_safe_to_scan(source, @planner.leaders)
 
-  claim every request: Request {
-    if (old self).was_told(request) { @was_told(request) }
+  claim every question: Question {
+    if (old self).was_told(question) { @was_told(question) }
   }
 
   claim if @contradiction is none {
@@ -263,8 +263,8 @@ fn Search.add_batch(edit self, source: Size, batch: Batch) {
   for at, entry in batch.entries {
     invariant @evidence.is_safe_to_scan(source, @planner.leaders)
     invariant @has_read(source, old @evidence.readings[source].depth, batch.entries[..at])
-    invariant every request: Request {
-      if (old self).was_told(request) { @was_told(request) }
+    invariant every question: Question {
+      if (old self).was_told(question) { @was_told(question) }
     }
 
     invariant every catalog: Catalog {

@@ -2,7 +2,7 @@
 // nothing here is compiled.
 
 import ./evidence { Criterion }
-import ./protocol { Batch, Lookup, Reply, Request, Scan }
+import ./protocol { Batch, Lookup, Question, Reply, Request, Scan }
 import ./reading { Entry, RecipeId }
 
 part proofs/catalog
@@ -61,9 +61,9 @@ pub spec fn Catalog.may_reply(self, request: Request, reply: Reply) -> Bool {
   }
 }
 
-// Whether the request is about a source, a position or a recipe that the site has.
-pub spec fn Catalog.covers(self, request: Request) -> Bool {
-  match request {
+// Whether the question is about a source, a position or a recipe that the site has.
+pub spec fn Catalog.covers(self, question: Question) -> Bool {
+  match question {
     :scan(scan) => @rankings.get(scan.source) is some(ranking) and scan.offset <= ranking.size
     :look_up(lookup) => lookup.source < @rankings.size and @lists(lookup.recipe)
     :check(recipe) => @lists(recipe)
@@ -71,14 +71,14 @@ pub spec fn Catalog.covers(self, request: Request) -> Bool {
 }
 
 // There are only so many things to ask of a site.
-pub spec fn Catalog.requests(self) -> [Request] {
+pub spec fn Catalog.questions(self) -> [Question] {
   opaque
 
-  claim every request: Request {
-    if @covers(request) { result.has(request) }
+  claim every question: Question {
+    if @covers(question) { result.has(question) }
   }
 
-  @scans_below(@rankings.size) + @rankings.flat_map(ranking => @requests_about(ranking))
+  @scans_below(@rankings.size) + @rankings.flat_map(ranking => @questions_about(ranking))
 }
 
 pub spec fn is_part_of(batch: Batch, ranking: [Entry], offset: Int) -> Bool {

@@ -1,7 +1,7 @@
 // All that the sources have said so far, and the bounds which that puts on each recipe's total.
 
 import ./catalog { Catalog, score_in }
-import ./protocol { Request }
+import ./protocol { Question }
 import ./reading { Conflict, Entry, Reading, RecipeId, Score, bounds_hold }
 
 part proofs/evidence, proofs/order
@@ -59,8 +59,8 @@ pub fn Evidence.add_entry(edit self, source: Size, entry: Entry) fails Conflict 
   claim if succeeds { @readings[source].depth == old @readings[source].depth + 1 }
   claim every recipe: RecipeId { @has_passed(recipe) == (old self).has_passed(recipe) }
 
-  claim every request: Request {
-    if (old self).answers(request) { @answers(request) }
+  claim every question: Question {
+    if (old self).answers(question) { @answers(question) }
   }
 
   claim if fails { identical(self, old self) }
@@ -333,10 +333,10 @@ pub spec fn Evidence.narrows(self, earlier: Evidence, changed: RecipeId?) -> Boo
   }
 }
 
-// Whether the request is for something that a source has already said. A ranking that has ended has
-// given every score.
-pub spec fn Evidence.answers(self, request: Request) -> Bool {
-  match request {
+// Whether the question is for something that a source has already said. A ranking that has ended
+// has given every score.
+pub spec fn Evidence.answers(self, question: Question) -> Bool {
+  match question {
     :scan(scan) => @readings.get(scan.source) is some(reading)
       and (reading.is_finished or scan.offset < reading.depth)
     :look_up(lookup) => @readings.get(lookup.source) is some(reading)

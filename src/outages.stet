@@ -1,6 +1,6 @@
 // Remembers what has gone unanswered lately, so that the search works around it.
 
-import ./protocol { Request }
+import ./protocol { Question }
 import ./reading { RecipeId }
 
 // How many dietary checks in a row may go unanswered before a page stops asking. One miss may be
@@ -39,8 +39,8 @@ pub fn Outages.start_page(edit self, hidden: [RecipeId]) {
   }
 }
 
-pub fn Outages.note_silence(edit self, request: Request) {
-  match request {
+pub fn Outages.note_silence(edit self, question: Question) {
+  match question {
     :scan(scan) => @scans.add(scan.source)
     :look_up(lookup) => @lookups.add(lookup.source)
     :check(recipe) => {
@@ -75,8 +75,8 @@ pub fn Outages.can_check(self, recipe: RecipeId) -> Bool {
 pub fn Outages.is_checker_down(self) -> Bool { @first_misses_in_a_row >= @patience }
 
 // Whether this page has had no answer to this check, or to a call of this kind to this source.
-pub spec fn Outages.has_missed(self, request: Request) -> Bool {
-  match request {
+pub spec fn Outages.has_missed(self, question: Question) -> Bool {
+  match question {
     :scan(scan) => @scans.has(scan.source)
     :look_up(lookup) => @lookups.has(lookup.source)
     :check(recipe) => @checks.has(recipe)

@@ -9,7 +9,7 @@ import ./evidence {
   Evidence, Standing, exact_means_no_gaps, proved_orders_agree, threshold_needs_headroom,
 }
 import ./outages { Outages }
-import ./protocol { Lookup, Request, Scan }
+import ./protocol { Lookup, Question, Scan }
 import ./queue { Queue, news_leaves_one_stale }
 import ./reading { Reading, RecipeId }
 
@@ -105,15 +105,15 @@ pub fn Planner.note_check(edit self, recipe: RecipeId, has_passed: Bool) {
   if not has_passed { @queue.remove(recipe) }
 }
 
-pub fn Planner.note_silence(edit self, request: Request) { @outages.note_silence(request) }
+pub fn Planner.note_silence(edit self, question: Question) { @outages.note_silence(question) }
 
 // Returns none when there's nothing more to ask for this page.
-pub fn Planner.next_request(edit self, evidence: Evidence) -> Request? {
+pub fn Planner.next_question(edit self, evidence: Evidence) -> Question? {
   proved require @follows(evidence, none)
 
   claim terminates
   claim @follows(evidence, none)
-  claim if result is some(request) { @may_ask(evidence, request) }
+  claim if result is some(question) { @may_ask(evidence, question) }
   claim if result is none and @outages.is_clear() { evidence.settles(@leaders, @wanted) }
   claim if @outages.is_clear() and evidence.is_settled(@wanted) { result is none }
 
@@ -124,11 +124,11 @@ pub fn Planner.next_request(edit self, evidence: Evidence) -> Request? {
     proof settled_leaves_nothing_to_ask(self, evidence, best)
     leader = best else return @ask_about_unseen(evidence, none)
     if not evidence.outranks_unseen(leader)
-        and @ask_about_unseen(evidence, leader.recipe) is some(request) {
-      return request
+        and @ask_about_unseen(evidence, leader.recipe) is some(question) {
+      return question
     }
 
-    if @ask_about(evidence, leader.recipe) is some(request) { return request }
+    if @ask_about(evidence, leader.recipe) is some(question) { return question }
     if evidence.seen[leader.recipe] == :unchecked and @outages.is_checker_down() { return none }
     spec before = @queue
     @retire(evidence, leader)
@@ -163,8 +163,8 @@ fn Planner.retire(edit self, evidence: Evidence, leader: Standing) {
   }
 }
 
-fn Planner.ask_about_unseen(self, evidence: Evidence, leader: RecipeId?) -> Request? {
-  claim if result is some(request) { @may_ask(evidence, request) }
+fn Planner.ask_about_unseen(self, evidence: Evidence, leader: RecipeId?) -> Question? {
+  claim if result is some(question) { @may_ask(evidence, question) }
   claim if @outages.is_clear() {
     (result is none) == every reading in evidence.readings { not may_hide_rival(reading, leader) }
   }
@@ -193,10 +193,10 @@ fn may_hide_rival(reading: Reading, leader: RecipeId?) -> Bool {
   }
 }
 
-fn Planner.ask_about(self, evidence: Evidence, recipe: RecipeId) -> Request? {
+fn Planner.ask_about(self, evidence: Evidence, recipe: RecipeId) -> Question? {
   proved require @queue.is_waiting(evidence, recipe)
 
-  claim if result is some(request) { @may_ask(evidence, request) }
+  claim if result is some(question) { @may_ask(evidence, question) }
   claim if @outages.is_clear() {
     (result is none) == (evidence.is_exact(recipe) and evidence.seen.get(recipe) != :unchecked)
   }
@@ -222,9 +222,9 @@ fn is_gap(evidence: Evidence, source: Size, recipe: RecipeId) -> Bool {
   evidence.headroom(source) > 0 and not evidence.readings[source].knows(recipe)
 }
 
-// A request has to be for something new, and a scan has to start just where its ranking was left.
-pub spec fn Planner.may_ask(self, evidence: Evidence, request: Request) -> Bool {
-  not evidence.answers(request) and not @outages.has_missed(request) and match request {
+// A question has to be for something new, and a scan has to start just where its ranking was left.
+pub spec fn Planner.may_ask(self, evidence: Evidence, question: Question) -> Bool {
+  not evidence.answers(question) and not @outages.has_missed(question) and match question {
     :scan(Scan { source, offset }) => evidence.readings.get(source)?.depth == offset
       and (evidence.has_headroom(source) or evidence.highest_unseen() == 0)
     :look_up(Lookup { source, recipe }) =>
@@ -233,7 +233,7 @@ pub spec fn Planner.may_ask(self, evidence: Evidence, request: Request) -> Bool 
   }
 }
 
-fn scan(evidence: Evidence, source: Size) -> Request {
+fn scan(evidence: Evidence, source: Size) -> Question {
   :scan(Scan { source, offset: evidence.readings[source].depth })
 }
 

@@ -8,7 +8,11 @@ pub data Scan { source: Size, offset: Size }
 // Asks for one recipe's score, which is 0 if the ranking leaves it out.
 pub data Lookup { source: Size, recipe: RecipeId }
 
-pub type Request = scan(Scan) | look_up(Lookup) | check(RecipeId)
+// One thing that a search may need to know.
+pub type Question = scan(Scan) | look_up(Lookup) | check(RecipeId)
+
+// One call to a source.
+pub type Request = Question
 
 // `is_last` says that the ranking ends with these entries.
 pub data Batch { entries: List<Entry>, is_last: Bool }

@@ -3,7 +3,7 @@
 part of catalog
 
 // The scans of the first `count` sources.
-spec fn Catalog.scans_below(self, count: Int) -> [Request] {
+spec fn Catalog.scans_below(self, count: Int) -> [Question] {
   claim every scan: Scan {
     if scan.source < count and @covers(:scan(scan)) { result.has(:scan(scan)) }
   }
@@ -12,7 +12,7 @@ spec fn Catalog.scans_below(self, count: Int) -> [Request] {
   @scans_below(count - 1) + scans_up_to(count - 1, @rankings.get(count - 1)?.size else 0)
 }
 
-spec fn scans_up_to(index: Int, last: Int) -> [Request] {
+spec fn scans_up_to(index: Int, last: Int) -> [Question] {
   claim every scan: Scan {
     if scan.source == index and scan.offset <= last { result.has(:scan(scan)) }
   }
@@ -20,11 +20,11 @@ spec fn scans_up_to(index: Int, last: Int) -> [Request] {
   if last < 0 { return [] }
   earlier = scans_up_to(index, last - 1)
   (some(source), some(offset)) = (Size.of(index), Size.of(last)) else return earlier
-  earlier + [Request.scan(Scan { source, offset })]
+  earlier + [Question.scan(Scan { source, offset })]
 }
 
 // The lookups and the checks of a ranking's recipes.
-spec fn Catalog.requests_about(self, ranking: [Entry]) -> [Request] {
+spec fn Catalog.questions_about(self, ranking: [Entry]) -> [Question] {
   claim every entry in ranking { result.has(:check(entry.recipe)) }
   claim every lookup: Lookup {
     if lookup.source < @rankings.size and ranking.any(entry => entry.recipe == lookup.recipe) {
@@ -33,12 +33,12 @@ spec fn Catalog.requests_about(self, ranking: [Entry]) -> [Request] {
   }
 
   last = ranking.last() else return []
-  @requests_about(ranking[..ranking.size - 1])
+  @questions_about(ranking[..ranking.size - 1])
     + lookups_below(@rankings.size, last)
-    + [Request.check(last.recipe)]
+    + [Question.check(last.recipe)]
 }
 
-spec fn lookups_below(count: Int, entry: Entry) -> [Request] {
+spec fn lookups_below(count: Int, entry: Entry) -> [Question] {
   claim every lookup: Lookup {
     if lookup.source < count and lookup.recipe == entry.recipe { result.has(:look_up(lookup)) }
   }
@@ -46,5 +46,5 @@ spec fn lookups_below(count: Int, entry: Entry) -> [Request] {
   if count <= 0 { return [] }
   earlier = lookups_below(count - 1, entry)
   source = Size.of(count - 1) else return earlier
-  earlier + [Request.look_up(Lookup { source, recipe: entry.recipe })]
+  earlier + [Question.look_up(Lookup { source, recipe: entry.recipe })]
 }

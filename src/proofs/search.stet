@@ -2,11 +2,11 @@
 
 part of toprank
 
-proof fn fewer_requests_are_left(before: Search, after: Search, asked: Request) {
+proof fn fewer_questions_are_left(before: Search, after: Search, asked: Question) {
   spec is_progress = not before.was_told(asked)
     and not before.has_missed(asked)
     and (after.was_told(asked) or after.has_missed(asked))
-    and every other: Request {
+    and every other: Question {
       if before.was_told(other) or before.has_missed(other) {
         after.was_told(other) or after.has_missed(other)
       }
@@ -14,7 +14,7 @@ proof fn fewer_requests_are_left(before: Search, after: Search, asked: Request) 
 
   claim every catalog: Catalog {
     if is_progress and catalog.covers(asked) {
-      after.requests_left(catalog) < before.requests_left(catalog)
+      after.questions_left(catalog) < before.questions_left(catalog)
     }
   }
 }
