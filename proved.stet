@@ -1,26 +1,64 @@
 // What the library's claims add up to, and an example that shows that they aren't empty.
 
-import ./src/catalog { Catalog }
+import ./src/catalog { Catalog, score_in }
 import ./src/evidence { Criterion }
 import ./src/page { Page }
-import ./src/protocol { Reply, Request }
-import ./src/reading { Entry, RecipeId }
+import ./src/protocol { Batch, GroupLookup, Lookup, Question, Reply, Request, Scan }
+import ./src/reading { Entry, RecipeId, Score }
 import ./toprank { Search }
 
-// The loop that a caller runs for each page. A page makes no request twice, so a table of replies
-// can stand for any truthful site. A request that the table leaves out goes unanswered.
+// What a site would say to one page. A page asks no question twice, so these tables can stand for
+// any site. A question that they leave out goes unanswered.
+pub data Replies {
+  batches: Map<Scan, Batch>,
+  scores: Map<Lookup, Score>,
+  verdicts: Map<RecipeId, Bool>,
+}
+
+fn Replies.to(self, request: Request) -> Reply {
+  match request {
+    :scan(scan) => :batch(@batches.get(scan) else return :silence)
+    :look_up(GroupLookup { source, recipes }) => {
+      scores = recipes.filter_map(recipe => @scores.get(Lookup { source, recipe }))
+      if scores.size == recipes.size { :scores(scores) } else { :silence }
+    }
+    :check(recipes) => {
+      verdicts = recipes.filter_map(recipe => @verdicts.get(recipe))
+      if verdicts.size == recipes.size { :verdicts(verdicts) } else { :silence }
+    }
+  }
+}
+
+spec fn Replies.are_true_of(self, catalog: Catalog) -> Bool {
+  (every scan, batch in @batches { catalog.may_reply(:scan(scan), :batch(batch)) })
+    and (every lookup, score in @scores {
+      catalog.rankings.get(lookup.source) is some(ranking)
+        and score == score_in(ranking, lookup.recipe)
+    })
+    and every recipe, has_passed in @verdicts { has_passed == catalog.allowed.has(recipe) }
+}
+
+spec fn Replies.answer(self, question: Question) -> Bool {
+  match question {
+    :scan(scan) => @batches.get(scan) is some(batch) and Reply.batch(batch).is_answer()
+    :look_up(lookup) => @scores.has(lookup)
+    :check(recipe) => @verdicts.has(recipe)
+  }
+}
+
+// The loop that a caller runs for each page.
 pub fn serve_page(
   edit search: Search,
   offset: Size,
   size: Size,
-  replies: Map<Request, Reply>,
+  replies: Replies,
   catalog: ProofOnly<Catalog>,
   answer: ProofOnly<List<RecipeId>>,
 ) -> Page {
   proved require search.agrees_with(catalog)
     and catalog.has_answer(answer)
     and answer.size <= Size.max_items()
-  proved require every request, reply in replies { catalog.may_reply(request, reply) }
+  proved require replies.are_true_of(catalog)
 
   // Whatever goes unanswered, it ends with a true page, and the search is ready for another.
   claim terminates
@@ -28,8 +66,8 @@ pub fn serve_page(
 
   // If the sources answer, the page is just its part of the full answer, whatever went unanswered
   // on earlier pages. So paging neither skips nor repeats a recipe.
-  spec is_healthy = every request: Request {
-    if catalog.covers(request) { replies.get(request) is some(reply) and reply.is_answer() }
+  spec is_healthy = every question: Question {
+    if catalog.covers(question) { replies.answer(question) }
   }
 
   spec part = answer[min(offset, answer.size)..min(offset + size, answer.size)]
@@ -44,7 +82,7 @@ pub fn serve_page(
     invariant if is_healthy { search.has_missed_nothing() }
 
     request = search.next_request() else return search.page()
-    search.reply(replies.get(request) else :silence)
+    search.reply(replies.to(request))
   }
 }
 

@@ -13,7 +13,7 @@ import ./src/evidence { Criterion, Evidence }
 import ./src/outages { Outages, Patience }
 import ./src/page { Page, page_of }
 import ./src/planner { Planner, score_leaves_one_stale, verdict_moves_nothing }
-import ./src/protocol { Batch, Lookup, Question, Reply, Request }
+import ./src/protocol { Batch, GroupLookup, Lookup, Question, Reply, Request }
 import ./src/reading { Conflict, Entry, Flaw, RecipeId, Score }
 
 part src/proofs/search
@@ -46,7 +46,7 @@ pub type Search {
   contradiction: Contradiction? = none,
 }
   claim @planner.follows(@evidence, none) and @planner.wanted == @offset + @size
-  claim if @pending is some(request) { @planner.may_ask(@evidence, request) }
+  claim if @pending is some(request) { @planner.may_send(@evidence, request) }
   claim if @planner.outages.is_clear() and @evidence.is_settled(@planner.wanted) {
     @pending is none
   }
@@ -137,7 +137,9 @@ export fn Search.next_request(edit self) -> Request? fails Problem {
 
   // It never asks for what it has been told, and a page doesn't retry its own misses.
   claim if succeeds and result is some(request) {
-    not @was_told(request) and not @has_missed(request)
+    every question: Question {
+      if request.asks(question) { not @was_told(question) and not @has_missed(question) }
+    }
   }
 
   // While the sources answer, it asks until the page is settled, and no longer.
@@ -145,7 +147,7 @@ export fn Search.next_request(edit self) -> Request? fails Problem {
   claim identical(@planner.outages, old @planner.outages)
 
   @check_consistent()
-  if @pending is none { @pending = @planner.next_question(@evidence) }
+  if @pending is none { @pending = @planner.next_request(@evidence) }
   @pending
 }
 
@@ -165,14 +167,19 @@ export fn Search.reply(edit self, reply: Reply) fails Problem {
   // Nothing but a yes to its own check lets a recipe be shown, whatever else the sources say.
   claim every recipe: RecipeId {
     if @has_passed(recipe) and not (old self).has_passed(recipe) {
-      old @pending == :check(recipe) and reply == :verdict(true)
+      old @pending is some(:check(recipes))
+        and reply is :verdicts(verdicts)
+        and any at in 0..recipes.size { recipes[at] == recipe and verdicts.get(at) == true }
     }
   }
 
   // Every answer and every miss is recorded, and none is forgotten.
   claim if succeeds {
-    old @pending is some(asked)
-      and if reply.is_answer() { @was_told(asked) } else { @has_missed(asked) }
+    old @pending is some(asked) and every question: Question {
+      if asked.asks(question) {
+        if reply.is_answer() { @was_told(question) } else { @has_missed(question) }
+      }
+    }
   }
 
   claim if succeeds and old @pending is some(:scan(scan)) and reply is :batch(batch) {
@@ -198,15 +205,19 @@ export fn Search.reply(edit self, reply: Reply) fails Problem {
       @planner.note_silence(request)
     }
     (:scan(scan), :batch(batch)) => @add_batch(scan.source, batch)
-    (:look_up(lookup), :score(score)) => @add_score(lookup, score)
-    (:check(recipe), :verdict(has_passed)) => @add_check(recipe, has_passed)
+    (:look_up(group), :scores(scores)) if scores.size == group.recipes.size => {
+      @add_scores(group, scores)
+    }
+    (:check(recipes), :verdicts(verdicts)) if verdicts.size == recipes.size => {
+      @add_verdicts(recipes, verdicts)
+    }
     else => {
       @pending = request
       fail :unexpected_reply
     }
   }
 
-  proof fewer_questions_are_left(old self, self, request)
+  proof fewer_questions_are_left(old self, self)
   @check_consistent()
 }
 
@@ -288,7 +299,7 @@ fn Search.add_batch(edit self, source: Size, batch: Batch) {
       @evidence,
       if is_news { entry.recipe } else { none },
     )
-    if is_news { @planner.note_entry(@evidence, entry.recipe) }
+    if is_news { @planner.note_score(@evidence, entry.recipe) }
   }
 
   if batch.is_last {
@@ -318,6 +329,14 @@ spec fn Search.expects(self, catalog: Catalog, source: Size, batch: Batch) -> Bo
     and is_part_of(batch, catalog.rankings[source], @evidence.readings[source].depth)
 }
 
+fn Search.add_scores(edit self, group: GroupLookup, scores: [Score]) {
+  for at, recipe in group.recipes {
+    @add_score(Lookup { source: group.source, recipe }, scores[at])
+  }
+
+  @planner.note_lookup(group.source)
+}
+
 fn Search.add_score(edit self, lookup: Lookup, score: Score) {
   proved require @pending is none
 
@@ -328,13 +347,17 @@ fn Search.add_score(edit self, lookup: Lookup, score: Score) {
   }
 
   proof score_leaves_one_stale(@planner, old @evidence, @evidence, recipe)
-  @planner.note_lookup(@evidence, lookup)
+  @planner.note_score(@evidence, recipe)
 }
 
-fn Search.add_check(edit self, recipe: RecipeId, has_passed: Bool) {
+fn Search.add_verdicts(edit self, recipes: [RecipeId], verdicts: [Bool]) {
+  for at, recipe in recipes { @add_verdict(recipe, verdicts[at]) }
+}
+
+fn Search.add_verdict(edit self, recipe: RecipeId, has_passed: Bool) {
   proved require @pending is none and @planner.may_ask(@evidence, :check(recipe))
 
   @evidence.add_check(recipe, has_passed)
   proof verdict_moves_nothing(@planner, old @evidence, @evidence)
-  @planner.note_check(recipe, has_passed)
+  @planner.note_verdict(recipe, has_passed)
 }

@@ -25,10 +25,24 @@ test "a page's range can't be negative" {
 
 test "a reply has to fit the request, which waits until one does" {
   var search = one_source()
-  expect search.reply(:verdict(true)) fails :unexpected_reply
+  expect search.reply(:verdicts([true])) fails :unexpected_reply
   request = search.next_request()
-  expect search.reply(:verdict(true)) fails :unexpected_reply
+  expect search.reply(:verdicts([true])) fails :unexpected_reply
   expect search.next_request() == request
+}
+
+test "a reply has to have one answer for each recipe" {
+  var search = Search.new([source(100, 100), source(1, 10)], 1, 1)
+  search.start_page(0, 1)
+  _ = search.next_request()
+  search.reply(:batch(Batch { entries: [Entry { recipe: 7, score: 50 }], is_last: true }))
+  expect search.next_request() is some(:look_up(_))
+  expect search.reply(:scores([])) fails :unexpected_reply
+  expect search.reply(:scores([1, 2])) fails :unexpected_reply
+  search.reply(:scores([1]))
+  expect search.next_request() is some(:check(_))
+  expect search.reply(:verdicts([])) fails :unexpected_reply
+  expect search.reply(:verdicts([true, true])) fails :unexpected_reply
 }
 
 test "a contradiction ends the search" {
@@ -51,8 +65,8 @@ test "a lookup's contradiction ends the search too" {
   search.start_page(0, 1)
   _ = search.next_request()
   search.reply(:batch(Batch { entries: [Entry { recipe: 7, score: 50 }], is_last: true }))
-  expect search.next_request() == :look_up(Lookup { source: 1, recipe: 7 })
-  expect search.reply(:score(11)) fails :contradiction(Contradiction {
+  expect search.next_request() == :look_up(GroupLookup { source: 1, recipes: [7] })
+  expect search.reply(:scores([11])) fails :contradiction(Contradiction {
     source: 1,
     recipe: 7,
     flaw: :out_of_order,
@@ -66,10 +80,10 @@ test "a ranking that skips a recipe whose score was looked up ends the search" {
   search.start_page(0, 2)
   _ = search.next_request()
   search.reply(:batch(Batch { entries: [Entry { recipe: 7, score: 50 }], is_last: true }))
-  expect search.next_request() == :look_up(Lookup { source: 1, recipe: 7 })
-  search.reply(:score(9))
-  expect search.next_request() == :check(7)
-  search.reply(:verdict(true))
+  expect search.next_request() == :look_up(GroupLookup { source: 1, recipes: [7] })
+  search.reply(:scores([9]))
+  expect search.next_request() == :check([7])
+  search.reply(:verdicts([true]))
 
   ends_early = Batch { entries: [], is_last: true }
   goes_past = Batch { entries: [Entry { recipe: 8, score: 3 }], is_last: false }

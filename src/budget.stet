@@ -24,7 +24,7 @@ type Meter {
   first_ceiling: Score = 0,
 }
 
-pub type Budget { meters: List<Meter>, check_price: Parts, checks: Int = 0, rejections: Int = 0 }
+pub type Budget { meters: List<Meter>, check_price: Parts, verdicts: Int = 0, rejections: Int = 0 }
 
 pub fn Budget.new(prices: [Prices], check_cost: Cost) -> Budget {
   meters = prices.map(each => Meter {
@@ -43,8 +43,8 @@ pub fn Budget.note_scan(edit self, source: Size, ceiling: Score) {
 
 pub fn Budget.note_lookup(edit self, source: Size) { @meters[source].lookups += 1 }
 
-pub fn Budget.note_check(edit self, has_passed: Bool) {
-  @checks += 1
+pub fn Budget.note_verdict(edit self, has_passed: Bool) {
+  @verdicts += 1
   if not has_passed { @rejections += 1 }
 }
 
@@ -79,7 +79,7 @@ pub fn Budget.prefers_scan(self, source: Size) -> Bool {
 // source needless.
 pub fn Budget.prefers_check(self, source: Size) -> Bool {
   Meter { scan_price, lookup_price, .. } = @meters[source]
-  chance_of_rejection = F64(@rejections + 1) / F64(@checks + 2)
+  chance_of_rejection = F64(@rejections + 1) / F64(@verdicts + 2)
   saving = if @prefers_scan(source) { scan_price } else { lookup_price }
   F64(@check_price) < chance_of_rejection * F64(saving)
 }

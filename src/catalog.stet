@@ -2,7 +2,7 @@
 // nothing here is compiled.
 
 import ./evidence { Criterion }
-import ./protocol { Batch, Lookup, Question, Reply, Request, Scan }
+import ./protocol { Batch, GroupLookup, Lookup, Question, Reply, Request, Scan }
 import ./reading { Entry, RecipeId }
 
 part proofs/catalog
@@ -54,9 +54,12 @@ pub spec fn Catalog.may_reply(self, request: Request, reply: Reply) -> Bool {
     (_, :silence) => true
     (:scan(scan), :batch(batch)) =>
       @rankings.get(scan.source) is some(ranking) and is_part_of(batch, ranking, scan.offset)
-    (:look_up(lookup), :score(score)) =>
-      @rankings.get(lookup.source) is some(ranking) and score == score_in(ranking, lookup.recipe)
-    (:check(recipe), :verdict(has_passed)) => has_passed == @allowed.has(recipe)
+    (:look_up(GroupLookup { source, recipes }), :scores(scores)) => @rankings.get(source)
+        is some(ranking)
+      and scores.size == recipes.size
+      and every at, score in scores { score == score_in(ranking, recipes[at]) }
+    (:check(recipes), :verdicts(verdicts)) => verdicts.size == recipes.size
+      and every at, has_passed in verdicts { has_passed == @allowed.has(recipes[at]) }
     else => false
   }
 }

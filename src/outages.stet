@@ -1,6 +1,6 @@
 // Remembers what has gone unanswered lately, so that the search works around it.
 
-import ./protocol { Question }
+import ./protocol { Question, Request }
 import ./reading { RecipeId }
 
 // How many dietary checks in a row may go unanswered before a page stops asking. One miss may be
@@ -39,13 +39,13 @@ pub fn Outages.start_page(edit self, hidden: [RecipeId]) {
   }
 }
 
-pub fn Outages.note_silence(edit self, question: Question) {
-  match question {
+pub fn Outages.note_silence(edit self, request: Request) {
+  match request {
     :scan(scan) => @scans.add(scan.source)
-    :look_up(lookup) => @lookups.add(lookup.source)
-    :check(recipe) => {
-      @checks.add(recipe)
-      if @earlier_checks.has(recipe) {
+    :look_up(group) => @lookups.add(group.source)
+    :check(recipes) => {
+      @checks.extend(recipes)
+      if recipes.all(recipe => @earlier_checks.has(recipe)) {
         @repeat_misses_in_a_row += 1
       } else {
         @first_misses_in_a_row += 1

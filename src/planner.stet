@@ -9,7 +9,7 @@ import ./evidence {
   Evidence, Standing, exact_means_no_gaps, proved_orders_agree, threshold_needs_headroom,
 }
 import ./outages { Outages }
-import ./protocol { Lookup, Question, Scan }
+import ./protocol { GroupLookup, Lookup, Question, Request, Scan, is_group }
 import ./queue { Queue, news_leaves_one_stale }
 import ./reading { Reading, RecipeId }
 
@@ -73,8 +73,8 @@ pub fn Planner.start_page(edit self, evidence: Evidence, wanted: Int) {
   @guesses = 0
 }
 
-// Call this when a scan reveals a score that wasn't known.
-pub fn Planner.note_entry(edit self, evidence: Evidence, recipe: RecipeId) {
+// Call this when a scan or a lookup reveals a score that wasn't known.
+pub fn Planner.note_score(edit self, evidence: Evidence, recipe: RecipeId) {
   proved require @follows(evidence, recipe) and evidence.seen.has(recipe)
 
   claim @follows(evidence, none)
@@ -86,29 +86,35 @@ pub fn Planner.note_scan(edit self, evidence: Evidence, source: Size) {
   @budget.note_scan(source, evidence.readings[source].ceiling)
 }
 
-pub fn Planner.note_lookup(edit self, evidence: Evidence, lookup: Lookup) {
-  proved require @follows(evidence, lookup.recipe) and evidence.seen.has(lookup.recipe)
+pub fn Planner.note_lookup(edit self, source: Size) { @budget.note_lookup(source) }
 
-  claim @follows(evidence, none)
-
-  @budget.note_lookup(lookup.source)
-  @queue.update(evidence, lookup.recipe)
-}
-
-pub fn Planner.note_check(edit self, recipe: RecipeId, has_passed: Bool) {
+pub fn Planner.note_verdict(edit self, recipe: RecipeId, has_passed: Bool) {
   claim every evidence: Evidence {
     if (old @queue).tracks(evidence, none) { @queue.tracks(evidence, none) }
   }
 
-  @budget.note_check(has_passed)
+  @budget.note_verdict(has_passed)
   @outages.note_verdict()
   if not has_passed { @queue.remove(recipe) }
 }
 
-pub fn Planner.note_silence(edit self, question: Question) { @outages.note_silence(question) }
+pub fn Planner.note_silence(edit self, request: Request) { @outages.note_silence(request) }
 
 // Returns none when there's nothing more to ask for this page.
-pub fn Planner.next_question(edit self, evidence: Evidence) -> Question? {
+pub fn Planner.next_request(edit self, evidence: Evidence) -> Request? {
+  proved require @follows(evidence, none)
+
+  claim @follows(evidence, none)
+  claim if result is some(request) { @may_send(evidence, request) }
+
+  match try @next_question(evidence) {
+    :scan(next) => :scan(next)
+    :look_up(Lookup { source, recipe }) => :look_up(GroupLookup { source, recipes: [recipe] })
+    :check(recipe) => :check([recipe])
+  }
+}
+
+fn Planner.next_question(edit self, evidence: Evidence) -> Question? {
   proved require @follows(evidence, none)
 
   claim terminates
@@ -230,6 +236,16 @@ pub spec fn Planner.may_ask(self, evidence: Evidence, question: Question) -> Boo
     :look_up(Lookup { source, recipe }) =>
       source < evidence.readings.size and evidence.seen.has(recipe)
     :check(recipe) => @queue.is_waiting(evidence, recipe)
+  }
+}
+
+pub spec fn Planner.may_send(self, evidence: Evidence, request: Request) -> Bool {
+  match request {
+    :scan(next) => @may_ask(evidence, :scan(next))
+    :look_up(GroupLookup { source, recipes }) => is_group(recipes)
+      and every recipe in recipes { @may_ask(evidence, :look_up(Lookup { source, recipe })) }
+    :check(recipes) => is_group(recipes)
+      and every recipe in recipes { @may_ask(evidence, :check(recipe)) }
   }
 }
 

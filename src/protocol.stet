@@ -11,20 +11,40 @@ pub data Lookup { source: Size, recipe: RecipeId }
 // One thing that a search may need to know.
 pub type Question = scan(Scan) | look_up(Lookup) | check(RecipeId)
 
-// One call to a source.
-pub type Request = Question
+// Asks one source for the scores of these recipes.
+pub data GroupLookup { source: Size, recipes: List<RecipeId> }
+
+// One call to a source. A single lookup or check is a group of one.
+pub type Request = scan(Scan) | look_up(GroupLookup) | check(List<RecipeId>)
+
+pub spec fn Request.asks(self, question: Question) -> Bool {
+  match self {
+    :scan(scan) => question == :scan(scan)
+    :look_up(GroupLookup { source, recipes }) =>
+      question is :look_up(lookup) and lookup.source == source and recipes.has(lookup.recipe)
+    :check(recipes) => question is :check(recipe) and recipes.has(recipe)
+  }
+}
+
+// A lookup or a check names at least one recipe, and none twice.
+pub spec fn is_group(recipes: [RecipeId]) -> Bool {
+  recipes.size > 0 and every later in 0..recipes.size {
+    every earlier in 0..later { recipes[earlier] != recipes[later] }
+  }
+}
 
 // `is_last` says that the ranking ends with these entries.
 pub data Batch { entries: List<Entry>, is_last: Bool }
 
-// Any request can be answered with `silence`, for a call that failed or took too long.
-pub type Reply = batch(Batch) | score(Score) | verdict(Bool) | silence
+// Scores and verdicts are in the order of the request's recipes. Any request can be answered with
+// `silence`, for a call that failed or took too long.
+pub type Reply = batch(Batch) | scores(List<Score>) | verdicts(List<Bool>) | silence
 
 // A batch that has nothing in it, though its ranking goes on, is no better than silence.
 pub spec fn Reply.is_answer(self) -> Bool {
   match self {
     :batch(batch) => batch.is_last or batch.entries.size > 0
-    :score(_) | :verdict(_) => true
+    :scores(_) | :verdicts(_) => true
     :silence => false
   }
 }

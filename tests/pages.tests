@@ -1,7 +1,7 @@
 // Pages from sources that always answer.
 
 import ../src/budget { Prices }
-import ../src/protocol { Lookup, Scan }
+import ../src/protocol { GroupLookup, Scan }
 import ./site { Few, Ranking, Site, Sketch, SmallId, ranking, site_from, totals_of }
 
 test "any page matches scoring every recipe" (
@@ -54,7 +54,7 @@ test "a ranking with no weight is only read for recipes whose total is 0" {
   var search = site.search()
   expect totals_of(site.serve_page(edit search, 0, 2)) == [(7, 100), (8, 80)]
   expect not site.asked.has(:scan(Scan { source: 1, offset: 0 }))
-  expect not site.asked.has(:look_up(Lookup { source: 1, recipe: 7 }))
+  expect not site.asked.has(:look_up(GroupLookup { source: 1, recipes: [7] }))
 
   expect totals_of(site.serve_page(edit search, 2, 2)) == [(3, 0)]
 }

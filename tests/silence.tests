@@ -25,7 +25,7 @@ test "whatever goes unanswered, a page tells no lies, and a later one recovers" 
       site.faults = if call < attempt.healthy_calls { [] } else { attempt.faults }
       request = search.next_request() else break
       reply = site.answer(request)
-      if request is :check(recipe) and reply == :verdict(true) { passed.add(recipe) }
+      if request is :check([recipe]) and reply == :verdicts([true]) { passed.add(recipe) }
       search.reply(reply)
     }
 
@@ -118,7 +118,7 @@ test "in any outage, dear checks pass at most one recipe more than the page need
   search.start_page(offset, size)
   while search.next_request() is some(request) {
     reply = site.answer(request)
-    if reply == :verdict(true) { passes += 1 }
+    if reply == :verdicts([true]) { passes += 1 }
     search.reply(reply)
   }
 
@@ -206,7 +206,7 @@ test "an unanswered check does no harm if its recipe turns out to rank too low" 
 
   var search = site.search()
   page = site.serve_page(edit search, 0, 1)
-  expect site.asked.has(:check(1)) and page.is_complete and totals_of(page) == [(2, 160)]
+  expect site.asked.has(:check([1])) and page.is_complete and totals_of(page) == [(2, 160)]
 }
 
 test "a dead checker isn't asked about every recipe" {
@@ -246,7 +246,7 @@ test "retries stop after as many misses in a row as the patience allows" {
 fn checks_for_top_six(edit site: Site, edit search: Search) -> List<Int> {
   site.asked.clear()
   _ = site.serve_page(edit search, 0, 6)
-  site.asked.filter_map(request => if request is :check(recipe) { recipe } else { none })
+  site.asked.filter_map(request => if request is :check([recipe]) { recipe } else { none })
 }
 
 test "a check that was missed once is retried, even behind three that never answer" {
@@ -274,7 +274,7 @@ test "asking for a page again and again shows every recipe whose check would now
   for _ in 0..5 * checkers.size {
     site.faults.clear()
     for id, checker in checkers {
-      tries = site.asked.count(request => request == :check(id))
+      tries = site.asked.count(request => request == :check([id]))
       is_ready = checker is :answers_after(misses) and tries >= misses
       if not is_ready { site.faults.push(:no_check(id)) }
     }

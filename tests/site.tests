@@ -59,11 +59,10 @@ pub fn Site.answer(edit self, request: Request) -> Reply {
       end = min(scan.offset + batch_size, entries.size)
       :batch(Batch { entries: entries[scan.offset..end], is_last: end == entries.size })
     }
-    :look_up(lookup) => {
-      entry = @rankings[lookup.source].entries.first_where(each => each.recipe == lookup.recipe)
-      :score(entry?.score else 0)
-    }
-    :check(recipe) => :verdict(not @forbidden.has(recipe))
+    :look_up(group) => :scores(group.recipes.map(recipe => {
+      @rankings[group.source].entries.first_where(each => each.recipe == recipe)?.score else 0
+    }))
+    :check(recipes) => :verdicts(recipes.map(recipe => not @forbidden.has(recipe)))
   }
 }
 
@@ -71,7 +70,7 @@ fn silences(fault: Fault, request: Request) -> Bool {
   match fault {
     :no_scans(source) => request is :scan(scan) and scan.source == source
     :no_lookups(source) => request is :look_up(lookup) and lookup.source == source
-    :no_check(recipe) => request == :check(recipe)
+    :no_check(recipe) => request == :check([recipe])
     :no_checks => request is :check(_)
   }
 }

@@ -29,12 +29,12 @@ static toprank_TryStatus send_batch(Engine *e, toprank_Entry *entries, size_t si
 	return send_reply(e, (toprank_Reply){.kind = toprank_Reply_batch, .batch = batch});
 }
 
-static toprank_TryStatus send_score(Engine *e, uint32_t score) {
-	return send_reply(e, (toprank_Reply){.kind = toprank_Reply_score, .score = score});
+static toprank_TryStatus send_scores(Engine *e, uint32_t *scores, size_t size) {
+	return send_reply(e, (toprank_Reply){.kind = toprank_Reply_scores, .scores = {scores, size, 0}});
 }
 
-static toprank_TryStatus send_verdict(Engine *e, bool passed) {
-	return send_reply(e, (toprank_Reply){.kind = toprank_Reply_verdict, .verdict = passed});
+static toprank_TryStatus send_verdicts(Engine *e, bool *verdicts, size_t size) {
+	return send_reply(e, (toprank_Reply){.kind = toprank_Reply_verdicts, .verdicts = {verdicts, size, 0}});
 }
 
 static toprank_TryStatus send_silence(Engine *e) {
@@ -48,6 +48,7 @@ import (
 	"errors"
 	"fmt"
 	"runtime"
+	"slices"
 	"unsafe"
 )
 
@@ -71,11 +72,11 @@ type request any
 type scanRequest struct{ source, offset int }
 
 type lookupRequest struct {
-	source int
-	recipe int64
+	source  int
+	recipes []int64
 }
 
-type checkRequest struct{ recipe int64 }
+type checkRequest struct{ recipes []int64 }
 
 func newEngine(sources []Source, checkCost, patience uint32) (*engine, error) {
 	converted := make([]C.toprank_Source, len(sources))
@@ -133,17 +134,27 @@ func (e *engine) nextRequest() (request, error) {
 	if !next.is_some {
 		return nil, nil
 	}
-	switch union := &next.value.anon0[0]; next.value.kind {
+	converted := convertRequest(&next.value)
+	return converted, try(func() C.toprank_TryStatus { return C.toprank_try_drop_Request(&e.c.heap, &next.value) })
+}
+
+// convertRequest returns a copy that refers to none of the library's memory.
+func convertRequest(next *C.toprank_Request) request {
+	switch union := &next.anon0[0]; next.kind {
 	case C.toprank_Request_scan:
 		scan := member[C.toprank_Scan](union)
-		return scanRequest{int(scan.source), int(scan.offset)}, nil
+		return scanRequest{int(scan.source), int(scan.offset)}
 	case C.toprank_Request_look_up:
-		lookup := member[C.toprank_Lookup](union)
-		return lookupRequest{int(lookup.source), int64(lookup.recipe)}, nil
+		group := member[C.toprank_GroupLookup](union)
+		return lookupRequest{int(group.source), convertRecipes(&group.recipes)}
 	case C.toprank_Request_check:
-		return checkRequest{*member[int64](union)}, nil
+		return checkRequest{convertRecipes(member[C.toprank_IntList](union))}
 	}
 	panic("toprank: unknown kind of request")
+}
+
+func convertRecipes(list *C.toprank_IntList) []int64 {
+	return slices.Clone(unsafe.Slice((*int64)(list.data), list.size))
 }
 
 func (e *engine) sendBatch(entries []Entry, last bool) error {
@@ -157,12 +168,16 @@ func (e *engine) sendBatch(entries []Entry, last bool) error {
 	})
 }
 
-func (e *engine) sendScore(score uint32) error {
-	return e.edit(func() C.toprank_TryStatus { return C.send_score(e.c, C.uint32_t(score)) })
+func (e *engine) sendScores(scores []uint32) error {
+	return e.edit(func() C.toprank_TryStatus {
+		return C.send_scores(e.c, (*C.uint32_t)(unsafe.SliceData(scores)), C.size_t(len(scores)))
+	})
 }
 
-func (e *engine) sendVerdict(passed bool) error {
-	return e.edit(func() C.toprank_TryStatus { return C.send_verdict(e.c, C.bool(passed)) })
+func (e *engine) sendVerdicts(verdicts []bool) error {
+	return e.edit(func() C.toprank_TryStatus {
+		return C.send_verdicts(e.c, (*C.bool)(unsafe.SliceData(verdicts)), C.size_t(len(verdicts)))
+	})
 }
 
 func (e *engine) sendSilence() error {

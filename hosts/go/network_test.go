@@ -41,6 +41,14 @@ func drawMiss(rng *rand.Rand, asked request) fate {
 // errEmptyBatch makes a scan return no entries and no error, and say that the ranking goes on.
 var errEmptyBatch = errors.New("empty batch")
 
+// These stand for requests about one recipe, and unlike those can be compared.
+type singleLookup struct {
+	source int
+	recipe int64
+}
+
+type singleCheck struct{ recipe int64 }
+
 // A network chooses the fate of each try, and records what was asked.
 type network struct {
 	// earlier is how many tries in a row have just asked the same thing.
@@ -88,14 +96,14 @@ func (n *network) connect(query Query) Query {
 			return source.Scan(ctx, offset)
 		}
 		remote.Sources[i].Lookup = func(ctx context.Context, recipe int64) (uint32, error) {
-			if missed, err := n.carry(ctx, lookupRequest{i, recipe}); missed {
+			if missed, err := n.carry(ctx, singleLookup{i, recipe}); missed {
 				return source.MaxScore, err
 			}
 			return source.Lookup(ctx, recipe)
 		}
 	}
 	remote.Check = func(ctx context.Context, recipe int64) (bool, error) {
-		missed, err := n.carry(ctx, checkRequest{recipe})
+		missed, err := n.carry(ctx, singleCheck{recipe})
 		passed, _ := query.Check(ctx, recipe)
 		return passed != missed, err
 	}

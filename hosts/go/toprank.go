@@ -258,11 +258,11 @@ func (s *Search) ask(ctx context.Context, next request) (send func() error, err 
 		}
 		return func() error { return s.engine.sendBatch(entries, last) }, err
 	case lookupRequest:
-		score, err := s.query.Sources[next.source].Lookup(ctx, next.recipe)
-		return func() error { return s.engine.sendScore(score) }, err
+		score, err := s.query.Sources[next.source].Lookup(ctx, next.recipes[0])
+		return func() error { return s.engine.sendScores([]uint32{score}) }, err
 	case checkRequest:
-		passed, err := s.query.Check(ctx, next.recipe)
-		return func() error { return s.engine.sendVerdict(passed) }, err
+		passed, err := s.query.Check(ctx, next.recipes[0])
+		return func() error { return s.engine.sendVerdicts([]bool{passed}) }, err
 	}
 	panic("toprank: unknown kind of request")
 }
@@ -272,9 +272,9 @@ func (s *Search) describe(next request) string {
 	case scanRequest:
 		return fmt.Sprintf("scanning %q from %d", s.query.Sources[next.source].Name, next.offset)
 	case lookupRequest:
-		return fmt.Sprintf("looking up recipe %d in %q", next.recipe, s.query.Sources[next.source].Name)
+		return fmt.Sprintf("looking up recipe %d in %q", next.recipes[0], s.query.Sources[next.source].Name)
 	case checkRequest:
-		return fmt.Sprintf("checking recipe %d", next.recipe)
+		return fmt.Sprintf("checking recipe %d", next.recipes[0])
 	}
 	panic("toprank: unknown kind of request")
 }
