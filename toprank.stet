@@ -13,12 +13,12 @@ import ./src/evidence { Criterion, Evidence }
 import ./src/outages { Outages, Patience }
 import ./src/page { Page, page_of }
 import ./src/planner { Planner, score_leaves_one_stale, verdict_moves_nothing }
-import ./src/protocol { Batch, GroupLookup, Lookup, Question, Reply, Request }
+import ./src/protocol { Batch, GroupLookup, Limit, Lookup, Question, Reply, Request }
 import ./src/reading { Conflict, Entry, Flaw, RecipeId, Score }
 
 part src/proofs/search
 
-pub data Source { criterion: Criterion, prices: Prices }
+pub data Source { criterion: Criterion, prices: Prices, lookup_limit: Limit = 1 }
 
 // A source contradicted itself, so none of its bounds can be trusted.
 pub data Contradiction { source: Size, recipe: RecipeId, flaw: Flaw }
@@ -80,8 +80,12 @@ pub spec fn Search.questions_left(self, catalog: Catalog) -> Int {
   catalog.questions().count(question => not @was_told(question) and not @has_missed(question))
 }
 
-export fn Search.new(sources: [Source], check_cost: Cost, patience: Patience) -> Search
-    fails Problem {
+export fn Search.new(
+  sources: [Source],
+  check_cost: Cost,
+  patience: Patience,
+  check_limit: Limit = 1,
+) -> Search fails Problem {
   claim succeeds == (highest_total(sources.map(source => source.criterion)) < 1 << 63)
   claim if succeeds {
     every recipe: RecipeId { not result.has_passed(recipe) }
@@ -104,7 +108,9 @@ export fn Search.new(sources: [Source], check_cost: Cost, patience: Patience) ->
   if highest > Int.max_value() { fail :total_too_large }
 
   budget = Budget.new(sources.map(source => source.prices), check_cost)
-  Search { evidence: Evidence.new(criteria), planner: Planner.new(budget, Outages.new(patience)) }
+  lookup_limits = sources.map(source => source.lookup_limit)
+  planner = Planner.new(budget, Outages.new(patience), lookup_limits, check_limit)
+  Search { evidence: Evidence.new(criteria), planner }
 }
 
 // Starts work on the `size` positions that follow the best `offset`. All that was read for other

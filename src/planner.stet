@@ -2,14 +2,15 @@
 //
 // It always works on the leader, which is the recipe with the highest best case, or on the unseen
 // recipes if one of those could be higher. No position can be proved until that bound is dealt
-// with.
+// with. A group call then takes other recipes along.
 
+import ./backlog { Backlog }
 import ./budget { Budget }
 import ./evidence {
   Evidence, Standing, exact_means_no_gaps, proved_orders_agree, threshold_needs_headroom,
 }
 import ./outages { Outages }
-import ./protocol { GroupLookup, Lookup, Question, Request, Scan, is_group }
+import ./protocol { GroupLookup, Limit, Lookup, Question, Request, Scan, is_group }
 import ./queue { Queue, news_leaves_one_stale }
 import ./reading { Reading, RecipeId }
 
@@ -17,6 +18,8 @@ part proofs/planner
 
 pub type Planner {
   queue: Queue,
+  lookups: List<Backlog>,
+  checks: Backlog,
   budget: Budget,
   pub readonly outages: Outages,
   // How many positions are needed, counting from the very first.
@@ -44,12 +47,18 @@ pub spec fn Planner.follows(self, evidence: Evidence, stale: RecipeId?) -> Bool 
     }
 }
 
-pub fn Planner.new(take budget: Budget, take outages: Outages) -> Planner {
+pub fn Planner.new(
+  take budget: Budget,
+  take outages: Outages,
+  lookup_limits: [Limit],
+  check_limit: Limit,
+) -> Planner {
   claim every evidence: Evidence {
     if evidence.seen.is_empty() { result.follows(evidence, none) }
   }
 
-  Planner { queue: Queue.new(), budget, outages }
+  lookups = lookup_limits.map(limit => Backlog.new(limit))
+  Planner { queue: Queue.new(), lookups, checks: Backlog.new(check_limit), budget, outages }
 }
 
 // Each page gives the silent sources another chance, so what was in doubt is taken up again.
@@ -71,6 +80,14 @@ pub fn Planner.start_page(edit self, evidence: Evidence, wanted: Int) {
 
   @in_doubt.clear()
   @guesses = 0
+
+  @checks.start_page(evidence, recipe => evidence.seen[recipe] == :unchecked)
+  for source, edit backlog in @lookups {
+    backlog.start_page(
+      evidence,
+      recipe => evidence.seen[recipe] != :failed and is_gap(evidence, source, recipe),
+    )
+  }
 }
 
 // Call this when a scan or a lookup reveals a score that wasn't known.
@@ -80,6 +97,10 @@ pub fn Planner.note_score(edit self, evidence: Evidence, recipe: RecipeId) {
   claim @follows(evidence, none)
 
   @queue.update(evidence, recipe)
+  if @checks.is_used() and evidence.seen[recipe] == :unchecked { @checks.update(evidence, recipe) }
+  for source, edit backlog in @lookups {
+    if backlog.is_used() and is_gap(evidence, source, recipe) { backlog.update(evidence, recipe) }
+  }
 }
 
 pub fn Planner.note_scan(edit self, evidence: Evidence, source: Size) {
@@ -109,8 +130,18 @@ pub fn Planner.next_request(edit self, evidence: Evidence) -> Request? {
 
   match try @next_question(evidence) {
     :scan(next) => :scan(next)
-    :look_up(Lookup { source, recipe }) => :look_up(GroupLookup { source, recipes: [recipe] })
-    :check(recipe) => :check([recipe])
+    :look_up(Lookup { source, recipe }) => {
+      recipes = @lookups[source].group_with(evidence, recipe, other => {
+        @queue.has(evidence, other) and is_gap(evidence, source, other)
+      })
+
+      :look_up(GroupLookup { source, recipes })
+    }
+    :check(recipe) => :check(@checks.group_with(evidence, recipe, other => {
+      @queue.has(evidence, other)
+        and evidence.seen[other] == :unchecked
+        and @outages.can_check(other)
+    }))
   }
 }
 
@@ -234,7 +265,7 @@ pub spec fn Planner.may_ask(self, evidence: Evidence, question: Question) -> Boo
     :scan(Scan { source, offset }) => evidence.readings.get(source)?.depth == offset
       and (evidence.has_headroom(source) or evidence.highest_unseen() == 0)
     :look_up(Lookup { source, recipe }) =>
-      source < evidence.readings.size and evidence.seen.has(recipe)
+      source < evidence.readings.size and @queue.is_waiting(evidence, recipe)
     :check(recipe) => @queue.is_waiting(evidence, recipe)
   }
 }
@@ -242,9 +273,10 @@ pub spec fn Planner.may_ask(self, evidence: Evidence, question: Question) -> Boo
 pub spec fn Planner.may_send(self, evidence: Evidence, request: Request) -> Bool {
   match request {
     :scan(next) => @may_ask(evidence, :scan(next))
-    :look_up(GroupLookup { source, recipes }) => is_group(recipes)
+    :look_up(GroupLookup { source, recipes }) => @lookups.get(source) is some(backlog)
+      and is_group(recipes, backlog.limit)
       and every recipe in recipes { @may_ask(evidence, :look_up(Lookup { source, recipe })) }
-    :check(recipes) => is_group(recipes)
+    :check(recipes) => is_group(recipes, @checks.limit)
       and every recipe in recipes { @may_ask(evidence, :check(recipe)) }
   }
 }

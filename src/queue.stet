@@ -56,6 +56,12 @@ pub fn Queue.new() -> Queue {
   Queue { groups: Map(), bids: Heap(), removed: Set() }
 }
 
+pub fn Queue.has(self, evidence: Evidence, recipe: RecipeId) -> Bool {
+  claim result == @is_waiting(evidence, recipe)
+
+  evidence.seen.has(recipe) and not @removed.has(recipe)
+}
+
 // Call this each time that the evidence gains one of the recipe's scores.
 pub fn Queue.update(edit self, evidence: Evidence, recipe: RecipeId) {
   claim if (old self).tracks(evidence, recipe) and evidence.seen.has(recipe) {

@@ -14,6 +14,7 @@ pub data Ranking {
   ties_by_id: Bool = false,
   batch_size: Size = 1,
   prices: Prices = Prices { scan: 1, lookup: 1 },
+  lookup_limit: u32 = 1,
 }
 
 pub type Fault = no_scans(Few) | no_lookups(Few) | no_check(SmallId) | no_checks
@@ -22,6 +23,7 @@ pub data Site {
   rankings: List<Ranking>,
   forbidden: Set<Int> = Set(),
   check_cost: u32 = 1,
+  check_limit: u32 = 1,
   patience: u32 = 3,
   faults: List<Fault> = [],
   asked: List<Request> = [],
@@ -44,10 +46,10 @@ pub fn Site.search(self) -> Search {
       ties_by_id: each.ties_by_id,
     }
 
-    Source { criterion, prices: each.prices }
+    Source { criterion, prices: each.prices, lookup_limit: each.lookup_limit }
   })
 
-  Search.new(sources, @check_cost, @patience)
+  Search.new(sources, @check_cost, @patience, @check_limit)
 }
 
 pub fn Site.answer(edit self, request: Request) -> Reply {
@@ -117,6 +119,14 @@ pub data Sketch {
 
 pub fn site_from(sketches: [Sketch], forbidden: [SmallId]) -> Site {
   Site { rankings: sketches.first_items(4).map(ranking_from), forbidden: Set.of(forbidden) }
+}
+
+// Gives the checks and each ranking's lookups a limit of their own, which may be 1.
+pub fn Site.with_limits(self, choices: [Few; 5]) -> Site {
+  limits = choices.map(choice => [1, 2, 3, u32.max_value()][choice])
+  var site = Site { ..self, check_limit: limits[4] }
+  for source, edit each in site.rankings { each.lookup_limit = limits[source] }
+  site
 }
 
 fn ranking_from(sketch: Sketch) -> Ranking {

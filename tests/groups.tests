@@ -1,0 +1,59 @@
+// Lookups and checks that name many recipes.
+
+import ../src/protocol { GroupLookup, Scan }
+import ./site { Few, Ranking, Site, Sketch, SmallId, ranking, site_from, totals_of }
+
+fn five_recipes(check_limit: u32) -> Site {
+  rating = ranking(1, [(1, 90), (2, 80), (3, 70), (4, 60), (5, 50)])
+  Site { rankings: [Ranking { ..rating, batch_size: 5 }], forbidden: Set.of([1, 4]), check_limit }
+}
+
+test "whatever the limits, a page is the one that single calls give" (
+  sketches: List<Sketch>,
+  forbidden: List<SmallId>,
+  limits: [Few; 5],
+  ranges: List<(Few, Few)>,
+) {
+  var single = site_from(sketches, forbidden), single_search = single.search()
+  var site = single.with_limits(limits), search = site.search()
+  for (offset, size) in ranges {
+    page = site.serve_page(edit search, offset, size)
+    expect page.is_complete and totals_of(page) == site.expected_page(offset, size)
+    expect page.places == single.serve_page(edit single_search, offset, size).places
+  }
+}
+
+test "checks name the best recipes first, and each of them once" {
+  var site = five_recipes(2), search = site.search()
+  for _ in 0..2 {
+    expect totals_of(site.serve_page(edit search, 0, 10)) == [(2, 80), (3, 70), (5, 50)]
+    expect site.asked[1..] == [:check([1, 2]), :check([3, 4]), :check([5])]
+  }
+}
+
+test "a lookup leaves out the recipes that are unsuitable, or whose scores are known" {
+  var site = five_recipes(u32.max_value())
+  site.check_cost = 0
+  site.rankings[0].weight = 10
+  site.rankings.push(Ranking { ..ranking(1, [(3, 9), (5, 8), (2, 7)]), lookup_limit: 10 })
+  site.rankings[0].prices.scan = 1000
+  var search = site.search()
+  search.start_page(0, 3)
+  expect search.next_request() == :scan(Scan { source: 1, offset: 0 })
+  search.reply(site.answer(:scan(Scan { source: 1, offset: 0 })))
+
+  site.faults = [:no_scans(1)]
+  expect site.serve_page(edit search, 0, 3).is_complete
+  lookups = site.asked.filter(request => request is :look_up(_))
+  expect lookups == [:look_up(GroupLookup { source: 1, recipes: [2, 5] })]
+}
+
+test "a group that got no reply before its page ended is named again by the next" {
+  var site = five_recipes(10), search = site.search()
+  search.start_page(0, 1)
+  search.reply(site.answer(search.next_request() else panic("it has to scan")))
+  for _ in 0..2 {
+    expect search.next_request() == :check([1, 2, 3, 4, 5])
+    search.start_page(0, 1)
+  }
+}
