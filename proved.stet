@@ -18,14 +18,9 @@ pub data Replies {
 fn Replies.to(self, request: Request) -> Reply {
   match request {
     :scan(scan) => :batch(@batches.get(scan) else return :silence)
-    :look_up(GroupLookup { source, recipes }) => {
-      scores = recipes.filter_map(recipe => @scores.get(Lookup { source, recipe }))
-      if scores.size == recipes.size { :scores(scores) } else { :silence }
-    }
-    :check(recipes) => {
-      verdicts = recipes.filter_map(recipe => @verdicts.get(recipe))
-      if verdicts.size == recipes.size { :verdicts(verdicts) } else { :silence }
-    }
+    :look_up(GroupLookup { source, recipes }) =>
+      :scores(recipes.map(recipe => @scores.get(Lookup { source, recipe })))
+    :check(recipes) => :verdicts(recipes.map(recipe => @verdicts.get(recipe)))
   }
 }
 

@@ -63,7 +63,7 @@ pub spec fn Search.has_passed(self, recipe: RecipeId) -> Bool { @evidence.has_pa
 // Whether a source has already told the search the answer to this question.
 pub spec fn Search.was_told(self, question: Question) -> Bool { @evidence.answers(question) }
 
-// Whether this page has had no answer to this check, or to a call of this kind to this source.
+// Whether this page has had no answer to this question, or to a whole scan or lookup like it.
 pub spec fn Search.has_missed(self, question: Question) -> Bool {
   @planner.outages.has_missed(question)
 }
@@ -175,7 +175,7 @@ export fn Search.reply(edit self, reply: Reply) fails Problem {
     if @has_passed(recipe) and not (old self).has_passed(recipe) {
       old @pending is some(:check(recipes))
         and reply is :verdicts(verdicts)
-        and any at in 0..recipes.size { recipes[at] == recipe and verdicts.get(at) == true }
+        and any at, verdict in verdicts { recipes.get(at) == recipe and verdict == true }
     }
   }
 
@@ -183,7 +183,7 @@ export fn Search.reply(edit self, reply: Reply) fails Problem {
   claim if succeeds {
     old @pending is some(asked) and every question: Question {
       if asked.asks(question) {
-        if reply.is_answer() { @was_told(question) } else { @has_missed(question) }
+        if reply.answers(asked, question) { @was_told(question) } else { @has_missed(question) }
       }
     }
   }
@@ -212,10 +212,14 @@ export fn Search.reply(edit self, reply: Reply) fails Problem {
     }
     (:scan(scan), :batch(batch)) => @add_batch(scan.source, batch)
     (:look_up(group), :scores(scores)) if scores.size == group.recipes.size => {
-      @add_scores(group, scores)
+      if is_blank(scores) { @planner.note_silence(request) } else { @add_scores(group, scores) }
     }
     (:check(recipes), :verdicts(verdicts)) if verdicts.size == recipes.size => {
-      @add_verdicts(recipes, verdicts)
+      if is_blank(verdicts) {
+        @planner.note_silence(request)
+      } else {
+        @add_verdicts(recipes, verdicts)
+      }
     }
     else => {
       @pending = request
@@ -335,9 +339,18 @@ spec fn Search.expects(self, catalog: Catalog, source: Size, batch: Batch) -> Bo
     and is_part_of(batch, catalog.rankings[source], @evidence.readings[source].depth)
 }
 
-fn Search.add_scores(edit self, group: GroupLookup, scores: [Score]) {
+// A call that leaves out every recipe is unanswered.
+fn is_blank<T>(answers: [T?]) -> Bool { answers.all(answer => answer is none) }
+
+fn Search.add_scores(edit self, group: GroupLookup, scores: [Score?]) {
   for at, recipe in group.recipes {
-    @add_score(Lookup { source: group.source, recipe }, scores[at])
+    lookup = Lookup { source: group.source, recipe }
+    match scores[at] {
+      some(score) => @add_score(lookup, score)
+      none => @planner.note_missing_score(lookup)
+    }
+
+    if @contradiction is not none { return }
   }
 
   @planner.note_lookup(group.source)
@@ -356,8 +369,13 @@ fn Search.add_score(edit self, lookup: Lookup, score: Score) {
   @planner.note_score(@evidence, recipe)
 }
 
-fn Search.add_verdicts(edit self, recipes: [RecipeId], verdicts: [Bool]) {
-  for at, recipe in recipes { @add_verdict(recipe, verdicts[at]) }
+fn Search.add_verdicts(edit self, recipes: [RecipeId], verdicts: [Bool?]) {
+  for at, recipe in recipes {
+    match verdicts[at] {
+      some(has_passed) => @add_verdict(recipe, has_passed)
+      none => @planner.note_missing_verdict(recipe)
+    }
+  }
 }
 
 fn Search.add_verdict(edit self, recipe: RecipeId, has_passed: Bool) {

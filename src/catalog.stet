@@ -48,7 +48,8 @@ pub spec fn Catalog.has_answer(self, answer: [RecipeId]) -> Bool {
     }
 }
 
-// Whether the site could give this reply. It may stay silent, and its batches may be of any size.
+// Whether the site could give this reply. It may stay silent or leave out any recipes, and its
+// batches may be of any size.
 pub spec fn Catalog.may_reply(self, request: Request, reply: Reply) -> Bool {
   match (request, reply) {
     (_, :silence) => true
@@ -57,9 +58,9 @@ pub spec fn Catalog.may_reply(self, request: Request, reply: Reply) -> Bool {
     (:look_up(GroupLookup { source, recipes }), :scores(scores)) => @rankings.get(source)
         is some(ranking)
       and scores.size == recipes.size
-      and every at, score in scores { score == score_in(ranking, recipes[at]) }
+      and every at, score in scores { score is none or score == score_in(ranking, recipes[at]) }
     (:check(recipes), :verdicts(verdicts)) => verdicts.size == recipes.size
-      and every at, has_passed in verdicts { has_passed == @allowed.has(recipes[at]) }
+      and every at, verdict in verdicts { verdict is none or verdict == @allowed.has(recipes[at]) }
     else => false
   }
 }

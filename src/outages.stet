@@ -1,6 +1,6 @@
 // Remembers what has gone unanswered lately, so that the search works around it.
 
-import ./protocol { Question, Request }
+import ./protocol { Lookup, Question, Request }
 import ./reading { RecipeId }
 
 // How many dietary checks in a row may go unanswered before a page stops asking. One miss may be
@@ -11,6 +11,8 @@ pub type Outages {
   patience: Patience,
   scans: Set<Size> = Set(),
   lookups: Set<Size> = Set(),
+  // The scores that were left out of calls which gave others, so their sources are still up.
+  left_out: Set<Lookup> = Set(),
   checks: Set<RecipeId> = Set(),
   // Checks that an earlier page missed too are counted apart. They're retried one after another, so
   // a few recipes that never get an answer would otherwise look like a dead checker on every page.
@@ -54,6 +56,10 @@ pub fn Outages.note_silence(edit self, request: Request) {
   }
 }
 
+pub fn Outages.note_missing_score(edit self, lookup: Lookup) { @left_out.add(lookup) }
+
+pub fn Outages.note_missing_verdict(edit self, recipe: RecipeId) { @checks.add(recipe) }
+
 pub fn Outages.note_verdict(edit self) {
   @first_misses_in_a_row = 0
   @repeat_misses_in_a_row = 0
@@ -61,7 +67,9 @@ pub fn Outages.note_verdict(edit self) {
 
 pub fn Outages.can_scan(self, source: Size) -> Bool { not @scans.has(source) }
 
-pub fn Outages.can_look_up(self, source: Size) -> Bool { not @lookups.has(source) }
+pub fn Outages.can_look_up(self, source: Size, recipe: RecipeId) -> Bool {
+  not @lookups.has(source) and not @left_out.has(Lookup { source, recipe })
+}
 
 pub fn Outages.can_check(self, recipe: RecipeId) -> Bool {
   if @is_checker_down() or @checks.has(recipe) { return false }
@@ -74,15 +82,15 @@ pub fn Outages.can_check(self, recipe: RecipeId) -> Bool {
 
 pub fn Outages.is_checker_down(self) -> Bool { @first_misses_in_a_row >= @patience }
 
-// Whether this page has had no answer to this check, or to a call of this kind to this source.
+// Whether this page has had no answer to this question, or to a whole scan or lookup like it.
 pub spec fn Outages.has_missed(self, question: Question) -> Bool {
   match question {
     :scan(scan) => @scans.has(scan.source)
-    :look_up(lookup) => @lookups.has(lookup.source)
+    :look_up(lookup) => @lookups.has(lookup.source) or @left_out.has(lookup)
     :check(recipe) => @checks.has(recipe)
   }
 }
 
 pub spec fn Outages.is_clear(self) -> Bool {
-  @scans.is_empty() and @lookups.is_empty() and @checks.is_empty()
+  @scans.is_empty() and @lookups.is_empty() and @left_out.is_empty() and @checks.is_empty()
 }

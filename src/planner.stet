@@ -119,6 +119,12 @@ pub fn Planner.note_verdict(edit self, recipe: RecipeId, has_passed: Bool) {
   if not has_passed { @queue.remove(recipe) }
 }
 
+pub fn Planner.note_missing_score(edit self, lookup: Lookup) { @outages.note_missing_score(lookup) }
+
+pub fn Planner.note_missing_verdict(edit self, recipe: RecipeId) {
+  @outages.note_missing_verdict(recipe)
+}
+
 pub fn Planner.note_silence(edit self, request: Request) { @outages.note_silence(request) }
 
 // Returns none when there's nothing more to ask for this page.
@@ -132,7 +138,9 @@ pub fn Planner.next_request(edit self, evidence: Evidence) -> Request? {
     :scan(next) => :scan(next)
     :look_up(Lookup { source, recipe }) => {
       recipes = @lookups[source].group_with(evidence, recipe, other => {
-        @queue.has(evidence, other) and is_gap(evidence, source, other)
+        @queue.has(evidence, other)
+          and is_gap(evidence, source, other)
+          and @outages.can_look_up(source, other)
       })
 
       :look_up(GroupLookup { source, recipes })
@@ -241,7 +249,8 @@ fn Planner.ask_about(self, evidence: Evidence, recipe: RecipeId) -> Question? {
   proof exact_means_no_gaps(evidence, recipe)
   needs_check = evidence.seen[recipe] == :unchecked and @outages.can_check(recipe)
   gaps = sources_of(evidence).filter(source => {
-    is_gap(evidence, source, recipe) and (@outages.can_scan(source) or @outages.can_look_up(source))
+    is_gap(evidence, source, recipe)
+      and (@outages.can_scan(source) or @outages.can_look_up(source, recipe))
   })
 
   source = gaps.min_by(gap => @budget.lookup_cost_per_point(evidence, gap)) else {
@@ -249,7 +258,7 @@ fn Planner.ask_about(self, evidence: Evidence, recipe: RecipeId) -> Question? {
   }
 
   if needs_check and @budget.prefers_check(source) { return :check(recipe) }
-  if not @outages.can_look_up(source) { return scan(evidence, source) }
+  if not @outages.can_look_up(source, recipe) { return scan(evidence, source) }
   if @outages.can_scan(source) and @budget.prefers_scan(source) { return scan(evidence, source) }
   :look_up(Lookup { source, recipe })
 }

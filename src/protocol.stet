@@ -39,15 +39,30 @@ pub spec fn is_group(recipes: [RecipeId], limit: Int) -> Bool {
 // `is_last` says that the ranking ends with these entries.
 pub data Batch { entries: List<Entry>, is_last: Bool }
 
-// Scores and verdicts are in the order of the request's recipes. Any request can be answered with
-// `silence`, for a call that failed or took too long.
-pub type Reply = batch(Batch) | scores(List<Score>) | verdicts(List<Bool>) | silence
+// Scores and verdicts are in the order of the request's recipes, with none for each that was left
+// out. Any request can be answered with `silence`, for a call that failed or took too long.
+pub type Reply = batch(Batch) | scores(List<Score?>) | verdicts(List<Bool?>) | silence
 
-// A batch that has nothing in it, though its ranking goes on, is no better than silence.
+// Whether it gives all that was asked. A batch that has nothing in it, though its ranking goes on,
+// is no better than silence.
 pub spec fn Reply.is_answer(self) -> Bool {
   match self {
     :batch(batch) => batch.is_last or batch.entries.size > 0
-    :scores(_) | :verdicts(_) => true
+    :scores(scores) => every score in scores { score is not none }
+    :verdicts(verdicts) => every verdict in verdicts { verdict is not none }
     :silence => false
+  }
+}
+
+// Whether the request asked this question, and the reply didn't leave it out.
+pub spec fn Reply.answers(self, request: Request, question: Question) -> Bool {
+  match (request, self, question) {
+    (:scan(asked), :batch(_), :scan(scan)) => scan == asked and @is_answer()
+    (:look_up(group), :scores(scores), :look_up(lookup)) => lookup.source == group.source
+      and any at, score in scores { group.recipes.get(at) == lookup.recipe and score is not none }
+    (:check(recipes), :verdicts(verdicts), :check(recipe)) => any at, verdict in verdicts {
+      recipes.get(at) == recipe and verdict is not none
+    }
+    else => false
   }
 }

@@ -1,7 +1,7 @@
 // Lookups and checks that name many recipes.
 
 import ../src/protocol { GroupLookup, Scan }
-import ./site { Few, Ranking, Site, Sketch, SmallId, ranking, site_from, totals_of }
+import ./site { Few, Ranking, Site, Sketch, SmallId, marks_of, ranking, site_from, totals_of }
 
 fn five_recipes(check_limit: u32) -> Site {
   rating = ranking(1, [(1, 90), (2, 80), (3, 70), (4, 60), (5, 50)])
@@ -56,4 +56,66 @@ test "a group that got no reply before its page ended is named again by the next
     expect search.next_request() == :check([1, 2, 3, 4, 5])
     search.start_page(0, 1)
   }
+}
+
+test "a check that answers some of its recipes doesn't try the patience" {
+  var site = Site { ..five_recipes(2), patience: 1, faults: [:no_check(1), :no_check(4)] }
+  var search = site.search()
+  expect marks_of(site.serve_page(edit search, 0, 10)) == [(2, false), (3, false), (5, false)]
+
+  site.faults = []
+  site.asked.clear()
+  expect site.serve_page(edit search, 0, 10).is_complete and site.asked == [:check([1, 4])]
+}
+
+test "a check that answers none of its recipes counts once against the patience" {
+  var site = Site { ..five_recipes(2), patience: 2 }, search = site.search()
+  site.faults = if each(true, false) {
+    [:no_checks]
+  } else {
+    [:no_check(1), :no_check(2), :no_check(3), :no_check(4)]
+  }
+
+  expect site.serve_page(edit search, 0, 10).places.is_empty()
+  expect site.asked[1..] == [:check([1, 2]), :check([3, 4])]
+}
+
+test "a check is only a retry if an earlier page missed all of its recipes" {
+  var site = Site { ..five_recipes(2), patience: 1, faults: [:no_check(2)], forbidden: Set() }
+  var search = site.search()
+  expect site.serve_page(edit search, 0, 1).is_complete
+
+  // Recipe 3 is new, so the first miss uses up the patience.
+  site.faults = [:no_checks]
+  site.asked.clear()
+  _ = site.serve_page(edit search, 0, 10)
+  expect site.asked == [:check([2, 3])]
+
+  site.asked.clear()
+  _ = site.serve_page(edit search, 0, 10)
+  expect site.asked == [:check([2, 3]), :check([4, 5])]
+}
+
+test "a source's lookups only end when one of them answers none of its recipes" {
+  var site = Site { ..five_recipes(1), forbidden: Set(), faults: [:no_scans(1), :no_score(1, 1)] }
+  site.rankings.push(Ranking { ..ranking(1, []), lookup_limit: 2 })
+  site.faults += [:no_score(1, 3), :no_score(1, 4)]
+  var search = site.search()
+  page = site.serve_page(edit search, 0, 10)
+  expect page.places.map(place => (place.recipe, place.max_total))
+    == [(1, 190), (3, 170), (4, 160), (5, 150), (2, 80)]
+
+  named =
+    site.asked.filter_map(request => if request is :look_up(group) { group.recipes } else { none })
+  expect named == [[1, 2], [3, 4]]
+}
+
+test "a scan stands in for a score that was left out" {
+  var site = Site { ..five_recipes(1), faults: [:no_score(1, 2)] }
+  site.rankings.push(Ranking { ..ranking(1, [(3, 9), (5, 8), (2, 7)]), lookup_limit: 10 })
+  site.rankings[0].weight = 100
+  var search = site.search()
+  page = site.serve_page(edit search, 0, 1)
+  expect page.is_complete and totals_of(page) == [(2, 8007)]
+  expect site.asked.count(request => request is :look_up(_)) == 1
 }

@@ -3,10 +3,8 @@
 import ../src/page { Page }
 import ../src/protocol { Batch, Request }
 import ../toprank { Search }
-import ./site { Fault, Few, Ranking, Site, Sketch, SmallId, ranking, site_from, totals_of }
-
-fn marks_of(page: Page) -> List<(Int, Bool)> {
-  page.places.map(place => (place.recipe, place.is_certain))
+import ./site {
+  Fault, Few, Ranking, Site, Sketch, SmallId, marks_of, ranking, site_from, totals_of,
 }
 
 // The faults begin after `healthy_calls`, and the caller gives up after `calls`.
@@ -15,9 +13,11 @@ data Attempt { offset: Few, size: Few, faults: List<Fault>, healthy_calls: Few, 
 test "whatever goes unanswered, a page tells no lies, and a later one recovers" (
   sketches: List<Sketch>,
   forbidden: List<SmallId>,
+  limits: [Few; 5],
   attempts: List<Attempt>,
 ) {
-  var site = site_from(sketches, forbidden), search = site.search(), passed = Set<Int>()
+  single = site_from(sketches, forbidden)
+  var site = each(single, single.with_limits(limits)), search = site.search(), passed = Set<Int>()
   truth = site.score_everything()
   for attempt in attempts {
     search.start_page(attempt.offset, attempt.size)
@@ -25,7 +25,12 @@ test "whatever goes unanswered, a page tells no lies, and a later one recovers" 
       site.faults = if call < attempt.healthy_calls { [] } else { attempt.faults }
       request = search.next_request() else break
       reply = site.answer(request)
-      if request is :check([recipe]) and reply == :verdicts([true]) { passed.add(recipe) }
+      if request is :check(recipes) and reply is :verdicts(verdicts) {
+        for at, recipe in recipes {
+          if verdicts[at] == true { passed.add(recipe) }
+        }
+      }
+
       search.reply(reply)
     }
 
@@ -265,16 +270,23 @@ type Checker = answers_after(Few) | never_answers
 test "asking for a page again and again shows every recipe whose check would now be answered" (
   drawn: List<Checker>,
   patience: Few,
+  room: Few,
 ) {
   checkers = drawn.first_items(9)
   pairs = List.filled_by(checkers.size, id => (id, u32(100 - id)))
-  var site = Site { rankings: [ranking(1, pairs)], patience: patience + 1 }, search = site.search()
+  var site = Site { rankings: [ranking(1, pairs)], patience: patience + 1 }
+  if each(false, true) {
+    site.check_limit += room
+    site.rankings[0].batch_size = 5
+  }
+
+  var search = site.search()
 
   // This is enough for each recipe to have as many turns as any needs.
   for _ in 0..5 * checkers.size {
     site.faults.clear()
     for id, checker in checkers {
-      tries = site.asked.count(request => request == :check([id]))
+      tries = site.asked.count(request => request is :check(recipes) and recipes.has(id))
       is_ready = checker is :answers_after(misses) and tries >= misses
       if not is_ready { site.faults.push(:no_check(id)) }
     }

@@ -17,7 +17,12 @@ pub data Ranking {
   lookup_limit: u32 = 1,
 }
 
-pub type Fault = no_scans(Few) | no_lookups(Few) | no_check(SmallId) | no_checks
+pub type Fault =
+  | no_scans(Few)
+  | no_lookups(Few)
+  | no_score(Few, SmallId)
+  | no_check(SmallId)
+  | no_checks
 
 pub data Site {
   rankings: List<Ranking>,
@@ -61,18 +66,29 @@ pub fn Site.answer(edit self, request: Request) -> Reply {
       end = min(scan.offset + batch_size, entries.size)
       :batch(Batch { entries: entries[scan.offset..end], is_last: end == entries.size })
     }
-    :look_up(group) => :scores(group.recipes.map(recipe => {
-      @rankings[group.source].entries.first_where(each => each.recipe == recipe)?.score else 0
-    }))
-    :check(recipes) => :verdicts(recipes.map(recipe => not @forbidden.has(recipe)))
+    :look_up(group) => :scores(group.recipes.map(recipe => @score_of(group.source, recipe)))
+    :check(recipes) => :verdicts(recipes.map(recipe => @verdict_on(recipe)))
   }
+}
+
+fn Site.score_of(self, source: Size, recipe: Int) -> u32? {
+  if @faults.any(fault => fault is :no_score(at, id) and at == source and id == recipe) {
+    return none
+  }
+
+  @rankings[source].entries.first_where(each => each.recipe == recipe)?.score else 0
+}
+
+fn Site.verdict_on(self, recipe: Int) -> Bool? {
+  if @faults.any(fault => fault is :no_check(id) and id == recipe) { return none }
+  not @forbidden.has(recipe)
 }
 
 fn silences(fault: Fault, request: Request) -> Bool {
   match fault {
     :no_scans(source) => request is :scan(scan) and scan.source == source
     :no_lookups(source) => request is :look_up(lookup) and lookup.source == source
-    :no_check(recipe) => request == :check([recipe])
+    :no_score(_, _) | :no_check(_) => false
     :no_checks => request is :check(_)
   }
 }
@@ -99,6 +115,10 @@ pub fn Site.score_everything(self) -> List<(Int, Int)> {
 pub fn Site.expected_page(self, offset: Int, size: Int) -> List<(Int, Int)> {
   all = @score_everything()
   all[min(offset, all.size)..min(offset + size, all.size)]
+}
+
+pub fn marks_of(page: Page) -> List<(Int, Bool)> {
+  page.places.map(place => (place.recipe, place.is_certain))
 }
 
 pub fn totals_of(page: Page) -> List<(Int, Int)> {

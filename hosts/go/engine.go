@@ -29,11 +29,11 @@ static toprank_TryStatus send_batch(Engine *e, toprank_Entry *entries, size_t si
 	return send_reply(e, (toprank_Reply){.kind = toprank_Reply_batch, .batch = batch});
 }
 
-static toprank_TryStatus send_scores(Engine *e, uint32_t *scores, size_t size) {
+static toprank_TryStatus send_scores(Engine *e, toprank_U32OrNone *scores, size_t size) {
 	return send_reply(e, (toprank_Reply){.kind = toprank_Reply_scores, .scores = {scores, size, 0}});
 }
 
-static toprank_TryStatus send_verdicts(Engine *e, bool *verdicts, size_t size) {
+static toprank_TryStatus send_verdicts(Engine *e, toprank_BoolOrNone *verdicts, size_t size) {
 	return send_reply(e, (toprank_Reply){.kind = toprank_Reply_verdicts, .verdicts = {verdicts, size, 0}});
 }
 
@@ -169,15 +169,25 @@ func (e *engine) sendBatch(entries []Entry, last bool) error {
 	})
 }
 
-func (e *engine) sendScores(scores []uint32) error {
+func (e *engine) sendScores(recipes []int64, scores map[int64]uint32) error {
+	converted := make([]C.toprank_U32OrNone, len(recipes))
+	for i, recipe := range recipes {
+		score, ok := scores[recipe]
+		converted[i].is_some, converted[i].value = C.bool(ok), C.uint32_t(score)
+	}
 	return e.edit(func() C.toprank_TryStatus {
-		return C.send_scores(e.c, (*C.uint32_t)(unsafe.SliceData(scores)), C.size_t(len(scores)))
+		return C.send_scores(e.c, unsafe.SliceData(converted), C.size_t(len(converted)))
 	})
 }
 
-func (e *engine) sendVerdicts(verdicts []bool) error {
+func (e *engine) sendVerdicts(recipes []int64, verdicts map[int64]bool) error {
+	converted := make([]C.toprank_BoolOrNone, len(recipes))
+	for i, recipe := range recipes {
+		passed, ok := verdicts[recipe]
+		converted[i].is_some, converted[i].value = C.bool(ok), C.bool(passed)
+	}
 	return e.edit(func() C.toprank_TryStatus {
-		return C.send_verdicts(e.c, (*C.bool)(unsafe.SliceData(verdicts)), C.size_t(len(verdicts)))
+		return C.send_verdicts(e.c, unsafe.SliceData(converted), C.size_t(len(converted)))
 	})
 }
 

@@ -259,10 +259,10 @@ func (s *Search) ask(ctx context.Context, next request) (send func() error, err 
 		return func() error { return s.engine.sendBatch(entries, last) }, err
 	case lookupRequest:
 		score, err := s.query.Sources[next.source].Lookup(ctx, next.recipes[0])
-		return func() error { return s.engine.sendScores([]uint32{score}) }, err
+		return func() error { return s.engine.sendScores(next.recipes, map[int64]uint32{next.recipes[0]: score}) }, err
 	case checkRequest:
 		passed, err := s.query.Check(ctx, next.recipes[0])
-		return func() error { return s.engine.sendVerdicts([]bool{passed}) }, err
+		return func() error { return s.engine.sendVerdicts(next.recipes, map[int64]bool{next.recipes[0]: passed}) }, err
 	}
 	panic("toprank: unknown kind of request")
 }
