@@ -9,29 +9,69 @@ import (
 	"time"
 )
 
-// call tries a request until it's answered, its tries run out or its page ends. It returns the last
-// try's result.
-func (s *Search) call(ctx context.Context, next request) (send func() error, err error) {
+// call gives a request its tries, and returns a function that tells the engine what they got. That
+// may be something even if there's an error, which says what went unanswered.
+func (s *Search) call(ctx context.Context, next request) (send func() error, missed error) {
+	switch next := next.(type) {
+	case scanRequest:
+		return s.scan(ctx, &s.query.Sources[next.source], next.offset)
+	case lookupRequest:
+		source := &s.query.Sources[next.source]
+		scores, missing, err := gather(ctx, s, source.GroupLookup, next.recipes)
+		if err != nil {
+			missed = fmt.Errorf("looking up %s in %q: %w", describeRecipes(missing), source.Name, err)
+		}
+		return func() error { return s.engine.sendScores(next.recipes, scores) }, missed
+	case checkRequest:
+		verdicts, missing, err := gather(ctx, s, s.query.GroupCheck, next.recipes)
+		if err != nil {
+			missed = fmt.Errorf("checking %s: %w", describeRecipes(missing), err)
+		}
+		return func() error { return s.engine.sendVerdicts(next.recipes, verdicts) }, missed
+	}
+	panic("toprank: unknown kind of request")
+}
+
+func (s *Search) scan(ctx context.Context, source *Source, offset int) (send func() error, missed error) {
+	ask := func(ctx context.Context) (func() error, error) {
+		entries, last, err := source.Scan(ctx, offset)
+		if err == nil && len(entries) == 0 && !last {
+			err = errNoProgress
+		}
+		return func() error { return s.engine.sendBatch(entries, last) }, err
+	}
+	if err := s.retry(ctx, func() (err error) {
+		send, err = tryOnce(ctx, s, ask)
+		return err
+	}); err != nil {
+		return s.engine.sendSilence, fmt.Errorf("scanning %q from %d: %w", source.Name, offset, err)
+	}
+	return send, nil
+}
+
+// retry repeats a try until it succeeds, its tries run out or its page ends. It returns the last
+// try's error.
+func (s *Search) retry(ctx context.Context, try func() error) (err error) {
 	for range s.query.Tries {
-		send, err = s.tryOnce(ctx, next)
-		if err == nil || s.ended(ctx) != nil {
+		if err = try(); err == nil || s.ended(ctx) != nil {
 			break
 		}
 	}
-	return send, err
+	return err
 }
 
 // tryOnce waits for one try until it times out or its page ends, and then cancels its context.
 //
 // The try has a goroutine of its own, so that one that ignores its context can't hold up the page.
-// Nothing else could recover a panic there, so that becomes the try's error.
-func (s *Search) tryOnce(ctx context.Context, next request) (send func() error, err error) {
+// Nothing else could recover a panic there, so that becomes the try's error. It may outlive its page,
+// so ask must not touch the engine.
+func tryOnce[T any](ctx context.Context, s *Search, ask func(context.Context) (T, error)) (T, error) {
 	ctx, cancel := context.WithTimeout(ctx, s.query.Timeout)
 	defer cancel()
 
 	type outcome struct {
-		send func() error
-		err  error
+		answer T
+		err    error
 	}
 	done := make(chan outcome, 1)
 	go func() {
@@ -48,17 +88,18 @@ func (s *Search) tryOnce(ctx context.Context, next request) (send func() error, 
 		}()
 		// This goroutine may not get to run until Close has returned.
 		if s.ended(ctx) == nil {
-			result.send, result.err = s.ask(ctx, next)
+			result.answer, result.err = ask(ctx)
 		}
 	}()
 
+	var nothing T
 	select {
 	case result := <-done:
-		return result.send, result.err
+		return result.answer, result.err
 	case <-ctx.Done():
-		return nil, ctx.Err()
+		return nothing, ctx.Err()
 	case <-s.closed:
-		return nil, ErrClosed
+		return nothing, ErrClosed
 	}
 }
 

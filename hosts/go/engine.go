@@ -78,7 +78,7 @@ type lookupRequest struct {
 
 type checkRequest struct{ recipes []int64 }
 
-func newEngine(sources []Source, checkCost, patience uint32) (*engine, error) {
+func newEngine(sources []Source, checkCost, checkLimit, patience uint32) (*engine, error) {
 	converted := make([]C.toprank_Source, len(sources))
 	names := make([]string, len(sources))
 	for i, source := range sources {
@@ -88,14 +88,14 @@ func newEngine(sources []Source, checkCost, patience uint32) (*engine, error) {
 		converted[i].criterion.ties_by_id = C.bool(source.TiesByID)
 		converted[i].prices.scan = C.uint32_t(source.ScanCost)
 		converted[i].prices.lookup = C.uint32_t(source.LookupCost)
-		converted[i].lookup_limit = 1
+		converted[i].lookup_limit = C.uint32_t(source.LookupLimit)
 	}
 	slice := C.toprank_SourceSlice{data: unsafe.SliceData(converted), size: C.size_t(len(converted))}
 
 	e := &engine{c: (*C.Engine)(C.calloc(1, C.sizeof_Engine)), names: names}
 	err := try(func() C.toprank_TryStatus {
 		return C.toprank_try_Search_new(
-			&e.c.heap, slice, C.uint32_t(checkCost), C.uint32_t(patience), 1, &e.c.search)
+			&e.c.heap, slice, C.uint32_t(checkCost), C.uint32_t(patience), C.uint32_t(checkLimit), &e.c.search)
 	})
 	if err == nil && e.c.search.kind != C.toprank_SearchOrProblem_ok {
 		err = e.problem(&e.c.search.anon0[0])

@@ -34,16 +34,23 @@ type Source struct {
 	// partway through them.
 	TiesByID bool
 
-	// The price of one call of each function, in any unit that the whole Query shares. If a Query
-	// has no prices, all calls count the same.
+	// The price of one call of each kind, however many recipes it names, in any unit that the whole
+	// Query shares. If a Query has no prices, all calls count the same.
 	ScanCost, LookupCost uint32
 
 	// Scan returns as many entries as it likes after the first offset, highest score first, and
-	// says whether they are the last. It can't leave out a recipe that Lookup scores above 0.
+	// says whether they are the last. It can't leave out a recipe that a lookup scores above 0.
 	Scan func(ctx context.Context, offset int) (entries []Entry, last bool, err error)
 
 	// Lookup returns one recipe's score, or 0 if the ranking leaves that recipe out.
 	Lookup func(ctx context.Context, recipe int64) (uint32, error)
+
+	// GroupLookup returns several recipes' scores by id. If it's set, Lookup is never called, and may
+	// be nil. A recipe that isn't in the map got no answer, so a score of 0 has to be given as 0.
+	GroupLookup func(ctx context.Context, recipes []int64) (map[int64]uint32, error)
+
+	// LookupLimit is the most recipes that one GroupLookup may name. Zero means 100.
+	LookupLimit uint32
 }
 
 // A Query is what one reader is looking for.
@@ -54,9 +61,18 @@ type Query struct {
 	Check     func(ctx context.Context, recipe int64) (bool, error)
 	CheckCost uint32
 
+	// GroupCheck returns several recipes' verdicts by id. If it's set, Check is never called, and may
+	// be nil. A recipe that isn't in the map got no answer, so an unsuitable one has to be given as false.
+	GroupCheck func(ctx context.Context, recipes []int64) (map[int64]bool, error)
+
+	// CheckLimit is the most recipes that one GroupCheck may name. Zero means 100.
+	CheckLimit uint32
+
 	// Tries is how many times in all each scan, lookup or check may be tried. Zero means 3. A try
 	// misses if it fails, panics or times out, or is a scan with no entries that isn't the last, and
 	// is then made again at once. A call is unanswered only if all of its tries missed.
+	//
+	// If a group's try leaves recipes out, what it gave is kept, and the next try names only the rest.
 	Tries uint32
 
 	// Patience is how many checks in a row may go unanswered, each after all its tries, before a page
@@ -93,7 +109,8 @@ type Page struct {
 	Last bool
 
 	// Unanswered has an error for each call that got no answer, which wraps that of its last try.
-	// The page may still be complete.
+	// A group call has one if any of its recipes got no answer, and it names those. The page may
+	// still be complete.
 	Unanswered []error
 }
 
@@ -106,6 +123,7 @@ var (
 	ErrClosed = errors.New("toprank: the search is closed")
 
 	errNoProgress = errors.New("no entries, though the ranking hasn't ended")
+	errLeftOut    = errors.New("left out of the answer")
 )
 
 // A Search remembers all that it has read, so that later pages cost less. Goroutines may share
@@ -121,22 +139,28 @@ type Search struct {
 
 // New starts a search. It calls none of the query's functions yet.
 func New(query Query) (*Search, error) {
-	if query.Check == nil {
-		return nil, errors.New("toprank: a Query needs a Check, which may be AnyDiet")
+	if query.Check == nil && query.GroupCheck == nil {
+		return nil, errors.New("toprank: a Query needs a Check, which may be AnyDiet, or a GroupCheck")
 	}
 	if query.Timeout < 0 {
 		return nil, errors.New("toprank: a Timeout can't be negative")
 	}
 	for _, source := range query.Sources {
-		if source.Scan == nil || source.Lookup == nil {
-			return nil, fmt.Errorf("toprank: source %q needs a Scan and a Lookup", source.Name)
+		if source.Scan == nil || source.Lookup == nil && source.GroupLookup == nil {
+			return nil, fmt.Errorf("toprank: source %q needs a Scan and a Lookup or GroupLookup", source.Name)
 		}
 	}
 
+	// From here on, there are only group forms.
 	query.Sources = slices.Clone(query.Sources)
+	for i := range query.Sources {
+		source := &query.Sources[i]
+		source.GroupLookup, source.LookupLimit = groupForm(source.Lookup, source.GroupLookup, source.LookupLimit)
+	}
+	query.GroupCheck, query.CheckLimit = groupForm(query.Check, query.GroupCheck, query.CheckLimit)
 	query.Tries = cmp.Or(query.Tries, 3)
 	query.Timeout = cmp.Or(query.Timeout, time.Second)
-	created, err := newEngine(query.Sources, query.CheckCost, cmp.Or(query.Patience, 3))
+	created, err := newEngine(query.Sources, query.CheckCost, query.CheckLimit, cmp.Or(query.Patience, 3))
 	if err != nil {
 		return nil, err
 	}
@@ -208,10 +232,9 @@ func (s *Search) readPage(ctx context.Context, offset, size int) (Page, error) {
 			break
 		}
 
-		send, silence := s.call(ctx, next)
-		if silence != nil {
-			unanswered = append(unanswered, fmt.Errorf("%s: %w", s.describe(next), silence))
-			send = s.engine.sendSilence
+		send, missed := s.call(ctx, next)
+		if missed != nil {
+			unanswered = append(unanswered, missed)
 		}
 		if err := send(); err != nil {
 			return Page{}, err
@@ -245,36 +268,3 @@ func (s *Search) awaitTurn(ctx context.Context) error {
 }
 
 func (s *Search) endTurn() { <-s.turn }
-
-// ask makes one try, and returns a function that gives its answer to the engine. It may outlive
-// its page, so only that function may touch the engine.
-func (s *Search) ask(ctx context.Context, next request) (send func() error, err error) {
-	switch next := next.(type) {
-	case scanRequest:
-		source := &s.query.Sources[next.source]
-		entries, last, err := source.Scan(ctx, next.offset)
-		if err == nil && len(entries) == 0 && !last {
-			err = errNoProgress
-		}
-		return func() error { return s.engine.sendBatch(entries, last) }, err
-	case lookupRequest:
-		score, err := s.query.Sources[next.source].Lookup(ctx, next.recipes[0])
-		return func() error { return s.engine.sendScores(next.recipes, map[int64]uint32{next.recipes[0]: score}) }, err
-	case checkRequest:
-		passed, err := s.query.Check(ctx, next.recipes[0])
-		return func() error { return s.engine.sendVerdicts(next.recipes, map[int64]bool{next.recipes[0]: passed}) }, err
-	}
-	panic("toprank: unknown kind of request")
-}
-
-func (s *Search) describe(next request) string {
-	switch next := next.(type) {
-	case scanRequest:
-		return fmt.Sprintf("scanning %q from %d", s.query.Sources[next.source].Name, next.offset)
-	case lookupRequest:
-		return fmt.Sprintf("looking up recipe %d in %q", next.recipes[0], s.query.Sources[next.source].Name)
-	case checkRequest:
-		return fmt.Sprintf("checking recipe %d", next.recipes[0])
-	}
-	panic("toprank: unknown kind of request")
-}
