@@ -18,6 +18,7 @@ import (
 type options struct {
 	recipes, pages, size  int
 	rating, speed, pantry uint
+	group                 uint
 	down                  string
 }
 
@@ -29,6 +30,7 @@ func main() {
 	flag.UintVar(&o.rating, "rating", 3, "the weight of a recipe's rating")
 	flag.UintVar(&o.speed, "speed", 2, "the weight of its speed")
 	flag.UintVar(&o.pantry, "pantry", 1, "the weight of its ingredients on hand")
+	flag.UintVar(&o.group, "group", 0, "make group calls, each of up to this many recipes (default: single calls)")
 	flag.StringVar(&o.down, "down", "", "a source that doesn't answer: rating, speed or pantry")
 	flag.Parse()
 
@@ -39,22 +41,26 @@ func main() {
 }
 
 func run(out io.Writer, o options) error {
-	if o.recipes < 0 || max(o.rating, o.speed, o.pantry) > math.MaxUint32 {
-		return errors.New("-recipes can't be negative, and a weight has to fit in 32 bits")
+	if o.recipes < 0 || max(o.rating, o.speed, o.pantry, o.group) > math.MaxUint32 {
+		return errors.New("-recipes can't be negative, and -group and each weight have to fit in 32 bits")
 	}
 	site := newSite(o.recipes)
-	sources := site.sources(uint32(o.rating), uint32(o.speed), uint32(o.pantry))
+	query := toprank.Query{
+		Sources: site.sources(uint32(o.rating), uint32(o.speed), uint32(o.pantry)),
+		Check:   site.isVegetarian, CheckCost: 2, Timeout: 5 * time.Second,
+	}
+	if o.group > 0 {
+		query = site.withGroups(query, uint32(o.group))
+	}
 	if o.down != "" {
-		i := slices.IndexFunc(sources, func(source toprank.Source) bool { return source.Name == o.down })
+		i := slices.IndexFunc(query.Sources, func(source toprank.Source) bool { return source.Name == o.down })
 		if i < 0 {
 			return fmt.Errorf("there's no source called %q", o.down)
 		}
-		takeDown(&sources[i])
+		takeDown(&query.Sources[i])
 	}
 
-	search, err := toprank.New(toprank.Query{
-		Sources: sources, Check: site.isVegetarian, CheckCost: 2, Timeout: 5 * time.Second,
-	})
+	search, err := toprank.New(query)
 	if err != nil {
 		return err
 	}

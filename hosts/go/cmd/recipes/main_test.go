@@ -4,6 +4,7 @@ import (
 	"cmp"
 	"context"
 	"errors"
+	"fmt"
 	"reflect"
 	"slices"
 	"strings"
@@ -81,16 +82,20 @@ func makeDietRare(s *site) {
 func TestTheCallsThatAFirstPageTakes(t *testing.T) {
 	site := newSite(1_000_000)
 	query := toprank.Query{Sources: site.sources(3, 2, 1), Check: site.isVegetarian, CheckCost: 2}
-	expectCalls := func(singly int64) {
+	expectCalls := func(singly, inGroups int64) {
 		t.Helper()
 		want, calls := firstPage(t, site, query)
 		if !slices.Equal(want.Places, scoreEverything(site, 3, 2, 1)[:20]) || calls != singly {
 			t.Errorf("after %d single calls in place of %d: %+v", calls, singly, want)
 		}
+		page, calls := firstPage(t, site, site.withGroups(query, 100))
+		if !reflect.DeepEqual(page, want) || calls > inGroups {
+			t.Errorf("after %d calls with groups, of %d allowed: %+v", calls, inGroups, page)
+		}
 	}
-	expectCalls(8_656)
+	expectCalls(8_656, 1_500)
 	makeDietRare(site)
-	expectCalls(72_947)
+	expectCalls(72_947, 4_000)
 }
 
 func TestOneDroppedScanCostsOneMoreCall(t *testing.T) {
@@ -121,6 +126,27 @@ func TestTheOutputSaysWhatIsAGuess(t *testing.T) {
 		text := out.String()
 		if err != nil || strings.Count(text, "total") != 10 || strings.Count(text, "a guess") != guesses {
 			t.Errorf("with %q down: %v\n%s", down, err, text)
+		}
+	}
+}
+
+func TestGroupCallsPrintTheSameRecipesAfterFewerCalls(t *testing.T) {
+	for _, down := range []string{"", "pantry"} {
+		var recipes [2][]string
+		var checks [2]int
+		for i, group := range []uint{0, 100} {
+			var out strings.Builder
+			if err := run(&out, options{recipes: 1000, pages: 1, size: 5, rating: 3, speed: 2, pantry: 1, down: down, group: group}); err != nil {
+				t.Fatal(err)
+			}
+			lines := strings.Split(out.String(), "\n")
+			if _, err := fmt.Sscanf(lines[0], "Page 1 (scans %d, lookups %d, checks %d)", new(int), new(int), &checks[i]); err != nil {
+				t.Fatal(err)
+			}
+			recipes[i] = lines[1:6]
+		}
+		if !slices.Equal(recipes[0], recipes[1]) || checks[1] >= checks[0] {
+			t.Errorf("with %q down, %v checks gave %q", down, checks, recipes)
 		}
 	}
 }

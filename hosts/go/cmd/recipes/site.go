@@ -49,16 +49,23 @@ func newSite(size int) *site {
 	return &site{recipes: recipes}
 }
 
-// sources returns the three rankings. Each scores from 0 to 100, so that weights are comparable.
+// Each ranking scores from 0 to 100, so that weights are comparable.
+var scorers = map[string]func(recipe) uint32{
+	"rating": func(r recipe) uint32 { return r.stars * 2 },
+	"speed":  func(r recipe) uint32 { return 100 - r.minutes },
+	"pantry": func(r recipe) uint32 { return r.onHand },
+}
+
 func (s *site) sources(rating, speed, pantry uint32) []toprank.Source {
 	return []toprank.Source{
-		s.source("rating", rating, 5, 1, func(r recipe) uint32 { return r.stars * 2 }),
-		s.source("speed", speed, 5, 1, func(r recipe) uint32 { return 100 - r.minutes }),
-		s.source("pantry", pantry, 40, 4, func(r recipe) uint32 { return r.onHand }),
+		s.source("rating", rating, 5, 1),
+		s.source("speed", speed, 5, 1),
+		s.source("pantry", pantry, 40, 4),
 	}
 }
 
-func (s *site) source(name string, weight, scanCost, lookupCost uint32, score func(recipe) uint32) toprank.Source {
+func (s *site) source(name string, weight, scanCost, lookupCost uint32) toprank.Source {
+	score := scorers[name]
 	ranking := make([]toprank.Entry, len(s.recipes))
 	for id, r := range s.recipes {
 		ranking[id] = toprank.Entry{Recipe: int64(id), Score: score(r)}
@@ -87,8 +94,33 @@ func (s *site) isVegetarian(_ context.Context, id int64) (bool, error) {
 	return s.recipes[id].vegetarian, nil
 }
 
+// withGroups returns a query of this site whose lookups and checks each name up to limit recipes.
+func (s *site) withGroups(query toprank.Query, limit uint32) toprank.Query {
+	query.Sources = slices.Clone(query.Sources)
+	for i := range query.Sources {
+		source := &query.Sources[i]
+		source.GroupLookup, source.LookupLimit = inOneTrip(s, &s.lookups, scorers[source.Name]), limit
+	}
+	query.GroupCheck, query.CheckLimit = inOneTrip(s, &s.checks, func(r recipe) bool { return r.vegetarian }), limit
+	return query
+}
+
+func inOneTrip[T any](s *site, calls *atomic.Int64, read func(recipe) T) func(context.Context, []int64) (map[int64]T, error) {
+	return func(_ context.Context, ids []int64) (map[int64]T, error) {
+		calls.Add(1)
+		answers := make(map[int64]T, len(ids))
+		for _, id := range ids {
+			answers[id] = read(s.recipes[id])
+		}
+		return answers, nil
+	}
+}
+
 func takeDown(source *toprank.Source) {
 	down := errors.New("the source is down")
 	source.Scan = func(context.Context, int) ([]toprank.Entry, bool, error) { return nil, false, down }
 	source.Lookup = func(context.Context, int64) (uint32, error) { return 0, down }
+	if source.GroupLookup != nil {
+		source.GroupLookup = func(context.Context, []int64) (map[int64]uint32, error) { return nil, down }
+	}
 }
