@@ -1,7 +1,10 @@
 // Lookups and checks that name many recipes.
 
-import ../src/protocol { GroupLookup, Scan }
-import ./site { Few, Ranking, Site, Sketch, SmallId, marks_of, ranking, site_from, totals_of }
+import ../src/protocol { GroupLookup, Lookup, Question, Scan }
+import ./site {
+  Fault, Few, Ranking, Site, Sketch, SmallId, knows_the_first, marks_of, ranking, site_from,
+  totals_of,
+}
 
 fn five_recipes(check_limit: u32) -> Site {
   rating = ranking(1, [(1, 90), (2, 80), (3, 70), (4, 60), (5, 50)])
@@ -96,6 +99,10 @@ test "a check is only a retry if an earlier page missed all of its recipes" {
   expect site.asked == [:check([2, 3]), :check([4, 5])]
 }
 
+fn lookups_of(site: Site) -> List<List<Int>> {
+  site.asked.filter_map(request => if request is :look_up(group) { group.recipes } else { none })
+}
+
 test "a source's lookups only end when one of them answers none of its recipes" {
   var site = Site { ..five_recipes(1), forbidden: Set(), faults: [:no_scans(1), :no_score(1, 1)] }
   site.rankings.push(Ranking { ..ranking(1, []), lookup_limit: 2 })
@@ -105,9 +112,12 @@ test "a source's lookups only end when one of them answers none of its recipes" 
   expect page.places.map(place => (place.recipe, place.max_total))
     == [(1, 190), (3, 170), (4, 160), (5, 150), (2, 80)]
 
-  named =
-    site.asked.filter_map(request => if request is :look_up(group) { group.recipes } else { none })
-  expect named == [[1, 2], [3, 4]]
+  expect lookups_of(site) == [[1, 2], [3, 4]]
+
+  site.faults = [:no_scans(1)]
+  site.asked.clear()
+  _ = site.serve_page(edit search, 0, 10)
+  expect lookups_of(site) == [[1, 3], [4, 5]]
 }
 
 test "a scan stands in for a score that was left out" {
@@ -118,4 +128,71 @@ test "a scan stands in for a score that was left out" {
   page = site.serve_page(edit search, 0, 1)
   expect page.is_complete and totals_of(page) == [(2, 8007)]
   expect site.asked.count(request => request is :look_up(_)) == 1
+}
+
+// Each of a page's calls has a byte, whose bits say which of its recipes are left out.
+data Visit { offset: Few, size: Few, fault: Fault?, gaps: List<u8> }
+
+fn leave_out<T>(edit answers: [T?], gaps: u8) -> List<Bool> {
+  for at, edit answer in answers {
+    if ((gaps >> (at % 8)) & 1) == 1 { answer = none }
+  }
+
+  answers.map(answer => answer is not none)
+}
+
+test "whatever is left out, a call only names what it may, and none follows a settled page" (
+  sketches: List<Sketch>,
+  forbidden: List<SmallId>,
+  limits: [Few; 5],
+  visits: List<Visit>,
+) {
+  var site = site_from(sketches, forbidden).with_limits(limits), search = site.search()
+  var listed = Set<Int>(), told = Set<Question>(), ended = Set<Int>()
+  for visit in visits {
+    var missed = Set<Question>(), gaps = copy visit.gaps
+    site.faults = if visit.fault is some(fault) { [fault] } else { [] }
+    search.start_page(visit.offset, visit.size)
+    while search.next_request() is some(request) {
+      expect not knows_the_first(search, visit.offset + visit.size)
+      var reply = site.answer(request)
+      is_given: List<Bool> = match edit reply {
+        :scores(scores) => leave_out(edit scores, gaps.pop() else 0)
+        :verdicts(verdicts) => leave_out(edit verdicts, gaps.pop() else 0)
+        else => []
+      }
+
+      var named = List<Question>()
+      match request {
+        :scan(Scan { source, .. }) => if reply is :batch(batch) {
+          for entry in batch.entries {
+            listed.add(entry.recipe)
+            told.add(:look_up(Lookup { source, recipe: entry.recipe }))
+          }
+
+          // All the other scores are then known to be 0.
+          if batch.is_last or batch.entries.any(entry => entry.score == 0) { ended.add(source) }
+        }
+        :look_up(GroupLookup { source, recipes }) => {
+          expect 0 < recipes.size <= site.rankings[source].lookup_limit and not ended.has(source)
+          for recipe in recipes {
+            expect listed.has(recipe)
+              and not (told.has(:check(recipe)) and site.forbidden.has(recipe))
+            named.push(:look_up(Lookup { source, recipe }))
+          }
+        }
+        :check(recipes) => {
+          expect 0 < recipes.size <= site.check_limit and recipes.all(recipe => listed.has(recipe))
+          named = recipes.map(recipe => Question.check(recipe))
+        }
+      }
+
+      for at, question in named {
+        expect not told.has(question) and not missed.has(question)
+        if is_given.get(at) == true { told.add(question) } else { missed.add(question) }
+      }
+
+      search.reply(reply)
+    }
+  }
 }

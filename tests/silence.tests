@@ -4,7 +4,8 @@ import ../src/page { Page }
 import ../src/protocol { Batch, Request }
 import ../toprank { Search }
 import ./site {
-  Fault, Few, Ranking, Site, Sketch, SmallId, marks_of, ranking, site_from, totals_of,
+  Fault, Few, Ranking, Site, Sketch, SmallId, knows_the_first, marks_of, ranking, site_from,
+  totals_of,
 }
 
 // The faults begin after `healthy_calls`, and the caller gives up after `calls`.
@@ -67,7 +68,8 @@ test "while an outage lasts, paging repeats nothing, and marks all that one long
   search.start_page(0, size + 1)
   for _ in 0..healthy_calls { search.reply(site.answer(search.next_request() else break)) }
 
-  site.faults = faults.first_items(3)
+  // One missing score isn't a lasting outage, as the next test shows.
+  site.faults = faults.filter(fault => fault is not :no_score(_, _)).first_items(3)
   var shown = List<(Int, Bool)>()
   loop {
     page = site.serve_page(edit search, shown.size, size + 1)
@@ -76,6 +78,18 @@ test "while an outage lasts, paging repeats nothing, and marks all that one long
   }
 
   expect shown == marks_of(site.serve_page(edit search, 0, 20))
+}
+
+test "a missing score only ends the single lookups of a page that needs it" {
+  var site = Site {
+    rankings: [ranking(1, []), Ranking { ..ranking(1, [(1, 9), (2, 8)]), batch_size: 2 }],
+    forbidden: Set.of([1]),
+    faults: [:no_scans(0), :no_score(0, 1)],
+  }
+
+  var search = site.search()
+  expect site.serve_page(edit search, 0, 1).places[0].max_total == 108
+  expect site.serve_page(edit search, 0, 1).places[0].max_total == 8
 }
 
 test "during an outage, a page reads just one recipe past its end" {
@@ -136,12 +150,6 @@ fn is_retry_of(request: Request, missed: Request) -> Bool {
     (:look_up(a), :look_up(b)) => a.source == b.source
     else => request == missed
   }
-}
-
-fn knows_the_first(search: Search, count: Int) -> Bool {
-  var probe = copy search
-  probe.start_page(0, count)
-  probe.page().is_complete
 }
 
 test "with flaky sources, a page repeats no answered or missed call, and stops once it's settled" (
