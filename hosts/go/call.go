@@ -17,36 +17,42 @@ func (s *Search) call(ctx context.Context, next request) (send func() error, mis
 		return s.scan(ctx, &s.query.Sources[next.source], next.offset)
 	case lookupRequest:
 		source := &s.query.Sources[next.source]
-		scores, missing, err := gather(ctx, s, source.GroupLookup, next.recipes)
+		scores, missing, err := gather(ctx, s, source.Lookup, source.GroupLookup, next.recipes)
 		if err != nil {
 			missed = fmt.Errorf("looking up %s in %q: %w", describeRecipes(missing), source.Name, err)
 		}
-		return func() error { return s.engine.sendScores(next.recipes, scores) }, missed
+		return func() error { return s.engine.sendScores(scores) }, missed
 	case checkRequest:
-		verdicts, missing, err := gather(ctx, s, s.query.GroupCheck, next.recipes)
+		verdicts, missing, err := gather(ctx, s, s.query.Check, s.query.GroupCheck, next.recipes)
 		if err != nil {
 			missed = fmt.Errorf("checking %s: %w", describeRecipes(missing), err)
 		}
-		return func() error { return s.engine.sendVerdicts(next.recipes, verdicts) }, missed
+		return func() error { return s.engine.sendVerdicts(verdicts) }, missed
 	}
 	panic("toprank: unknown kind of request")
 }
 
 func (s *Search) scan(ctx context.Context, source *Source, offset int) (send func() error, missed error) {
-	ask := func(ctx context.Context) (func() error, error) {
+	send, err := firstAnswer(ctx, s, func(ctx context.Context) (func() error, error) {
 		entries, last, err := source.Scan(ctx, offset)
 		if err == nil && len(entries) == 0 && !last {
 			err = errNoProgress
 		}
 		return func() error { return s.engine.sendBatch(entries, last) }, err
-	}
-	if err := s.retry(ctx, func() (err error) {
-		send, err = tryOnce(ctx, s, ask)
-		return err
-	}); err != nil {
+	})
+	if err != nil {
 		return s.engine.sendSilence, fmt.Errorf("scanning %q from %d: %w", source.Name, offset, err)
 	}
 	return send, nil
+}
+
+// firstAnswer makes a call whose tries all ask the same thing.
+func firstAnswer[T any](ctx context.Context, s *Search, ask func(context.Context) (T, error)) (value T, err error) {
+	err = s.retry(ctx, func() error {
+		value, err = tryOnce(ctx, s, ask)
+		return err
+	})
+	return value, err
 }
 
 // retry repeats a try until it succeeds, its tries run out or its page ends. It returns the last
@@ -70,8 +76,8 @@ func tryOnce[T any](ctx context.Context, s *Search, ask func(context.Context) (T
 	defer cancel()
 
 	type outcome struct {
-		answer T
-		err    error
+		value T
+		err   error
 	}
 	done := make(chan outcome, 1)
 	go func() {
@@ -88,14 +94,14 @@ func tryOnce[T any](ctx context.Context, s *Search, ask func(context.Context) (T
 		}()
 		// This goroutine may not get to run until Close has returned.
 		if s.ended(ctx) == nil {
-			result.answer, result.err = ask(ctx)
+			result.value, result.err = ask(ctx)
 		}
 	}()
 
 	var nothing T
 	select {
 	case result := <-done:
-		return result.answer, result.err
+		return result.value, result.err
 	case <-ctx.Done():
 		return nothing, ctx.Err()
 	case <-s.closed:

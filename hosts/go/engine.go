@@ -169,22 +169,20 @@ func (e *engine) sendBatch(entries []Entry, last bool) error {
 	})
 }
 
-func (e *engine) sendScores(recipes []int64, scores map[int64]uint32) error {
-	converted := make([]C.toprank_U32OrNone, len(recipes))
-	for i, recipe := range recipes {
-		score, ok := scores[recipe]
-		converted[i].is_some, converted[i].value = C.bool(ok), C.uint32_t(score)
+func (e *engine) sendScores(scores []answer[uint32]) error {
+	converted := make([]C.toprank_U32OrNone, len(scores))
+	for i, score := range scores {
+		converted[i].is_some, converted[i].value = C.bool(score.given), C.uint32_t(score.value)
 	}
 	return e.edit(func() C.toprank_TryStatus {
 		return C.send_scores(e.c, unsafe.SliceData(converted), C.size_t(len(converted)))
 	})
 }
 
-func (e *engine) sendVerdicts(recipes []int64, verdicts map[int64]bool) error {
-	converted := make([]C.toprank_BoolOrNone, len(recipes))
-	for i, recipe := range recipes {
-		passed, ok := verdicts[recipe]
-		converted[i].is_some, converted[i].value = C.bool(ok), C.bool(passed)
+func (e *engine) sendVerdicts(verdicts []answer[bool]) error {
+	converted := make([]C.toprank_BoolOrNone, len(verdicts))
+	for i, verdict := range verdicts {
+		converted[i].is_some, converted[i].value = C.bool(verdict.given), C.bool(verdict.value)
 	}
 	return e.edit(func() C.toprank_TryStatus {
 		return C.send_verdicts(e.c, unsafe.SliceData(converted), C.size_t(len(converted)))

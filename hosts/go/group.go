@@ -12,38 +12,51 @@ import (
 // A groupFunc is a GroupLookup or a GroupCheck.
 type groupFunc[T any] = func(ctx context.Context, recipes []int64) (map[int64]T, error)
 
-// groupForm returns the function to call and its limit. A single form takes groups of one.
-func groupForm[T any](single func(context.Context, int64) (T, error), group groupFunc[T], limit uint32) (groupFunc[T], uint32) {
-	if group != nil {
-		return group, cmp.Or(limit, 100)
-	}
-	return func(ctx context.Context, recipes []int64) (map[int64]T, error) {
-		answer, err := single(ctx, recipes[0])
-		return map[int64]T{recipes[0]: answer}, err
-	}, 1
+// An answer is what a call said of one of its recipes, if anything.
+type answer[T any] struct {
+	value T
+	given bool
 }
 
-// gather makes one lookup or check, each of whose tries names the recipes that still have no answer.
-// If any are missing in the end, it returns the last try's error too.
-func gather[T any](ctx context.Context, s *Search, ask groupFunc[T], recipes []int64) (answers map[int64]T, missing []int64, err error) {
-	answers, missing = make(map[int64]T, len(recipes)), recipes
+func limitOf[T any](group groupFunc[T], limit uint32) uint32 {
+	if group == nil {
+		return 1
+	}
+	return cmp.Or(limit, 100)
+}
+
+// gather makes one lookup or check, by its group form if it has one, and returns the answers in the
+// order of the recipes. If it returns an error, that's the last try's, and some recipes are missing.
+func gather[T any](
+	ctx context.Context, s *Search, single func(context.Context, int64) (T, error), group groupFunc[T], recipes []int64,
+) (answers []answer[T], missing []int64, err error) {
+	if group == nil {
+		value, err := firstAnswer(ctx, s, func(ctx context.Context) (T, error) { return single(ctx, recipes[0]) })
+		if err != nil {
+			missing = recipes
+		}
+		return []answer[T]{{value, err == nil}}, missing, err
+	}
+
+	answers, missing = make([]answer[T], len(recipes)), recipes
 	err = s.retry(ctx, func() error {
 		// The source gets a copy, since it might sort or overwrite it, even after its time is up.
 		named := slices.Clone(missing)
-		given, err := tryOnce(ctx, s, func(ctx context.Context) (map[int64]T, error) { return ask(ctx, named) })
+		said, err := tryOnce(ctx, s, func(ctx context.Context) (map[int64]T, error) { return group(ctx, named) })
 		if err != nil {
 			return err
 		}
 
-		var rest []int64
-		for _, recipe := range missing {
-			if answer, ok := given[recipe]; ok {
-				answers[recipe] = answer
-			} else {
-				rest = append(rest, recipe)
+		missing = nil
+		for i, recipe := range recipes {
+			if answers[i].given {
+				continue // This try didn't name it.
+			}
+			if answers[i].value, answers[i].given = said[recipe]; !answers[i].given {
+				missing = append(missing, recipe)
 			}
 		}
-		if missing = rest; len(missing) > 0 {
+		if missing != nil {
 			return errLeftOut
 		}
 		return nil

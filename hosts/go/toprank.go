@@ -151,13 +151,11 @@ func New(query Query) (*Search, error) {
 		}
 	}
 
-	// From here on, there are only group forms.
 	query.Sources = slices.Clone(query.Sources)
-	for i := range query.Sources {
-		source := &query.Sources[i]
-		source.GroupLookup, source.LookupLimit = groupForm(source.Lookup, source.GroupLookup, source.LookupLimit)
+	for i, source := range query.Sources {
+		query.Sources[i].LookupLimit = limitOf(source.GroupLookup, source.LookupLimit)
 	}
-	query.GroupCheck, query.CheckLimit = groupForm(query.Check, query.GroupCheck, query.CheckLimit)
+	query.CheckLimit = limitOf(query.GroupCheck, query.CheckLimit)
 	query.Tries = cmp.Or(query.Tries, 3)
 	query.Timeout = cmp.Or(query.Timeout, time.Second)
 	created, err := newEngine(query.Sources, query.CheckCost, query.CheckLimit, cmp.Or(query.Patience, 3))
