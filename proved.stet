@@ -16,6 +16,12 @@ pub data Replies {
 }
 
 fn Replies.to(self, request: Request) -> Reply {
+  claim every catalog: Catalog {
+    if @are_true_of(catalog) and catalog.covers_all(request) {
+      catalog.may_reply(request, result) and if @cover(catalog) { result.is_answer() }
+    }
+  }
+
   match request {
     :scan(scan) => :batch(@batches.get(scan) else return :silence)
     :look_up(GroupLookup { source, recipes }) =>
@@ -41,6 +47,12 @@ spec fn Replies.answer(self, question: Question) -> Bool {
   }
 }
 
+spec fn Replies.cover(self, catalog: Catalog) -> Bool {
+  every question: Question {
+    if catalog.covers(question) { @answer(question) }
+  }
+}
+
 // The loop that a caller runs for each page.
 pub fn serve_page(
   edit search: Search,
@@ -61,10 +73,7 @@ pub fn serve_page(
 
   // If the sources answer, the page is just its part of the full answer, whatever went unanswered
   // on earlier pages. So paging neither skips nor repeats a recipe.
-  spec is_healthy = every question: Question {
-    if catalog.covers(question) { replies.answer(question) }
-  }
-
+  spec is_healthy = replies.cover(catalog)
   spec part = answer[min(offset, answer.size)..min(offset + size, answer.size)]
   claim if succeeds and is_healthy {
     result.is_complete and result.places.map(place => place.recipe) == part
@@ -77,6 +86,7 @@ pub fn serve_page(
     invariant if is_healthy { search.has_missed_nothing() }
 
     request = search.next_request() else return search.page()
+    prove catalog.covers_all(request)
     search.reply(replies.to(request))
   }
 }

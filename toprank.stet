@@ -13,7 +13,7 @@ import ./src/evidence { Criterion, Evidence }
 import ./src/outages { Outages, Patience }
 import ./src/page { Page, page_of }
 import ./src/planner { Planner, score_leaves_one_stale, verdict_moves_nothing }
-import ./src/protocol { Batch, GroupLookup, Limit, Lookup, Question, Reply, Request }
+import ./src/protocol { Batch, GroupLookup, Limit, Lookup, Question, Reply, Request, is_group }
 import ./src/reading { Conflict, Entry, Flaw, RecipeId, Score }
 
 part src/proofs/search
@@ -59,6 +59,9 @@ pub spec fn Search.agrees_with(self, catalog: Catalog) -> Bool {
 
 // Whether the recipe's dietary check has been answered with a pass.
 pub spec fn Search.has_passed(self, recipe: RecipeId) -> Bool { @evidence.has_passed(recipe) }
+
+// Whether a scan has listed the recipe, and it hasn't failed its dietary check.
+pub spec fn Search.is_contender(self, recipe: RecipeId) -> Bool { @evidence.is_contender(recipe) }
 
 // Whether a source has already told the search the answer to this question.
 pub spec fn Search.was_told(self, question: Question) -> Bool { @evidence.answers(question) }
@@ -148,6 +151,10 @@ export fn Search.next_request(edit self) -> Request? fails Problem {
     }
   }
 
+  claim if succeeds and result is some(:look_up(GroupLookup { recipes, .. }) | :check(recipes)) {
+    is_group(recipes) and every recipe in recipes { @is_contender(recipe) }
+  }
+
   // While the sources answer, it asks until the page is settled, and no longer.
   claim if succeeds and @has_missed_nothing() { (result is none) == @is_settled() }
   claim identical(@planner.outages, old @planner.outages)
@@ -179,6 +186,13 @@ export fn Search.reply(edit self, reply: Reply) fails Problem {
     }
   }
 
+  // A lookup or a check tells it nothing of a recipe that was left out, or wasn't named.
+  claim if old @pending is some(asked) and asked is not :scan(_) {
+    every other: Question {
+      if not reply.answers(asked, other) { @was_told(other) == (old self).was_told(other) }
+    }
+  }
+
   // Every answer and every miss is recorded, and none is forgotten.
   claim if succeeds {
     old @pending is some(asked) and every question: Question {
@@ -201,6 +215,17 @@ export fn Search.reply(edit self, reply: Reply) fails Problem {
   claim if reply.is_answer() and (old self).has_missed_nothing() { @has_missed_nothing() }
   claim if reply.is_answer() {
     every other: Question { @has_missed(other) == (old self).has_missed(other) }
+  }
+
+  // A call that answers anything misses only what it left out, so it doesn't shut off its source.
+  claim if succeeds
+      and old @pending is some(asked)
+      and any given: Question { reply.answers(asked, given) } {
+    every other: Question {
+      if @has_missed(other) and not (old self).has_missed(other) {
+        asked.asks(other) and not reply.answers(asked, other)
+      }
+    }
   }
 
   request = @pending.take() else fail :unexpected_reply
@@ -227,7 +252,7 @@ export fn Search.reply(edit self, reply: Reply) fails Problem {
     }
   }
 
-  proof fewer_questions_are_left(old self, self)
+  proof fewer_questions_are_left(old self, self, request)
   @check_consistent()
 }
 
@@ -343,17 +368,42 @@ spec fn Search.expects(self, catalog: Catalog, source: Size, batch: Batch) -> Bo
 fn is_blank<T>(answers: [T?]) -> Bool { answers.all(answer => answer is none) }
 
 fn Search.add_scores(edit self, group: GroupLookup, scores: [Score?]) {
+  proved require @pending is none and @planner.may_send(@evidence, :look_up(group))
+  proved require scores.size == group.recipes.size
+
+  claim if @contradiction is none {
+    @has_taken_scores(old self, group, scores, scores.size)
+  } else {
+    any done: Int { @has_taken_scores(old self, group, scores, done) }
+  }
+
+  claim every catalog: Catalog {
+    if (old self).agrees_with(catalog) and catalog.may_score(group, scores) {
+      @agrees_with(catalog)
+    }
+  }
+
   for at, recipe in group.recipes {
+    invariant @pending is none and @has_taken_scores(old self, group, scores, at)
+    invariant every catalog: Catalog {
+      if (old self).agrees_with(catalog) and catalog.may_score(group, scores) {
+        @agrees_with(catalog)
+      }
+    }
+
     lookup = Lookup { source: group.source, recipe }
     match scores[at] {
       some(score) => @add_score(lookup, score)
       none => @planner.note_missing_score(lookup)
     }
 
+    prove @has_taken_scores(old self, group, scores, at + 1)
+      or @has_taken_scores(old self, group, scores, at)
     if @contradiction is not none { return }
   }
 
   @planner.note_lookup(group.source)
+  prove @has_taken_scores(old self, group, scores, scores.size)
 }
 
 fn Search.add_score(edit self, lookup: Lookup, score: Score) {
@@ -370,7 +420,28 @@ fn Search.add_score(edit self, lookup: Lookup, score: Score) {
 }
 
 fn Search.add_verdicts(edit self, recipes: [RecipeId], verdicts: [Bool?]) {
+  proved require @pending is none and is_group(recipes) and verdicts.size == recipes.size
+  proved require every recipe in recipes { @planner.may_ask(@evidence, :check(recipe)) }
+
+  claim @has_taken_verdicts(old self, recipes, verdicts, verdicts.size)
+  claim every catalog: Catalog {
+    if (old self).agrees_with(catalog) and catalog.may_judge(recipes, verdicts) {
+      @agrees_with(catalog)
+    }
+  }
+
   for at, recipe in recipes {
+    invariant @pending is none and @has_taken_verdicts(old self, recipes, verdicts, at)
+    invariant every later in at..recipes.size {
+      @planner.may_ask(@evidence, :check(recipes[later]))
+    }
+
+    invariant every catalog: Catalog {
+      if (old self).agrees_with(catalog) and catalog.may_judge(recipes, verdicts) {
+        @agrees_with(catalog)
+      }
+    }
+
     match verdicts[at] {
       some(has_passed) => @add_verdict(recipe, has_passed)
       none => @planner.note_missing_verdict(recipe)

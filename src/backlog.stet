@@ -7,7 +7,7 @@ import ./queue { Queue }
 import ./reading { RecipeId }
 
 pub type Backlog {
-  pub readonly limit: Limit,
+  limit: Limit,
   queue: Queue,
   // The recipes that this page has taken from the queue, whether or not they got an answer.
   taken: List<RecipeId> = [],
@@ -37,11 +37,16 @@ pub fn Backlog.group_with(
   first: RecipeId,
   may_name: pure fn(RecipeId) -> Bool,
 ) -> List<RecipeId> {
-  claim is_group(result, @limit) and result[0] == first
+  claim is_group(result) and result.size <= @limit and result[0] == first
   claim every recipe in result { recipe == first or may_name(recipe) }
 
   var group: List<RecipeId> = [first]
   for _ in 0..evidence.seen.size {
+    invariant is_group(group) and group.size <= @limit and group[0] == first
+    invariant every named in group {
+      named == first or (may_name(named) and @queue.removed.has(named))
+    }
+
     if group.size == @limit { break }
     recipe = @queue.leader(evidence)?.recipe else break
     @queue.remove(recipe)

@@ -3,7 +3,7 @@
 
 import ./evidence { Criterion }
 import ./protocol { Batch, GroupLookup, Lookup, Question, Reply, Request, Scan }
-import ./reading { Entry, RecipeId }
+import ./reading { Entry, RecipeId, Score }
 
 part proofs/catalog
 
@@ -55,14 +55,23 @@ pub spec fn Catalog.may_reply(self, request: Request, reply: Reply) -> Bool {
     (_, :silence) => true
     (:scan(scan), :batch(batch)) =>
       @rankings.get(scan.source) is some(ranking) and is_part_of(batch, ranking, scan.offset)
-    (:look_up(GroupLookup { source, recipes }), :scores(scores)) => @rankings.get(source)
-        is some(ranking)
-      and scores.size == recipes.size
-      and every at, score in scores { score is none or score == score_in(ranking, recipes[at]) }
-    (:check(recipes), :verdicts(verdicts)) => verdicts.size == recipes.size
-      and every at, verdict in verdicts { verdict is none or verdict == @allowed.has(recipes[at]) }
+    (:look_up(group), :scores(scores)) => @may_score(group, scores)
+    (:check(recipes), :verdicts(verdicts)) => @may_judge(recipes, verdicts)
     else => false
   }
+}
+
+pub spec fn Catalog.may_score(self, group: GroupLookup, scores: [Score?]) -> Bool {
+  @rankings.get(group.source) is some(ranking)
+    and scores.size == group.recipes.size
+    and every at, score in scores {
+      score is none or score == score_in(ranking, group.recipes[at])
+    }
+}
+
+pub spec fn Catalog.may_judge(self, recipes: [RecipeId], verdicts: [Bool?]) -> Bool {
+  verdicts.size == recipes.size
+    and every at, verdict in verdicts { verdict is none or verdict == @allowed.has(recipes[at]) }
 }
 
 // Whether the question is about a source, a position or a recipe that the site has.
@@ -71,6 +80,15 @@ pub spec fn Catalog.covers(self, question: Question) -> Bool {
     :scan(scan) => @rankings.get(scan.source) is some(ranking) and scan.offset <= ranking.size
     :look_up(lookup) => lookup.source < @rankings.size and @lists(lookup.recipe)
     :check(recipe) => @lists(recipe)
+  }
+}
+
+pub spec fn Catalog.covers_all(self, request: Request) -> Bool {
+  match request {
+    :scan(scan) => @covers(:scan(scan))
+    :look_up(GroupLookup { source, recipes }) => source < @rankings.size
+      and every recipe in recipes { @covers(:look_up(Lookup { source, recipe })) }
+    :check(recipes) => every recipe in recipes { @covers(:check(recipe)) }
   }
 }
 

@@ -42,6 +42,8 @@ pub fn Outages.start_page(edit self, hidden: [RecipeId]) {
 }
 
 pub fn Outages.note_silence(edit self, request: Request) {
+  proved require if request is :check(recipes) { recipes.size > 0 }
+
   match request {
     :scan(scan) => @scans.add(scan.source)
     :look_up(group) => @lookups.add(group.source)

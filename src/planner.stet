@@ -125,7 +125,11 @@ pub fn Planner.note_missing_verdict(edit self, recipe: RecipeId) {
   @outages.note_missing_verdict(recipe)
 }
 
-pub fn Planner.note_silence(edit self, request: Request) { @outages.note_silence(request) }
+pub fn Planner.note_silence(edit self, request: Request) {
+  proved require if request is :check(recipes) { recipes.size > 0 }
+
+  @outages.note_silence(request)
+}
 
 // Returns none when there's nothing more to ask for this page.
 pub fn Planner.next_request(edit self, evidence: Evidence) -> Request? {
@@ -133,6 +137,8 @@ pub fn Planner.next_request(edit self, evidence: Evidence) -> Request? {
 
   claim @follows(evidence, none)
   claim if result is some(request) { @may_send(evidence, request) }
+  claim if result is none and @outages.is_clear() { evidence.settles(@leaders, @wanted) }
+  claim if @outages.is_clear() and evidence.is_settled(@wanted) { result is none }
 
   match try @next_question(evidence) {
     :scan(next) => :scan(next)
@@ -282,10 +288,9 @@ pub spec fn Planner.may_ask(self, evidence: Evidence, question: Question) -> Boo
 pub spec fn Planner.may_send(self, evidence: Evidence, request: Request) -> Bool {
   match request {
     :scan(next) => @may_ask(evidence, :scan(next))
-    :look_up(GroupLookup { source, recipes }) => @lookups.get(source) is some(backlog)
-      and is_group(recipes, backlog.limit)
+    :look_up(GroupLookup { source, recipes }) => is_group(recipes)
       and every recipe in recipes { @may_ask(evidence, :look_up(Lookup { source, recipe })) }
-    :check(recipes) => is_group(recipes, @checks.limit)
+    :check(recipes) => is_group(recipes)
       and every recipe in recipes { @may_ask(evidence, :check(recipe)) }
   }
 }

@@ -29,9 +29,9 @@ pub spec fn Request.asks(self, question: Question) -> Bool {
 // The most recipes that one lookup or check may name.
 pub type Limit = u32 where it >= 1
 
-// Whether there's at least one recipe, no more than the limit, and none twice.
-pub spec fn is_group(recipes: [RecipeId], limit: Int) -> Bool {
-  0 < recipes.size <= limit and every later in 0..recipes.size {
+// Whether there's at least one recipe, and none twice.
+pub spec fn is_group(recipes: [RecipeId]) -> Bool {
+  recipes.size > 0 and every later in 0..recipes.size {
     every earlier in 0..later { recipes[earlier] != recipes[later] }
   }
 }
