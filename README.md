@@ -4,7 +4,7 @@ as it has to. It's a Stet library for a Go program to call.
 
 A recipe's total is the sum of weight × score over the rankings, and ties go to the smaller id. The
 library keeps bounds on the totals, as in the threshold algorithm, and uses your prices to choose
-between scanning a ranking, looking up one score and making a dietary check.
+between scanning a ranking, looking up scores and making dietary checks.
 
 ## Build it and try it
 You need Stet, Go 1.25 or later, and a C compiler.
@@ -13,6 +13,7 @@ stet release --lib c toprank.stet -o hosts/go/lib
 cd hosts/go
 go run ./cmd/recipes                  # two pages from a million made-up recipes
 go run ./cmd/recipes -down pantry     # the same, with one source not answering
+go run ./cmd/recipes -group 100       # the same, with up to 100 recipes in each lookup or check
 go test ./...
 ```
 
@@ -75,7 +76,7 @@ func main() {
 ```
 - **Rankings have to keep still** during a search, so read them from a snapshot. A source that's caught
   contradicting itself ends the search with `ErrContradiction`, but a change only shows if two of
-  its answers conflict. A ranking has to list every recipe that its `Lookup` scores above 0.
+  its answers conflict. A ranking has to list every recipe that its lookups score above 0.
 - **Each scan, lookup or check gets 3 tries in all,** unless you set `Tries`. A try misses if it fails,
   panics or times out, or is a scan that returns nothing but says that the ranking goes on. It's then
   made again at once, with the same arguments and a fresh `Timeout`, unless the page's context has
@@ -102,8 +103,50 @@ On the demo's million recipes, three pages of 20 read under 6% of the scores, an
 each besides the sources' own time. A search's memory, and each page's time, grow with the number of
 recipes that it has seen. Ranking all million takes about 10 s and 400 MB.
 
+## Group calls
+If a database can answer for many recipes in one trip, offer a `GroupLookup` or a `GroupCheck`. The
+single form is then never called, and may be left out. A query may mix sources of both kinds.
+```go
+rating.LookupLimit = 500 // The most recipes that a call may name. Zero means 100.
+rating.GroupLookup = func(_ context.Context, recipes []int64) (map[int64]uint32, error) {
+	scores := map[int64]uint32{}
+	for _, recipe := range recipes {
+		scores[recipe] = stars[recipe] // An unrated recipe gets its 0.
+	}
+	return scores, nil
+}
+
+query.CheckLimit = 50
+query.GroupCheck = func(_ context.Context, recipes []int64) (map[int64]bool, error) {
+	verdicts := map[int64]bool{}
+	for _, recipe := range recipes {
+		verdicts[recipe] = vegetarian[recipe]
+	}
+	return verdicts, nil
+}
+```
+- **Give a score of 0 as 0, and "unsuitable" as false.** A recipe that isn't in the map got no answer.
+  Whatever the map says of a recipe that this try didn't name is ignored.
+- **If you can only answer for some recipes, return those with no error.** They're kept, even if the
+  page's deadline then passes, and the call's next try names only the rest. A try that fails, panics
+  or times out gives nothing.
+- **If the tries run out,** `Unanswered` has one error, which names the recipes that got no answer.
+  That page doesn't ask the same of them again, and may still be complete. A call that answered none
+  of its recipes ends that page's lookups to its source, or counts once against `Patience`.
+- **A price is for one call, and `Timeout` for one try,** however many recipes it names. Calls still go
+  one at a time, and are filled up with recipes that the page may turn out not to need.
+
+These are the calls, scans included, for a first page of 20 from the demo's million recipes:
+
+| Diet | Single calls | Limits of 100 |
+|-|-:|-:|
+| Vegetarian | 8,656 | 957 |
+| Suits one recipe in 32 | 72,947 | 2,474 |
+
+With those limits, ranking all million takes the library about as long, and 100 MB more.
+
 ## What's proved
-These hold for any number of sources, any weights and any order of pages. The claims are in
+These hold for any number of sources, any weights and limits, and any order of pages. The claims are in
 toprank.stet, and their terms are in src/catalog.stet, src/evidence.stet and src/page.stet.
 proved.stet puts them together, for the loop that a caller runs. A "call" here is one request from the
 library, however many tries the Go code gives it.
@@ -112,8 +155,12 @@ Whatever the sources say, and whichever calls go unanswered:
 - A recipe is only shown if its own dietary check was answered with a pass.
 - A search never asks for a part of a ranking, a score or a check that it has already been given.
   A scan may still list a recipe whose score was looked up.
+- A lookup or a check names at least one recipe, and none twice. Each has been listed by a scan, and
+  hasn't failed its check.
+- A lookup or a check gives no score or verdict to a recipe that it didn't name, or left out.
 - After an unanswered scan or lookup, that page makes no more calls of that kind to that source. Nor
-  does it retry an unanswered check.
+  does it ask again for a score or a verdict that it missed.
+- A call that answers some of its recipes misses only the others, so it doesn't end a source's lookups.
 - If the bounds prove a position and all those before it, it's marked certain.
 - No call into the library loops forever.
 - A score above 0 only counts while its ranking has listed it, or still could. That claim is in
@@ -127,9 +174,10 @@ If each answer is true of rankings that don't change and are in the promised ord
 - A page that's marked complete has exactly the right recipes, order and totals, and if it's short
   it's marked last. Nothing follows a page that's marked last.
 - Every page ends, whichever calls go unanswered, and no source is accused of a contradiction.
-- If all of a page's calls are answered, it's complete, even if earlier pages missed some. So such
-  pages neither skip nor repeat a recipe. Such a page stops asking as soon as the bounds give the
-  recipe and the total at every position up to its end.
+- If all of a page's calls are answered in full, it's complete, even if earlier pages missed some. So
+  such pages neither skip nor repeat a recipe, and have the same recipes, totals and order whatever the
+  limits. Such a page stops asking as soon as the bounds give the recipe and the total at every
+  position up to its end.
 
 "The bounds" are those that the library keeps, and it isn't proved that they're as tight as the answers
 allow. For one thing, a recipe only wins a tie with those that haven't been read if each ranking in
@@ -142,12 +190,14 @@ memory, would end that search with an error.
 ## What's only tested
 - That the choice of calls is cheap. It's a heuristic, which beats the textbook algorithm and a full
   scan on the site and prices in tests/costs.tests.
+- That group calls keep to the limits that you set, and how much they save.
 - That the bounds are tight enough to stop early, even inside a tie.
 - How far a page reads once a call has gone unanswered: that it works around the gap, fills up with
   guesses, ranks just one recipe more than it needs, stops if it's settled, and keeps to `Patience`.
 - That asking for a page again comes round to every check that it missed.
 - That every conflict among a source's answers is refused, and ends the search.
 - All of the Go code, including that a `Query`'s settings reach the library, what's in `Unanswered`,
-  tries, timeouts, `Close`, and sharing a search among goroutines. Drawn queries over a simulated
-  network test that calls which get through in the end change no page, that a try which missed is never
-  believed, and that a closed search starts no more tries.
+  tries, timeouts, `Close`, and sharing a search among goroutines. It's also Go that finds each recipe
+  in a group's answer, and ignores those that the try didn't name. Drawn queries over a simulated
+  network test that, and that calls which get through in the end change no page, that a try which
+  missed is never believed, and that a closed search starts no more tries.
