@@ -135,6 +135,7 @@ pub fn Planner.note_silence(edit self, request: Request) {
 pub fn Planner.next_request(edit self, evidence: Evidence) -> Request? {
   proved require @follows(evidence, none)
 
+  claim terminates
   claim @follows(evidence, none)
   claim if result is some(request) { @may_send(evidence, request) }
   claim if result is none and @outages.is_clear() { evidence.settles(@leaders, @wanted) }
