@@ -1,10 +1,7 @@
 # Notes
 
 ## Open questions
-- If a group call's first try settles the page but leaves recipes out, should the rest still be tried?
-  I took "no call is made once the page is settled" to be about calls and not tries, so they are.
-  Stopping would save that page up to `Tries` - 1 tries, but a later page might then need a call that
-  it wouldn't have needed with no failures, against rule 6.
+None.
 
 ## Rules that must always hold
 1. A complete page is just what I'd get by scoring every recipe: the same recipes, totals and order,
@@ -22,6 +19,8 @@
    answer counts only for the recipes that its try named.
 10. While the sources answer, I get the same recipes, totals and order with group calls as without,
     whatever the limits.
+11. While the sources answer, paging gives me the very recipes, totals and order that I'd get with no
+    minimum, up to the last recipe that reaches it, and nothing after that.
 
 ## Other rules
 - Ties go to the smaller id.
@@ -29,6 +28,13 @@
   one ranking lists, even a ranking whose weight is zero.
 - Weights, scores and prices are whole numbers of 32 bits, and none is negative. A query is refused
   if its highest possible total doesn't fit in an int64.
+- A recipe whose total is below the query's minimum isn't among the results, and takes up no position.
+  One that equals it stays in. A negative minimum is refused, and one that nothing can reach is allowed.
+- A recipe is known to fall short if it would be below the minimum even with each missing score as high
+  as the last that its ranking listed. It's then never shown, and no new call is made for it or names it.
+- A recipe that has passed its check, and may or may not reach the minimum, can be shown as a guess.
+- Reading stops once no further recipe can reach the minimum. A page that this leaves short is marked
+  last, even if it has guesses, but not while an unchecked recipe could still reach the minimum.
 - A price of 0 counts as 1/1024, so a query with no prices treats all calls as equally dear.
 - A page is a range of positions. So if a source recovers between two pages, a recipe that was a guess
   may come again, or another may move up to a page that was already shown. Certain ones never move.
@@ -42,6 +48,7 @@
 - A group call names the recipe that's needed next. It's filled up to its limit with the listed recipes
   that lack that answer and could have the highest totals, whether or not the page will need them.
 - No call names a recipe twice, or asks for the score of one that's known to be unsuitable.
+- A group call's other tries go to the recipes that were left out, even if its first try settled the page.
 - A group call is only unanswered if none of its recipes got an answer in any try.
 - A page doesn't name a recipe again in the lookups of a source that left it out, but may scan for it
   there, look it up elsewhere and check it. Nor does it check a recipe again that a check left out.
