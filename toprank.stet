@@ -35,6 +35,7 @@ pub type Problem =
   // No request is waiting for this kind of reply.
   | unexpected_reply
   | contradiction(Contradiction)
+  | negative_minimum
 
 pub type Search {
   evidence: Evidence,
@@ -83,13 +84,16 @@ pub spec fn Search.questions_left(self, catalog: Catalog) -> Int {
   catalog.questions().count(question => not @was_told(question) and not @has_missed(question))
 }
 
+// Recipes whose totals are below `minimum` are left out of the results.
 export fn Search.new(
   sources: [Source],
   check_cost: Cost,
   patience: Patience,
   check_limit: Limit = 1,
+  minimum: Int = 0,
 ) -> Search fails Problem {
-  claim succeeds == (highest_total(sources.map(source => source.criterion)) < 1 << 63)
+  claim succeeds
+    == (minimum >= 0 and highest_total(sources.map(source => source.criterion)) < 1 << 63)
   claim if succeeds {
     every recipe: RecipeId { not result.has_passed(recipe) }
   }
@@ -99,6 +103,8 @@ export fn Search.new(
       result.agrees_with(catalog)
     }
   }
+
+  if minimum < 0 { fail :negative_minimum }
 
   criteria = sources.map(source => source.criterion)
   var highest: i128 = 0
@@ -113,7 +119,7 @@ export fn Search.new(
   budget = Budget.new(sources.map(source => source.prices), check_cost)
   lookup_limits = sources.map(source => source.lookup_limit)
   planner = Planner.new(budget, Outages.new(patience), lookup_limits, check_limit)
-  Search { evidence: Evidence.new(criteria), planner }
+  Search { evidence: Evidence.new(criteria, minimum), planner }
 }
 
 // Starts work on the `size` positions that follow the best `offset`. All that was read for other

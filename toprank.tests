@@ -17,6 +17,12 @@ test "the highest total has to fit" {
   expect Search.new([large, source(1, 1 << 31)], 1, 1) fails :total_too_large
 }
 
+test "a minimum can be any number but a negative one" {
+  _ = Search.new([source(1, 100)], 1, 1, minimum: each(0, 101, Int.max_value()))
+  negative = each(-1, Int.min_value())
+  expect Search.new([source(1, 100)], 1, 1, minimum: negative) fails :negative_minimum
+}
+
 test "a page's range can't be negative" {
   var search = one_source()
   expect search.start_page(-1, 1) fails :bad_range

@@ -28,6 +28,8 @@ pub fn outranks(a: Standing, b: Standing) -> Bool {
 
 pub type Evidence {
   pub readonly criteria: List<Criterion>,
+  // A recipe whose total is below this isn't among the results.
+  pub readonly minimum: Int,
   pub readonly readings: List<Reading>,
   // The recipes that some ranking has listed so far. All others are called unseen.
   pub readonly seen: Map<RecipeId, Diet>,
@@ -38,14 +40,14 @@ pub type Evidence {
     }
   }
 
-pub fn Evidence.new(criteria: [Criterion]) -> Evidence {
+pub fn Evidence.new(criteria: [Criterion], minimum: Int = 0) -> Evidence {
   claim result.seen.is_empty()
   claim every catalog: Catalog {
     if catalog.is_described_by(criteria) { result.agrees_with(catalog) }
   }
 
   readings = criteria.map(criterion => Reading.new(criterion.max_score, criterion.ties_by_id))
-  Evidence { criteria, readings, seen: Map() }
+  Evidence { criteria, minimum, readings, seen: Map() }
 }
 
 pub fn Evidence.add_entry(edit self, source: Size, entry: Entry) fails Conflict {
@@ -191,6 +193,9 @@ fn Evidence.points(self, source: Size, score: Score) -> Int {
 }
 
 pub fn Evidence.has_seen_all(self) -> Bool { @readings.all(reading => reading.is_finished) }
+
+// Whether no unseen recipe can be among the results.
+pub fn Evidence.has_seen_enough(self) -> Bool { @has_seen_all() or @threshold() < @minimum }
 
 pub fn Evidence.outranks_unseen(self, standing: Standing) -> Bool {
   claim if result { @is_safe_from_unseen(standing) }

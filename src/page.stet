@@ -99,10 +99,10 @@ pub fn page_of(evidence: Evidence, offset: Size, size: Size) -> Page {
     places.push(Place { recipe, min_total, max_total: total, is_certain: position < certain })
   }
 
-  is_all_ranked = certain == passed.size and rival is none and evidence.has_seen_all()
+  has_found_all = rival is none and evidence.has_seen_enough()
   prove every catalog: Catalog {
     every answer: List<RecipeId> {
-      if is_all_ranked and evidence.agrees_with(catalog) and catalog.has_answer(answer) {
+      if has_found_all and evidence.agrees_with(catalog) and catalog.has_answer(answer) {
         answer.size == passed.size
       }
     }
@@ -110,12 +110,13 @@ pub fn page_of(evidence: Evidence, offset: Size, size: Size) -> Page {
     nothing_follows(evidence, catalog, answer, passed)
   }
 
-  is_last = is_all_ranked and passed.size <= offset + size
+  is_last = has_found_all and passed.size <= offset + size
   is_exact = places.all(place => place.is_certain and place.min_total == place.max_total)
   Page { places, is_complete: is_exact and (places.size == size or is_last), is_last }
 }
 
-// The best case of each recipe that has passed its dietary check, from the highest down.
+// The best case of each recipe that has passed its dietary check and could reach the minimum, from
+// the highest down.
 fn passed_in_order(evidence: Evidence) -> List<Standing> {
   claim holds_the_passed(evidence, result) and is_descending(result) and has_no_repeats(result)
   claim every standing in result { evidence.is_best_case(standing) }
@@ -124,14 +125,17 @@ fn passed_in_order(evidence: Evidence) -> List<Standing> {
   for recipe, diet in evidence.seen {
     invariant every standing in passed { not _rest.has(standing.recipe) }
 
-    if diet == :passed { passed.push(evidence.best_case(recipe)) }
+    if diet != :passed { continue }
+    best = evidence.best_case(recipe)
+    if best.total >= evidence.minimum { passed.push(best) }
   }
 
   passed.sort_with(outranks)
   passed
 }
 
-// An unchecked recipe is never shown, but it might pass, so it competes for every position.
+// An unchecked recipe is never shown, but it might pass, so it competes for every position
+// unless it falls short of the minimum.
 fn best_unchecked(evidence: Evidence) -> Standing? {
   claim covers_the_unchecked(evidence, result) and is_real_rival(evidence, result)
 
@@ -139,6 +143,7 @@ fn best_unchecked(evidence: Evidence) -> Standing? {
   for recipe, diet in evidence.seen {
     if diet != :unchecked { continue }
     standing = evidence.best_case(recipe)
+    if standing.total < evidence.minimum { continue }
     if best is some(other) and outranks(other, standing) { continue }
     best = standing
   }
@@ -146,7 +151,8 @@ fn best_unchecked(evidence: Evidence) -> Standing? {
   best
 }
 
-// Counts the leading recipes whose worst case beats the best case of all that could follow them.
+// Counts the leading recipes whose worst case reaches the minimum, and beats the best case of all
+// that could follow them.
 fn count_certain(evidence: Evidence, passed: [Standing], rival: Standing?) -> Size {
   proved require holds_the_passed(evidence, passed) and is_descending(passed)
   proved require has_no_repeats(passed) and every each in passed { evidence.is_best_case(each) }
@@ -165,7 +171,7 @@ fn count_certain(evidence: Evidence, passed: [Standing], rival: Standing?) -> Si
 
   for position, standing in passed {
     worst = evidence.worst_case(standing.recipe)
-    if not evidence.outranks_unseen(worst) { return position }
+    if worst.total < evidence.minimum or not evidence.outranks_unseen(worst) { return position }
     if rival is some(unchecked) and not outranks(worst, unchecked) { return position }
     if passed.get(position + 1) is some(next) and not outranks(worst, next) { return position }
     proof bounds_show_leader(evidence, passed, rival, position, worst)

@@ -4,8 +4,8 @@ import ../src/page { Page }
 import ../src/protocol { Batch, Request }
 import ../toprank { Search }
 import ./site {
-  Fault, Few, Ranking, Site, Sketch, SmallId, knows_the_first, marks_of, ranking, site_from,
-  totals_of,
+  Fault, Few, Ranking, Site, Sketch, SmallId, SmallTotal, knows_the_first, marks_of, ranking,
+  site_from, totals_of,
 }
 
 // The faults begin after `healthy_calls`, and the caller gives up after `calls`.
@@ -16,10 +16,12 @@ test "whatever goes unanswered, a page tells no lies, and a later one recovers" 
   forbidden: List<SmallId>,
   limits: [Few; 5],
   attempts: List<Attempt>,
+  minimum: SmallTotal,
 ) {
-  single = site_from(sketches, forbidden)
+  single = Site { ..site_from(sketches, forbidden), minimum: each(0, minimum) }
   var site = each(single, single.with_limits(limits)), search = site.search(), passed = Set<Int>()
   truth = site.score_everything()
+  allowed = Site { ..site, minimum: 0 }.score_everything()
   for attempt in attempts {
     search.start_page(attempt.offset, attempt.size)
     for call in 0..attempt.calls {
@@ -37,8 +39,8 @@ test "whatever goes unanswered, a page tells no lies, and a later one recovers" 
 
     page = search.page()
     for index, place in page.places {
-      expect passed.has(place.recipe)
-      expect truth.any(((id, total)) => {
+      expect passed.has(place.recipe) and place.max_total >= site.minimum
+      expect allowed.any(((id, total)) => {
         id == place.recipe and place.min_total <= total <= place.max_total
       })
 

@@ -27,6 +27,7 @@ pub type Fault =
 pub data Site {
   rankings: List<Ranking>,
   forbidden: Set<Int> = Set(),
+  minimum: Int = 0,
   check_cost: u32 = 1,
   check_limit: u32 = 1,
   patience: u32 = 3,
@@ -54,7 +55,7 @@ pub fn Site.search(self) -> Search {
     Source { criterion, prices: each.prices, lookup_limit: each.lookup_limit }
   })
 
-  Search.new(sources, @check_cost, @patience, @check_limit)
+  Search.new(sources, @check_cost, @patience, @check_limit, @minimum)
 }
 
 pub fn Site.answer(edit self, request: Request) -> Reply {
@@ -99,7 +100,7 @@ pub fn Site.serve_page(edit self, edit search: Search, offset: Int, size: Int) -
   search.page()
 }
 
-// The plain model: every allowed recipe with its total, best first.
+// The plain model: every allowed recipe that reaches the minimum, with its total, best first.
 pub fn Site.score_everything(self) -> List<(Int, Int)> {
   var totals = Map<Int, Int>()
   for each in @rankings {
@@ -109,7 +110,8 @@ pub fn Site.score_everything(self) -> List<(Int, Int)> {
   }
 
   allowed = totals.into_list().filter(((recipe, _)) => not @forbidden.has(recipe))
-  allowed.sorted_by(((recipe, total)) => (-total, recipe))
+  good_enough = allowed.filter(((_, total)) => total >= @minimum)
+  good_enough.sorted_by(((recipe, total)) => (-total, recipe))
 }
 
 pub fn Site.expected_page(self, offset: Int, size: Int) -> List<(Int, Int)> {
@@ -134,6 +136,7 @@ pub fn totals_of(page: Page) -> List<(Int, Int)> {
 // The values here are few, so that generated sites are full of ties, zeros and overlaps.
 pub type Few = u32 where it <= 3
 pub type SmallId = Int where -3 <= it <= 8
+pub type SmallTotal = Int where 0 <= it <= 16
 
 pub data Sketch {
   weight: Few,

@@ -78,7 +78,7 @@ type lookupRequest struct {
 
 type checkRequest struct{ recipes []int64 }
 
-func newEngine(sources []Source, checkCost, checkLimit, patience uint32) (*engine, error) {
+func newEngine(sources []Source, checkCost, checkLimit, patience uint32, minimum int64) (*engine, error) {
 	converted := make([]C.toprank_Source, len(sources))
 	names := make([]string, len(sources))
 	for i, source := range sources {
@@ -95,7 +95,8 @@ func newEngine(sources []Source, checkCost, checkLimit, patience uint32) (*engin
 	e := &engine{c: (*C.Engine)(C.calloc(1, C.sizeof_Engine)), names: names}
 	err := try(func() C.toprank_TryStatus {
 		return C.toprank_try_Search_new(
-			&e.c.heap, slice, C.uint32_t(checkCost), C.uint32_t(patience), C.uint32_t(checkLimit), &e.c.search)
+			&e.c.heap, slice, C.uint32_t(checkCost), C.uint32_t(patience), C.uint32_t(checkLimit),
+			C.int64_t(minimum), &e.c.search)
 	})
 	if err == nil && e.c.search.kind != C.toprank_SearchOrProblem_ok {
 		err = e.problem(&e.c.search.anon0[0])
@@ -243,6 +244,8 @@ func (e *engine) problem(union *byte) error {
 	switch problem := member[C.toprank_Problem](union); problem.kind {
 	case C.toprank_Problem_total_too_large:
 		return errors.New("toprank: the highest possible total doesn't fit in an int64")
+	case C.toprank_Problem_negative_minimum:
+		return errors.New("toprank: a Minimum can't be negative")
 	case C.toprank_Problem_bad_range:
 		return errors.New("toprank: a page's offset and size must be from 0 to 1<<56")
 	case C.toprank_Problem_contradiction:

@@ -57,6 +57,10 @@ type Source struct {
 type Query struct {
 	Sources []Source
 
+	// A recipe whose total is below Minimum isn't among the results, and takes up no position. It
+	// can't be negative.
+	Minimum int64
+
 	// Check says whether a recipe suits the reader's diet. Use AnyDiet if they have none.
 	Check     func(ctx context.Context, recipe int64) (bool, error)
 	CheckCost uint32
@@ -94,7 +98,8 @@ type Place struct {
 	// The recipe's total lies between these two, which are equal on a complete page.
 	MinTotal, MaxTotal int64
 
-	// Certain says that the bounds prove this position. Otherwise it's a guess.
+	// Certain says that the bounds prove this position. Otherwise it's a guess, whose MinTotal may
+	// be below the Query's Minimum.
 	Certain bool
 }
 
@@ -158,7 +163,7 @@ func New(query Query) (*Search, error) {
 	query.CheckLimit = limitOf(query.GroupCheck, query.CheckLimit)
 	query.Tries = cmp.Or(query.Tries, 3)
 	query.Timeout = cmp.Or(query.Timeout, time.Second)
-	created, err := newEngine(query.Sources, query.CheckCost, query.CheckLimit, cmp.Or(query.Patience, 3))
+	created, err := newEngine(query.Sources, query.CheckCost, query.CheckLimit, cmp.Or(query.Patience, 3), query.Minimum)
 	if err != nil {
 		return nil, err
 	}
