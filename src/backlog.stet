@@ -1,7 +1,7 @@
 // Fills a group call with the recipes that are likeliest to need the same answer soon, which are
 // those with the highest best cases. Each source's lookups have a backlog, and so do the checks.
 
-import ./evidence { Evidence }
+import ./evidence { Evidence, Standing }
 import ./protocol { Limit, is_group }
 import ./queue { Queue }
 import ./reading { RecipeId }
@@ -48,7 +48,8 @@ pub fn Backlog.group_with(
     }
 
     if group.size == @limit { break }
-    recipe = @queue.leader(evidence)?.recipe else break
+    Standing { recipe, total } = @queue.leader(evidence) else break
+    if total < evidence.minimum { break }
     @queue.remove(recipe)
     @taken.push(recipe)
     if recipe != first and may_name(recipe) { group.push(recipe) }

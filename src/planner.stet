@@ -2,7 +2,8 @@
 //
 // It always works on the leader, which is the recipe with the highest best case, or on the unseen
 // recipes if one of those could be higher. No position can be proved until that bound is dealt
-// with. A group call then takes other recipes along.
+// with. A group call then takes other recipes along. Once that bound is below the minimum, so are
+// all the others, and there's nothing left to ask.
 
 import ./backlog { Backlog }
 import ./budget { Budget }
@@ -175,6 +176,7 @@ fn Planner.next_question(edit self, evidence: Evidence) -> Question? {
     best = @queue.leader(evidence)
     proof settled_leaves_nothing_to_ask(self, evidence, best)
     leader = best else return @ask_about_unseen(evidence, none)
+    if leader.total < evidence.minimum { return @ask_about_unseen(evidence, none) }
     if not evidence.outranks_unseen(leader)
         and @ask_about_unseen(evidence, leader.recipe) is some(question) {
       return question
@@ -222,6 +224,7 @@ fn Planner.ask_about_unseen(self, evidence: Evidence, leader: RecipeId?) -> Ques
   }
 
   proof threshold_needs_headroom(evidence)
+  if evidence.has_seen_enough() { return none }
 
   // A ranking with no headroom can't lower the threshold. It only matters once totals of 0 are
   // reached, when it may still list a recipe that no other does.

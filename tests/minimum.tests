@@ -1,7 +1,10 @@
 // Searches that leave out the recipes below a minimum total.
 
 import ../src/page { Page, Place }
-import ./site { Few, Site, Sketch, SmallId, SmallTotal, marks_of, ranking, site_from, totals_of }
+import ../src/protocol { GroupLookup, Reply, Request, Scan }
+import ./site {
+  Fault, Few, Ranking, Site, Sketch, SmallId, SmallTotal, marks_of, ranking, site_from, totals_of,
+}
 
 test "paging gives what it would with no minimum, up to the last recipe that reaches it" (
   sketches: List<Sketch>,
@@ -52,4 +55,97 @@ test "an unanswered check only leaves a page in doubt if its recipe could reach 
   page = site.serve_page(edit search, 0, 10)
   expect marks_of(page) == [(1, true)]
   expect page.is_complete == (minimum == 81) and page.is_last == (minimum == 81)
+}
+
+test "a group isn't filled up with recipes that fall short" {
+  rating = Ranking { ..ranking(1, [(1, 90), (2, 80), (3, 70), (4, 60)]), batch_size: 4 }
+  var site = Site { rankings: [rating], minimum: 70, check_limit: 10 }, search = site.search()
+  expect site.serve_page(edit search, 0, 1).is_complete
+  expect site.asked[1..] == [:check([1, 2, 3])]
+}
+
+// A plain record of the replies so far, from which to work out what could still reach the minimum.
+data Heard {
+  ceilings: List<u32>,
+  scores: Map<(Int, Int), u32> = Map(),
+  // The recipes that have been listed, and whether each has failed its check.
+  has_failed: Map<Int, Bool> = Map(),
+}
+
+fn Heard.add(edit self, request: Request, reply: Reply) {
+  match (request, reply) {
+    (:scan(Scan { source, .. }), :batch(batch)) => {
+      for entry in batch.entries {
+        @scores[(source, entry.recipe)] = entry.score
+        @ceilings[source] = entry.score
+        if not @has_failed.has(entry.recipe) { @has_failed[entry.recipe] = false }
+      }
+
+      if batch.is_last { @ceilings[source] = 0 }
+    }
+    (:look_up(GroupLookup { source, recipes }), :scores(scores)) => for at, recipe in recipes {
+      if scores[at] is some(score) { @scores[(source, recipe)] = score }
+    }
+    (:check(recipes), :verdicts(verdicts)) => for at, recipe in recipes {
+      @has_failed[recipe] = verdicts[at] == false
+    }
+    else => {}
+  }
+}
+
+fn Heard.could_reach(self, site: Site, recipe: Int) -> Bool {
+  var best = 0
+  for source, each in site.rankings {
+    best += Int(each.weight) * Int(@scores.get((source, recipe)) else @ceilings[source])
+  }
+
+  best >= site.minimum
+}
+
+const unlisted_recipe = 99
+
+fn Heard.could_use(self, site: Site, request: Request) -> Bool {
+  match request {
+    :scan(Scan { source, .. }) => @could_reach(site, unlisted_recipe)
+      or @has_failed.any((recipe, has_failed) => {
+        not has_failed and not @scores.has((source, recipe)) and @could_reach(site, recipe)
+      })
+    :look_up(GroupLookup { recipes, .. }) | :check(recipes) =>
+      recipes.all(recipe => @could_reach(site, recipe))
+  }
+}
+
+data Visit { offset: Few, size: Few, faults: List<Fault>, healthy_calls: Few }
+
+test "in any outage, what falls short is neither asked about nor shown, and holds up no page" (
+  sketches: List<Sketch>,
+  forbidden: List<SmallId>,
+  limits: [Few; 5],
+  minimum: SmallTotal,
+  visits: List<Visit>,
+) {
+  var site = Site { ..site_from(sketches, forbidden).with_limits(limits), minimum }
+  var search = site.search(), heard = Heard { ceilings: site.rankings.map(each => each.max_score) }
+  for visit in visits {
+    search.start_page(visit.offset, visit.size)
+    site.asked.clear()
+    while search.next_request() is some(request) {
+      expect heard.could_use(site, request)
+      site.faults = if site.asked.size < visit.healthy_calls { [] } else { visit.faults }
+      reply = site.answer(request)
+      heard.add(request, reply)
+      search.reply(reply)
+    }
+
+    page = search.page()
+    expect page.places.all(place => heard.could_reach(site, place.recipe))
+    hopefuls = heard.has_failed.count((recipe, has_failed) => {
+      not has_failed and heard.could_reach(site, recipe)
+    })
+
+    shows_them_all = hopefuls == visit.offset + page.places.size and not page.places.is_empty()
+    if (hopefuls == 0 or shows_them_all) and not heard.could_reach(site, unlisted_recipe) {
+      expect page.is_last
+    }
+  }
 }

@@ -3,8 +3,58 @@ package toprank
 import (
 	"context"
 	"math"
+	"reflect"
 	"testing"
 )
+
+// eightRecipes lists two to a scan. Only recipe 1 is unsuitable.
+func eightRecipes(minimum int64) Query {
+	source := listed(1, 2,
+		Entry{1, 90}, Entry{2, 80}, Entry{3, 70}, Entry{4, 70}, Entry{5, 70}, Entry{6, 60}, Entry{7, 50}, Entry{8, 40})
+	source.MaxScore = 100
+	return Query{
+		Sources: []Source{source},
+		Check:   func(_ context.Context, recipe int64) (bool, error) { return recipe != 1, nil },
+		Minimum: minimum,
+	}
+}
+
+var seventyOrMore = []Place{{2, 80, 80, true}, {3, 70, 70, true}, {4, 70, 70, true}, {5, 70, 70, true}}
+
+func TestReadingStopsOnceNothingMoreCanReachTheMinimum(t *testing.T) {
+	for _, test := range []struct {
+		minimum int64
+		places  []Place
+		calls   calls
+	}{
+		{70, seventyOrMore, calls{scans: 3, checks: 5}},
+		{71, seventyOrMore[:1], calls{scans: 2, checks: 2}},
+		{95, nil, calls{scans: 1}},
+		{101, nil, calls{}},
+	} {
+		page, made := countCalls(t, eightRecipes(test.minimum), 10)
+		if !reflect.DeepEqual(page, Page{Places: test.places, Complete: true, Last: true}) || made != test.calls {
+			t.Errorf("minimum %d: got %+v after %+v", test.minimum, page, made)
+		}
+	}
+}
+
+func TestPagesPastTheMinimumAreEmptyAndMakeNoCall(t *testing.T) {
+	sound := &network{choose: func(request, int) fate { return nil }}
+	search := start(t, sound.connect(eightRecipes(70)))
+	for number, want := range []Page{
+		{Places: seventyOrMore[:3], Complete: true},
+		{Places: seventyOrMore[3:], Complete: true, Last: true},
+		{Complete: true, Last: true},
+	} {
+		before := len(sound.tries())
+		page, err := search.Page(t.Context(), number*3, 3)
+		made := sound.tries()[before:]
+		if err != nil || !reflect.DeepEqual(page, want) || number == 2 && len(made) > 0 {
+			t.Errorf("page %d: got %+v, %v after %v", number, page, err, made)
+		}
+	}
+}
 
 // inGroups answers for a whole group by asking about each of its recipes.
 func inGroups[T any](single func(context.Context, int64) (T, error)) groupFunc[T] {
