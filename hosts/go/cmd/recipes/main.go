@@ -19,6 +19,7 @@ type options struct {
 	recipes, pages, size  int
 	rating, speed, pantry uint
 	group                 uint
+	minimum               int64
 	down                  string
 }
 
@@ -31,6 +32,7 @@ func main() {
 	flag.UintVar(&o.speed, "speed", 2, "the weight of its speed")
 	flag.UintVar(&o.pantry, "pantry", 1, "the weight of its ingredients on hand")
 	flag.UintVar(&o.group, "group", 0, "make group calls, each of up to this many recipes (default: single calls)")
+	flag.Int64Var(&o.minimum, "minimum", 0, "leave out recipes whose total is below this")
 	flag.StringVar(&o.down, "down", "", "a source that doesn't answer: rating, speed or pantry")
 	flag.Parse()
 
@@ -48,6 +50,7 @@ func run(out io.Writer, o options) error {
 	query := toprank.Query{
 		Sources: site.sources(uint32(o.rating), uint32(o.speed), uint32(o.pantry)),
 		Check:   site.isVegetarian, CheckCost: 2, Timeout: 5 * time.Second,
+		Minimum: o.minimum,
 	}
 	if o.group > 0 {
 		query = site.withGroups(query, uint32(o.group))
@@ -80,6 +83,9 @@ func run(out io.Writer, o options) error {
 			fmt.Fprintln(out, "  No answer when", err)
 		}
 		if page.Last {
+			if o.minimum > 0 {
+				fmt.Fprintf(out, "No more recipes reach a total of %d.\n", o.minimum)
+			}
 			break
 		}
 	}

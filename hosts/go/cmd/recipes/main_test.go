@@ -98,6 +98,44 @@ func TestTheCallsThatAFirstPageTakes(t *testing.T) {
 	expectCalls(72_947, 4_000)
 }
 
+func TestAMinimumSavesCallsOnARareDiet(t *testing.T) {
+	site := newSite(1_000_000)
+	makeDietRare(site)
+	query := toprank.Query{Sources: site.sources(3, 2, 1), Check: site.isVegetarian, CheckCost: 2}
+	if _, calls := firstPage(t, site, site.withGroups(query, 100)); calls != 2_474 {
+		t.Errorf("with groups and no minimum, it took %d calls", calls)
+	}
+
+	query.Minimum = 540
+	want := toprank.Page{Complete: true, Last: true, Places: []toprank.Place{
+		{Recipe: 590752, MinTotal: 544, MaxTotal: 544, Certain: true},
+		{Recipe: 534656, MinTotal: 541, MaxTotal: 541, Certain: true},
+	}}
+	for allowed, query := range map[int64]toprank.Query{50_000: query, 1_600: site.withGroups(query, 100)} {
+		page, calls := firstPage(t, site, query)
+		t.Logf("%d calls, of %d allowed", calls, allowed)
+		if !reflect.DeepEqual(page, want) || calls > allowed {
+			t.Errorf("got %+v", page)
+		}
+	}
+}
+
+func TestTheOutputSaysWhenNoMoreRecipesReachTheMinimum(t *testing.T) {
+	minimum := scoreEverything(newSite(1000), 3, 2, 1)[6].MinTotal
+	o := options{recipes: 1000, pages: 3, size: 5, rating: 3, speed: 2, pantry: 1, minimum: minimum}
+	var out strings.Builder
+	err := run(&out, o)
+	text, ending := out.String(), fmt.Sprintf("No more recipes reach a total of %d.\n", minimum)
+	if err != nil || strings.Count(text, "stars") != 7 || strings.Count(text, "Page") != 2 || !strings.HasSuffix(text, ending) {
+		t.Errorf("%v\n%s", err, text)
+	}
+
+	o.minimum = -1
+	if run(&out, o) == nil {
+		t.Error("a negative minimum was allowed")
+	}
+}
+
 func TestOneDroppedScanCostsOneMoreCall(t *testing.T) {
 	site := newSite(1_000_000)
 	sources := site.sources(3, 2, 1)
