@@ -1,6 +1,6 @@
 // What the library's claims add up to, and an example that shows that they aren't empty.
 
-import ./src/catalog { Catalog, score_in }
+import ./src/catalog { Catalog, answers_begin_alike, minimum_changes_no_subtotal, score_in }
 import ./src/evidence { Criterion }
 import ./src/page { Page }
 import ./src/protocol { Batch, GroupLookup, Lookup, Question, Reply, Request, Scan }
@@ -91,6 +91,29 @@ pub fn serve_page(
   }
 }
 
+// The answer with a minimum is the one with none, up to the last recipe that reaches it.
+pub proof fn a_minimum_only_cuts_the_answer_short(
+  catalog: Catalog,
+  answer: [RecipeId],
+  uncut: [RecipeId],
+) {
+  spec with_none = Catalog { ..catalog, minimum: 0 }
+
+  require catalog.has_answer(answer), with_none.has_answer(uncut)
+
+  claim answer.size <= uncut.size and answer == uncut[..answer.size]
+  claim every at, recipe in uncut {
+    catalog.total(recipe) == with_none.total(recipe)
+      and (at < answer.size) == (catalog.total(recipe) >= catalog.minimum)
+  }
+
+  prove every recipe: RecipeId { catalog.total(recipe) == with_none.total(recipe) } by {
+    minimum_changes_no_subtotal(catalog, with_none, recipe, catalog.criteria.size)
+  }
+
+  answers_begin_alike(catalog, with_none, answer, uncut, answer.size)
+}
+
 // The claims are about any catalog that fits some definitions. This shows on a small site that
 // those can be met, and that they mean what they should.
 pub proof fn a_small_site_has_its_answer() {
@@ -106,11 +129,13 @@ pub proof fn a_small_site_has_its_answer() {
     Entry { recipe: 4, score: 1 },
   ]
   spec speed = [Entry { recipe: 4, score: 8 }, Entry { recipe: 1, score: 3 }]
-  spec catalog = Catalog { criteria, rankings: [rating, speed], allowed: [4, 7] }
+  spec catalog = Catalog { criteria, rankings: [rating, speed], allowed: [4, 7], minimum: 0 }
 
   claim catalog.is_described_by(criteria)
   claim catalog.total(1) == 13 and catalog.total(4) == 10 and catalog.total(7) == 10
   claim catalog.has_answer([4, 7])
     and not catalog.has_answer([7, 4])
     and not catalog.has_answer([4])
+  claim Catalog { ..catalog, minimum: 10 }.has_answer([4, 7])
+  claim Catalog { ..catalog, minimum: 11 }.has_answer([])
 }

@@ -48,6 +48,7 @@ pub type Search {
 }
   claim @planner.follows(@evidence, none) and @planner.wanted == @offset + @size
   claim if @pending is some(request) { @planner.may_send(@evidence, request) }
+  claim if @pending is some(request) { @evidence.could_use_all(request) }
   claim if @planner.outages.is_clear() and @evidence.is_settled(@planner.wanted) {
     @pending is none
   }
@@ -63,6 +64,11 @@ pub spec fn Search.has_passed(self, recipe: RecipeId) -> Bool { @evidence.has_pa
 
 // Whether a scan has listed the recipe, and it hasn't failed its dietary check.
 pub spec fn Search.is_contender(self, recipe: RecipeId) -> Bool { @evidence.is_contender(recipe) }
+
+pub spec fn Search.minimum(self) -> Int { @evidence.minimum }
+
+// Whether the bounds put the recipe's total below the minimum.
+pub spec fn Search.falls_short(self, recipe: RecipeId) -> Bool { @evidence.falls_short(recipe) }
 
 // Whether a source has already told the search the answer to this question.
 pub spec fn Search.was_told(self, question: Question) -> Bool { @evidence.answers(question) }
@@ -95,11 +101,13 @@ export fn Search.new(
   claim succeeds
     == (minimum >= 0 and highest_total(sources.map(source => source.criterion)) < 1 << 63)
   claim if succeeds {
-    every recipe: RecipeId { not result.has_passed(recipe) }
+    result.minimum() == minimum and every recipe: RecipeId { not result.has_passed(recipe) }
   }
 
   claim every catalog: Catalog {
-    if succeeds and catalog.is_described_by(sources.map(source => source.criterion)) {
+    if succeeds
+        and catalog.is_described_by(sources.map(source => source.criterion))
+        and catalog.minimum == minimum {
       result.agrees_with(catalog)
     }
   }
@@ -161,6 +169,9 @@ export fn Search.next_request(edit self) -> Request? fails Problem {
     is_group(recipes) and every recipe in recipes { @is_contender(recipe) }
   }
 
+  // No call names a recipe that falls short, and no scan is just for those.
+  claim if succeeds and result is some(request) { @evidence.could_use_all(request) }
+
   // While the sources answer, it asks until the page is settled, and no longer.
   claim if succeeds and @has_missed_nothing() { (result is none) == @is_settled() }
   claim identical(@planner.outages, old @planner.outages)
@@ -172,7 +183,7 @@ export fn Search.next_request(edit self) -> Request? fails Problem {
 
 // Answers the request that `next_request` returned.
 export fn Search.reply(edit self, reply: Reply) fails Problem {
-  claim @offset == old @offset and @size == old @size
+  claim @offset == old @offset and @size == old @size and @minimum() == (old self).minimum()
   claim every catalog: Catalog {
     if (old self).agrees_with(catalog)
         and old @pending is some(request)
@@ -265,7 +276,7 @@ export fn Search.reply(edit self, reply: Reply) fails Problem {
 // Returns the page as far as it's known. It may be called early, as when time has run out.
 export fn Search.page(self) -> Page fails Problem {
   claim if succeeds {
-    every place in result.places { @has_passed(place.recipe) }
+    every place in result.places { @has_passed(place.recipe) and not @falls_short(place.recipe) }
   }
 
   claim every catalog: Catalog {
@@ -284,6 +295,7 @@ export fn Search.page(self) -> Page fails Problem {
   }
 
   claim if succeeds and @is_settled() { result.is_complete }
+  claim if succeeds and @evidence.has_found_all() and result.places.size < @size { result.is_last }
 
   @check_consistent()
   page_of(@evidence, @offset, @size)

@@ -38,13 +38,16 @@ pub fn Backlog.group_with(
   may_name: pure fn(RecipeId) -> Bool,
 ) -> List<RecipeId> {
   claim is_group(result) and result.size <= @limit and result[0] == first
-  claim every recipe in result { recipe == first or may_name(recipe) }
+  claim every recipe in result {
+    recipe == first or (may_name(recipe) and not evidence.falls_short(recipe))
+  }
 
   var group: List<RecipeId> = [first]
   for _ in 0..evidence.seen.size {
     invariant is_group(group) and group.size <= @limit and group[0] == first
     invariant every named in group {
-      named == first or (may_name(named) and @queue.removed.has(named))
+      named == first
+        or (may_name(named) and not evidence.falls_short(named) and @queue.removed.has(named))
     }
 
     if group.size == @limit { break }

@@ -13,6 +13,8 @@ pub spec data Catalog {
   rankings: List<List<Entry>>,
   // The recipes that suit the reader's diet.
   allowed: List<RecipeId>,
+  // The lowest total that the reader will accept.
+  minimum: Int,
 }
 
 pub spec fn Catalog.is_described_by(self, criteria: [Criterion]) -> Bool {
@@ -29,8 +31,12 @@ pub spec fn Catalog.lists(self, recipe: RecipeId) -> Bool {
 
 pub spec fn Catalog.total(self, recipe: RecipeId) -> Int { @subtotal(recipe, @criteria.size) }
 
-pub spec fn Catalog.is_eligible(self, recipe: RecipeId) -> Bool {
+pub spec fn Catalog.is_suitable(self, recipe: RecipeId) -> Bool {
   @lists(recipe) and @allowed.has(recipe)
+}
+
+pub spec fn Catalog.is_eligible(self, recipe: RecipeId) -> Bool {
+  @is_suitable(recipe) and @total(recipe) >= @minimum
 }
 
 pub spec fn Catalog.prefers(self, first: RecipeId, second: RecipeId) -> Bool {

@@ -1,7 +1,7 @@
 // All that the sources have said so far, and the bounds which that puts on each recipe's total.
 
 import ./catalog { Catalog, score_in }
-import ./protocol { Question }
+import ./protocol { GroupLookup, Question, Request }
 import ./reading { Conflict, Entry, Reading, RecipeId, Score, bounds_hold }
 
 part proofs/evidence, proofs/order
@@ -43,7 +43,9 @@ pub type Evidence {
 pub fn Evidence.new(criteria: [Criterion], minimum: Int = 0) -> Evidence {
   claim result.seen.is_empty()
   claim every catalog: Catalog {
-    if catalog.is_described_by(criteria) { result.agrees_with(catalog) }
+    if catalog.is_described_by(criteria) and catalog.minimum == minimum {
+      result.agrees_with(catalog)
+    }
   }
 
   readings = criteria.map(criterion => Reading.new(criterion.max_score, criterion.ties_by_id))
@@ -195,7 +197,11 @@ fn Evidence.points(self, source: Size, score: Score) -> Int {
 pub fn Evidence.has_seen_all(self) -> Bool { @readings.all(reading => reading.is_finished) }
 
 // Whether no unseen recipe can be among the results.
-pub fn Evidence.has_seen_enough(self) -> Bool { @has_seen_all() or @threshold() < @minimum }
+pub fn Evidence.has_seen_enough(self) -> Bool {
+  claim result == @rules_out_unseen()
+
+  @has_seen_all() or @threshold() < @minimum
+}
 
 pub fn Evidence.outranks_unseen(self, standing: Standing) -> Bool {
   claim if result { @is_safe_from_unseen(standing) }
@@ -256,6 +262,42 @@ pub spec fn Evidence.is_contender(self, recipe: RecipeId) -> Bool {
   @seen.get(recipe) is some(diet) and diet != :failed
 }
 
+// Whether the recipe is below the minimum even at its best.
+pub spec fn Evidence.falls_short(self, recipe: RecipeId) -> Bool { @highest(recipe) < @minimum }
+
+// Whether every unseen recipe falls short, if there can be any.
+pub spec fn Evidence.rules_out_unseen(self) -> Bool {
+  (every reading in @readings { reading.is_finished }) or @highest_unseen() < @minimum
+}
+
+// Whether every recipe that could reach the minimum has been seen and checked.
+pub spec fn Evidence.has_found_all(self) -> Bool {
+  @rules_out_unseen() and every recipe, diet in @seen { diet != :unchecked or @falls_short(recipe) }
+}
+
+// Whether the answer could be about a recipe that may yet reach the minimum.
+pub spec fn Evidence.could_use(self, question: Question) -> Bool {
+  match question {
+    :scan(scan) => not @rules_out_unseen() or any recipe: RecipeId {
+      @is_contender(recipe)
+        and not @falls_short(recipe)
+        and @readings.get(scan.source) is some(reading)
+        and not reading.knows(recipe)
+    }
+    :look_up(lookup) => not @falls_short(lookup.recipe)
+    :check(recipe) => not @falls_short(recipe)
+  }
+}
+
+pub spec fn Evidence.could_use_all(self, request: Request) -> Bool {
+  match request {
+    :scan(scan) => @could_use(:scan(scan))
+    :look_up(GroupLookup { recipes, .. }) | :check(recipes) => every recipe in recipes {
+      not @falls_short(recipe)
+    }
+  }
+}
+
 // Whether the first recipe at its worst ranks above the second at its best.
 pub spec fn Evidence.surely_beats(self, first: RecipeId, second: RecipeId) -> Bool {
   @lowest(first) > @highest(second) or (@lowest(first) == @highest(second) and first < second)
@@ -272,7 +314,9 @@ pub spec fn Evidence.clears_threshold(self, recipe: RecipeId, total: Int) -> Boo
 // Whether the bounds show that the answer begins with these recipes, in this order.
 pub spec fn Evidence.proves_order(self, leaders: [RecipeId]) -> Bool {
   (every leader in leaders {
-    @has_passed(leader) and @clears_threshold(leader, @lowest(leader))
+    @has_passed(leader)
+      and @lowest(leader) >= @minimum
+      and @clears_threshold(leader, @lowest(leader))
   })
     and (every later in 0..leaders.size {
       every earlier in 0..later { @surely_beats(leaders[earlier], leaders[later]) }
@@ -287,8 +331,8 @@ pub spec fn Evidence.proves_order(self, leaders: [RecipeId]) -> Bool {
 // Whether these recipes' positions and totals are all known, and they either fill the first
 // `wanted` positions or are all that there is.
 pub spec fn Evidence.settles(self, leaders: [RecipeId], wanted: Int) -> Bool {
-  is_everything = (every reading in @readings { reading.is_finished }) and every other: RecipeId {
-    if @is_contender(other) { leaders.has(other) }
+  is_everything = @rules_out_unseen() and every other: RecipeId {
+    if @is_contender(other) and not @falls_short(other) { leaders.has(other) }
   }
 
   @proves_order(leaders)
@@ -353,6 +397,7 @@ pub spec fn Evidence.answers(self, question: Question) -> Bool {
 // Whether all that has been taken in is true of this catalog.
 pub spec fn Evidence.agrees_with(self, catalog: Catalog) -> Bool {
   catalog.criteria == @criteria
+    and catalog.minimum == @minimum
     and catalog.rankings.size == @readings.size
     and (every source, reading in @readings { reading.agrees_with(catalog.rankings[source]) })
     and every recipe, diet in @seen {

@@ -2,7 +2,7 @@
 // certain, so a poor choice of questions can waste calls but can't make a page wrong.
 
 import ./catalog { Catalog }
-import ./evidence { Evidence, Standing, finished_means_seen, outranks }
+import ./evidence { Evidence, Standing, eligible_means_seen, outranks, short_means_ineligible }
 import ./reading { RecipeId }
 
 part proofs/page
@@ -37,7 +37,8 @@ pub spec fn Page.is_true(
       every earlier in 0..later { may_follow(@places[later], @places[earlier]) }
     })
     and (every index, place in @places {
-      catalog.is_eligible(place.recipe)
+      catalog.is_suitable(place.recipe)
+        and place.max_total >= catalog.minimum
         and place.min_total <= catalog.total(place.recipe) <= place.max_total
         and (not place.is_certain or answer.get(offset + index) == place.recipe)
     })
@@ -69,6 +70,8 @@ pub spec fn may_follow(later: Place, earlier: Place) -> Bool {
 // Returns up to `size` places, starting `offset` places below the best.
 pub fn page_of(evidence: Evidence, offset: Size, size: Size) -> Page {
   claim every place in result.places { evidence.has_passed(place.recipe) }
+  claim every place in result.places { not evidence.falls_short(place.recipe) }
+  claim if evidence.has_found_all() and result.places.size < size { result.is_last }
   claim every catalog: Catalog {
     every answer: List<RecipeId> {
       if evidence.agrees_with(catalog) and catalog.has_answer(answer) {
@@ -103,7 +106,7 @@ pub fn page_of(evidence: Evidence, offset: Size, size: Size) -> Page {
   prove every catalog: Catalog {
     every answer: List<RecipeId> {
       if has_found_all and evidence.agrees_with(catalog) and catalog.has_answer(answer) {
-        answer.size == passed.size
+        answer.size <= passed.size
       }
     }
   } by {

@@ -138,7 +138,10 @@ pub fn Planner.next_request(edit self, evidence: Evidence) -> Request? {
 
   claim terminates
   claim @follows(evidence, none)
-  claim if result is some(request) { @may_send(evidence, request) }
+  claim if result is some(request) {
+    @may_send(evidence, request) and evidence.could_use_all(request)
+  }
+
   claim if result is none and @outages.is_clear() { evidence.settles(@leaders, @wanted) }
   claim if @outages.is_clear() and evidence.is_settled(@wanted) { result is none }
 
@@ -166,7 +169,10 @@ fn Planner.next_question(edit self, evidence: Evidence) -> Question? {
 
   claim terminates
   claim @follows(evidence, none)
-  claim if result is some(question) { @may_ask(evidence, question) }
+  claim if result is some(question) {
+    @may_ask(evidence, question) and evidence.could_use(question)
+  }
+
   claim if result is none and @outages.is_clear() { evidence.settles(@leaders, @wanted) }
   claim if @outages.is_clear() and evidence.is_settled(@wanted) { result is none }
 
@@ -200,6 +206,7 @@ fn Planner.needs_more(self) -> Bool {
 // Takes the leader out of the queue, once there's nothing left to ask about it.
 fn Planner.retire(edit self, evidence: Evidence, leader: Standing) {
   proved require @follows(evidence, none) and @queue.is_led_by(evidence, leader)
+  proved require leader.total >= evidence.minimum
   proved require is_ready(evidence, leader) or not @outages.is_clear()
 
   claim @follows(evidence, none)
@@ -218,9 +225,14 @@ fn Planner.retire(edit self, evidence: Evidence, leader: Standing) {
 }
 
 fn Planner.ask_about_unseen(self, evidence: Evidence, leader: RecipeId?) -> Question? {
-  claim if result is some(question) { @may_ask(evidence, question) }
+  claim if result is some(question) {
+    @may_ask(evidence, question) and evidence.could_use(question)
+  }
+
   claim if @outages.is_clear() {
-    (result is none) == every reading in evidence.readings { not may_hide_rival(reading, leader) }
+    (result is none)
+      == (evidence.rules_out_unseen()
+        or every reading in evidence.readings { not may_hide_rival(reading, leader) })
   }
 
   proof threshold_needs_headroom(evidence)
@@ -250,8 +262,12 @@ fn may_hide_rival(reading: Reading, leader: RecipeId?) -> Bool {
 
 fn Planner.ask_about(self, evidence: Evidence, recipe: RecipeId) -> Question? {
   proved require @queue.is_waiting(evidence, recipe)
+  proved require evidence.is_contender(recipe) and not evidence.falls_short(recipe)
 
-  claim if result is some(question) { @may_ask(evidence, question) }
+  claim if result is some(question) {
+    @may_ask(evidence, question) and evidence.could_use(question)
+  }
+
   claim if @outages.is_clear() {
     (result is none) == (evidence.is_exact(recipe) and evidence.seen.get(recipe) != :unchecked)
   }

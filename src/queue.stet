@@ -103,7 +103,10 @@ pub fn Queue.restore(edit self, evidence: Evidence, recipe: RecipeId) {
 // Returns the highest best case of any recipe in the queue.
 pub fn Queue.leader(edit self, evidence: Evidence) -> Standing? {
   claim terminates
-  claim if result is some(leader) { not @removed.has(leader.recipe) }
+  claim if result is some(leader) {
+    not @removed.has(leader.recipe) and evidence.is_best_case(leader)
+  }
+
   claim if (old self).tracks(evidence, none) {
     @tracks(evidence, none) and @is_led_by(evidence, result)
   }

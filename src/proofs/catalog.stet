@@ -1,4 +1,4 @@
-// Lists all that can be asked of a site.
+// Lists all that can be asked of a site, and shows that a minimum reorders nothing.
 
 part of catalog
 
@@ -47,4 +47,42 @@ spec fn lookups_below(count: Int, entry: Entry) -> [Question] {
   earlier = lookups_below(count - 1, entry)
   source = Size.of(count - 1) else return earlier
   earlier + [Question.look_up(Lookup { source, recipe: entry.recipe })]
+}
+
+pub proof fn minimum_changes_no_subtotal(
+  one: Catalog,
+  other: Catalog,
+  recipe: RecipeId,
+  count: Int,
+) {
+  require one.criteria == other.criteria, one.rankings == other.rankings
+
+  claim one.subtotal(recipe, count) == other.subtotal(recipe, count)
+}
+
+pub proof fn answers_begin_alike(
+  strict: Catalog,
+  lax: Catalog,
+  answer: [RecipeId],
+  uncut: [RecipeId],
+  count: Int,
+) {
+  require strict.has_answer(answer), lax.has_answer(uncut), 0 <= count <= answer.size
+  require every recipe: RecipeId {
+    strict.total(recipe) == lax.total(recipe)
+      and strict.is_eligible(recipe)
+        == (lax.is_eligible(recipe) and lax.total(recipe) >= strict.minimum)
+  }
+
+  claim count <= uncut.size and every at in 0..count { answer[at] == uncut[at] }
+
+  if count > 0 {
+    spec last = count - 1
+    answers_begin_alike(strict, lax, answer, uncut, last)
+
+    // Each list has the other's next recipe, here or further on.
+    prove any at in last..uncut.size { uncut[at] == answer[last] }
+    prove strict.is_eligible(uncut[last])
+    prove any at in last..answer.size { answer[at] == uncut[last] }
+  }
 }

@@ -54,10 +54,37 @@ proof fn unseen_subtotal(evidence: Evidence, catalog: Catalog, recipe: RecipeId,
   }
 }
 
-pub proof fn finished_means_seen(evidence: Evidence, catalog: Catalog, recipe: RecipeId) {
-  require evidence.agrees_with(catalog), evidence.has_seen_all()
+pub proof fn eligible_means_seen(evidence: Evidence, catalog: Catalog, recipe: RecipeId) {
+  require evidence.agrees_with(catalog), evidence.rules_out_unseen()
 
-  claim if catalog.lists(recipe) { evidence.seen.has(recipe) }
+  claim if catalog.is_eligible(recipe) { evidence.seen.has(recipe) }
+
+  if not evidence.seen.has(recipe) {
+    unseen_subtotal(evidence, catalog, recipe, evidence.readings.size)
+  }
+}
+
+proof fn subtotal_is_bounded(evidence: Evidence, catalog: Catalog, recipe: RecipeId, count: Int) {
+  require evidence.agrees_with(catalog), 0 <= count <= evidence.readings.size
+
+  claim catalog.subtotal(recipe, count) <= evidence.highest_subtotal(recipe, count)
+
+  if count > 0 {
+    subtotal_is_bounded(evidence, catalog, recipe, count - 1)
+    bounds_hold(evidence.readings[count - 1], catalog.rankings[count - 1], recipe)
+  }
+}
+
+pub proof fn short_means_ineligible(evidence: Evidence) {
+  claim every catalog: Catalog {
+    every recipe: RecipeId {
+      if evidence.agrees_with(catalog) and evidence.falls_short(recipe) {
+        not catalog.is_eligible(recipe)
+      }
+    }
+  } by {
+    subtotal_is_bounded(evidence, catalog, recipe, evidence.readings.size)
+  }
 }
 
 proof fn unseen_are_outranked(evidence: Evidence, standing: Standing) {
@@ -89,6 +116,7 @@ proof fn subtotals_are_in_order(evidence: Evidence, recipe: RecipeId, count: Int
 
 spec fn Evidence.narrows_scores(self, earlier: Evidence) -> Bool {
   @criteria == earlier.criteria
+    and @minimum == earlier.minimum
     and every source, reading in @readings { reading.narrows(earlier.readings[source]) }
 }
 

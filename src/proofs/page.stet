@@ -11,10 +11,14 @@ spec fn is_upper_bound(evidence: Evidence, standing: Standing) -> Bool {
 
 spec fn holds_the_passed(evidence: Evidence, passed: [Standing]) -> Bool {
   (every standing in passed {
-    evidence.has_passed(standing.recipe) and is_upper_bound(evidence, standing)
+    evidence.has_passed(standing.recipe)
+      and standing.total >= evidence.minimum
+      and is_upper_bound(evidence, standing)
   })
     and every recipe, diet in evidence.seen {
-      diet != :passed or passed.any(standing => standing.recipe == recipe)
+      diet != :passed
+        or evidence.falls_short(recipe)
+        or passed.any(standing => standing.recipe == recipe)
     }
 }
 
@@ -41,13 +45,16 @@ spec fn covers(evidence: Evidence, bound: Standing?, recipe: RecipeId) -> Bool {
 }
 
 spec fn covers_the_unchecked(evidence: Evidence, rival: Standing?) -> Bool {
-  every recipe, diet in evidence.seen { diet != :unchecked or covers(evidence, rival, recipe) }
+  every recipe, diet in evidence.seen {
+    diet != :unchecked or evidence.falls_short(recipe) or covers(evidence, rival, recipe)
+  }
 }
 
-// Whether the recipe at this position beats all that follow it, and all eligible ones that are
-// missing from the list.
+// Whether the recipe at this position is eligible, and beats all that follow it and all eligible
+// ones that are missing from the list.
 spec fn leads_in(catalog: Catalog, passed: [Standing], position: Int) -> Bool {
   0 <= position < passed.size
+    and catalog.is_eligible(passed[position].recipe)
     and (every later in position + 1..passed.size {
       catalog.prefers(passed[position].recipe, passed[later].recipe)
     })
@@ -78,11 +85,13 @@ proof fn bounds_show_leader(
     if evidence.agrees_with(catalog) { worst.total <= catalog.total(worst.recipe) }
   }
 
-  require evidence.is_safe_from_unseen(worst)
+  require worst.total >= evidence.minimum, evidence.is_safe_from_unseen(worst)
   require if rival is some(unchecked) { outranks(worst, unchecked) }
   require if position + 1 < passed.size { outranks(worst, passed[position + 1]) }
 
   claim leads(evidence, passed, position)
+
+  short_means_ineligible(evidence)
 }
 
 proof fn leaders_begin_answer(
@@ -92,7 +101,6 @@ proof fn leaders_begin_answer(
   count: Int,
 ) {
   require catalog.has_answer(answer), 0 <= count <= passed.size
-  require every standing in passed { catalog.is_eligible(standing.recipe) }
   require every position in 0..count { leads_in(catalog, passed, position) }
 
   claim count <= answer.size and every at in 0..count { answer[at] == passed[at].recipe }
@@ -124,7 +132,7 @@ proof fn leaders_begin_every_answer(evidence: Evidence, passed: [Standing], coun
   }
 }
 
-// If nothing is unchecked or unseen, then the answer has no recipes but those that passed.
+// If all that's unchecked or unseen falls short, the answer has no recipes but those that passed.
 proof fn nothing_follows(
   evidence: Evidence,
   catalog: Catalog,
@@ -133,15 +141,17 @@ proof fn nothing_follows(
 ) {
   require evidence.agrees_with(catalog), catalog.has_answer(answer)
   require holds_the_passed(evidence, passed), covers_the_unchecked(evidence, none)
-  require evidence.has_seen_all()
-  require passed.size <= answer.size, every at in 0..passed.size { answer[at] == passed[at].recipe }
+  require evidence.rules_out_unseen()
 
-  claim answer.size == passed.size
+  claim answer.size <= passed.size
 
-  if answer.size > passed.size {
-    spec extra = answer[passed.size]
-    finished_means_seen(evidence, catalog, extra)
+  spec found = passed.map(standing => standing.recipe)
+  short_means_ineligible(evidence)
+  prove every recipe in answer { found.has(recipe) } by {
+    eligible_means_seen(evidence, catalog, recipe)
   }
+
+  pigeonhole(answer, recipe => recipe, found)
 }
 
 spec fn is_real_rival(evidence: Evidence, rival: Standing?) -> Bool {

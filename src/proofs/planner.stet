@@ -75,5 +75,9 @@ proof fn settled_leaves_nothing_to_ask(planner: Planner, evidence: Evidence, bes
 }
 
 spec fn leaves_nothing_to_ask(evidence: Evidence, best: Standing?) -> Bool {
-  if best is some(leader) { is_ready(evidence, leader) } else { evidence.has_seen_all() }
+  if best is some(leader) and leader.total >= evidence.minimum {
+    is_ready(evidence, leader)
+  } else {
+    evidence.rules_out_unseen()
+  }
 }
