@@ -1,6 +1,6 @@
 // What the library's claims add up to, and an example that shows that they aren't empty.
 
-import ./src/catalog { Catalog, answers_begin_alike, minimum_changes_no_subtotal, score_in }
+import ./src/catalog { Catalog, answers_begin_alike, score_in }
 import ./src/evidence { Criterion }
 import ./src/page { Page }
 import ./src/protocol { Batch, GroupLookup, Lookup, Question, Reply, Request, Scan }
@@ -105,10 +105,6 @@ pub proof fn a_minimum_only_cuts_the_answer_short(
   claim every at, recipe in uncut {
     catalog.total(recipe) == with_none.total(recipe)
       and (at < answer.size) == (catalog.total(recipe) >= catalog.minimum)
-  }
-
-  prove every recipe: RecipeId { catalog.total(recipe) == with_none.total(recipe) } by {
-    minimum_changes_no_subtotal(catalog, with_none, recipe, catalog.criteria.size)
   }
 
   answers_begin_alike(catalog, with_none, answer, uncut, answer.size)

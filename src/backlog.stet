@@ -44,7 +44,6 @@ pub fn Backlog.group_with(
 
   var group: List<RecipeId> = [first]
   for _ in 0..evidence.seen.size {
-    invariant is_group(group) and group.size <= @limit and group[0] == first
     invariant every named in group {
       named == first
         or (may_name(named) and not evidence.falls_short(named) and @queue.removed.has(named))

@@ -102,6 +102,17 @@ pub fn page_of(evidence: Evidence, offset: Size, size: Size) -> Page {
     places.push(Place { recipe, min_total, max_total: total, is_certain: position < certain })
   }
 
+  // The bounds that are shown hold for guesses too, though those may not be eligible.
+  prove every catalog: Catalog {
+    if evidence.agrees_with(catalog) {
+      every place in places {
+        catalog.is_suitable(place.recipe)
+          and place.max_total >= catalog.minimum
+          and place.min_total <= catalog.total(place.recipe) <= place.max_total
+      }
+    }
+  }
+
   has_found_all = rival is none and evidence.has_seen_enough()
   prove every catalog: Catalog {
     every answer: List<RecipeId> {

@@ -49,17 +49,6 @@ spec fn lookups_below(count: Int, entry: Entry) -> [Question] {
   earlier + [Question.look_up(Lookup { source, recipe: entry.recipe })]
 }
 
-pub proof fn minimum_changes_no_subtotal(
-  one: Catalog,
-  other: Catalog,
-  recipe: RecipeId,
-  count: Int,
-) {
-  require one.criteria == other.criteria, one.rankings == other.rankings
-
-  claim one.subtotal(recipe, count) == other.subtotal(recipe, count)
-}
-
 pub proof fn answers_begin_alike(
   strict: Catalog,
   lax: Catalog,
@@ -80,9 +69,7 @@ pub proof fn answers_begin_alike(
     spec last = count - 1
     answers_begin_alike(strict, lax, answer, uncut, last)
 
-    // Each list has the other's next recipe, here or further on.
+    // The longer answer has the shorter one's next recipe, here or further on.
     prove any at in last..uncut.size { uncut[at] == answer[last] }
-    prove strict.is_eligible(uncut[last])
-    prove any at in last..answer.size { answer[at] == uncut[last] }
   }
 }
