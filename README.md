@@ -14,6 +14,7 @@ cd hosts/go
 go run ./cmd/recipes                  # two pages from a million made-up recipes
 go run ./cmd/recipes -down pantry     # the same, with one source not answering
 go run ./cmd/recipes -group 100       # the same, with up to 100 recipes in each lookup or check
+go run ./cmd/recipes -minimum 560     # the same, leaving out totals below 560
 go test ./...
 ```
 
@@ -145,9 +146,32 @@ These are the calls, scans included, for a first page of 20 from the demo's mill
 
 With those limits, ranking all million takes the library about as long, and 100 MB more.
 
+## A minimum total
+With a strict diet, a search digs until its page is full, however poor the recipes get. To get a short
+page instead, set a minimum.
+```go
+query.Minimum = 540 // A total of exactly 540 stays in. The default, 0, leaves nothing out.
+```
+- **A recipe below the minimum isn't among the results,** and takes up no position. Once the bounds show
+  that it falls short, it's never shown, and no new call names it or is made for its sake.
+- **Reading stops once no further recipe can reach the minimum.** If that leaves a page short or empty,
+  it's marked `Last`, so you can tell the reader that nothing else is good enough. A short page that
+  isn't `Last` ran out of time or had unanswered calls.
+- **A guess may yet fall short.** If some of its scores are missing, its `MinTotal` may be below the
+  minimum, though its `MaxTotal` never is. A `Certain` place is sure to reach it.
+- **`New` refuses a negative minimum.** One above the highest possible total gives no results, and
+  makes no call.
+
+On the demo's million recipes, with the diet that suits one in 32, a first page of 20 takes:
+
+| Minimum | Recipes shown | Single calls | Limits of 100 |
+|-:|-:|-:|-:|
+| 0 | 20 | 72,947 | 2,474 |
+| 540 | 2 | 43,580 | 1,332 |
+
 ## What's proved
-These hold for any number of sources, any weights and limits, and any order of pages. The claims are in
-toprank.stet, and their terms are in src/catalog.stet, src/evidence.stet and src/page.stet.
+These hold for any number of sources, any weights, limits and minimum, and any order of pages. The claims
+are in toprank.stet, and their terms are in src/catalog.stet, src/evidence.stet and src/page.stet.
 proved.stet puts them together, for the loop that a caller runs. A "call" here is one request from the
 library, however many tries the Go code gives it.
 
@@ -161,7 +185,11 @@ Whatever the sources say, and whichever calls go unanswered:
 - After an unanswered scan or lookup, that page makes no more calls of that kind to that source. Nor
   does it ask again for a score or a verdict that it missed.
 - A call that answers some of its recipes misses only the others, so it doesn't end a source's lookups.
-- If the bounds prove a position and all those before it, it's marked certain.
+- A recipe that the bounds put below the minimum is never shown, or named in a lookup or a check. A
+  ranking is only scanned while an unseen recipe, or one that lacks its score, could reach the minimum.
+- If the bounds prove a position and all those before it, and that their recipes reach the minimum, it's
+  marked certain.
+- A short page is marked last if the bounds put every unseen or unchecked recipe below the minimum.
 - No call into the library loops forever.
 - A score above 0 only counts while its ranking has listed it, or still could. That claim is in
   src/reading.stet.
@@ -169,6 +197,8 @@ Whatever the sources say, and whichever calls go unanswered:
 If each answer is true of rankings that don't change and are in the promised order:
 - A position that's marked certain holds the recipe that scoring every recipe would put there, ties
   included. Every recipe's true total is within the bounds that are shown for it.
+- Scoring every recipe with a minimum gives the same recipes, totals and order as with none, up to the
+  last recipe that reaches it, and nothing after that. That claim is in proved.stet.
 - No recipe comes twice on a page. The guesses follow the certain positions, in order of the highest
   total that's shown for each.
 - A page that's marked complete has exactly the right recipes, order and totals, and if it's short
@@ -191,7 +221,7 @@ memory, would end that search with an error.
 - That the choice of calls is cheap. It's a heuristic, which beats the textbook algorithm and a full
   scan on the site and prices in tests/costs.tests.
 - That group calls keep to the limits that you set, and how much they save.
-- That the bounds are tight enough to stop early, even inside a tie.
+- That the bounds are tight enough to stop early, even inside a tie, and how many calls a minimum saves.
 - How far a page reads once a call has gone unanswered: that it works around the gap, fills up with
   guesses, ranks just one recipe more than it needs, stops if it's settled, and keeps to `Patience`.
 - That asking for a page again comes round to every check that it missed.
