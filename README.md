@@ -173,7 +173,8 @@ On the demo's million recipes, with the diet that suits one in 32, a first page 
 These hold for any number of sources, any weights, limits and minimum, and any order of pages. The claims
 are in toprank.stet, and their terms are in src/catalog.stet, src/evidence.stet and src/page.stet.
 proved.stet puts them together, for the loop that a caller runs. A "call" here is one request from the
-library, however many tries the Go code gives it.
+library, however many tries the Go code gives it. "The bounds" are the lowest and highest totals that the
+library has worked out for each recipe, and an "unseen" recipe is one that no scan has listed yet.
 
 Whatever the sources say, and whichever calls go unanswered:
 - A recipe is only shown if its own dietary check was answered with a pass.
@@ -182,17 +183,18 @@ Whatever the sources say, and whichever calls go unanswered:
 - A lookup or a check names at least one recipe, and none twice. Each has been listed by a scan, and
   hasn't failed its check.
 - A lookup or a check gives no score or verdict to a recipe that it didn't name, or left out.
-- After an unanswered scan or lookup, that page makes no more calls of that kind to that source. Nor
-  does it ask again for a score or a verdict that it missed.
-- A call that answers some of its recipes misses only the others, so it doesn't end a source's lookups.
+- After an unanswered scan, that page doesn't scan that source again. Nor does a page ask again for a
+  score or a verdict that it missed. That an unanswered lookup also stops the page's other lookups to that
+  source is only tested.
+- If a call answers some of its recipes, only the rest count as missed, and its source can still be asked.
 - A recipe that the bounds put below the minimum is never shown, or named in a lookup or a check. A
   ranking is only scanned while an unseen recipe, or one that lacks its score, could reach the minimum.
 - If the bounds prove a position and all those before it, and that their recipes reach the minimum, it's
   marked certain.
 - A short page is marked last if the bounds put every unseen or unchecked recipe below the minimum.
 - No call into the library loops forever.
-- A score above 0 only counts while its ranking has listed it, or still could. That claim is in
-  src/reading.stet.
+- A score above 0 from a lookup only counts if its ranking has listed it, or could still list it further
+  down. That claim is in src/reading.stet.
 
 If each answer is true of rankings that don't change and are in the promised order:
 - A position that's marked certain holds the recipe that scoring every recipe would put there, ties
@@ -202,16 +204,19 @@ If each answer is true of rankings that don't change and are in the promised ord
 - No recipe comes twice on a page. The guesses follow the certain positions, in order of the highest
   total that's shown for each.
 - A page that's marked complete has exactly the right recipes, order and totals, and if it's short
-  it's marked last. Nothing follows a page that's marked last.
+  it's marked last.
+- No result has a position after a page that's marked last. That doesn't mean that the reader has seen
+  them all, since an earlier page that wasn't complete may have missed some.
 - Every page ends, whichever calls go unanswered, and no source is accused of a contradiction.
-- If all of a page's calls are answered in full, it's complete, even if earlier pages missed some. So
-  such pages neither skip nor repeat a recipe, and have the same recipes, totals and order whatever the
-  limits. Such a page stops asking as soon as the bounds give the recipe and the total at every
-  position up to its end.
+- If a page doesn't run out of time, and all of its calls are answered in full, it's complete, even if
+  earlier pages missed some. So such pages neither skip nor repeat a recipe, and have the same recipes,
+  totals and order whatever the limits.
+- Such a page stops asking as soon as the bounds give the recipe and the total at every position up to
+  its end.
 
-"The bounds" are those that the library keeps, and it isn't proved that they're as tight as the answers
-allow. For one thing, a recipe only wins a tie with those that haven't been read if each ranking in
-that tie has `TiesByID`, though one would be enough.
+The bounds aren't always as tight as the answers allow. A recipe only wins a tie with unseen ones if each
+ranking in that tie has `TiesByID`, though one would be enough. And a guess may be shown even though the
+order of ids in a tie puts it below the minimum.
 
 The proofs stop at the library's exports, so they cover none of the Go code. They're also about calls
 that don't panic. Indexes and overflow are checked at run time, and a failed check, or running out of
