@@ -71,7 +71,8 @@ test "while an outage lasts, paging repeats nothing, and marks all that one long
   for _ in 0..healthy_calls { search.reply(site.answer(search.next_request() else break)) }
 
   // One missing score isn't a lasting outage, as the next test shows.
-  site.faults = faults.filter(fault => fault is not :no_score(_, _)).first_items(3)
+  lasting = faults.filter(fault => fault is not :no_score(_, _) | :bad_score(_, _))
+  site.faults = lasting.first_items(3)
   var shown = List<(Int, Bool)>()
   loop {
     page = site.serve_page(edit search, shown.size, size + 1)

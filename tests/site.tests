@@ -23,6 +23,9 @@ pub type Fault =
   | no_score(Few, SmallId)
   | no_check(SmallId)
   | no_checks
+  // These fail any call that names the recipe.
+  | bad_score(Few, SmallId)
+  | bad_check(SmallId)
 
 pub data Site {
   rankings: List<Ranking>,
@@ -91,6 +94,9 @@ fn silences(fault: Fault, request: Request) -> Bool {
     :no_lookups(source) => request is :look_up(lookup) and lookup.source == source
     :no_score(_, _) | :no_check(_) => false
     :no_checks => request is :check(_)
+    :bad_score(source, recipe) =>
+      request is :look_up(lookup) and lookup.source == source and lookup.recipes.has(recipe)
+    :bad_check(recipe) => request is :check(recipes) and recipes.has(recipe)
   }
 }
 
