@@ -1,6 +1,6 @@
 // Remembers what has gone unanswered lately, so that the search works around it.
 
-import ./protocol { Lookup, Question, Request }
+import ./protocol { GroupLookup, Lookup, Question, Request }
 import ./reading { RecipeId }
 
 // How many dietary checks in a row may go unanswered before a page stops asking. One miss may be
@@ -14,6 +14,9 @@ pub type Outages {
   // The scores that were left out of calls which gave others, so their sources are still up.
   left_out: Set<Lookup> = Set(),
   checks: Set<RecipeId> = Set(),
+  // What was asked by any of this search's lookups and checks that got no answer at all. One bad
+  // row may have broken such a call, so these never share a call again.
+  suspects: Set<Question> = Set(),
   // Checks that an earlier page missed too are counted apart. They're retried one after another, so
   // a few recipes that never get an answer would otherwise look like a dead checker on every page.
   // Each has the number of the latest page that missed it.
@@ -35,6 +38,7 @@ pub fn Outages.start_page(edit self, hidden: [RecipeId]) {
   passed_over = hidden.filter(recipe => not @checks.has(recipe))
   self = Outages {
     patience: @patience,
+    suspects: @suspects,
     earlier_checks: @earlier_checks,
     page_number: @page_number + 1,
     overdue: passed_over.min_by(recipe => @earlier_checks[recipe]),
@@ -46,9 +50,13 @@ pub fn Outages.note_silence(edit self, request: Request) {
 
   match request {
     :scan(scan) => @scans.add(scan.source)
-    :look_up(group) => @lookups.add(group.source)
+    :look_up(GroupLookup { source, recipes }) => {
+      @lookups.add(source)
+      for recipe in recipes { @suspects.add(:look_up(Lookup { source, recipe })) }
+    }
     :check(recipes) => {
       @checks.extend(recipes)
+      for recipe in recipes { @suspects.add(:check(recipe)) }
       if recipes.all(recipe => @earlier_checks.has(recipe)) {
         @repeat_misses_in_a_row += 1
       } else {
@@ -81,6 +89,8 @@ pub fn Outages.can_check(self, recipe: RecipeId) -> Bool {
   retries = if @overdue is none { @patience } else { max(@patience - 1, 1) }
   @repeat_misses_in_a_row < retries
 }
+
+pub fn Outages.can_share_call(self, question: Question) -> Bool { not @suspects.has(question) }
 
 pub fn Outages.is_checker_down(self) -> Bool { @first_misses_in_a_row >= @patience }
 

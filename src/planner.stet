@@ -145,13 +145,19 @@ pub fn Planner.next_request(edit self, evidence: Evidence) -> Request? {
   claim if result is none and @outages.is_clear() { evidence.settles(@leaders, @wanted) }
   claim if @outages.is_clear() and evidence.is_settled(@wanted) { result is none }
 
-  match try @next_question(evidence) {
+  question = try @next_question(evidence)
+  is_alone = not @outages.can_share_call(question)
+  match question {
     :scan(next) => :scan(next)
+    :look_up(Lookup { source, recipe }) if is_alone =>
+      :look_up(GroupLookup { source, recipes: [recipe] })
+    :check(recipe) if is_alone => :check([recipe])
     :look_up(Lookup { source, recipe }) => {
       recipes = @lookups[source].group_with(evidence, recipe, other => {
         @queue.has(evidence, other)
           and is_gap(evidence, source, other)
           and @outages.can_look_up(source, other)
+          and @outages.can_share_call(:look_up(Lookup { source, recipe: other }))
       })
 
       :look_up(GroupLookup { source, recipes })
@@ -160,6 +166,7 @@ pub fn Planner.next_request(edit self, evidence: Evidence) -> Request? {
       @queue.has(evidence, other)
         and evidence.seen[other] == :unchecked
         and @outages.can_check(other)
+        and @outages.can_share_call(:check(other))
     }))
   }
 }

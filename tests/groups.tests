@@ -96,7 +96,7 @@ test "a check is only a retry if an earlier page missed all of its recipes" {
 
   site.asked.clear()
   _ = site.serve_page(edit search, 0, 10)
-  expect site.asked == [:check([2, 3]), :check([4, 5])]
+  expect site.asked == [:check([2]), :check([4, 5])]
 }
 
 fn lookups_of(site: Site) -> List<List<Int>> {
@@ -117,7 +117,7 @@ test "a source's lookups only end when one of them answers none of its recipes" 
   site.faults = [:no_scans(1)]
   site.asked.clear()
   _ = site.serve_page(edit search, 0, 10)
-  expect lookups_of(site) == [[1, 3], [4, 5]]
+  expect lookups_of(site) == [[1, 5], [3], [4]]
 }
 
 test "a scan stands in for a score that was left out" {
