@@ -50,3 +50,42 @@ func TestAskingAgainGetsPastARowThatBreaksAGroupCheck(t *testing.T) {
 		}
 	}
 }
+
+func guesses(first, last int64) (places []Place) {
+	for recipe := first; recipe <= last; recipe++ {
+		places = append(places, placeOf(recipe, false))
+	}
+	return places
+}
+
+func TestACheckThatMissedOnceIsMadeAgainWhateverPageComesInBetween(t *testing.T) {
+	ended, cancel := context.WithCancel(t.Context())
+	cancel()
+	for name, between := range map[string]func(*Search){
+		"the first page":           func(search *Search) { search.Page(t.Context(), 0, 10) },
+		"a context that has ended": func(search *Search) { search.Page(ended, 10, 10) },
+	} {
+		failing := []int64{2, 5, 8, 17}
+		search := start(t, Query{
+			Sources: []Source{numbered(100, 10)},
+			Check: func(_ context.Context, recipe int64) (bool, error) {
+				if slices.Contains(failing, recipe) {
+					return false, errDown
+				}
+				return true, nil
+			},
+		})
+		search.Page(t.Context(), 0, 10)
+		search.Page(t.Context(), 10, 10)
+
+		failing = failing[:3]
+		for round := 1; round <= 10; round++ {
+			between(search)
+			page, err := search.Page(t.Context(), 10, 10)
+			if err != nil || round >= 5 && !slices.Equal(page.Places, guesses(14, 23)) {
+				t.Errorf("with %s in between, round %d: %+v, %v", name, round, page.Places, err)
+				break
+			}
+		}
+	}
+}
