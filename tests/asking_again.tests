@@ -29,6 +29,73 @@ test "whichever checks fail, asking again gives the page that leaving out just t
   expect totals_of(search.page()) == without_them.expected_page(offset, size)
 }
 
+type Checker = answers | recovers | leaves_out | breaks_its_group
+
+// A page that's asked for in between. If it has a number of calls, it ends after those.
+data Visit { offset: Few, size: Few, calls: Few? }
+
+// Lists one recipe for each checker, with ids from 0.
+fn site_with(checkers: [Checker], limit: Few, patience: Few) -> Site {
+  pairs = List.filled_by(checkers.size, id => (id, u32(100 - id)))
+  rating = Ranking { ..ranking(1, pairs), batch_size: 5 }
+  Site { rankings: [rating], check_limit: limit + 1, patience: patience + 1 }
+}
+
+fn faults_of(checkers: [Checker], has_recovered: Bool) -> List<Fault> {
+  var faults = List<Fault>()
+  for id, checker in checkers {
+    match checker {
+      :answers => {}
+      :recovers => if not has_recovered { faults.push(:bad_check(id)) }
+      :leaves_out => faults.push(:no_check(id))
+      :breaks_its_group => faults.push(:bad_check(id))
+    }
+  }
+
+  faults
+}
+
+test "whichever pages come in between, asking again shows each recipe whose check recovered" (
+  checkers: [Checker; 9],
+  limit: Few,
+  patience: Few,
+  between: List<Visit>,
+) {
+  var site = site_with(checkers, limit, patience), search = site.search()
+  for round in 0..30 {
+    site.faults = faults_of(checkers, round >= 3)
+    for visit in between.first_items(3) {
+      search.start_page(visit.offset, visit.size)
+      for _ in 0..(visit.calls else 100) {
+        search.reply(site.answer(search.next_request() else break))
+      }
+    }
+
+    _ = site.serve_page(edit search, 0, 9)
+  }
+
+  shown = search.page().places.map(place => place.recipe)
+  for id, checker in checkers { expect shown.has(id) == (checker is :answers | :recovers) }
+}
+
+test "a check that recovers is made again, though every new one goes unanswered" (patience: Few) {
+  pairs = List.filled_by(1000, id => (id, u32(1)))
+  rating = Ranking { ..ranking(1, pairs), ties_by_id: true }
+  var site = Site { rankings: [rating], patience: patience + 1, faults: [:no_checks] }
+  var search = site.search(), recovered = each(0..9)
+  for _ in 0..9 { _ = site.serve_page(edit search, 0, 1) }
+
+  for _ in 0..60 {
+    search.start_page(0, 1)
+    while search.next_request() is some(request) {
+      site.faults = if request == :check([recovered]) { [] } else { [:no_checks] }
+      search.reply(site.answer(request))
+    }
+  }
+
+  expect totals_of(search.page()) == [(recovered, 1)]
+}
+
 test "with no scans to stand in, asking again gets past a row that breaks a group lookup" (
   bad_row: SmallId,
   limit: Few,
