@@ -57,11 +57,11 @@ None.
 - After one unanswered scan or lookup, that page makes no more calls of that kind to that source. It
   uses the other kind instead, and only its deadline limits that work.
 - An unanswered dietary check is passed over, and leaves in doubt the positions that it might shift.
-- After `Patience` new unanswered checks in a row, the page makes no more checks, and may come back
+- After `Patience` new unanswered checks in a row, the page makes no more new checks, and may come back
   short. Retries, which are calls that name only recipes whose checks an earlier page missed, have a
   count of their own, and when that runs out only the retries stop.
-- If a page ran out of retries, the next keeps its last one for the check that has waited longest.
-  With a `Patience` of 1, that's a second retry.
+- A page keeps the last of those retries until it has nothing else to ask, for the check that it needs and
+  that has waited longest. With a `Patience` of 1, that's a second retry.
 - A try has also missed if it returns just at its deadline, or after its page's context has ended.
 - If a page's context ends while it has more to ask, `Unanswered` ends with that context's error, which
   stands for the calls that weren't made.

@@ -23,7 +23,7 @@ pub fn Backlog.update(edit self, evidence: Evidence, recipe: RecipeId) {
   @queue.update(evidence, recipe)
 }
 
-pub fn Backlog.start_page(edit self, evidence: Evidence, lacks_answer: pure fn(RecipeId) -> Bool) {
+pub fn Backlog.restore(edit self, evidence: Evidence, lacks_answer: pure fn(RecipeId) -> Bool) {
   for recipe in @taken {
     if lacks_answer(recipe) { @queue.restore(evidence, recipe) }
   }

@@ -1,7 +1,8 @@
-// Remembers what has gone unanswered lately, so that the search works around it.
+// Remembers what has gone unanswered on this page, so that the search works around it.
 
-import ./protocol { GroupLookup, Lookup, Question, Request }
+import ./protocol { Lookup, Question, Request }
 import ./reading { RecipeId }
+import ./retries { Retries }
 
 // How many dietary checks in a row may go unanswered before a page stops asking. One miss may be
 // about a single recipe, but without a limit a dead checker would be asked about every one.
@@ -14,54 +15,26 @@ pub type Outages {
   // The scores that were left out of calls which gave others, so their sources are still up.
   left_out: Set<Lookup> = Set(),
   checks: Set<RecipeId> = Set(),
-  // What was asked by any of this search's lookups and checks that got no answer at all. One bad
-  // row may have broken such a call, so these never share a call again.
-  suspects: Set<Question> = Set(),
+  first_misses_in_a_row: Int = 0,
   // Checks that an earlier page missed too are counted apart. They're retried one after another, so
   // a few recipes that never get an answer would otherwise look like a dead checker on every page.
-  // Each has the number of the latest page that missed it.
-  earlier_checks: Map<RecipeId, Int> = Map(),
-  page_number: Int = 0,
-  // Of the retries that the previous page passed over, the one that has waited longest. It gets the
-  // last retry, or those same few recipes would use them all up on every page.
-  overdue: RecipeId? = none,
-  first_misses_in_a_row: Int = 0,
   repeat_misses_in_a_row: Int = 0,
 }
   claim if @checks.is_empty() { @first_misses_in_a_row == 0 and @repeat_misses_in_a_row == 0 }
 
 pub fn Outages.new(patience: Patience) -> Outages { Outages { patience } }
 
-// `hidden` has the recipes that the previous page gave up on for want of a dietary check.
-pub fn Outages.start_page(edit self, hidden: [RecipeId]) {
-  for recipe in @checks { @earlier_checks[recipe] = @page_number }
-  passed_over = hidden.filter(recipe => not @checks.has(recipe))
-  self = Outages {
-    patience: @patience,
-    suspects: @suspects,
-    earlier_checks: @earlier_checks,
-    page_number: @page_number + 1,
-    overdue: passed_over.min_by(recipe => @earlier_checks[recipe]),
-  }
-}
+pub fn Outages.start_page(edit self) { self = Outages.new(@patience) }
 
-pub fn Outages.note_silence(edit self, request: Request) {
+pub fn Outages.note_silence(edit self, request: Request, is_retry: Bool) {
   proved require if request is :check(recipes) { recipes.size > 0 }
 
   match request {
     :scan(scan) => @scans.add(scan.source)
-    :look_up(GroupLookup { source, recipes }) => {
-      @lookups.add(source)
-      for recipe in recipes { @suspects.add(:look_up(Lookup { source, recipe })) }
-    }
+    :look_up(group) => @lookups.add(group.source)
     :check(recipes) => {
       @checks.extend(recipes)
-      for recipe in recipes { @suspects.add(:check(recipe)) }
-      if recipes.all(recipe => @earlier_checks.has(recipe)) {
-        @repeat_misses_in_a_row += 1
-      } else {
-        @first_misses_in_a_row += 1
-      }
+      if is_retry { @repeat_misses_in_a_row += 1 } else { @first_misses_in_a_row += 1 }
     }
   }
 }
@@ -81,16 +54,20 @@ pub fn Outages.can_look_up(self, source: Size, recipe: RecipeId) -> Bool {
   not @lookups.has(source) and not @left_out.has(Lookup { source, recipe })
 }
 
-pub fn Outages.can_check(self, recipe: RecipeId) -> Bool {
-  if @is_checker_down() or @checks.has(recipe) { return false }
-  if not @earlier_checks.has(recipe) or recipe == @overdue { return true }
+pub fn Outages.can_check(self, retries: Retries, recipe: RecipeId) -> Bool {
+  if @checks.has(recipe) { return false }
+  turn = retries.turn_of_check(recipe) else return not @is_checker_down()
+  if not retries.is_waiting(turn) { return @can_retry_checks() }
 
-  // One retry is always allowed, so that a page is complete if the checker has recovered.
-  retries = if @overdue is none { @patience } else { max(@patience - 1, 1) }
-  @repeat_misses_in_a_row < retries
+  // The last retry is kept for a check whose turn has come.
+  not @is_checker_down() and @repeat_misses_in_a_row < @retry_patience() - 1
 }
 
-pub fn Outages.can_share_call(self, question: Question) -> Bool { not @suspects.has(question) }
+pub fn Outages.can_retry_checks(self) -> Bool { @repeat_misses_in_a_row < @retry_patience() }
+
+// There's always one retry besides the last, so that a checker that has recovered is noticed at
+// once.
+fn Outages.retry_patience(self) -> Patience { max(@patience, 2) }
 
 pub fn Outages.is_checker_down(self) -> Bool { @first_misses_in_a_row >= @patience }
 

@@ -14,6 +14,7 @@ import ./outages { Outages }
 import ./protocol { GroupLookup, Limit, Lookup, Question, Request, Scan, is_group }
 import ./queue { Queue, news_leaves_one_stale }
 import ./reading { Reading, RecipeId }
+import ./retries { Retries }
 
 part proofs/planner
 
@@ -23,6 +24,7 @@ pub type Planner {
   checks: Backlog,
   budget: Budget,
   pub readonly outages: Outages,
+  retries: Retries = Retries.new(),
   // How many positions are needed, counting from the very first.
   pub readonly wanted: Int = 0,
   // How many recipes have left the queue with their position and total proved, and which.
@@ -32,6 +34,8 @@ pub type Planner {
   // be shown.
   in_doubt: List<RecipeId> = [],
   guesses: Int = 0,
+  // The first turn that any of their checks is waiting for.
+  first_turn: Int? = none,
 }
 
 // Whether the planner's records are true of the evidence. It allows for one `stale` recipe, which
@@ -62,14 +66,24 @@ pub fn Planner.new(
   Planner { queue: Queue.new(), lookups, checks: Backlog.new(check_limit), budget, outages }
 }
 
-// Each page gives the silent sources another chance, so what was in doubt is taken up again.
+// Each page gives the silent sources another chance.
 pub fn Planner.start_page(edit self, evidence: Evidence, wanted: Int) {
   proved require @follows(evidence, none)
 
   claim @follows(evidence, none) and @outages.is_clear() and @wanted == wanted
 
   @wanted = wanted
-  @outages.start_page(@in_doubt.filter(recipe => evidence.seen[recipe] == :unchecked))
+  @take_up_doubts(evidence)
+  @outages.start_page()
+  @retries.start_page()
+}
+
+// Puts what was in doubt back in the queue.
+fn Planner.take_up_doubts(edit self, evidence: Evidence) {
+  proved require @follows(evidence, none)
+
+  claim @follows(evidence, none) and @in_doubt.is_empty()
+
   for at, recipe in @in_doubt {
     invariant every other: RecipeId {
       @queue.removed.has(other)
@@ -81,10 +95,11 @@ pub fn Planner.start_page(edit self, evidence: Evidence, wanted: Int) {
 
   @in_doubt.clear()
   @guesses = 0
+  @first_turn = none
 
-  @checks.start_page(evidence, recipe => evidence.seen[recipe] == :unchecked)
+  @checks.restore(evidence, recipe => evidence.seen[recipe] == :unchecked)
   for source, edit backlog in @lookups {
-    backlog.start_page(
+    backlog.restore(
       evidence,
       recipe => evidence.seen[recipe] != :failed and is_gap(evidence, source, recipe),
     )
@@ -117,6 +132,7 @@ pub fn Planner.note_verdict(edit self, recipe: RecipeId, has_passed: Bool) {
 
   @budget.note_verdict(has_passed)
   @outages.note_verdict()
+  @retries.note_verdict(recipe)
   if not has_passed { @queue.remove(recipe) }
 }
 
@@ -124,12 +140,14 @@ pub fn Planner.note_missing_score(edit self, lookup: Lookup) { @outages.note_mis
 
 pub fn Planner.note_missing_verdict(edit self, recipe: RecipeId) {
   @outages.note_missing_verdict(recipe)
+  @retries.note_missing_verdict(recipe)
 }
 
 pub fn Planner.note_silence(edit self, request: Request) {
   proved require if request is :check(recipes) { recipes.size > 0 }
 
-  @outages.note_silence(request)
+  @outages.note_silence(request, @retries.is_retry(request))
+  @retries.note_silence(request)
 }
 
 // Returns none when there's nothing more to ask for this page.
@@ -146,7 +164,7 @@ pub fn Planner.next_request(edit self, evidence: Evidence) -> Request? {
   claim if @outages.is_clear() and evidence.is_settled(@wanted) { result is none }
 
   question = try @next_question(evidence)
-  is_alone = not @outages.can_share_call(question)
+  is_alone = not @retries.can_share_call(question)
   match question {
     :scan(next) => :scan(next)
     :look_up(Lookup { source, recipe }) if is_alone =>
@@ -157,7 +175,7 @@ pub fn Planner.next_request(edit self, evidence: Evidence) -> Request? {
         @queue.has(evidence, other)
           and is_gap(evidence, source, other)
           and @outages.can_look_up(source, other)
-          and @outages.can_share_call(:look_up(Lookup { source, recipe: other }))
+          and @retries.can_share_call(:look_up(Lookup { source, recipe: other }))
       })
 
       :look_up(GroupLookup { source, recipes })
@@ -165,13 +183,37 @@ pub fn Planner.next_request(edit self, evidence: Evidence) -> Request? {
     :check(recipe) => :check(@checks.group_with(evidence, recipe, other => {
       @queue.has(evidence, other)
         and evidence.seen[other] == :unchecked
-        and @outages.can_check(other)
-        and @outages.can_share_call(:check(other))
+        and @outages.can_check(@retries, other)
+        and @retries.can_share_call(:check(other))
     }))
   }
 }
 
 fn Planner.next_question(edit self, evidence: Evidence) -> Question? {
+  proved require @follows(evidence, none)
+
+  claim terminates
+  claim @follows(evidence, none)
+  claim if result is some(question) {
+    @may_ask(evidence, question) and evidence.could_use(question)
+  }
+
+  claim if result is none and @outages.is_clear() { evidence.settles(@leaders, @wanted) }
+  claim if @outages.is_clear() and evidence.is_settled(@wanted) { result is none }
+
+  loop {
+    decreases @retries.turns_left()
+
+    if @walk_down(evidence) is some(question) { return question }
+    if not @outages.can_retry_checks() { return none }
+    turn = try @first_turn
+    @take_up_doubts(evidence)
+    @retries.go_back_for(turn)
+  }
+}
+
+// Retires one leader after another, until there's something to ask or the page has enough.
+fn Planner.walk_down(edit self, evidence: Evidence) -> Question? {
   proved require @follows(evidence, none)
 
   claim terminates
@@ -196,13 +238,21 @@ fn Planner.next_question(edit self, evidence: Evidence) -> Question? {
     }
 
     if @ask_about(evidence, leader.recipe) is some(question) { return question }
-    if evidence.seen[leader.recipe] == :unchecked and @outages.is_checker_down() { return none }
+    if evidence.seen[leader.recipe] == :unchecked and not @pass_over(leader.recipe) { return none }
     spec before = @queue
     @retire(evidence, leader)
     proof one_less_is_waiting(evidence, before, @queue, leader.recipe)
   }
 
   none
+}
+
+// Returns whether to go on past a recipe that can't be checked now. Once the checker is down,
+// that's only worth doing on the way back to a retry.
+fn Planner.pass_over(edit self, recipe: RecipeId) -> Bool {
+  turn = @retries.turn_of_check(recipe) else return not @outages.is_checker_down()
+  if @retries.is_waiting(turn) { @first_turn = min(@first_turn else turn, turn) }
+  not @outages.is_checker_down() or @retries.is_going_back()
 }
 
 // After a guess, one more recipe is needed, since lowering its bound may yet prove that guess.
@@ -280,7 +330,7 @@ fn Planner.ask_about(self, evidence: Evidence, recipe: RecipeId) -> Question? {
   }
 
   proof exact_means_no_gaps(evidence, recipe)
-  needs_check = evidence.seen[recipe] == :unchecked and @outages.can_check(recipe)
+  needs_check = evidence.seen[recipe] == :unchecked and @outages.can_check(@retries, recipe)
   gaps = sources_of(evidence).filter(source => {
     is_gap(evidence, source, recipe)
       and (@outages.can_scan(source) or @outages.can_look_up(source, recipe))

@@ -96,7 +96,7 @@ test "a check is only a retry if an earlier page missed all of its recipes" {
 
   site.asked.clear()
   _ = site.serve_page(edit search, 0, 10)
-  expect site.asked == [:check([2]), :check([4, 5])]
+  expect site.asked == [:check([2]), :check([4, 5]), :check([3])]
 }
 
 fn lookups_of(site: Site) -> List<List<Int>> {
