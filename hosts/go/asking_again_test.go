@@ -6,6 +6,8 @@ import (
 	"context"
 	"slices"
 	"testing"
+	"testing/synctest"
+	"time"
 )
 
 // numbered lists recipes 1 to count, and gives recipe n the score 1001 − n.
@@ -88,4 +90,81 @@ func TestACheckThatMissedOnceIsMadeAgainWhateverPageComesInBetween(t *testing.T)
 			}
 		}
 	}
+}
+
+func pageWithin(t *testing.T, deadline time.Duration, search *Search, offset, size int) Page {
+	t.Helper()
+	ctx, cancel := context.WithTimeout(t.Context(), deadline)
+	defer cancel()
+	page, err := search.Page(ctx, offset, size)
+	if err != nil {
+		t.Fatal(err)
+	}
+	synctest.Wait()
+	return page
+}
+
+func hang(ctx context.Context) error {
+	<-ctx.Done()
+	return ctx.Err()
+}
+
+func TestAHungSourceLeavesTimeToFillThePageAndIsNoticedWhenItRecovers(t *testing.T) {
+	synctest.Test(t, func(t *testing.T) {
+		second, isHung := listed(1, 10, Entry{50, 500}), true
+		second.ScanCost, second.LookupCost = 0, 0
+		net := &network{choose: func(asked request, _ int) fate {
+			scan, _ := asked.(scanRequest)
+			lookup, _ := asked.(singleLookup)
+			if isHung && (scan.source == 1 || lookup.source == 1) {
+				return hang
+			}
+			return nil
+		}}
+		search := start(t, net.connect(Query{
+			Sources: []Source{numbered(100, 10), second}, Check: AnyDiet, Timeout: 50 * time.Millisecond,
+		}))
+
+		want := guesses(1, 10)
+		for i := range want {
+			want[i].MaxTotal += 1000
+		}
+		for asking := 1; asking <= 10; asking++ {
+			if page := pageWithin(t, 250*time.Millisecond, search, 0, 10); asking >= 3 && !slices.Equal(page.Places, want) {
+				t.Fatalf("asking %d: %+v", asking, page)
+			}
+		}
+
+		isHung, want = false, []Place{{50, 1451, 1451, true}}
+		for recipe := int64(1); recipe <= 9; recipe++ {
+			want = append(want, placeOf(recipe, true))
+		}
+		if page := pageWithin(t, 250*time.Millisecond, search, 0, 10); !page.Complete || !slices.Equal(page.Places, want) {
+			t.Errorf("after recovering: %+v", page)
+		}
+	})
+}
+
+func TestHungChecksLeaveTimeToFillThePage(t *testing.T) {
+	synctest.Test(t, func(t *testing.T) {
+		hung := []int64{2, 5, 8, 11}
+		search := start(t, Query{
+			Sources: []Source{numbered(100, 10)},
+			Timeout: 50 * time.Millisecond,
+			Check: func(ctx context.Context, recipe int64) (bool, error) {
+				if slices.Contains(hung, recipe) {
+					return false, hang(ctx)
+				}
+				return true, nil
+			},
+		})
+
+		want := slices.DeleteFunc(guesses(1, 24), func(place Place) bool { return slices.Contains(hung, place.Recipe) })
+		want[0].Certain = true
+		for asking := 1; asking <= 10; asking++ {
+			if page := pageWithin(t, 400*time.Millisecond, search, 0, 20); asking >= 5 && !slices.Equal(page.Places, want) {
+				t.Fatalf("asking %d: %+v", asking, page)
+			}
+		}
+	})
 }
