@@ -21,6 +21,8 @@ None.
     whatever the limits.
 11. While the sources answer, paging gives me the very recipes, totals and order that I'd get with no
     minimum, up to the last recipe that reaches it, and nothing after that.
+12. If I keep asking for a page, a recipe that belongs on it and whose own calls would be answered gets
+    there, whichever other recipes' checks fail, and whichever pages I ask for in between.
 
 ## Other rules
 - Ties go to the smaller id.
@@ -62,6 +64,11 @@ None.
   count of their own, and when that runs out only the retries stop.
 - A page keeps the last of those retries until it has nothing else to ask, for the check that it needs and
   that has waited longest. With a `Patience` of 1, that's a second retry.
+- Once a page has run out of time, later ones share their time between retries and new calls, until nothing
+  is left to retry. New calls go first for as long as the misses took, or until a retry is answered. Retries
+  go first otherwise, starting with those that have waited longest.
+- A call that its page ends within one `Timeout` is unanswered on that page, but the next makes it as if it
+  hadn't been made. If it had most of its page's time, that's only so half of the time, since it may be hung.
 - A try has also missed if it returns just at its deadline, or after its page's context has ended.
 - If a page's context ends while it has more to ask, `Unanswered` ends with that context's error, which
   stands for the calls that weren't made.

@@ -13,7 +13,9 @@ import ./src/evidence { Criterion, Evidence }
 import ./src/outages { Outages, Patience }
 import ./src/page { Page, page_of }
 import ./src/planner { Planner, score_leaves_one_stale, verdict_moves_nothing }
-import ./src/protocol { Batch, GroupLookup, Limit, Lookup, Question, Reply, Request, is_group }
+import ./src/protocol {
+  Batch, Elapsed, GroupLookup, Limit, Lookup, Question, Reply, Request, is_group,
+}
 import ./src/reading { Conflict, Entry, Flaw, RecipeId, Score }
 
 part src/proofs/search
@@ -146,8 +148,8 @@ export fn Search.start_page(edit self, offset: Int, size: Int) fails Problem {
   (some(first), some(count)) = (Size.of(offset), Size.of(size)) else fail :bad_range
   @offset = first
   @size = count
-  @pending = none
-  @planner.start_page(@evidence, first + count)
+  was_unfinished = @pending.take() is not none
+  @planner.start_page(@evidence, first + count, was_unfinished)
 }
 
 // Returns the request to answer next, or none if the page is as good as it can get.
@@ -181,8 +183,9 @@ export fn Search.next_request(edit self) -> Request? fails Problem {
   @pending
 }
 
-// Answers the request that `next_request` returned.
-export fn Search.reply(edit self, reply: Reply) fails Problem {
+// Answers the request that `next_request` returned. `took` is the time since the page's previous
+// reply or its start, by which retries and new calls share the pages that run out of time.
+export fn Search.reply(edit self, reply: Reply, took: Elapsed = 0) fails Problem {
   claim @offset == old @offset and @size == old @size and @minimum() == (old self).minimum()
   claim every catalog: Catalog {
     if (old self).agrees_with(catalog)
@@ -247,17 +250,15 @@ export fn Search.reply(edit self, reply: Reply) fails Problem {
 
   request = @pending.take() else fail :unexpected_reply
   match (request, reply) {
-    (_, :silence) => @planner.note_silence(request)
+    (_, :silence | :interrupted) => @planner.note_silence(request)
     // Asking again after a batch that made no progress could go on forever.
-    (:scan(_), :batch(batch)) if batch.entries.is_empty() and not batch.is_last => {
-      @planner.note_silence(request)
-    }
+    (:scan(_), :batch(_)) if reply.is_blank() => @planner.note_silence(request)
     (:scan(scan), :batch(batch)) => @add_batch(scan.source, batch)
     (:look_up(group), :scores(scores)) if scores.size == group.recipes.size => {
-      if is_blank(scores) { @planner.note_silence(request) } else { @add_scores(group, scores) }
+      if reply.is_blank() { @planner.note_silence(request) } else { @add_scores(group, scores) }
     }
     (:check(recipes), :verdicts(verdicts)) if verdicts.size == recipes.size => {
-      if is_blank(verdicts) {
+      if reply.is_blank() {
         @planner.note_silence(request)
       } else {
         @add_verdicts(recipes, verdicts)
@@ -269,6 +270,7 @@ export fn Search.reply(edit self, reply: Reply) fails Problem {
     }
   }
 
+  @planner.note_reply(request, reply, took)
   proof fewer_questions_are_left(old self, self, request)
   @check_consistent()
 }
@@ -381,9 +383,6 @@ spec fn Search.expects(self, catalog: Catalog, source: Size, batch: Batch) -> Bo
     and source < @evidence.readings.size
     and is_part_of(batch, catalog.rankings[source], @evidence.readings[source].depth)
 }
-
-// A call that leaves out every recipe is unanswered.
-fn is_blank<T>(answers: [T?]) -> Bool { answers.all(answer => answer is none) }
 
 fn Search.add_scores(edit self, group: GroupLookup, scores: [Score?]) {
   proved require @pending is none and @planner.may_send(@evidence, :look_up(group))

@@ -58,7 +58,7 @@ pub spec fn Catalog.has_answer(self, answer: [RecipeId]) -> Bool {
 // batches may be of any size.
 pub spec fn Catalog.may_reply(self, request: Request, reply: Reply) -> Bool {
   match (request, reply) {
-    (_, :silence) => true
+    (_, :silence | :interrupted) => true
     (:scan(scan), :batch(batch)) =>
       @rankings.get(scan.source) is some(ranking) and is_part_of(batch, ranking, scan.offset)
     (:look_up(group), :scores(scores)) => @may_score(group, scores)

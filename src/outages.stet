@@ -48,16 +48,21 @@ pub fn Outages.note_verdict(edit self) {
   @repeat_misses_in_a_row = 0
 }
 
-pub fn Outages.can_scan(self, source: Size) -> Bool { not @scans.has(source) }
+pub fn Outages.can_scan(self, retries: Retries, source: Size) -> Bool {
+  not @scans.has(source) and not retries.puts_off_scans(source)
+}
 
-pub fn Outages.can_look_up(self, source: Size, recipe: RecipeId) -> Bool {
-  not @lookups.has(source) and not @left_out.has(Lookup { source, recipe })
+pub fn Outages.can_look_up(self, retries: Retries, source: Size, recipe: RecipeId) -> Bool {
+  not @lookups.has(source)
+    and not @left_out.has(Lookup { source, recipe })
+    and not retries.puts_off_lookups(source)
 }
 
 pub fn Outages.can_check(self, retries: Retries, recipe: RecipeId) -> Bool {
   if @checks.has(recipe) { return false }
-  turn = retries.turn_of_check(recipe) else return not @is_checker_down()
+  turn = retries.turn_of(:check(recipe)) else return not @is_checker_down()
   if not retries.is_waiting(turn) { return @can_retry_checks() }
+  if retries.is_putting_off() { return false }
 
   // The last retry is kept for a check whose turn has come.
   not @is_checker_down() and @repeat_misses_in_a_row < @retry_patience() - 1

@@ -11,7 +11,7 @@ import ./evidence {
   Evidence, Standing, exact_means_no_gaps, proved_orders_agree, threshold_needs_headroom,
 }
 import ./outages { Outages }
-import ./protocol { GroupLookup, Limit, Lookup, Question, Request, Scan, is_group }
+import ./protocol { Elapsed, GroupLookup, Limit, Lookup, Question, Reply, Request, Scan, is_group }
 import ./queue { Queue, news_leaves_one_stale }
 import ./reading { Reading, RecipeId }
 import ./retries { Retries }
@@ -67,7 +67,7 @@ pub fn Planner.new(
 }
 
 // Each page gives the silent sources another chance.
-pub fn Planner.start_page(edit self, evidence: Evidence, wanted: Int) {
+pub fn Planner.start_page(edit self, evidence: Evidence, wanted: Int, was_unfinished: Bool) {
   proved require @follows(evidence, none)
 
   claim @follows(evidence, none) and @outages.is_clear() and @wanted == wanted
@@ -75,7 +75,7 @@ pub fn Planner.start_page(edit self, evidence: Evidence, wanted: Int) {
   @wanted = wanted
   @take_up_doubts(evidence)
   @outages.start_page()
-  @retries.start_page()
+  @retries.start_page(was_unfinished)
 }
 
 // Puts what was in doubt back in the queue.
@@ -132,7 +132,6 @@ pub fn Planner.note_verdict(edit self, recipe: RecipeId, has_passed: Bool) {
 
   @budget.note_verdict(has_passed)
   @outages.note_verdict()
-  @retries.note_verdict(recipe)
   if not has_passed { @queue.remove(recipe) }
 }
 
@@ -140,14 +139,17 @@ pub fn Planner.note_missing_score(edit self, lookup: Lookup) { @outages.note_mis
 
 pub fn Planner.note_missing_verdict(edit self, recipe: RecipeId) {
   @outages.note_missing_verdict(recipe)
-  @retries.note_missing_verdict(recipe)
 }
 
 pub fn Planner.note_silence(edit self, request: Request) {
   proved require if request is :check(recipes) { recipes.size > 0 }
 
   @outages.note_silence(request, @retries.is_retry(request))
-  @retries.note_silence(request)
+}
+
+// Call this last for each reply.
+pub fn Planner.note_reply(edit self, request: Request, reply: Reply, took: Elapsed) {
+  @retries.note_reply(request, reply, took)
 }
 
 // Returns none when there's nothing more to ask for this page.
@@ -174,7 +176,7 @@ pub fn Planner.next_request(edit self, evidence: Evidence) -> Request? {
       recipes = @lookups[source].group_with(evidence, recipe, other => {
         @queue.has(evidence, other)
           and is_gap(evidence, source, other)
-          and @outages.can_look_up(source, other)
+          and @outages.can_look_up(@retries, source, other)
           and @retries.can_share_call(:look_up(Lookup { source, recipe: other }))
       })
 
@@ -204,9 +206,9 @@ fn Planner.next_question(edit self, evidence: Evidence) -> Question? {
   loop {
     decreases @retries.turns_left()
 
-    if @walk_down(evidence) is some(question) { return question }
-    if not @outages.can_retry_checks() { return none }
-    turn = try @first_turn
+    question = @walk_down(evidence)
+    check_turn = if @outages.can_retry_checks() { @first_turn } else { none }
+    turn = @retries.next_turn(question, check_turn) else return question
     @take_up_doubts(evidence)
     @retries.go_back_for(turn)
   }
@@ -250,7 +252,7 @@ fn Planner.walk_down(edit self, evidence: Evidence) -> Question? {
 // Returns whether to go on past a recipe that can't be checked now. Once the checker is down,
 // that's only worth doing on the way back to a retry.
 fn Planner.pass_over(edit self, recipe: RecipeId) -> Bool {
-  turn = @retries.turn_of_check(recipe) else return not @outages.is_checker_down()
+  turn = @retries.turn_of(:check(recipe)) else return not @outages.is_checker_down()
   if @retries.is_waiting(turn) { @first_turn = min(@first_turn else turn, turn) }
   not @outages.is_checker_down() or @retries.is_going_back()
 }
@@ -299,7 +301,7 @@ fn Planner.ask_about_unseen(self, evidence: Evidence, leader: RecipeId?) -> Ques
   // reached, when it may still list a recipe that no other does.
   is_at_zero = evidence.threshold() == 0
   useful = sources_of(evidence).filter(source => {
-    @outages.can_scan(source)
+    @outages.can_scan(@retries, source)
       and may_hide_rival(evidence.readings[source], leader)
       and (is_at_zero or evidence.headroom(source) > 0)
   })
@@ -333,7 +335,7 @@ fn Planner.ask_about(self, evidence: Evidence, recipe: RecipeId) -> Question? {
   needs_check = evidence.seen[recipe] == :unchecked and @outages.can_check(@retries, recipe)
   gaps = sources_of(evidence).filter(source => {
     is_gap(evidence, source, recipe)
-      and (@outages.can_scan(source) or @outages.can_look_up(source, recipe))
+      and (@outages.can_scan(@retries, source) or @outages.can_look_up(@retries, source, recipe))
   })
 
   source = gaps.min_by(gap => @budget.lookup_cost_per_point(evidence, gap)) else {
@@ -341,8 +343,11 @@ fn Planner.ask_about(self, evidence: Evidence, recipe: RecipeId) -> Question? {
   }
 
   if needs_check and @budget.prefers_check(source) { return :check(recipe) }
-  if not @outages.can_look_up(source, recipe) { return scan(evidence, source) }
-  if @outages.can_scan(source) and @budget.prefers_scan(source) { return scan(evidence, source) }
+  if not @outages.can_look_up(@retries, source, recipe) { return scan(evidence, source) }
+  if @outages.can_scan(@retries, source) and @budget.prefers_scan(source) {
+    return scan(evidence, source)
+  }
+
   :look_up(Lookup { source, recipe })
 }
 

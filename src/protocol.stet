@@ -41,7 +41,26 @@ pub data Batch { entries: List<Entry>, is_last: Bool }
 
 // Scores and verdicts are in the order of the request's recipes, with none for each that was left
 // out. Any request can be answered with `silence`, for a call that failed or took too long.
-pub type Reply = batch(Batch) | scores(List<Score?>) | verdicts(List<Bool?>) | silence
+pub type Reply =
+  | batch(Batch)
+  | scores(List<Score?>)
+  | verdicts(List<Bool?>)
+  | silence
+  // This is silence too, but the page ended before the call had a fair chance.
+  | interrupted
+
+// A length of time, in any unit, so long as a search uses the same one throughout.
+pub type Elapsed = Int where it >= 0
+
+// Whether it gives nothing that was asked, which makes its call unanswered.
+pub fn Reply.is_blank(self) -> Bool {
+  match self {
+    :batch(batch) => batch.entries.is_empty() and not batch.is_last
+    :scores(scores) => scores.all(score => score is none)
+    :verdicts(verdicts) => verdicts.all(verdict => verdict is none)
+    :silence | :interrupted => true
+  }
+}
 
 // Whether it gives all that was asked. A batch that has nothing in it, though its ranking goes on,
 // is no better than silence.
@@ -50,7 +69,7 @@ pub spec fn Reply.is_answer(self) -> Bool {
     :batch(batch) => batch.is_last or batch.entries.size > 0
     :scores(scores) => every score in scores { score is not none }
     :verdicts(verdicts) => every verdict in verdicts { verdict is not none }
-    :silence => false
+    :silence | :interrupted => false
   }
 }
 

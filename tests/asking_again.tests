@@ -1,6 +1,9 @@
 // What a reader gets by asking for a page again and again, while some calls keep missing.
 
-import ./site { Fault, Few, Ranking, Site, Sketch, SmallId, ranking, site_from, totals_of }
+import ../src/protocol { Reply }
+import ./site {
+  Fault, Few, Ranking, Site, Sketch, SmallId, knows_the_first, ranking, site_from, totals_of,
+}
 
 // A recipe whose check never gets an answer, and how it fails.
 data BadRow { recipe: SmallId, breaks_its_group: Bool }
@@ -108,4 +111,38 @@ test "with no scans to stand in, asking again gets past a row that breaks a grou
   var search = site.search(), size = if bad_row < 0 { 9 } else { bad_row }
   _ = site.serve_page(edit search, 0, size)
   expect totals_of(site.serve_page(edit search, 0, size)) == site.expected_page(0, size)
+}
+
+// What happens to one call, and how long that takes. A page ends at a call that's interrupted.
+type Outcome = answered | silent | interrupted
+data Asking { offset: Few, size: Few, calls: List<(Outcome, Few)> }
+
+test "a page that puts off its retries stops once it's settled, and is complete if it misses none" (
+  sketches: List<Sketch>,
+  forbidden: List<SmallId>,
+  limits: [Few; 5],
+  askings: List<Asking>,
+) {
+  var site = site_from(sketches, forbidden).with_limits(limits), search = site.search()
+  for Asking { offset, size, calls } in askings {
+    var outcomes = List<Outcome>()
+    search.start_page(offset, size)
+    while search.next_request() is some(request) and not outcomes.has(:interrupted) {
+      expect not knows_the_first(search, offset + size)
+      (outcome, took) = calls.get(outcomes.size) else (Outcome.answered, u32(0))
+      reply: Reply = match outcome {
+        :answered => site.answer(request)
+        :silent => :silence
+        :interrupted => :interrupted
+      }
+
+      search.reply(reply, took)
+      outcomes.push(outcome)
+    }
+
+    if outcomes.all(outcome => outcome == :answered) {
+      expect search.page().is_complete
+      expect totals_of(search.page()) == site.expected_page(offset, size)
+    }
+  }
 }

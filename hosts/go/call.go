@@ -9,9 +9,24 @@ import (
 	"time"
 )
 
-// call gives a request its tries, and returns a function that tells the engine what they got. That
-// may be something even if there's an error, which says what went unanswered.
-func (s *Search) call(ctx context.Context, next request) (send func() error, missed error) {
+// A sender tells the engine what a call got, and how long the page has taken since its previous call.
+type sender func(took time.Duration) error
+
+// call gives a request its tries, and returns a sender of what they got. That may be something even
+// if there's an error, which says what went unanswered.
+func (s *Search) call(ctx context.Context, next request) (send sender, missed error) {
+	began := time.Now()
+	if send, missed = s.ask(ctx, next); send != nil {
+		return send, missed
+	}
+
+	// If the page ended before one try's time was up, the source may not be at fault.
+	interrupted := s.ended(ctx) != nil && time.Since(began) < s.query.Timeout
+	return func(took time.Duration) error { return s.engine.sendSilence(interrupted, took) }, missed
+}
+
+// ask returns no sender if the tries got nothing.
+func (s *Search) ask(ctx context.Context, next request) (send sender, missed error) {
 	switch next := next.(type) {
 	case scanRequest:
 		return s.scan(ctx, &s.query.Sources[next.source], next.offset)
@@ -21,27 +36,33 @@ func (s *Search) call(ctx context.Context, next request) (send func() error, mis
 		if err != nil {
 			missed = fmt.Errorf("looking up %s in %q: %w", describeRecipes(missing), source.Name, err)
 		}
-		return func() error { return s.engine.sendScores(scores) }, missed
+		if len(missing) < len(next.recipes) {
+			send = func(took time.Duration) error { return s.engine.sendScores(scores, took) }
+		}
+		return send, missed
 	case checkRequest:
 		verdicts, missing, err := gather(ctx, s, s.query.Check, s.query.GroupCheck, next.recipes)
 		if err != nil {
 			missed = fmt.Errorf("checking %s: %w", describeRecipes(missing), err)
 		}
-		return func() error { return s.engine.sendVerdicts(verdicts) }, missed
+		if len(missing) < len(next.recipes) {
+			send = func(took time.Duration) error { return s.engine.sendVerdicts(verdicts, took) }
+		}
+		return send, missed
 	}
 	panic("toprank: unknown kind of request")
 }
 
-func (s *Search) scan(ctx context.Context, source *Source, offset int) (send func() error, missed error) {
-	send, err := firstAnswer(ctx, s, func(ctx context.Context) (func() error, error) {
+func (s *Search) scan(ctx context.Context, source *Source, offset int) (send sender, missed error) {
+	send, err := firstAnswer(ctx, s, func(ctx context.Context) (sender, error) {
 		entries, last, err := source.Scan(ctx, offset)
 		if err == nil && len(entries) == 0 && !last {
 			err = errNoProgress
 		}
-		return func() error { return s.engine.sendBatch(entries, last) }, err
+		return func(took time.Duration) error { return s.engine.sendBatch(entries, last, took) }, err
 	})
 	if err != nil {
-		return s.engine.sendSilence, fmt.Errorf("scanning %q from %d: %w", source.Name, offset, err)
+		return nil, fmt.Errorf("scanning %q from %d: %w", source.Name, offset, err)
 	}
 	return send, nil
 }

@@ -7,6 +7,7 @@ import (
 	"math/rand/v2"
 	"slices"
 	"testing"
+	"testing/synctest"
 	"time"
 )
 
@@ -109,6 +110,63 @@ func TestWhateverHangsAskingAgainUnderADeadlineComesToThePageThatNoDeadlineGives
 			recoverSome(rng, h.scans, sources)
 			recoverSome(rng, h.lookups, sources)
 			recoverSome(rng, h.checks, recipes)
+		}
+	})
+}
+
+func TestARecoveryIsNoticedLongBeforeTheWorkAroundItWouldEnd(t *testing.T) {
+	// The last ranking claims a far higher score than any that it has. So until it's scanned, a page has
+	// to look up every recipe of the first, which takes 100 s.
+	for _, scans := range []map[int]bool{{2: true}, {1: true, 2: true}} {
+		synctest.Test(t, func(t *testing.T) {
+			query := Query{Sources: []Source{numbered(1000, 100), listed(1, 1), listed(1, 1)}, Check: AnyDiet}
+			query.Sources[1].MaxScore = 1
+			h := &hangs{scans: scans}
+			search := start(t, h.connect(query, 100*time.Millisecond, 1))
+			for range 5 {
+				pageWithin(t, 5*time.Second, search, 0, 1)
+			}
+
+			h.scans[2] = false
+			for range 4 {
+				if page := pageWithin(t, 5*time.Second, search, 0, 1); len(page.Places) == 1 && page.Places[0].Certain {
+					return
+				}
+			}
+			t.Errorf("with scans of %v hung, the page is still in doubt", scans)
+		})
+	}
+}
+
+func TestRetriesGetTheirTurnThoughEveryNewGroupHangs(t *testing.T) {
+	synctest.Test(t, func(t *testing.T) {
+		h := &hangs{checks: map[int64]bool{}}
+		for recipe := int64(2); recipe <= 1000; recipe += 5 {
+			h.checks[recipe] = true
+		}
+		search := start(t, h.connect(Query{Sources: []Source{numbered(1000, 100)}, Check: AnyDiet}, 0, 10))
+
+		var page Page
+		for range 10 {
+			page = pageWithin(t, 5*time.Second, search, 0, 5)
+		}
+		if want := append([]Place{placeOf(1, true)}, guesses(3, 6)...); !slices.Equal(page.Places, want) {
+			t.Errorf("%+v", page.Places)
+		}
+	})
+}
+
+func TestWhileTheSourcesAnswerDeadlinesOnlyAddTheCallsThatTheyCutShort(t *testing.T) {
+	forDrawnQueries(t, func(t *testing.T, rng *rand.Rand, query Query) {
+		callsWithin := func(deadline time.Duration) []request {
+			slow := &network{latency: 100 * time.Millisecond, choose: func(request, int) fate { return nil }}
+			for search := start(t, slow.connect(query)); !pageWithin(t, deadline, search, 0, 5).Complete; {
+			}
+			return slices.Compact(slow.tries())
+		}
+		got, want := callsWithin(time.Duration(101+rng.IntN(1000))*time.Millisecond), callsWithin(time.Hour)
+		if !slices.Equal(got, want) {
+			t.Errorf("tried %v in place of %v", got, want)
 		}
 	})
 }

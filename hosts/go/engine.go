@@ -20,25 +20,25 @@ typedef struct {
 	toprank_PageOrProblem page;
 } Engine;
 
-static toprank_TryStatus send_reply(Engine *e, toprank_Reply reply) {
-	return toprank_try_Search_reply(&e->heap, &e->search.ok, &reply, &e->outcome);
+static toprank_TryStatus send_reply(Engine *e, toprank_Reply reply, int64_t took) {
+	return toprank_try_Search_reply(&e->heap, &e->search.ok, &reply, took, &e->outcome);
 }
 
-static toprank_TryStatus send_batch(Engine *e, toprank_Entry *entries, size_t size, bool is_last) {
+static toprank_TryStatus send_batch(Engine *e, toprank_Entry *entries, size_t size, bool is_last, int64_t took) {
 	toprank_Batch batch = {.entries = {entries, size, 0}, .is_last = is_last};
-	return send_reply(e, (toprank_Reply){.kind = toprank_Reply_batch, .batch = batch});
+	return send_reply(e, (toprank_Reply){.kind = toprank_Reply_batch, .batch = batch}, took);
 }
 
-static toprank_TryStatus send_scores(Engine *e, toprank_U32OrNone *scores, size_t size) {
-	return send_reply(e, (toprank_Reply){.kind = toprank_Reply_scores, .scores = {scores, size, 0}});
+static toprank_TryStatus send_scores(Engine *e, toprank_U32OrNone *scores, size_t size, int64_t took) {
+	return send_reply(e, (toprank_Reply){.kind = toprank_Reply_scores, .scores = {scores, size, 0}}, took);
 }
 
-static toprank_TryStatus send_verdicts(Engine *e, toprank_BoolOrNone *verdicts, size_t size) {
-	return send_reply(e, (toprank_Reply){.kind = toprank_Reply_verdicts, .verdicts = {verdicts, size, 0}});
+static toprank_TryStatus send_verdicts(Engine *e, toprank_BoolOrNone *verdicts, size_t size, int64_t took) {
+	return send_reply(e, (toprank_Reply){.kind = toprank_Reply_verdicts, .verdicts = {verdicts, size, 0}}, took);
 }
 
-static toprank_TryStatus send_silence(Engine *e) {
-	return send_reply(e, (toprank_Reply){.kind = toprank_Reply_silence});
+static toprank_TryStatus send_silence(Engine *e, bool interrupted, int64_t took) {
+	return send_reply(e, (toprank_Reply){.kind = interrupted ? toprank_Reply_interrupted : toprank_Reply_silence}, took);
 }
 */
 import "C"
@@ -49,6 +49,7 @@ import (
 	"fmt"
 	"runtime"
 	"slices"
+	"time"
 	"unsafe"
 )
 
@@ -159,39 +160,39 @@ func convertRecipes(list *C.toprank_IntList) []int64 {
 	return slices.Clone(unsafe.Slice((*int64)(list.data), list.size))
 }
 
-func (e *engine) sendBatch(entries []Entry, last bool) error {
+func (e *engine) sendBatch(entries []Entry, last bool, took time.Duration) error {
 	converted := make([]C.toprank_Entry, len(entries))
 	for i, entry := range entries {
 		converted[i].recipe = C.int64_t(entry.Recipe)
 		converted[i].score = C.uint32_t(entry.Score)
 	}
 	return e.edit(func() C.toprank_TryStatus {
-		return C.send_batch(e.c, unsafe.SliceData(converted), C.size_t(len(converted)), C.bool(last))
+		return C.send_batch(e.c, unsafe.SliceData(converted), C.size_t(len(converted)), C.bool(last), C.int64_t(took))
 	})
 }
 
-func (e *engine) sendScores(scores []answer[uint32]) error {
+func (e *engine) sendScores(scores []answer[uint32], took time.Duration) error {
 	converted := make([]C.toprank_U32OrNone, len(scores))
 	for i, score := range scores {
 		converted[i].is_some, converted[i].value = C.bool(score.given), C.uint32_t(score.value)
 	}
 	return e.edit(func() C.toprank_TryStatus {
-		return C.send_scores(e.c, unsafe.SliceData(converted), C.size_t(len(converted)))
+		return C.send_scores(e.c, unsafe.SliceData(converted), C.size_t(len(converted)), C.int64_t(took))
 	})
 }
 
-func (e *engine) sendVerdicts(verdicts []answer[bool]) error {
+func (e *engine) sendVerdicts(verdicts []answer[bool], took time.Duration) error {
 	converted := make([]C.toprank_BoolOrNone, len(verdicts))
 	for i, verdict := range verdicts {
 		converted[i].is_some, converted[i].value = C.bool(verdict.given), C.bool(verdict.value)
 	}
 	return e.edit(func() C.toprank_TryStatus {
-		return C.send_verdicts(e.c, unsafe.SliceData(converted), C.size_t(len(converted)))
+		return C.send_verdicts(e.c, unsafe.SliceData(converted), C.size_t(len(converted)), C.int64_t(took))
 	})
 }
 
-func (e *engine) sendSilence() error {
-	return e.edit(func() C.toprank_TryStatus { return C.send_silence(e.c) })
+func (e *engine) sendSilence(interrupted bool, took time.Duration) error {
+	return e.edit(func() C.toprank_TryStatus { return C.send_silence(e.c, C.bool(interrupted), C.int64_t(took)) })
 }
 
 func (e *engine) page() (Page, error) {

@@ -222,6 +222,7 @@ func (s *Search) readPage(ctx context.Context, offset, size int) (Page, error) {
 	}
 
 	var unanswered []error
+	previous := time.Now()
 	for {
 		next, err := s.engine.nextRequest()
 		if err != nil {
@@ -239,9 +240,11 @@ func (s *Search) readPage(ctx context.Context, offset, size int) (Page, error) {
 		if missed != nil {
 			unanswered = append(unanswered, missed)
 		}
-		if err := send(); err != nil {
+		now := time.Now()
+		if err := send(now.Sub(previous)); err != nil {
 			return Page{}, err
 		}
+		previous = now
 	}
 
 	// Close shouldn't have to wait while a large page is put together.
