@@ -17,11 +17,9 @@ fn in_parts(price: Cost) -> Parts { max(Int(price) * 1024, 1) }
 type Meter {
   scan_price: Parts,
   lookup_price: Parts,
-  scans: Int = 0,
   lookups: Int = 0,
-  // The ceiling after the first scan. Progress is measured from here, since the declared maximum
-  // may be far above any real score.
-  first_ceiling: Score = 0,
+  // The ceiling after each scan.
+  ceilings: List<Score> = [],
 }
 
 pub type Budget { meters: List<Meter>, check_price: Parts, verdicts: Int = 0, rejections: Int = 0 }
@@ -36,9 +34,7 @@ pub fn Budget.new(prices: [Prices], check_cost: Cost) -> Budget {
 }
 
 pub fn Budget.note_scan(edit self, source: Size, ceiling: Score) {
-  edit meter = @meters[source]
-  if meter.scans == 0 { meter.first_ceiling = ceiling }
-  meter.scans += 1
+  @meters[source].ceilings.push(ceiling)
 }
 
 pub fn Budget.note_lookup(edit self, source: Size) { @meters[source].lookups += 1 }
@@ -52,14 +48,19 @@ pub fn Budget.note_verdict(edit self, has_passed: Bool) {
 pub fn Budget.scan_cost_per_point(self, evidence: Evidence, source: Size) -> F64 {
   meter = @meters[source]
   if evidence.headroom(source) == 0 { return F64.infinity() }
-  if meter.scans == 0 {
+  if meter.ceilings.is_empty() {
     return F64(meter.scan_price) / F64(evidence.headroom(source))
   }
 
-  // The last term is a hope that fades, so that a long run of ties isn't given up on for good.
+  // The first quarter of the scans is left out, since an early drop says nothing of the tail, and
+  // the declared maximum may be far above any real score.
+  scans = meter.ceilings.size
+  earlier = (scans - 1) / 4
   ceiling = F64(evidence.readings[source].ceiling)
-  scans = F64(meter.scans)
-  fall_per_scan = (F64(meter.first_ceiling) - ceiling + ceiling / scans) / scans
+  recent_fall = (F64(meter.ceilings[earlier]) - ceiling) / F64(scans - earlier)
+
+  // This is a hope that fades, so that a long run of ties isn't given up on for good.
+  fall_per_scan = recent_fall + ceiling / F64(scans) / F64(scans)
   F64(meter.scan_price) / (fall_per_scan * F64(evidence.criteria[source].weight))
 }
 
@@ -71,8 +72,8 @@ pub fn Budget.lookup_cost_per_point(self, evidence: Evidence, source: Size) -> F
 // A lookup is sure to settle one recipe, while a scan may settle many or none. Nothing says in
 // advance which will pay, so this keeps a source's spending on the two level.
 pub fn Budget.prefers_scan(self, source: Size) -> Bool {
-  Meter { scan_price, lookup_price, scans, lookups, .. } = @meters[source]
-  i128(scans + 1) * scan_price < i128(lookups + 1) * lookup_price
+  Meter { scan_price, lookup_price, lookups, ceilings } = @meters[source]
+  i128(ceilings.size + 1) * scan_price < i128(lookups + 1) * lookup_price
 }
 
 // Whether a dietary check is likely to save more than it costs, by making the next call to this

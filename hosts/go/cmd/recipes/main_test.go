@@ -102,7 +102,7 @@ func TestAMinimumSavesCallsOnARareDiet(t *testing.T) {
 	site := newSite(1_000_000)
 	makeDietRare(site)
 	query := toprank.Query{Sources: site.sources(3, 2, 1), Check: site.isVegetarian, CheckCost: 2}
-	if _, calls := firstPage(t, site, site.withGroups(query, 100)); calls != 2_474 {
+	if _, calls := firstPage(t, site, site.withGroups(query, 100)); calls != 2_529 {
 		t.Errorf("with groups and no minimum, it took %d calls", calls)
 	}
 
