@@ -25,3 +25,15 @@ func TestWithManyRankingsGroupCallsTakeAtMostThreeTimesAsLong(t *testing.T) {
 		}
 	}
 }
+
+func TestWithAnyNumberOfRankingsGroupCallsTakeAtMostThreeTimesAsLong(t *testing.T) {
+	for seed := range uint64(10) {
+		rng := rand.New(rand.NewPCG(seed, 0))
+		rankings, limit := 6+rng.IntN(27), []uint32{2, 10, 100}[rng.IntN(3)]
+		site := uniformSite(rng, 20_000, rankings)
+		site.oneIn = 1 << rng.IntN(4)
+		if single, grouped := site.compare(t, limit); grouped.took > 3*single.took {
+			t.Errorf("with %d rankings and limits of %d, %v against %v", rankings, limit, grouped.took, single.took)
+		}
+	}
+}
