@@ -48,7 +48,8 @@ None.
 - Guesses are ordered by the highest total that they could have.
 - A complete page has exact totals, even where the bounds alone had settled its order.
 - A group call names the recipe that's needed next. It's filled up to its limit with the listed recipes
-  that lack that answer and could have the highest totals, whether or not the page will need them.
+  that lack that answer, whether or not the page will need them. Those that could have had the highest
+  totals when they last gained a score come first.
 - Once a lookup or a check has gone unanswered, each of its recipes is asked that in a call of its own, and
   only when a page needs it. One that was only left out of an answer may still share a call.
 - No call names a recipe twice, or asks for the score of one that's known to be unsuitable.

@@ -141,8 +141,8 @@ These are the calls, scans included, for a first page of 20 from the demo's mill
 
 | Diet | Single calls | Limits of 100 |
 |-|-:|-:|
-| Vegetarian | 8,656 | 832 |
-| Suits one recipe in 32 | 72,947 | 2,529 |
+| Vegetarian | 8,656 | 829 |
+| Suits one recipe in 32 | 72,947 | 2,569 |
 
 With those limits, ranking all million takes the library about as long, and 100 MB more.
 
@@ -166,8 +166,8 @@ On the demo's million recipes, with the diet that suits one in 32, a first page 
 
 | Minimum | Recipes shown | Single calls | Limits of 100 |
 |-:|-:|-:|-:|
-| 0 | 20 | 72,947 | 2,529 |
-| 540 | 2 | 43,580 | 1,429 |
+| 0 | 20 | 72,947 | 2,569 |
+| 540 | 2 | 43,580 | 1,427 |
 
 ## What's proved
 These hold for any number of sources, any weights, limits and minimum, and any order of pages. The claims

@@ -1,61 +1,131 @@
 // Fills a group call with the recipes that are likeliest to need the same answer soon, which are
-// those with the highest best cases. Each source's lookups have a backlog, and so do the checks.
+// those with the highest best cases.
+//
+// A guess will do, so a best case is only worked out when its recipe gains a score. It then goes in
+// one heap, however many rankings there are. Each source's lookups have a lane, and so do the
+// checks, but a recipe only joins those once some call has found it on top and had no use for it.
 
-import ./evidence { Evidence, Standing }
+import ./evidence { Evidence, Standing, outranks }
 import ./protocol { Limit, is_group }
-import ./queue { Queue }
 import ./reading { RecipeId }
 
+// A ticket lapses when its recipe gets a new one, or is named in a call.
+data Ticket { best: Standing, number: Int }
+
+// The checks' lane has no source.
+type Lane { source: Size?, limit: Limit, tickets: Heap<Ticket> = Heap() }
+
 pub type Backlog {
-  limit: Limit,
-  queue: Queue,
-  // The recipes that this page has taken from the queue, whether or not they got an answer.
-  taken: List<RecipeId> = [],
+  tickets: Heap<Ticket> = Heap(),
+  // The sources' lanes are in order, and the checks' is last.
+  lanes: List<Lane>,
+  is_used: Bool,
+  // The number of each recipe's ticket, if it has one that hasn't lapsed.
+  valid: Map<RecipeId, Int> = Map(),
+  issued: Int = 0,
+  // The recipes that filled the latest group, whether or not they got an answer.
+  named: List<RecipeId> = [],
+  // The recipes that lack an answer, but that this page wouldn't let a call name.
+  refused: List<RecipeId> = [],
 }
 
-pub fn Backlog.new(limit: Limit) -> Backlog { Backlog { limit, queue: Queue.new() } }
+pub fn Backlog.new(lookup_limits: [Limit], check_limit: Limit) -> Backlog {
+  var lanes = List<Lane>()
+  for source, limit in lookup_limits { lanes.push(Lane { source, limit }) }
+  lanes.push(Lane { source: none, limit: check_limit })
+  Backlog { lanes, is_used: lanes.any(lane => lane.limit > 1) }
+}
 
-// Single calls have no room to fill, so their backlog needn't be kept up.
-pub fn Backlog.is_used(self) -> Bool { @limit > 1 }
-
-// Call this each time that a recipe which lacks this backlog's answer gains a score.
+// Call this each time that a recipe gains a score.
 pub fn Backlog.update(edit self, evidence: Evidence, recipe: RecipeId) {
-  @queue.update(evidence, recipe)
+  // Single calls have no room to fill, and no call names a recipe that's unsuitable.
+  if not @is_used or evidence.seen[recipe] == :failed { return }
+  @issued += 1
+  @valid[recipe] = @issued
+  @tickets.push(Ticket { best: evidence.best_case(recipe), number: @issued }, comes_first)
 }
 
-pub fn Backlog.restore(edit self, evidence: Evidence, lacks_answer: pure fn(RecipeId) -> Bool) {
-  for recipe in @taken {
-    if lacks_answer(recipe) { @queue.restore(evidence, recipe) }
-  }
-
-  @taken.clear()
+pub fn Backlog.take_up_refused(edit self, evidence: Evidence) {
+  for recipe in replace(edit @refused, []) { @update(evidence, recipe) }
 }
 
+// Returns a group for a lookup in this source, or for a check if there's none.
 pub fn Backlog.group_with(
   edit self,
   evidence: Evidence,
+  source: Size?,
   first: RecipeId,
   may_name: pure fn(RecipeId) -> Bool,
 ) -> List<RecipeId> {
-  claim is_group(result) and result.size <= @limit and result[0] == first
+  spec limit = (old @lanes)[source else ((old @lanes).size - 1)].limit
+  claim is_group(result) and result.size <= limit and result[0] == first
   claim every recipe in result {
-    recipe == first or (may_name(recipe) and not evidence.falls_short(recipe))
+    recipe == first
+      or (lacks_answer(evidence, source, recipe)
+        and may_name(recipe)
+        and not evidence.falls_short(recipe))
   }
 
+  // Only those that got a score have new tickets already.
+  for recipe in replace(edit @named, []) {
+    if not @valid.has(recipe) { @update(evidence, recipe) }
+  }
+
+  lane = source else (@lanes.size - 1)
+  room = @lanes[lane].limit
   var group: List<RecipeId> = [first]
-  for _ in 0..evidence.seen.size {
+  for _ in 0..@tickets.size + @lanes[lane].tickets.size {
     invariant every named in group {
       named == first
-        or (may_name(named) and not evidence.falls_short(named) and @queue.removed.has(named))
+        or (lacks_answer(evidence, source, named)
+          and may_name(named)
+          and not evidence.falls_short(named)
+          and not @valid.has(named))
     }
 
-    if group.size == @limit { break }
-    Standing { recipe, total } = @queue.leader(evidence) else break
-    if total < evidence.minimum { break }
-    @queue.remove(recipe)
-    @taken.push(recipe)
-    if recipe != first and may_name(recipe) { group.push(recipe) }
+    if group.size == room { break }
+    is_shared = @is_shared_next(lane)
+    edit tickets = if is_shared { @tickets } else { @lanes[lane].tickets }
+    ticket = tickets.pop(comes_first) else break
+    recipe = ticket.best.recipe
+    if @valid.get(recipe) != ticket.number { continue }
+    if evidence.best_case(recipe).total < evidence.minimum { continue }
+
+    is_lacking = lacks_answer(evidence, source, recipe)
+    if is_lacking and recipe != first and may_name(recipe) {
+      @valid.swap_remove(recipe)
+      @named.push(recipe)
+      group.push(recipe)
+    } else {
+      if is_lacking { @refused.push(recipe) }
+      if is_shared { @pass_on(evidence, ticket, source) }
+    }
   }
 
   group
 }
+
+// Whether the shared heap has a better ticket on top than this lane.
+fn Backlog.is_shared_next(self, lane: Size) -> Bool {
+  own = @lanes[lane].tickets.peek() else return true
+  @tickets.peek() is some(shared) and comes_first(shared, own)
+}
+
+// Gives the ticket to each lane that could use it, but for the one that has just passed it over.
+fn Backlog.pass_on(edit self, evidence: Evidence, ticket: Ticket, from: Size?) {
+  for edit lane in @lanes {
+    if lane.limit == 1 or lane.source == from { continue }
+    if lacks_answer(evidence, lane.source, ticket.best.recipe) {
+      lane.tickets.push(ticket, comes_first)
+    }
+  }
+}
+
+fn lacks_answer(evidence: Evidence, source: Size?, recipe: RecipeId) -> Bool {
+  match source {
+    some(at) => not evidence.readings[at].knows(recipe)
+    none => evidence.seen[recipe] == :unchecked
+  }
+}
+
+fn comes_first(a: Ticket, b: Ticket) -> Bool { outranks(a.best, b.best) }

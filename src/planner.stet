@@ -20,8 +20,7 @@ part proofs/planner
 
 pub type Planner {
   queue: Queue,
-  lookups: List<Backlog>,
-  checks: Backlog,
+  backlog: Backlog,
   budget: Budget,
   pub readonly outages: Outages,
   retries: Retries = Retries.new(),
@@ -62,8 +61,7 @@ pub fn Planner.new(
     if evidence.seen.is_empty() { result.follows(evidence, none) }
   }
 
-  lookups = lookup_limits.map(limit => Backlog.new(limit))
-  Planner { queue: Queue.new(), lookups, checks: Backlog.new(check_limit), budget, outages }
+  Planner { queue: Queue.new(), backlog: Backlog.new(lookup_limits, check_limit), budget, outages }
 }
 
 // Each page gives the silent sources another chance.
@@ -96,14 +94,7 @@ fn Planner.take_up_doubts(edit self, evidence: Evidence) {
   @in_doubt.clear()
   @guesses = 0
   @first_turn = none
-
-  @checks.restore(evidence, recipe => evidence.seen[recipe] == :unchecked)
-  for source, edit backlog in @lookups {
-    backlog.restore(
-      evidence,
-      recipe => evidence.seen[recipe] != :failed and is_gap(evidence, source, recipe),
-    )
-  }
+  @backlog.take_up_refused(evidence)
 }
 
 // Call this when a scan or a lookup reveals a score that wasn't known.
@@ -113,10 +104,7 @@ pub fn Planner.note_score(edit self, evidence: Evidence, recipe: RecipeId) {
   claim @follows(evidence, none)
 
   @queue.update(evidence, recipe)
-  if @checks.is_used() and evidence.seen[recipe] == :unchecked { @checks.update(evidence, recipe) }
-  for source, edit backlog in @lookups {
-    if backlog.is_used() and is_gap(evidence, source, recipe) { backlog.update(evidence, recipe) }
-  }
+  @backlog.update(evidence, recipe)
 }
 
 pub fn Planner.note_scan(edit self, evidence: Evidence, source: Size) {
@@ -173,18 +161,16 @@ pub fn Planner.next_request(edit self, evidence: Evidence) -> Request? {
       :look_up(GroupLookup { source, recipes: [recipe] })
     :check(recipe) if is_alone => :check([recipe])
     :look_up(Lookup { source, recipe }) => {
-      recipes = @lookups[source].group_with(evidence, recipe, other => {
+      recipes = @backlog.group_with(evidence, source, recipe, other => {
         @queue.has(evidence, other)
-          and is_gap(evidence, source, other)
           and @outages.can_look_up(@retries, source, other)
           and @retries.can_share_call(:look_up(Lookup { source, recipe: other }))
       })
 
       :look_up(GroupLookup { source, recipes })
     }
-    :check(recipe) => :check(@checks.group_with(evidence, recipe, other => {
+    :check(recipe) => :check(@backlog.group_with(evidence, none, recipe, other => {
       @queue.has(evidence, other)
-        and evidence.seen[other] == :unchecked
         and @outages.can_check(@retries, other)
         and @retries.can_share_call(:check(other))
     }))

@@ -93,16 +93,16 @@ func TestTheCallsThatAFirstPageTakes(t *testing.T) {
 			t.Errorf("after %d calls with groups, of %d allowed: %+v", calls, inGroups, page)
 		}
 	}
-	expectCalls(8_656, 1_500)
+	expectCalls(8_656, 1_052)
 	makeDietRare(site)
-	expectCalls(72_947, 4_000)
+	expectCalls(72_947, 2_721)
 }
 
 func TestAMinimumSavesCallsOnARareDiet(t *testing.T) {
 	site := newSite(1_000_000)
 	makeDietRare(site)
 	query := toprank.Query{Sources: site.sources(3, 2, 1), Check: site.isVegetarian, CheckCost: 2}
-	if _, calls := firstPage(t, site, site.withGroups(query, 100)); calls != 2_529 {
+	if _, calls := firstPage(t, site, site.withGroups(query, 100)); calls != 2_569 {
 		t.Errorf("with groups and no minimum, it took %d calls", calls)
 	}
 
@@ -111,7 +111,7 @@ func TestAMinimumSavesCallsOnARareDiet(t *testing.T) {
 		{Recipe: 590752, MinTotal: 544, MaxTotal: 544, Certain: true},
 		{Recipe: 534656, MinTotal: 541, MaxTotal: 541, Certain: true},
 	}}
-	for allowed, query := range map[int64]toprank.Query{50_000: query, 1_600: site.withGroups(query, 100)} {
+	for allowed, query := range map[int64]toprank.Query{47_938: query, 1_465: site.withGroups(query, 100)} {
 		page, calls := firstPage(t, site, query)
 		t.Logf("%d calls, of %d allowed", calls, allowed)
 		if !reflect.DeepEqual(page, want) || calls > allowed {
