@@ -51,9 +51,7 @@ pub type Search {
   claim @planner.follows(@evidence, none) and @planner.wanted == @offset + @size
   claim if @pending is some(request) { @planner.may_send(@evidence, request) }
   claim if @pending is some(request) { @evidence.could_use_all(request) }
-  claim if @planner.outages.is_clear() and @evidence.is_settled(@planner.wanted) {
-    @pending is none
-  }
+  claim if @planner.is_unhindered() and @evidence.is_settled(@planner.wanted) { @pending is none }
 
 // Whether all that the search has been told is true of this catalog. It holds for a new search, and
 // after any truthful reply, so it holds whenever a page is read.
@@ -83,6 +81,9 @@ pub spec fn Search.has_missed(self, question: Question) -> Bool {
 // Whether every request of this page has had an answer.
 pub spec fn Search.has_missed_nothing(self) -> Bool { @planner.outages.is_clear() }
 
+// Whether a page has been interrupted or left unfinished, so that later ones may put off retries.
+pub spec fn Search.has_run_out_of_time(self) -> Bool { @planner.retries.has_run_out_of_time() }
+
 // Whether the search knows the recipe and the total at every position up to the end of this page.
 pub spec fn Search.is_settled(self) -> Bool { @evidence.is_settled(@offset + @size) }
 
@@ -106,6 +107,7 @@ export fn Search.new(
     result.minimum() == minimum and every recipe: RecipeId { not result.has_passed(recipe) }
   }
 
+  claim if succeeds { not result.has_run_out_of_time() }
   claim every catalog: Catalog {
     if succeeds
         and catalog.is_described_by(sources.map(source => source.criterion))
@@ -140,6 +142,7 @@ export fn Search.start_page(edit self, offset: Int, size: Int) fails Problem {
     @offset == offset and @size == size and @has_missed_nothing()
   }
 
+  claim if @has_run_out_of_time() { (old self).has_run_out_of_time() or old @pending is not none }
   claim identical(@evidence, old @evidence)
   claim every catalog: Catalog {
     if (old self).agrees_with(catalog) { @agrees_with(catalog) }
@@ -174,8 +177,14 @@ export fn Search.next_request(edit self) -> Request? fails Problem {
   // No call names a recipe that falls short, and no scan is just for those.
   claim if succeeds and result is some(request) { @evidence.could_use_all(request) }
 
-  // While the sources answer, it asks until the page is settled, and no longer.
-  claim if succeeds and @has_missed_nothing() { (result is none) == @is_settled() }
+  // While the sources answer, it asks until the page is settled. That it then stops is only tested
+  // for a page that's putting off retries.
+  claim if succeeds and @has_missed_nothing() and result is none { @is_settled() }
+  claim if succeeds and @has_missed_nothing() and @is_settled() and not @has_run_out_of_time() {
+    result is none
+  }
+
+  claim @has_run_out_of_time() == (old self).has_run_out_of_time()
   claim identical(@planner.outages, old @planner.outages)
 
   @check_consistent()
@@ -230,6 +239,8 @@ export fn Search.reply(edit self, reply: Reply, took: Elapsed = 0) fails Problem
     (not (old self).was_told(other) or @was_told(other))
       and (not (old self).has_missed(other) or @has_missed(other))
   }
+
+  claim if @has_run_out_of_time() { (old self).has_run_out_of_time() or reply is :interrupted }
 
   // An answer never counts as a miss.
   claim if reply.is_answer() and (old self).has_missed_nothing() { @has_missed_nothing() }

@@ -23,7 +23,7 @@ pub type Planner {
   backlog: Backlog,
   budget: Budget,
   pub readonly outages: Outages,
-  retries: Retries = Retries.new(),
+  pub readonly retries: Retries = Retries.new(),
   // How many positions are needed, counting from the very first.
   pub readonly wanted: Int = 0,
   // How many recipes have left the queue with their position and total proved, and which.
@@ -43,12 +43,17 @@ pub spec fn Planner.follows(self, evidence: Evidence, stale: RecipeId?) -> Bool 
   @queue.tracks(evidence, stale)
     and @leaders.size == @settled <= Size.max_items()
     and evidence.settles(@leaders, @settled)
-    and (@in_doubt.is_empty() or not @outages.is_clear())
+    and (@in_doubt.is_empty() or not @is_unhindered())
     and (every recipe in @in_doubt { evidence.is_contender(recipe) and not @leaders.has(recipe) })
     and every recipe: RecipeId {
       @queue.removed.has(recipe)
         == (evidence.seen.get(recipe) == :failed or @leaders.has(recipe) or @in_doubt.has(recipe))
     }
+}
+
+// Whether this page has missed no call, and isn't putting any off.
+pub spec fn Planner.is_unhindered(self) -> Bool {
+  @outages.is_clear() and not @retries.is_putting_off()
 }
 
 pub fn Planner.new(
@@ -151,7 +156,7 @@ pub fn Planner.next_request(edit self, evidence: Evidence) -> Request? {
   }
 
   claim if result is none and @outages.is_clear() { evidence.settles(@leaders, @wanted) }
-  claim if @outages.is_clear() and evidence.is_settled(@wanted) { result is none }
+  claim if @is_unhindered() and evidence.is_settled(@wanted) { result is none }
 
   question = try @next_question(evidence)
   is_alone = not @retries.can_share_call(question)
@@ -187,7 +192,7 @@ fn Planner.next_question(edit self, evidence: Evidence) -> Question? {
   }
 
   claim if result is none and @outages.is_clear() { evidence.settles(@leaders, @wanted) }
-  claim if @outages.is_clear() and evidence.is_settled(@wanted) { result is none }
+  claim if @is_unhindered() and evidence.is_settled(@wanted) { result is none }
 
   loop {
     decreases @retries.turns_left()
@@ -210,8 +215,8 @@ fn Planner.walk_down(edit self, evidence: Evidence) -> Question? {
     @may_ask(evidence, question) and evidence.could_use(question)
   }
 
-  claim if result is none and @outages.is_clear() { evidence.settles(@leaders, @wanted) }
-  claim if @outages.is_clear() and evidence.is_settled(@wanted) { result is none }
+  claim if result is none and @is_unhindered() { evidence.settles(@leaders, @wanted) }
+  claim if @is_unhindered() and evidence.is_settled(@wanted) { result is none }
 
   while @needs_more() {
     decreases count_waiting(evidence, @queue)
@@ -252,7 +257,7 @@ fn Planner.needs_more(self) -> Bool {
 fn Planner.retire(edit self, evidence: Evidence, leader: Standing) {
   proved require @follows(evidence, none) and @queue.is_led_by(evidence, leader)
   proved require leader.total >= evidence.minimum
-  proved require is_ready(evidence, leader) or not @outages.is_clear()
+  proved require is_ready(evidence, leader) or not @is_unhindered()
 
   claim @follows(evidence, none)
 
@@ -274,7 +279,7 @@ fn Planner.ask_about_unseen(self, evidence: Evidence, leader: RecipeId?) -> Ques
     @may_ask(evidence, question) and evidence.could_use(question)
   }
 
-  claim if @outages.is_clear() {
+  claim if @is_unhindered() {
     (result is none)
       == (evidence.rules_out_unseen()
         or every reading in evidence.readings { not may_hide_rival(reading, leader) })
@@ -313,7 +318,7 @@ fn Planner.ask_about(self, evidence: Evidence, recipe: RecipeId) -> Question? {
     @may_ask(evidence, question) and evidence.could_use(question)
   }
 
-  claim if @outages.is_clear() {
+  claim if @is_unhindered() {
     (result is none) == (evidence.is_exact(recipe) and evidence.seen.get(recipe) != :unchecked)
   }
 

@@ -129,16 +129,19 @@ pub fn Retries.puts_off_lookups(self, source: Size) -> Bool {
 // Returns the turn that the page should go back for before it asks `next`, or before it ends.
 // `check_turn` is the first turn among the checks that it has passed over and may still retry.
 pub fn Retries.next_turn(self, next: Question?, check_turn: Int?) -> Int? {
-  if not @is_putting_off() {
-    return if next is none { check_turn } else { none }
+  claim if result is some(turn) { @due < turn <= @page_number }
+  claim if next is none and @is_putting_off() { result is not none }
+
+  if next is some(question) {
+    if not @is_putting_off() or @time_owed > 0 or @turn_of(question) is not none { return none }
   }
 
-  if next is some(question) and (@time_owed > 0 or @turn_of(question) is not none) { return none }
-
-  var turns = @scans.values() + @lookups.values()
+  var turns: List<Int> = if @is_hurried { @scans.values() + @lookups.values() } else { [] }
   if check_turn is some(turn) { turns.push(turn) }
   first = turns.filter(turn => @is_waiting(turn)).min()
-  if next is none { first else @page_number } else { first }
+
+  // A hurried page ends with nothing put off, so it's complete if all of its calls were answered.
+  if next is none and @is_putting_off() { first else @page_number } else { first }
 }
 
 pub fn Retries.go_back_for(edit self, turn: Int) { @due = turn }
@@ -146,3 +149,5 @@ pub fn Retries.go_back_for(edit self, turn: Int) { @due = turn }
 pub fn Retries.is_going_back(self) -> Bool { @due > 0 }
 
 pub spec fn Retries.turns_left(self) -> Int { @page_number - @due }
+
+pub spec fn Retries.has_run_out_of_time(self) -> Bool { @is_hurried or @was_interrupted }
