@@ -20,6 +20,8 @@ go test ./...
 
 ## Call it from Go
 In your own module, run `go mod edit -require toprank@v0.0.0 -replace toprank=PATH/hosts/go`.
+Vendoring isn't supported, since `go mod vendor` leaves out the library's header. If you vendor your other
+modules, build with `-mod=mod`.
 ```go
 package main
 
@@ -75,9 +77,12 @@ func main() {
 	fmt.Println(page.Complete, page.Last) // true true
 }
 ```
-- **Rankings have to keep still** during a search, so read them from a snapshot. A source that's caught
-  contradicting itself ends the search with `ErrContradiction`, but a change only shows if two of
-  its answers conflict. A ranking has to list every recipe that its lookups score above 0.
+- **Rankings have to keep still** during a search, so read them from a snapshot. Deleting a recipe moves
+  the later entries up, so the next scan can skip another, even for a page that's marked complete. A source
+  that's caught contradicting itself ends the search with `ErrContradiction`, but a change only shows if
+  two of its answers conflict. A ranking has to list every recipe that its lookups score above 0.
+- **Start a new search after a recipe is edited,** since only that is sure to notice. A verdict is kept for
+  the whole search, and a group check may fetch it pages before its recipe is shown.
 - **Each scan, lookup or check gets 3 tries in all,** unless you set `Tries`. A try misses if it fails,
   panics or times out, or is a scan that returns nothing but says that the ranking goes on. It's then
   made again at once, with the same arguments and a fresh `Timeout`, unless the page's context has
@@ -85,12 +90,22 @@ func main() {
 - **A call is unanswered if all its tries missed.** `Unanswered` has one error for it, which wraps its
   last try's, and `Patience` counts it once. The search works around it and still returns a page, so
   look at `Complete` and each place's `Certain`. Ask for that page again to retry.
+- **After an outage, ask again from the first page that wasn't complete.** A recipe may have moved up to
+  that page, and a later one doesn't say that an earlier one has changed.
 - **Each try has one second, so set a longer `Timeout` if your sources are slower.** Whatever a try
   returns after that is ignored. One that ignores its context is left running beside the next, so your
   functions have to be safe to call from several goroutines.
-- **Give each page a deadline well above `Tries` × `Timeout`,** which is what a call that keeps hanging
-  costs. Only that deadline limits the work around an unanswered scan, which can take very many calls,
-  especially if `MaxScore` is far above the real scores.
+- **Give each page a deadline, since nothing else limits how long it waits.** Calls go one at a time,
+  and each that hangs costs `Tries` × `Timeout`, or 3 s by default. A hung source costs that twice, for a
+  scan and a lookup. Each hung check costs it once, and `Patience` only limits those that come in a row.
+  So one hung source and four hung checks take 18 s. The work around an unanswered scan can also take
+  very many calls, especially if `MaxScore` is far above the real scores.
+- **If hung calls use up the deadline, ask again.** Later pages put off what was missed, for about as
+  long as it took, and fill up from the other calls. The retries take turns in the remaining time, so a
+  recovery is noticed, and a page may wait until its deadline even though it's full. Expect about one
+  more asking for each hung call, and several if the deadline isn't well above `Tries` × `Timeout`.
+- **Keep scans small,** such as a hundred entries. A deadline doesn't interrupt taking one in, which takes
+  seconds for a million.
 - **Goroutines may share a search,** and take turns. A page whose context ends while it's waiting for
   its turn comes back then, empty and incomplete.
 - **Call `Close` when the reader leaves.** It cancels the running try's context, and doesn't wait for
@@ -134,6 +149,9 @@ query.GroupCheck = func(_ context.Context, recipes []int64) (map[int64]bool, err
 - **If the tries run out,** `Unanswered` has one error, which names the recipes that got no answer.
   That page doesn't ask the same of them again, and may still be complete. A call that answered none
   of its recipes ends that page's lookups to its source, or counts once against `Patience`.
+- **If a call answers none of its recipes, later pages ask for each of them alone,** as they need it. So
+  asking again gets past a row that breaks any call that names it. It takes fewer calls to leave that
+  row out of your answer, if you can tell which it is.
 - **A price is for one call, and `Timeout` for one try,** however many recipes it names. Calls still go
   one at a time, and are filled up with recipes that the page may turn out not to need.
 
@@ -144,7 +162,9 @@ These are the calls, scans included, for a first page of 20 from the demo's mill
 | Vegetarian | 8,656 | 829 |
 | Suits one recipe in 32 | 72,947 | 2,569 |
 
-With those limits, ranking all million takes the library about as long, and 100 MB more.
+With those limits, ranking all million takes the library about as long, and up to 100 MB more. With 8 or 16
+rankings, a page takes it about twice as long as with single calls. Larger limits bring in more scores that
+the page doesn't need, so with many rankings, limits of 1,000 can take it ten times as long.
 
 ## A minimum total
 With a strict diet, a search digs until its page is full, however poor the recipes get. To get a short
@@ -158,7 +178,8 @@ query.Minimum = 540 // A total of exactly 540 stays in. The default, 0, leaves n
   it's marked `Last`, so you can tell the reader that nothing else is good enough. A short page that
   isn't `Last` ran out of time or had unanswered calls.
 - **A guess may yet fall short.** If some of its scores are missing, its `MinTotal` may be below the
-  minimum, though its `MaxTotal` never is. A `Certain` place is sure to reach it.
+  minimum, though its `MaxTotal` never is. That includes one that only the order of ids in a tie puts
+  below the minimum. A `Certain` place is sure to reach it.
 - **`New` refuses a negative minimum.** One above the highest possible total gives no results, and
   makes no call.
 
@@ -212,7 +233,7 @@ If each answer is true of rankings that don't change and are in the promised ord
   earlier pages missed some. So such pages neither skip nor repeat a recipe, and have the same recipes,
   totals and order whatever the limits.
 - Such a page stops asking as soon as the bounds give the recipe and the total at every position up to
-  its end.
+  its end, so long as no earlier page ran out of time.
 
 The bounds aren't always as tight as the answers allow. A recipe only wins a tie with unseen ones if each
 ranking in that tie has `TiesByID`, though one would be enough. And a guess may be shown even though the
@@ -225,11 +246,15 @@ memory, would end that search with an error.
 ## What's only tested
 - That the choice of calls is cheap. It's a heuristic, which beats the textbook algorithm and a full
   scan on the site and prices in tests/costs.tests.
-- That group calls keep to the limits that you set, and how much they save.
+- That group calls keep to the limits that you set, how much they save, and that a ranking's flat tail isn't
+  read to its end. slow/timings.sh tests how long they take with many rankings.
 - That the bounds are tight enough to stop early, even inside a tie, and how many calls a minimum saves.
 - How far a page reads once a call has gone unanswered: that it works around the gap, fills up with
   guesses, ranks just one recipe more than it needs, stops if it's settled, and keeps to `Patience`.
-- That asking for a page again comes round to every check that it missed.
+- That asking for a page again brings each recipe whose own calls would be answered, whichever other checks
+  fail or hang, and whichever pages come in between. That includes getting past a bad row in a group.
+- What follows a page that ran out of time: that later ones fill up around hung calls, notice a recovery,
+  and stop as soon as they're settled.
 - That every conflict among a source's answers is refused, and ends the search.
 - All of the Go code, including that a `Query`'s settings reach the library, what's in `Unanswered`,
   tries, timeouts, `Close`, and sharing a search among goroutines. It's also Go that finds each recipe

@@ -80,7 +80,7 @@ type Query struct {
 	Tries uint32
 
 	// Patience is how many checks in a row may go unanswered, each after all its tries, before a page
-	// stops asking. Retries of checks that an earlier page missed are counted apart. Zero means 3.
+	// makes no new ones. Retries of checks that an earlier page missed are counted apart. Zero means 3.
 	Patience uint32
 
 	// Timeout is how long each try may take. Zero means one second, so slower sources need more.
@@ -198,9 +198,10 @@ func (s *Search) isClosed() bool {
 // Page returns up to size recipes that follow the best offset.
 //
 // If calls go unanswered, or ctx ends, it returns what it knows with no error, so look at Complete
-// and Certain. Asking for the same page again retries what was missed, though checks take turns if
-// there are more than Patience allows. If ctx ends while another goroutine has the Search, the page
-// is empty and isn't Complete. If the Search is closed, even meanwhile, it returns ErrClosed.
+// and Certain. Asking for the same page again retries what was missed, though retries take turns if
+// there are more than Patience or the deadline allows. If ctx ends while another goroutine has the
+// Search, the page is empty and isn't Complete. If the Search is closed, even meanwhile, it returns
+// ErrClosed.
 func (s *Search) Page(ctx context.Context, offset, size int) (Page, error) {
 	page, err := s.readPage(ctx, offset, size)
 	if s.isClosed() {
