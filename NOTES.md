@@ -1,10 +1,5 @@
 # Notes
 
-## Open questions
-- If a source's scans are down and its lookup of one recipe always fails, a page that needs that score
-  makes no lookups there for the recipes below it, so they stay guesses. Should asking again get past that
-  too? It would cost a dead source a second unanswered lookup on each page.
-
 ## Rules that must always hold
 1. A complete page is just what I'd get by scoring every recipe: the same recipes, totals and order,
    ties included.

@@ -92,6 +92,8 @@ func main() {
   look at `Complete` and each place's `Certain`. Ask for that page again to retry.
 - **After an outage, ask again from the first page that wasn't complete.** A recipe may have moved up to
   that page, and a later one doesn't say that an earlier one has changed.
+- **Asking again doesn't get past a lookup that always fails while its source's scans are down.** A page that
+  needs that score makes no more lookups there, so the recipes below it stay guesses until either recovers.
 - **Each try has one second, so set a longer `Timeout` if your sources are slower.** Whatever a try
   returns after that is ignored. One that ignores its context is left running beside the next, so your
   functions have to be safe to call from several goroutines.
