@@ -10,21 +10,6 @@ import (
 	"time"
 )
 
-// numbered lists recipes 1 to count, and gives recipe n the score 1001 − n.
-func numbered(count int64, batch int) Source {
-	var entries []Entry
-	for recipe := int64(1); recipe <= count; recipe++ {
-		entries = append(entries, Entry{recipe, uint32(1001 - recipe)})
-	}
-	source := listed(1, batch, entries...)
-	source.ScanCost, source.LookupCost = 0, 0
-	return source
-}
-
-func placeOf(recipe int64, certain bool) Place {
-	return Place{recipe, 1001 - recipe, 1001 - recipe, certain}
-}
-
 func TestAskingAgainGetsPastARowThatBreaksAGroupCheck(t *testing.T) {
 	for badRow, want := range map[int64][]Place{
 		77: {placeOf(1, true), placeOf(2, true), placeOf(3, true)},
@@ -51,13 +36,6 @@ func TestAskingAgainGetsPastARowThatBreaksAGroupCheck(t *testing.T) {
 			}
 		}
 	}
-}
-
-func guesses(first, last int64) (places []Place) {
-	for recipe := first; recipe <= last; recipe++ {
-		places = append(places, placeOf(recipe, false))
-	}
-	return places
 }
 
 func TestACheckThatMissedOnceIsMadeAgainWhateverPageComesInBetween(t *testing.T) {
@@ -90,23 +68,6 @@ func TestACheckThatMissedOnceIsMadeAgainWhateverPageComesInBetween(t *testing.T)
 			}
 		}
 	}
-}
-
-func pageWithin(t *testing.T, deadline time.Duration, search *Search, offset, size int) Page {
-	t.Helper()
-	ctx, cancel := context.WithTimeout(t.Context(), deadline)
-	defer cancel()
-	page, err := search.Page(ctx, offset, size)
-	if err != nil {
-		t.Fatal(err)
-	}
-	synctest.Wait()
-	return page
-}
-
-func hang(ctx context.Context) error {
-	<-ctx.Done()
-	return ctx.Err()
 }
 
 func TestAHungSourceLeavesTimeToFillThePageAndIsNoticedWhenItRecovers(t *testing.T) {

@@ -55,15 +55,6 @@ func leaveOut(recipe int64) func(int, map[int64]bool) error {
 	return func(_ int, answer map[int64]bool) error { delete(answer, recipe); return nil }
 }
 
-func expectPage(t *testing.T, ctx context.Context, search *Search, size int, want Page, unanswered ...string) {
-	t.Helper()
-	page, err := search.Page(ctx, 0, size)
-	if err != nil || !slices.Equal(page.Places, want.Places) || page.Complete != want.Complete || page.Last != want.Last ||
-		!slices.EqualFunc(page.Unanswered, unanswered, func(err error, text string) bool { return err.Error() == text }) {
-		t.Errorf("%+v, %v", page, err)
-	}
-}
-
 func TestGroupChecksNameEachRecipeOnce(t *testing.T) {
 	c := &checker{}
 	search := start(t, c.query(2))

@@ -56,17 +56,6 @@ func TestPagesPastTheMinimumAreEmptyAndMakeNoCall(t *testing.T) {
 	}
 }
 
-// inGroups answers for a whole group by asking about each of its recipes.
-func inGroups[T any](single func(context.Context, int64) (T, error)) groupFunc[T] {
-	return func(ctx context.Context, recipes []int64) (map[int64]T, error) {
-		answers := map[int64]T{}
-		for _, recipe := range recipes {
-			answers[recipe], _ = single(ctx, recipe)
-		}
-		return answers, nil
-	}
-}
-
 func TestATotalThatEqualsTheMinimumStaysIn(t *testing.T) {
 	for _, grouped := range []bool{false, true} {
 		rating, speed := listed(2, 1, Entry{1, 90}, Entry{2, 80}), listed(1, 1, Entry{3, 99}, Entry{2, 70})

@@ -5,49 +5,8 @@ package toprank
 
 import (
 	"context"
-	"slices"
 	"testing"
 )
-
-type calls struct{ scans, lookups, checks int }
-
-// countCalls returns the query's first page, and the calls that it took.
-func countCalls(t *testing.T, query Query, size int) (Page, calls) {
-	t.Helper()
-	var made calls
-	counted := query
-	counted.Sources = slices.Clone(query.Sources)
-	for i, source := range query.Sources {
-		counted.Sources[i].Scan = func(ctx context.Context, offset int) ([]Entry, bool, error) {
-			made.scans++
-			return source.Scan(ctx, offset)
-		}
-		counted.Sources[i].Lookup = func(ctx context.Context, recipe int64) (uint32, error) {
-			made.lookups++
-			return source.Lookup(ctx, recipe)
-		}
-	}
-	counted.Check = func(ctx context.Context, recipe int64) (bool, error) {
-		made.checks++
-		return query.Check(ctx, recipe)
-	}
-
-	page, err := start(t, counted).Page(t.Context(), 0, size)
-	if err != nil {
-		t.Fatal(err)
-	}
-	return page, made
-}
-
-// oneMissingScore has a clear winner after one free scan. Its other score takes either one lookup
-// or three scans.
-func oneMissingScore(scanCost, lookupCost uint32) []Source {
-	rating := listed(100, 2, Entry{1, 900}, Entry{2, 100})
-	rating.ScanCost = 0
-	speed := listed(1, 1, Entry{3, 9}, Entry{2, 8}, Entry{1, 7})
-	speed.ScanCost, speed.LookupCost = scanCost, lookupCost
-	return []Source{rating, speed}
-}
 
 func TestPricesChooseBetweenScansAndLookups(t *testing.T) {
 	for _, test := range []struct {

@@ -10,8 +10,6 @@ import (
 	"time"
 )
 
-var errDown = errors.New("down")
-
 func TestAHungSourceLeavesOnlyProvedPositionsCertain(t *testing.T) {
 	synctest.Test(t, func(t *testing.T) {
 		released := make(chan struct{})

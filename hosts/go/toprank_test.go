@@ -1,86 +1,14 @@
 package toprank
 
 import (
-	"cmp"
 	"context"
 	"errors"
 	"math"
-	"math/rand/v2"
 	"slices"
 	"strings"
 	"sync"
 	"testing"
 )
-
-// listed makes a source from entries that are already in order.
-func listed(weight uint32, batch int, entries ...Entry) Source {
-	scores := map[int64]uint32{}
-	for _, entry := range entries {
-		scores[entry.Recipe] = entry.Score
-	}
-	return Source{
-		Name: "listed", Weight: weight, MaxScore: 1000, ScanCost: 1, LookupCost: 1,
-		Scan: func(_ context.Context, offset int) ([]Entry, bool, error) {
-			end := min(offset+batch, len(entries))
-			return entries[offset:end], end == len(entries), nil
-		},
-		Lookup: func(_ context.Context, recipe int64) (uint32, error) { return scores[recipe], nil },
-	}
-}
-
-// randomQuery returns a query, and the answer that scoring every recipe gives.
-func randomQuery(seed uint64, recipes int) (Query, []Place) {
-	rng := rand.New(rand.NewPCG(seed, 0))
-	allowed := func(recipe int64) bool { return recipe%3 != 0 }
-	query := Query{
-		CheckCost: rng.Uint32N(20),
-		Check:     func(_ context.Context, recipe int64) (bool, error) { return allowed(recipe), nil },
-	}
-
-	totals := map[int64]int64{}
-	sources := 1 + rng.IntN(5)
-	if seed%10 == 9 {
-		sources = 16
-	}
-	for range sources {
-		weight, levels, byID := rng.Uint32N(4), 1+rng.Uint32N(12), rng.IntN(2) == 0
-		var entries []Entry
-		for _, id := range rng.Perm(recipes)[rng.IntN(recipes/4):] {
-			entry := Entry{int64(id-recipes/2) << 33, rng.Uint32N(levels)}
-			entries = append(entries, entry)
-			totals[entry.Recipe] += int64(weight * entry.Score)
-		}
-		if byID {
-			slices.SortFunc(entries, func(a, b Entry) int { return cmp.Compare(a.Recipe, b.Recipe) })
-		}
-		slices.SortStableFunc(entries, func(a, b Entry) int { return cmp.Compare(b.Score, a.Score) })
-
-		source := listed(weight, 1+rng.IntN(8), entries...)
-		source.TiesByID, source.ScanCost, source.LookupCost = byID, rng.Uint32N(20), rng.Uint32N(20)
-		query.Sources = append(query.Sources, source)
-	}
-
-	var answer []Place
-	for recipe, total := range totals {
-		if allowed(recipe) {
-			answer = append(answer, Place{recipe, total, total, true})
-		}
-	}
-	slices.SortFunc(answer, func(a, b Place) int {
-		return cmp.Or(cmp.Compare(b.MinTotal, a.MinTotal), cmp.Compare(a.Recipe, b.Recipe))
-	})
-	return query, answer
-}
-
-func start(t *testing.T, query Query) *Search {
-	t.Helper()
-	search, err := New(query)
-	if err != nil {
-		t.Fatal(err)
-	}
-	t.Cleanup(search.Close)
-	return search
-}
 
 func TestPagesMatchScoringEveryRecipe(t *testing.T) {
 	for seed := range uint64(200) {

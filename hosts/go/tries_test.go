@@ -14,18 +14,6 @@ import (
 	"time"
 )
 
-// example is README.md's query, with no Timeout.
-func example() Query {
-	rating, speed := listed(2, 2, Entry{1, 90}, Entry{2, 80}), listed(1, 2, Entry{3, 99}, Entry{2, 70})
-	rating.Name, rating.MaxScore, rating.ScanCost = "rating", 100, 5
-	speed.Name, speed.MaxScore, speed.ScanCost = "speed", 100, 5
-	return Query{
-		Sources:   []Source{rating, speed},
-		Check:     func(_ context.Context, recipe int64) (bool, error) { return recipe != 1, nil },
-		CheckCost: 2,
-	}
-}
-
 func expectRightPage(t *testing.T, search *Search) {
 	t.Helper()
 	want := Page{Places: []Place{{2, 230, 230, true}, {3, 99, 99, true}}, Complete: true, Last: true}
@@ -111,13 +99,6 @@ func TestALateYesDoesNotOverruleTheNextTrysNo(t *testing.T) {
 			t.Errorf("%d tries", tries.Load())
 		}
 	})
-}
-
-// outlast returns at ctx's deadline by a timer of its own, as a read from a socket would. That may be
-// just before ctx is cancelled.
-func outlast(ctx context.Context) {
-	deadline, _ := ctx.Deadline()
-	time.Sleep(time.Until(deadline))
 }
 
 func TestAYesThatComesAsItsTimeRunsOutIsIgnored(t *testing.T) {
