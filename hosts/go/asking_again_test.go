@@ -18,16 +18,12 @@ func TestAskingAgainGetsPastARowThatBreaksAGroupCheck(t *testing.T) {
 		search := start(t, Query{
 			Sources:    []Source{numbered(1000, 100)},
 			CheckLimit: 100,
-			GroupCheck: func(_ context.Context, recipes []int64) (map[int64]bool, error) {
-				if slices.Contains(recipes, badRow) {
-					return nil, errDown
+			GroupCheck: inGroups(func(_ context.Context, recipe int64) (bool, error) {
+				if recipe == badRow {
+					return false, errDown
 				}
-				verdicts := map[int64]bool{}
-				for _, recipe := range recipes {
-					verdicts[recipe] = true
-				}
-				return verdicts, nil
-			},
+				return true, nil
+			}),
 		})
 		for asking := 1; asking <= 50; asking++ {
 			page, err := search.Page(t.Context(), 0, 3)

@@ -134,7 +134,7 @@ func (c closingContext) Done() <-chan struct{} {
 
 func TestATryThatIsAboutToBeginIsStoppedByClose(t *testing.T) {
 	synctest.Test(t, func(t *testing.T) {
-		sound := &network{choose: func(request, int) fate { return nil }}
+		sound := &network{}
 		search := start(t, sound.connect(example()))
 		expectClosed(t, closingContext{context.Background(), search}, search)
 		synctest.Wait()

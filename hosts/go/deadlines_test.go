@@ -47,17 +47,14 @@ func (h *hangs) connect(query Query, latency time.Duration, checkLimit uint32) Q
 		return nil
 	}}).connect(query)
 
+	checkAll := inGroups(query.Check)
 	remote.CheckLimit = checkLimit
 	remote.GroupCheck = func(ctx context.Context, recipes []int64) (map[int64]bool, error) {
-		verdicts := map[int64]bool{}
-		for _, recipe := range recipes {
-			if h.checks[recipe] {
-				return nil, hang(ctx)
-			}
-			verdicts[recipe], _ = query.Check(ctx, recipe)
+		if slices.ContainsFunc(recipes, func(recipe int64) bool { return h.checks[recipe] }) {
+			return nil, hang(ctx)
 		}
 		time.Sleep(latency)
-		return verdicts, nil
+		return checkAll(ctx, recipes)
 	}
 	return remote
 }
@@ -159,7 +156,7 @@ func TestRetriesGetTheirTurnThoughEveryNewGroupHangs(t *testing.T) {
 func TestWhileTheSourcesAnswerDeadlinesOnlyAddTheCallsThatTheyCutShort(t *testing.T) {
 	forDrawnQueries(t, func(t *testing.T, rng *rand.Rand, query Query) {
 		callsWithin := func(deadline time.Duration) []request {
-			slow := &network{latency: 100 * time.Millisecond, choose: func(request, int) fate { return nil }}
+			slow := &network{latency: 100 * time.Millisecond}
 			for search := start(t, slow.connect(query)); !pageWithin(t, deadline, search, 0, 5).Complete; {
 			}
 			return slices.Compact(slow.tries())

@@ -37,7 +37,7 @@ func drawMiss(rng *rand.Rand, asked request) fate {
 		func(context.Context) error { return context.Canceled }, // This is the source's own context.
 		func(context.Context) error { panic("oops") },
 		func(context.Context) error { runtime.Goexit(); return nil },
-		func(ctx context.Context) error { <-ctx.Done(); return ctx.Err() },
+		hang,
 		func(ctx context.Context) error { <-ctx.Done(); return nil },
 		func(ctx context.Context) error { outlast(ctx); return errDown },
 		func(ctx context.Context) error { outlast(ctx); return nil },
@@ -62,7 +62,8 @@ type singleCheck struct{ recipe int64 }
 
 // A network chooses the fate of each try, and records what was asked.
 type network struct {
-	// earlier is how many tries in a row have just asked the same thing.
+	// earlier is how many tries in a row have just asked the same thing. With no choose, the network
+	// never fails.
 	choose  func(asked request, earlier int) fate
 	latency time.Duration
 
@@ -83,7 +84,10 @@ func (n *network) carry(ctx context.Context, asked request) (missed bool, err er
 		earlier++
 	}
 	n.asked = append(n.asked, asked)
-	miss := n.choose(asked, earlier)
+	var miss fate
+	if n.choose != nil {
+		miss = n.choose(asked, earlier)
+	}
 	n.lock.Unlock()
 
 	if miss != nil {

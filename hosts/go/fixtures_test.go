@@ -60,14 +60,18 @@ func oneMissingScore(scanCost, lookupCost uint32) []Source {
 	return []Source{rating, speed}
 }
 
-// inGroups answers for a whole group by asking about each of its recipes.
+// inGroups answers for a whole group by asking about each of its recipes, and fails if one of them does.
 func inGroups[T any](single func(context.Context, int64) (T, error)) groupFunc[T] {
 	return func(ctx context.Context, recipes []int64) (map[int64]T, error) {
-		answers := map[int64]T{}
+		values := map[int64]T{}
 		for _, recipe := range recipes {
-			answers[recipe], _ = single(ctx, recipe)
+			value, err := single(ctx, recipe)
+			if err != nil {
+				return nil, err
+			}
+			values[recipe] = value
 		}
-		return answers, nil
+		return values, nil
 	}
 }
 
@@ -82,6 +86,8 @@ func example() Query {
 		CheckCost: 2,
 	}
 }
+
+var examplePage = Page{Places: []Place{{2, 230, 230, true}, {3, 99, 99, true}}, Complete: true, Last: true}
 
 // randomQuery returns a query, and the answer that scoring every recipe gives.
 func randomQuery(seed uint64, recipes int) (Query, []Place) {

@@ -59,7 +59,7 @@ func TestGroupChecksNameEachRecipeOnce(t *testing.T) {
 	c := &checker{}
 	search := start(t, c.query(2))
 	for range 2 {
-		expectPage(t, t.Context(), search, 10, threeOfFive)
+		expectPage(t, t.Context(), search, 0, 10, threeOfFive)
 		c.expectTries(t, "[[1 2] [3 4] [5]]")
 	}
 }
@@ -69,7 +69,7 @@ func TestTheNextTryNamesOnlyWhatWasLeftOut(t *testing.T) {
 		maps.DeleteFunc(answer, func(recipe int64, _ bool) bool { return try == 1 && (recipe == 3 || recipe == 5) })
 		return nil
 	}}
-	expectPage(t, t.Context(), start(t, c.query(10)), 10, threeOfFive)
+	expectPage(t, t.Context(), start(t, c.query(10)), 0, 10, threeOfFive)
 	c.expectTries(t, "[[1 2 3 4 5] [3 5]]")
 }
 
@@ -78,18 +78,18 @@ func TestARecipeThatEveryTryLeavesOutIsHiddenUntilThePageIsAskedForAgain(t *test
 	query := c.query(10)
 	query.Patience = 1
 	search := start(t, query)
-	expectPage(t, t.Context(), search, 10, Page{Places: []Place{{2, 80, 80, true}, {5, 50, 50, false}}},
+	expectPage(t, t.Context(), search, 0, 10, Page{Places: []Place{{2, 80, 80, true}, {5, 50, 50, false}}},
 		"checking recipe 3: left out of the answer")
 	c.expectTries(t, "[[1 2 3 4 5] [3] [3]]")
 
 	c.spoil, c.named = nil, nil
-	expectPage(t, t.Context(), search, 10, threeOfFive)
+	expectPage(t, t.Context(), search, 0, 10, threeOfFive)
 	c.expectTries(t, "[[3]]")
 }
 
 func TestARecipeThatIsLeftOutButCannotMatterLeavesThePageComplete(t *testing.T) {
 	c := &checker{spoil: leaveOut(5)}
-	expectPage(t, t.Context(), start(t, c.query(10)), 2, Page{Places: threeOfFive.Places[:2], Complete: true},
+	expectPage(t, t.Context(), start(t, c.query(10)), 0, 2, Page{Places: threeOfFive.Places[:2], Complete: true},
 		"checking recipe 5: left out of the answer")
 }
 
@@ -102,7 +102,7 @@ func TestAGroupCheckThatFailsGivesNothingAndCountsOnceAgainstPatience(t *testing
 	}}
 	query := c.query(2)
 	query.Tries, query.Patience = 1, 2
-	expectPage(t, t.Context(), start(t, query), 10, Page{}, "checking recipes 1, 2: down", "checking recipes 3, 4: down")
+	expectPage(t, t.Context(), start(t, query), 0, 10, Page{}, "checking recipes 1, 2: down", "checking recipes 3, 4: down")
 	c.expectTries(t, "[[1 2] [3 4]]")
 }
 
@@ -117,7 +117,7 @@ func passTheOthers(_ int, answer map[int64]bool) error {
 
 func TestVerdictsOnRecipesThatWereNotNamedAreIgnored(t *testing.T) {
 	c := &checker{spoil: passTheOthers}
-	expectPage(t, t.Context(), start(t, c.query(1)), 10, threeOfFive)
+	expectPage(t, t.Context(), start(t, c.query(1)), 0, 10, threeOfFive)
 	c.expectTries(t, "[[1] [2] [3] [4] [5]]")
 }
 
@@ -128,7 +128,7 @@ func TestALaterTryCannotOverruleAnEarlierOne(t *testing.T) {
 		}
 		return passTheOthers(try, answer)
 	}}
-	expectPage(t, t.Context(), start(t, c.query(10)), 10, threeOfFive)
+	expectPage(t, t.Context(), start(t, c.query(10)), 0, 10, threeOfFive)
 	c.expectTries(t, "[[1 2 3 4 5] [3]]")
 }
 
@@ -146,12 +146,12 @@ func TestWhatATryGaveIsKeptWhenTheDeadlinePassesInTheNext(t *testing.T) {
 		search := start(t, c.query(10))
 		ctx, cancel := context.WithTimeout(t.Context(), time.Second/2)
 		defer cancel()
-		expectPage(t, ctx, search, 10, Page{Places: []Place{{2, 80, 80, true}, {5, 50, 50, false}}},
+		expectPage(t, ctx, search, 0, 10, Page{Places: []Place{{2, 80, 80, true}, {5, 50, 50, false}}},
 			"checking recipe 3: context deadline exceeded")
 
 		time.Sleep(time.Hour)
 		synctest.Wait()
-		expectPage(t, t.Context(), search, 10, threeOfFive)
+		expectPage(t, t.Context(), search, 0, 10, threeOfFive)
 		c.expectTries(t, "[[1 2 3 4 5] [3] [3]]")
 	})
 }
@@ -167,10 +167,10 @@ func TestAScoreThatIsLeftOutIsUnknownAndOneThatIsGivenCounts(t *testing.T) {
 		}}})
 	}
 
-	expectPage(t, t.Context(), searchWith(map[int64]uint32{1: 20, 2: 50}), 3,
+	expectPage(t, t.Context(), searchWith(map[int64]uint32{1: 20, 2: 50}), 0, 3,
 		Page{Places: []Place{{3, 70, 170, false}, {2, 130, 130, false}, {1, 110, 110, false}}},
 		`scanning "speed" from 0: down`, `looking up recipe 3 in "speed": left out of the answer`)
-	expectPage(t, t.Context(), searchWith(map[int64]uint32{1: 20, 2: 50, 3: 40}), 3,
+	expectPage(t, t.Context(), searchWith(map[int64]uint32{1: 20, 2: 50, 3: 40}), 0, 3,
 		Page{Places: []Place{{2, 130, 130, true}, {1, 110, 110, true}, {3, 110, 110, true}}, Complete: true},
 		`scanning "speed" from 0: down`)
 	if page, err := searchWith(map[int64]uint32{1: 20, 2: 50, 3: 101}).Page(t.Context(), 0, 3); !errors.Is(err, ErrContradiction) {

@@ -4,6 +4,7 @@ package toprank
 
 import (
 	"context"
+	"reflect"
 	"slices"
 	"testing"
 	"testing/synctest"
@@ -45,11 +46,15 @@ func threePages(t *testing.T, query Query) (pages []Page) {
 	return pages
 }
 
-func expectPage(t *testing.T, ctx context.Context, search *Search, size int, want Page, unanswered ...string) {
+// expectPage asks for a page, and checks all of it. Its Unanswered errors are compared by their texts.
+func expectPage(t *testing.T, ctx context.Context, search *Search, offset, size int, want Page, unanswered ...string) {
 	t.Helper()
-	page, err := search.Page(ctx, 0, size)
-	if err != nil || !slices.Equal(page.Places, want.Places) || page.Complete != want.Complete || page.Last != want.Last ||
-		!slices.EqualFunc(page.Unanswered, unanswered, func(err error, text string) bool { return err.Error() == text }) {
+	page, err := search.Page(ctx, offset, size)
+	hasText := func(err error, text string) bool { return err.Error() == text }
+	if unanswered != nil {
+		want.Unanswered = page.Unanswered
+	}
+	if err != nil || !reflect.DeepEqual(page, want) || !slices.EqualFunc(page.Unanswered, unanswered, hasText) {
 		t.Errorf("%+v, %v", page, err)
 	}
 }

@@ -40,7 +40,7 @@ func TestReadingStopsOnceNothingMoreCanReachTheMinimum(t *testing.T) {
 }
 
 func TestPagesPastTheMinimumAreEmptyAndMakeNoCall(t *testing.T) {
-	sound := &network{choose: func(request, int) fate { return nil }}
+	sound := &network{}
 	search := start(t, sound.connect(eightRecipes(70)))
 	for number, want := range []Page{
 		{Places: seventyOrMore[:3], Complete: true},
@@ -71,7 +71,7 @@ func TestATotalThatEqualsTheMinimumStaysIn(t *testing.T) {
 			181: {{2, 230, 230, true}},
 		} {
 			query.Minimum = minimum
-			expectPage(t, t.Context(), start(t, query), 10, Page{Places: want, Complete: true, Last: true})
+			expectPage(t, t.Context(), start(t, query), 0, 10, Page{Places: want, Complete: true, Last: true})
 		}
 	}
 }
@@ -80,7 +80,7 @@ func TestAMinimumMayBeLargeButNotNegative(t *testing.T) {
 	query := Query{Sources: []Source{listed(1<<31, 1, Entry{1, 512}, Entry{2, 511})}, Check: AnyDiet}
 	for minimum, want := range map[int64][]Place{1 << 40: {{1, 1 << 40, 1 << 40, true}}, math.MaxInt64: nil} {
 		query.Minimum = minimum
-		expectPage(t, t.Context(), start(t, query), 10, Page{Places: want, Complete: true, Last: true})
+		expectPage(t, t.Context(), start(t, query), 0, 10, Page{Places: want, Complete: true, Last: true})
 	}
 
 	query.Minimum = -1

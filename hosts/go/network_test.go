@@ -15,7 +15,7 @@ import (
 
 func TestCallsThatGetThroughInTheEndChangeNothingButTheirOwnTries(t *testing.T) {
 	forDrawnQueries(t, func(t *testing.T, rng *rand.Rand, query Query) {
-		sound := &network{choose: func(request, int) fate { return nil }}
+		sound := &network{}
 		want := threePages(t, sound.connect(query))
 
 		// An answer takes most of a Timeout, so each try needs a fresh one.

@@ -74,5 +74,5 @@ func TestASearchKeepsItsOwnListOfSources(t *testing.T) {
 	sources := []Source{listed(1, 1, Entry{1, 9})}
 	search := start(t, Query{Sources: sources, Check: AnyDiet})
 	sources[0] = listed(1, 1, Entry{2, 8})
-	expectOnlyPlace(t, t.Context(), search)
+	expectPage(t, t.Context(), search, 0, 1, Page{Places: []Place{{1, 9, 9, true}}, Complete: true, Last: true})
 }

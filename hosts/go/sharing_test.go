@@ -10,7 +10,7 @@ import (
 	"time"
 )
 
-var onlyPlace = []Place{{1, 9, 9, true}}
+var busyPage = Page{Places: []Place{{1, 9, 9, true}}, Complete: true, Last: true}
 
 // busySearch returns a search that another goroutine holds for the next two seconds.
 func busySearch(t *testing.T, group *sync.WaitGroup) *Search {
@@ -21,17 +21,9 @@ func busySearch(t *testing.T, group *sync.WaitGroup) *Search {
 		return scan(ctx, offset)
 	}
 	search := start(t, Query{Sources: []Source{source}, Check: AnyDiet, Timeout: time.Minute})
-	group.Go(func() { expectOnlyPlace(t, t.Context(), search) })
+	group.Go(func() { expectPage(t, t.Context(), search, 0, 1, busyPage) })
 	synctest.Wait()
 	return search
-}
-
-func expectOnlyPlace(t *testing.T, ctx context.Context, search *Search) {
-	t.Helper()
-	page, err := search.Page(ctx, 0, 1)
-	if err != nil || !page.Complete || !slices.Equal(page.Places, onlyPlace) || page.Unanswered != nil {
-		t.Errorf("%+v, %v", page, err)
-	}
 }
 
 func TestAPageKeepsItsDeadlineWhileItWaitsForItsTurn(t *testing.T) {
@@ -54,22 +46,23 @@ func TestAPageKeepsItsDeadlineWhileItWaitsForItsTurn(t *testing.T) {
 		}
 
 		// Those that gave up spoil neither the page that was under way nor one that waits longer.
-		expectOnlyPlace(t, t.Context(), search)
+		expectPage(t, t.Context(), search, 0, 1, busyPage)
 		group.Wait()
 	})
 }
 
 func TestAFreeSearchGivesWhatItKnowsToACallerWithNoTimeLeft(t *testing.T) {
 	search := start(t, Query{Sources: []Source{listed(1, 2, Entry{1, 9}, Entry{2, 8})}, Check: AnyDiet})
-	expectOnlyPlace(t, t.Context(), search)
+	known := Page{Places: []Place{{1, 9, 9, true}}, Complete: true}
+	expectPage(t, t.Context(), search, 0, 1, known)
 
 	ctx, cancel := context.WithCancel(t.Context())
 	cancel()
 	// A select chooses at random, so one try could pass by luck.
 	for range 100 {
-		expectOnlyPlace(t, ctx, search)
+		expectPage(t, ctx, search, 0, 1, known)
 		page, err := search.Page(ctx, 0, 2)
-		if err != nil || page.Complete || !slices.Equal(page.Places, onlyPlace) ||
+		if err != nil || page.Complete || !slices.Equal(page.Places, known.Places) ||
 			!slices.Equal(page.Unanswered, []error{context.Canceled}) {
 			t.Fatalf("%+v, %v", page, err)
 		}

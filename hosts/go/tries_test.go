@@ -6,21 +6,12 @@ import (
 	"fmt"
 	"maps"
 	"math"
-	"reflect"
 	"slices"
 	"sync/atomic"
 	"testing"
 	"testing/synctest"
 	"time"
 )
-
-func expectRightPage(t *testing.T, search *Search) {
-	t.Helper()
-	want := Page{Places: []Place{{2, 230, 230, true}, {3, 99, 99, true}}, Complete: true, Last: true}
-	if page, err := search.Page(t.Context(), 0, 10); err != nil || !reflect.DeepEqual(page, want) {
-		t.Errorf("%+v, %v", page, err)
-	}
-}
 
 func expectRecipe2Hidden(t *testing.T, search *Search) {
 	t.Helper()
@@ -43,7 +34,7 @@ func TestACheckThatFailsAndThenPanicsStillGetsThrough(t *testing.T) {
 		}
 		return recipe != 1, nil
 	}
-	expectRightPage(t, start(t, query))
+	expectPage(t, t.Context(), start(t, query), 0, 10, examplePage)
 	if !maps.Equal(tries, map[int64]int{1: 1, 2: 3, 3: 1}) {
 		t.Error(tries)
 	}
@@ -61,7 +52,7 @@ func TestWithOneTryAMissedCheckWaitsForThePageToBeAskedForAgain(t *testing.T) {
 	}
 	search := start(t, query)
 	expectRecipe2Hidden(t, search)
-	expectRightPage(t, search)
+	expectPage(t, t.Context(), search, 0, 10, examplePage)
 }
 
 func TestACheckThatMissesEveryTryIsOneUnansweredCall(t *testing.T) {
@@ -92,9 +83,9 @@ func TestALateYesDoesNotOverruleTheNextTrysNo(t *testing.T) {
 			return recipe != 1, nil
 		}
 		search := start(t, query)
-		expectRightPage(t, search)
+		expectPage(t, t.Context(), search, 0, 10, examplePage)
 		time.Sleep(time.Second)
-		expectRightPage(t, search)
+		expectPage(t, t.Context(), search, 0, 10, examplePage)
 		if tries.Load() != 2 {
 			t.Errorf("%d tries", tries.Load())
 		}
@@ -151,7 +142,7 @@ func TestWithNoTimeoutAHungScanIsTriedAgainAfterASecond(t *testing.T) {
 			return scan(ctx, offset)
 		}
 		began := time.Now()
-		expectRightPage(t, start(t, query))
+		expectPage(t, t.Context(), start(t, query), 0, 10, examplePage)
 		if time.Since(began) != time.Second || tries.Load() != 2 {
 			t.Errorf("%d tries in %v", tries.Load(), time.Since(began))
 		}
