@@ -68,12 +68,9 @@ func TestACheckThatMissedOnceIsMadeAgainWhateverPageComesInBetween(t *testing.T)
 
 func TestAHungSourceLeavesTimeToFillThePageAndIsNoticedWhenItRecovers(t *testing.T) {
 	synctest.Test(t, func(t *testing.T) {
-		second, isHung := listed(1, 10, Entry{50, 500}), true
-		second.ScanCost, second.LookupCost = 0, 0
+		second, isHung := unpriced(10, Entry{50, 500}), true
 		net := &network{choose: func(asked request, _ int) fate {
-			scan, _ := asked.(scanRequest)
-			lookup, _ := asked.(singleLookup)
-			if isHung && (scan.source == 1 || lookup.source == 1) {
+			if isHung && isForSource(asked, 1) {
 				return hang
 			}
 			return nil
@@ -92,10 +89,7 @@ func TestAHungSourceLeavesTimeToFillThePageAndIsNoticedWhenItRecovers(t *testing
 			}
 		}
 
-		isHung, want = false, []Place{{50, 1451, 1451, true}}
-		for recipe := int64(1); recipe <= 9; recipe++ {
-			want = append(want, placeOf(recipe, true))
-		}
+		isHung, want = false, append([]Place{{50, 1451, 1451, true}}, certainPlaces(1, 9)...)
 		if page := pageWithin(t, 250*time.Millisecond, search, 0, 10); !page.Complete || !slices.Equal(page.Places, want) {
 			t.Errorf("after recovering: %+v", page)
 		}
@@ -123,5 +117,51 @@ func TestHungChecksLeaveTimeToFillThePage(t *testing.T) {
 				t.Fatalf("asking %d: %+v", asking, page)
 			}
 		}
+	})
+}
+
+func TestWhileScansAreDownAskingAgainDoesNotGetPastALookupThatAlwaysFails(t *testing.T) {
+	failing := []request{scanRequest{1, 0}, singleLookup{1, 2}}
+	net := &network{choose: func(asked request, _ int) fate {
+		if slices.Contains(failing, asked) {
+			return fail
+		}
+		return nil
+	}}
+	second := unpriced(10, Entry{3, 30}, Entry{2, 20}, Entry{1, 10})
+	search := start(t, net.connect(Query{Sources: []Source{numbered(3, 10), second}, Check: AnyDiet}))
+	for range 10 {
+		expectPage(t, t.Context(), search, 0, 3,
+			Page{Places: []Place{{2, 999, 1999, false}, {3, 998, 1998, false}, {1, 1010, 1010, false}}},
+			`scanning "listed" from 0: down`, `looking up recipe 2 in "listed": down`)
+	}
+
+	failing = failing[:1]
+	expectPage(t, t.Context(), search, 0, 3,
+		Page{Places: []Place{{3, 1028, 1028, true}, {2, 1019, 1019, true}, {1, 1010, 1010, true}}, Complete: true},
+		`scanning "listed" from 0: down`)
+}
+
+func TestOnceOneRetryIsAnsweredTheOthersStopWaiting(t *testing.T) {
+	synctest.Test(t, func(t *testing.T) {
+		hung, isHung := []request{scanRequest{0, 10}, singleCheck{1}}, true
+		net := &network{latency: 100 * time.Millisecond, choose: func(asked request, _ int) fate {
+			if isHung && slices.Contains(hung, asked) {
+				return hang
+			}
+			return nil
+		}}
+		search := start(t, net.connect(Query{Sources: []Source{numbered(100, 10)}, Check: AnyDiet}))
+		for range 3 {
+			pageWithin(t, 3950*time.Millisecond, search, 0, 50)
+		}
+
+		isHung = false
+		before := len(net.tries())
+		page := pageWithin(t, 950*time.Millisecond, search, 0, 50)
+		if made := net.tries()[before:]; !slices.Equal(page.Places, certainPlaces(1, 17)) || !slices.Equal(made[:2], hung) {
+			t.Errorf("got %+v after %v", page.Places, made)
+		}
+		time.Sleep(time.Hour)
 	})
 }

@@ -18,6 +18,8 @@ var errDown = errors.New("down")
 // with that error. A try with a nil fate gets through.
 type fate func(context.Context) error
 
+func fail(context.Context) error { return errDown }
+
 func hang(ctx context.Context) error {
 	<-ctx.Done()
 	return ctx.Err()
@@ -33,7 +35,7 @@ func outlast(ctx context.Context) {
 // drawMiss draws one of the ways in which a try can miss, given a Timeout of one second.
 func drawMiss(rng *rand.Rand, asked request) fate {
 	misses := []fate{
-		func(context.Context) error { return errDown },
+		fail,
 		func(context.Context) error { return context.Canceled }, // This is the source's own context.
 		func(context.Context) error { panic("oops") },
 		func(context.Context) error { runtime.Goexit(); return nil },
@@ -59,6 +61,13 @@ type singleLookup struct {
 }
 
 type singleCheck struct{ recipe int64 }
+
+// isForSource says whether the request is one of this source's scans or lookups.
+func isForSource(asked request, source int) bool {
+	scan, isScan := asked.(scanRequest)
+	lookup, isLookup := asked.(singleLookup)
+	return isScan && scan.source == source || isLookup && lookup.source == source
+}
 
 // A network chooses the fate of each try, and records what was asked.
 type network struct {

@@ -28,27 +28,37 @@ func listed(weight uint32, batch int, entries ...Entry) Source {
 	}
 }
 
+// unpriced is a listed source with a weight of 1 and no prices.
+func unpriced(batch int, entries ...Entry) Source {
+	source := listed(1, batch, entries...)
+	source.ScanCost, source.LookupCost = 0, 0
+	return source
+}
+
 // numbered lists recipes 1 to count, and gives recipe n the score 1001 − n.
 func numbered(count int64, batch int) Source {
 	var entries []Entry
 	for recipe := int64(1); recipe <= count; recipe++ {
 		entries = append(entries, Entry{recipe, uint32(1001 - recipe)})
 	}
-	source := listed(1, batch, entries...)
-	source.ScanCost, source.LookupCost = 0, 0
-	return source
+	return unpriced(batch, entries...)
 }
 
+// placeOf is a recipe's place when a numbered source gives all of its total.
 func placeOf(recipe int64, certain bool) Place {
 	return Place{recipe, 1001 - recipe, 1001 - recipe, certain}
 }
 
-func guesses(first, last int64) (places []Place) {
+func placesOf(first, last int64, certain bool) (places []Place) {
 	for recipe := first; recipe <= last; recipe++ {
-		places = append(places, placeOf(recipe, false))
+		places = append(places, placeOf(recipe, certain))
 	}
 	return places
 }
+
+func certainPlaces(first, last int64) []Place { return placesOf(first, last, true) }
+
+func guesses(first, last int64) []Place { return placesOf(first, last, false) }
 
 // oneMissingScore has a clear winner after one free scan. Its other score takes either one lookup
 // or three scans.

@@ -202,3 +202,23 @@ func TestALimitOfZeroMeansAHundredAndTheSingleFormsAreNotCalled(t *testing.T) {
 		t.Errorf("lookups of %v, checks of %v, and %+v", lookups, checks, single)
 	}
 }
+
+func TestAVerdictThatAGroupFetchedEarlyIsKeptThoughItsRecipeChanges(t *testing.T) {
+	for grouped, want := range map[bool][]Place{
+		false: slices.Concat(certainPlaces(11, 14), certainPlaces(16, 21)),
+		true:  certainPlaces(11, 20),
+	} {
+		unsuitable := map[int64]bool{}
+		query := Query{
+			Sources: []Source{numbered(100, 100)},
+			Check:   func(_ context.Context, recipe int64) (bool, error) { return !unsuitable[recipe], nil },
+		}
+		if grouped {
+			query.GroupCheck, query.CheckLimit = inGroups(query.Check), 100
+		}
+		search := start(t, query)
+		expectPage(t, t.Context(), search, 0, 10, Page{Places: certainPlaces(1, 10), Complete: true})
+		unsuitable[15] = true
+		expectPage(t, t.Context(), search, 10, 10, Page{Places: want, Complete: true})
+	}
+}

@@ -61,11 +61,9 @@ func expectPage(t *testing.T, ctx context.Context, search *Search, offset, size 
 
 type calls struct{ scans, lookups, checks int }
 
-// countCalls returns the query's first page, and the calls that it took.
-func countCalls(t *testing.T, query Query, size int) (Page, calls) {
-	t.Helper()
-	var made calls
-	counted := query
+// withCounts returns the query with its scans, single lookups and single checks counted in made.
+func withCounts(query Query) (counted Query, made *calls) {
+	counted, made = query, &calls{}
 	counted.Sources = slices.Clone(query.Sources)
 	for i, source := range query.Sources {
 		counted.Sources[i].Scan = func(ctx context.Context, offset int) ([]Entry, bool, error) {
@@ -81,10 +79,16 @@ func countCalls(t *testing.T, query Query, size int) (Page, calls) {
 		made.checks++
 		return query.Check(ctx, recipe)
 	}
+	return counted, made
+}
 
+// countCalls returns the query's first page, and the calls that it took.
+func countCalls(t *testing.T, query Query, size int) (Page, calls) {
+	t.Helper()
+	counted, made := withCounts(query)
 	page, err := start(t, counted).Page(t.Context(), 0, size)
 	if err != nil {
 		t.Fatal(err)
 	}
-	return page, made
+	return page, *made
 }

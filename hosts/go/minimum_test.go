@@ -88,3 +88,38 @@ func TestAMinimumMayBeLargeButNotNegative(t *testing.T) {
 		t.Error(err)
 	}
 }
+
+func TestAfterAnOutageOnlyAskingAgainShowsARecipeThatMovedUp(t *testing.T) {
+	first := unpriced(10, Entry{1, 90}, Entry{2, 80}, Entry{3, 70})
+	second := unpriced(10, Entry{3, 100}, Entry{1, 10}, Entry{2, 10})
+	first.MaxScore, second.MaxScore = 100, 100
+	isDown := true
+	net := &network{choose: func(asked request, _ int) fate {
+		if isDown && isForSource(asked, 1) {
+			return fail
+		}
+		return nil
+	}}
+	search := start(t, net.connect(Query{Sources: []Source{first, second}, Check: AnyDiet, Minimum: 150}))
+	expectPage(t, t.Context(), search, 0, 2, Page{Places: []Place{{1, 90, 190, false}, {2, 80, 180, false}}},
+		`looking up recipe 1 in "listed": down`, `scanning "listed" from 0: down`)
+
+	isDown = false
+	expectPage(t, t.Context(), search, 2, 2, Page{Complete: true, Last: true})
+	expectPage(t, t.Context(), search, 0, 2, Page{Places: []Place{{3, 170, 170, true}}, Complete: true, Last: true})
+}
+
+func TestAGuessIsShownThoughOnlyTheOrderOfATiePutsItBelowTheMinimum(t *testing.T) {
+	first, second := unpriced(10, Entry{1, 90}), unpriced(1, Entry{5, 50}, Entry{1, 49})
+	first.MaxScore, second.MaxScore = 100, 100
+	first.TiesByID, second.TiesByID = true, true
+	net := &network{choose: func(asked request, _ int) fate {
+		if isForSource(asked, 1) && asked != (scanRequest{1, 0}) {
+			return fail
+		}
+		return nil
+	}}
+	search := start(t, net.connect(Query{Sources: []Source{first, second}, Check: AnyDiet, Minimum: 140}))
+	expectPage(t, t.Context(), search, 0, 10, Page{Places: []Place{{1, 90, 140, false}}, Last: true},
+		`looking up recipe 1 in "listed": down`, `scanning "listed" from 1: down`)
+}

@@ -45,7 +45,7 @@ func TestAHungSourceLeavesOnlyProvedPositionsCertain(t *testing.T) {
 }
 
 func TestARecipeWithAnUnansweredCheckIsHidden(t *testing.T) {
-	for name, fail := range map[string]func() (bool, error){
+	for name, miss := range map[string]func() (bool, error){
 		"an error":   func() (bool, error) { return true, errDown },
 		"a panic":    func() (bool, error) { panic("oops") },
 		"an exit":    func() (bool, error) { runtime.Goexit(); return true, nil },
@@ -57,7 +57,7 @@ func TestARecipeWithAnUnansweredCheckIsHidden(t *testing.T) {
 				Timeout: time.Second,
 				Check: func(_ context.Context, recipe int64) (bool, error) {
 					if recipe == 2 {
-						return fail()
+						return miss()
 					}
 					return true, nil
 				},

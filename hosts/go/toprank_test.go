@@ -28,6 +28,20 @@ func TestPagesMatchScoringEveryRecipe(t *testing.T) {
 	}
 }
 
+func TestAPageThatSkipsAheadPaysForWhatItSkipped(t *testing.T) {
+	counted, made := withCounts(Query{Sources: []Source{numbered(100, 10)}, Check: AnyDiet})
+	search, want := start(t, counted), calls{scans: 3, checks: 25}
+	expectPage(t, t.Context(), search, 25, 0, Page{Complete: true})
+	if *made != want {
+		t.Errorf("the empty page took %+v", *made)
+	}
+
+	expectPage(t, t.Context(), search, 0, 25, Page{Places: certainPlaces(1, 25), Complete: true})
+	if *made != want {
+		t.Errorf("both pages took %+v", *made)
+	}
+}
+
 func TestGoroutinesShareASearchOrHaveTheirOwn(t *testing.T) {
 	query, answer := randomQuery(1, 1000)
 	shared := start(t, query)
