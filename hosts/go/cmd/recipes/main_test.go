@@ -51,7 +51,8 @@ func TestAMillionRecipesAreRankedFromAFewOfTheirScores(t *testing.T) {
 
 		read := site.scans.Swap(0)*batchSize + site.lookups.Swap(0)
 		t.Logf("weights %v: read %d scores", weights, read)
-		if read > 3_000_000/10 {
+		// README.md says that three pages read under 6% of the scores.
+		if read >= 3_000_000*6/100 {
 			t.Errorf("weights %v: read %d of 3,000,000 scores", weights, read)
 		}
 	}
@@ -72,52 +73,36 @@ func firstPage(t *testing.T, s *site, query toprank.Query) (toprank.Page, int64)
 	return page, s.scans.Swap(0) + s.lookups.Swap(0) + s.checks.Swap(0)
 }
 
-// makeDietRare leaves one recipe in 32 suitable.
-func makeDietRare(s *site) {
-	for id := range s.recipes {
-		s.recipes[id].vegetarian = id%32 == 0
-	}
-}
-
-func TestTheCallsThatAFirstPageTakes(t *testing.T) {
+// These are all of the counts in README.md's table of calls. If a change moves one, update both.
+func TestAFirstPageTakesTheCallsThatTheReadmeGives(t *testing.T) {
 	site := newSite(1_000_000)
 	query := toprank.Query{Sources: site.sources(3, 2, 1), Check: site.isVegetarian, CheckCost: 2}
-	expectCalls := func(singly, inGroups int64) {
+	expectCalls := func(want toprank.Page, singly, inGroups int64) {
 		t.Helper()
-		want, calls := firstPage(t, site, query)
-		if !slices.Equal(want.Places, scoreEverything(site, 3, 2, 1)[:20]) || calls != singly {
-			t.Errorf("after %d single calls in place of %d: %+v", calls, singly, want)
+		if page, calls := firstPage(t, site, query); !reflect.DeepEqual(page, want) || calls != singly {
+			t.Errorf("after %d single calls in place of %d: %+v", calls, singly, page)
 		}
-		page, calls := firstPage(t, site, site.withGroups(query, 100))
-		if !reflect.DeepEqual(page, want) || calls > inGroups {
-			t.Errorf("after %d calls with groups, of %d allowed: %+v", calls, inGroups, page)
+		if page, calls := firstPage(t, site, site.withGroups(query, 100)); !reflect.DeepEqual(page, want) || calls != inGroups {
+			t.Errorf("after %d calls with groups in place of %d: %+v", calls, inGroups, page)
 		}
 	}
-	expectCalls(8_656, 1_052)
-	makeDietRare(site)
-	expectCalls(72_947, 2_721)
-}
+	bestTwenty := func() toprank.Page {
+		return toprank.Page{Places: scoreEverything(site, 3, 2, 1)[:20], Complete: true}
+	}
+	expectCalls(bestTwenty(), 8_656, 829)
 
-func TestAMinimumSavesCallsOnARareDiet(t *testing.T) {
-	site := newSite(1_000_000)
-	makeDietRare(site)
-	query := toprank.Query{Sources: site.sources(3, 2, 1), Check: site.isVegetarian, CheckCost: 2}
-	if _, calls := firstPage(t, site, site.withGroups(query, 100)); calls != 2_569 {
-		t.Errorf("with groups and no minimum, it took %d calls", calls)
+	// From here on, the diet suits one recipe in 32.
+	for id := range site.recipes {
+		site.recipes[id].vegetarian = id%32 == 0
 	}
+	expectCalls(bestTwenty(), 72_947, 2_569)
 
 	query.Minimum = 540
-	want := toprank.Page{Complete: true, Last: true, Places: []toprank.Place{
+	bestTwo := toprank.Page{Complete: true, Last: true, Places: []toprank.Place{
 		{Recipe: 590752, MinTotal: 544, MaxTotal: 544, Certain: true},
 		{Recipe: 534656, MinTotal: 541, MaxTotal: 541, Certain: true},
 	}}
-	for allowed, query := range map[int64]toprank.Query{47_938: query, 1_465: site.withGroups(query, 100)} {
-		page, calls := firstPage(t, site, query)
-		t.Logf("%d calls, of %d allowed", calls, allowed)
-		if !reflect.DeepEqual(page, want) || calls > allowed {
-			t.Errorf("got %+v", page)
-		}
-	}
+	expectCalls(bestTwo, 43_580, 1_427)
 }
 
 func TestTheOutputSaysWhenNoMoreRecipesReachTheMinimum(t *testing.T) {
