@@ -1,11 +1,14 @@
 // What a reader gets by asking for a page again and again, while some calls keep missing.
 
+import ../src/page { Page }
 import ../src/protocol { Reply }
+import ../toprank { Search }
 import ./site {
-  Fault, Few, Ranking, Site, Sketch, SmallId, knows_the_first, ranking, site_from, totals_of,
+  Fault, Few, Ranking, Site, Sketch, SmallId, knows_the_first, numbered, ranking, site_from,
+  totals_of,
 }
 
-// A recipe whose check never gets an answer, and how it fails.
+// A recipe whose check gets no answer, and how it fails.
 data BadRow { recipe: SmallId, breaks_its_group: Bool }
 
 fn BadRow.fault(self) -> Fault {
@@ -32,30 +35,53 @@ test "whichever checks fail, asking again gives the page that leaving out just t
   expect totals_of(search.page()) == without_them.expected_page(offset, size)
 }
 
-type Checker = answers | recovers | leaves_out | breaks_its_group
+// One recipe's check, which is a bad row until it recovers, if it ever does.
+data Checker { recovers_after: Few?, breaks_its_group: Bool }
 
 // A page that's asked for in between. If it has a number of calls, it ends after those.
 data Visit { offset: Few, size: Few, calls: Few? }
 
 // Lists one recipe for each checker, with ids from 0.
 fn site_with(checkers: [Checker], limit: Few, patience: Few) -> Site {
-  pairs = List.filled_by(checkers.size, id => (id, u32(100 - id)))
-  rating = Ranking { ..ranking(1, pairs), batch_size: 5 }
+  rating = Ranking { ..numbered(checkers.size), batch_size: 5 }
   Site { rankings: [rating], check_limit: limit + 1, patience: patience + 1 }
 }
 
-fn faults_of(checkers: [Checker], has_recovered: Bool) -> List<Fault> {
+// `elapsed` says how far each recipe has come toward its recovery.
+fn faults_of(checkers: [Checker], elapsed: fn(Int) -> Int) -> List<Fault> {
   var faults = List<Fault>()
-  for id, checker in checkers {
-    match checker {
-      :answers => {}
-      :recovers => if not has_recovered { faults.push(:bad_check(id)) }
-      :leaves_out => faults.push(:no_check(id))
-      :breaks_its_group => faults.push(:bad_check(id))
-    }
+  for recipe, Checker { recovers_after, breaks_its_group } in checkers {
+    if recovers_after is some(wait) and elapsed(recipe) >= wait { continue }
+    faults.push(BadRow { recipe, breaks_its_group }.fault())
   }
 
   faults
+}
+
+fn expect_the_recovered(checkers: [Checker], page: Page) {
+  shown = page.places.map(place => place.recipe)
+  for id, checker in checkers { expect shown.has(id) == (checker.recovers_after is not none) }
+}
+
+test "asking for a page again and again shows every recipe whose check would now be answered" (
+  drawn: List<Checker>,
+  limit: Few,
+  patience: Few,
+) {
+  checkers = drawn.first_items(9)
+  single = Site { rankings: [numbered(checkers.size)], patience: patience + 1 }
+  var site = each(single, site_with(checkers, limit, patience)), search = site.search()
+
+  // This is enough for each recipe to have as many turns as any needs.
+  for _ in 0..5 * checkers.size {
+    site.faults = faults_of(checkers, id => {
+      site.asked.count(request => request is :check(recipes) and recipes.has(id))
+    })
+
+    _ = site.serve_page(edit search, 0, 10)
+  }
+
+  expect_the_recovered(checkers, search.page())
 }
 
 test "whichever pages come in between, asking again shows each recipe whose check recovered" (
@@ -66,7 +92,7 @@ test "whichever pages come in between, asking again shows each recipe whose chec
 ) {
   var site = site_with(checkers, limit, patience), search = site.search()
   for round in 0..30 {
-    site.faults = faults_of(checkers, round >= 3)
+    site.faults = faults_of(checkers, _ => round)
     for visit in between.first_items(3) {
       search.start_page(visit.offset, visit.size)
       for _ in 0..(visit.calls else 100) {
@@ -77,8 +103,7 @@ test "whichever pages come in between, asking again shows each recipe whose chec
     _ = site.serve_page(edit search, 0, 9)
   }
 
-  shown = search.page().places.map(place => place.recipe)
-  for id, checker in checkers { expect shown.has(id) == (checker is :answers | :recovers) }
+  expect_the_recovered(checkers, search.page())
 }
 
 test "a check that recovers is made again, though every new one goes unanswered" (patience: Few) {
@@ -103,7 +128,7 @@ test "with no scans to stand in, asking again gets past a row that breaks a grou
   bad_row: SmallId,
   limit: Few,
 ) {
-  rating = Ranking { ..ranking(1000, List.filled_by(9, id => (id, u32(100 - id)))), batch_size: 9 }
+  rating = Ranking { ..numbered(9), weight: 1000, batch_size: 9 }
   speed = Ranking { ..ranking(1, List.filled_by(9, id => (id, u32(7)))), lookup_limit: limit + 1 }
   var site = Site { rankings: [rating, speed], faults: [:no_scans(1), :bad_score(1, bad_row)] }
 
@@ -145,4 +170,45 @@ test "a page that puts off its retries stops once it's settled, and is complete 
       expect totals_of(search.page()) == site.expected_page(offset, size)
     }
   }
+}
+
+test "retries stop after as many misses in a row as the patience allows" {
+  var site = Site { rankings: [numbered(20)] }, search = site.search()
+  site.faults = [:no_check(0), :no_check(2), :no_check(4), :no_check(6), :no_check(8)]
+  expect checks_for_top_six(edit site, edit search) == List.filled_by(12, id => id)
+  for last in [4, 6, 8] {
+    expect checks_for_top_six(edit site, edit search) == [0, 2, last]
+  }
+
+  // An answer starts the count again.
+  site.faults.retain(fault => fault != :no_check(4))
+  expect checks_for_top_six(edit site, edit search) == [0, 2, 4, 6, 8]
+}
+
+fn checks_for_top_six(edit site: Site, edit search: Search) -> List<Int> {
+  site.asked.clear()
+  _ = site.serve_page(edit search, 0, 6)
+  site.asked.filter_map(request => if request is :check([recipe]) { recipe } else { none })
+}
+
+test "a check that was missed once is retried, even behind three that never answer" {
+  var site = Site { rankings: [numbered(20)] }, search = site.search()
+  site.faults = [:no_check(0), :no_check(2), :no_check(4), :no_check(6)]
+  _ = site.serve_page(edit search, 0, 4)
+
+  site.faults.retain(fault => fault != :no_check(6))
+  _ = site.serve_page(edit search, 0, 4)
+  expect site.serve_page(edit search, 0, 4).places.map(place => place.recipe) == [1, 3, 5, 6]
+}
+
+test "retrying a dead checker doesn't get dearer each time" {
+  var site = Site { rankings: [numbered(100)], faults: [:no_checks] }, search = site.search()
+  for _ in 0..10 {
+    site.asked.clear()
+    expect site.serve_page(edit search, 0, 10).places.is_empty()
+    expect site.asked.count(request => request is :check(_)) <= 6
+  }
+
+  site.faults = []
+  expect site.serve_page(edit search, 0, 10).is_complete
 }

@@ -4,8 +4,8 @@ import ../src/page { Page }
 import ../src/protocol { Batch, Request }
 import ../toprank { Search }
 import ./site {
-  Fault, Few, Ranking, Site, Sketch, SmallId, SmallTotal, knows_the_first, marks_of, ranking,
-  site_from, totals_of,
+  Fault, Few, Ranking, Site, Sketch, SmallId, SmallTotal, knows_the_first, marks_of, numbered,
+  ranking, site_from, totals_of,
 }
 
 // The faults begin after `healthy_calls`, and the caller gives up after `calls`.
@@ -96,9 +96,8 @@ test "a missing score only ends the single lookups of a page that needs it" {
 }
 
 test "during an outage, a page reads just one recipe past its end" {
-  pairs = List.filled_by(100, id => (id, u32(100 - id)))
   var site = Site {
-    rankings: [Ranking { ..ranking(1, pairs), ties_by_id: true }],
+    rankings: [Ranking { ..numbered(100), ties_by_id: true }],
     faults: [:no_check(0)],
   }
 
@@ -112,9 +111,8 @@ test "during an outage, a page reads just one recipe past its end" {
 }
 
 test "a dead source doesn't make a page read the others to the end" {
-  pairs = List.filled_by(100, id => (id, u32(100 - id)))
   var site = Site {
-    rankings: [ranking(1, pairs), ranking(1, pairs)],
+    rankings: [numbered(100), numbered(100)],
     faults: [:no_scans(1), :no_lookups(1)],
   }
 
@@ -226,100 +224,21 @@ test "an unanswered check does no harm if its recipe turns out to rank too low" 
 }
 
 test "a dead checker isn't asked about every recipe" {
-  pairs = List.filled_by(100, id => (id, u32(100 - id)))
-  var site = Site { rankings: [ranking(1, pairs)], faults: [:no_checks] }, search = site.search()
+  var site = Site { rankings: [numbered(100)], faults: [:no_checks] }, search = site.search()
   page = site.serve_page(edit search, 0, 10)
   expect page.places.is_empty() and not page.is_complete
   expect site.asked.count(request => request is :check(_)) == 3 and site.asked.size < 10
 }
 
 test "recipes whose checks never answer don't stop the paging" {
-  pairs = List.filled_by(20, id => (id, u32(100 - id)))
   var site = Site {
-    rankings: [ranking(1, pairs)],
+    rankings: [numbered(20)],
     faults: [:no_check(1), :no_check(3), :no_check(5), :no_check(7)],
   }
 
   var search = site.search()
   expect site.serve_page(edit search, 0, 5).places.map(place => place.recipe) == [0, 2, 4, 6, 8]
   expect site.serve_page(edit search, 5, 3).places.map(place => place.recipe) == [9, 10, 11]
-}
-
-test "retries stop after as many misses in a row as the patience allows" {
-  pairs = List.filled_by(20, id => (id, u32(100 - id)))
-  var site = Site { rankings: [ranking(1, pairs)] }, search = site.search()
-  site.faults = [:no_check(0), :no_check(2), :no_check(4), :no_check(6), :no_check(8)]
-  expect checks_for_top_six(edit site, edit search) == List.filled_by(12, id => id)
-  for last in [4, 6, 8] {
-    expect checks_for_top_six(edit site, edit search) == [0, 2, last]
-  }
-
-  // An answer starts the count again.
-  site.faults.retain(fault => fault != :no_check(4))
-  expect checks_for_top_six(edit site, edit search) == [0, 2, 4, 6, 8]
-}
-
-fn checks_for_top_six(edit site: Site, edit search: Search) -> List<Int> {
-  site.asked.clear()
-  _ = site.serve_page(edit search, 0, 6)
-  site.asked.filter_map(request => if request is :check([recipe]) { recipe } else { none })
-}
-
-test "a check that was missed once is retried, even behind three that never answer" {
-  pairs = List.filled_by(20, id => (id, u32(100 - id)))
-  var site = Site { rankings: [ranking(1, pairs)] }, search = site.search()
-  site.faults = [:no_check(0), :no_check(2), :no_check(4), :no_check(6)]
-  _ = site.serve_page(edit search, 0, 4)
-
-  site.faults.retain(fault => fault != :no_check(6))
-  _ = site.serve_page(edit search, 0, 4)
-  expect site.serve_page(edit search, 0, 4).places.map(place => place.recipe) == [1, 3, 5, 6]
-}
-
-type Checker = answers_after(Few) | never_answers
-
-test "asking for a page again and again shows every recipe whose check would now be answered" (
-  drawn: List<Checker>,
-  patience: Few,
-  room: Few,
-) {
-  checkers = drawn.first_items(9)
-  pairs = List.filled_by(checkers.size, id => (id, u32(100 - id)))
-  var site = Site { rankings: [ranking(1, pairs)], patience: patience + 1 }
-  if each(false, true) {
-    site.check_limit += room
-    site.rankings[0].batch_size = 5
-  }
-
-  var search = site.search()
-
-  // This is enough for each recipe to have as many turns as any needs.
-  for _ in 0..5 * checkers.size {
-    site.faults.clear()
-    for id, checker in checkers {
-      tries = site.asked.count(request => request is :check(recipes) and recipes.has(id))
-      is_ready = checker is :answers_after(misses) and tries >= misses
-      if not is_ready { site.faults.push(:no_check(id)) }
-    }
-
-    _ = site.serve_page(edit search, 0, 10)
-  }
-
-  shown = search.page().places.map(place => place.recipe)
-  for id, checker in checkers { expect shown.has(id) == (checker != :never_answers) }
-}
-
-test "retrying a dead checker doesn't get dearer each time" {
-  pairs = List.filled_by(100, id => (id, u32(100 - id)))
-  var site = Site { rankings: [ranking(1, pairs)], faults: [:no_checks] }, search = site.search()
-  for _ in 0..10 {
-    site.asked.clear()
-    expect site.serve_page(edit search, 0, 10).places.is_empty()
-    expect site.asked.count(request => request is :check(_)) <= 6
-  }
-
-  site.faults = []
-  expect site.serve_page(edit search, 0, 10).is_complete
 }
 
 test "an empty batch that isn't the last counts as silence" {

@@ -47,6 +47,11 @@ pub fn ranking(weight: u32, pairs: [(Int, u32)]) -> Ranking {
   }
 }
 
+// Lists this many recipes, with ids from 0, and gives each the score `100 - id`.
+pub fn numbered(count: Size) -> Ranking {
+  ranking(1, List.filled_by(count, id => (id, u32(100 - id))))
+}
+
 pub fn Site.search(self) -> Search {
   sources = @rankings.map(each => {
     criterion = Criterion {
