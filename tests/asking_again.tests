@@ -1,11 +1,10 @@
 // What a reader gets by asking for a page again and again, while some calls keep missing.
 
 import ../src/page { Page }
-import ../src/protocol { Reply }
 import ../toprank { Search }
+import ./asking { Asking }
 import ./site {
-  Fault, Few, Ranking, Site, Sketch, SmallId, knows_the_first, numbered, ranking, site_from,
-  totals_of,
+  Fault, Few, Ranking, Site, Sketch, SmallId, numbered, ranking, site_from, totals_of,
 }
 
 // A recipe whose check gets no answer, and how it fails.
@@ -37,9 +36,6 @@ test "whichever checks fail, asking again gives the page that leaving out just t
 
 // One recipe's check, which is a bad row until it recovers, if it ever does.
 data Checker { recovers_after: Few?, breaks_its_group: Bool }
-
-// A page that's asked for in between. If it has a number of calls, it ends after those.
-data Visit { offset: Few, size: Few, calls: Few? }
 
 // Lists one recipe for each checker, with ids from 0.
 fn site_with(checkers: [Checker], limit: Few, patience: Few) -> Site {
@@ -88,18 +84,12 @@ test "whichever pages come in between, asking again shows each recipe whose chec
   checkers: [Checker; 9],
   limit: Few,
   patience: Few,
-  between: List<Visit>,
+  between: List<Asking>,
 ) {
   var site = site_with(checkers, limit, patience), search = site.search()
   for round in 0..30 {
     site.faults = faults_of(checkers, _ => round)
-    for visit in between.first_items(3) {
-      search.start_page(visit.offset, visit.size)
-      for _ in 0..(visit.calls else 100) {
-        search.reply(site.answer(search.next_request() else break))
-      }
-    }
-
+    for asking in between.first_items(3) { _ = asking.run(edit site, edit search, [:giving_up]) }
     _ = site.serve_page(edit search, 0, 9)
   }
 
@@ -138,10 +128,6 @@ test "with no scans to stand in, asking again gets past a row that breaks a grou
   expect totals_of(site.serve_page(edit search, 0, size)) == site.expected_page(0, size)
 }
 
-// What happens to one call, and how long that takes. A page ends at a call that's interrupted.
-type Outcome = answered | silent | interrupted
-data Asking { offset: Few, size: Few, calls: List<(Outcome, Few)> }
-
 test "a page that puts off its retries stops once it's settled, and is complete if it misses none" (
   sketches: List<Sketch>,
   forbidden: List<SmallId>,
@@ -149,25 +135,12 @@ test "a page that puts off its retries stops once it's settled, and is complete 
   askings: List<Asking>,
 ) {
   var site = site_from(sketches, forbidden).with_limits(limits), search = site.search()
-  for Asking { offset, size, calls } in askings {
-    var outcomes = List<Outcome>()
-    search.start_page(offset, size)
-    while search.next_request() is some(request) and not outcomes.has(:interrupted) {
-      expect not knows_the_first(search, offset + size)
-      (outcome, took) = calls.get(outcomes.size) else (Outcome.answered, u32(0))
-      reply: Reply = match outcome {
-        :answered => site.answer(request)
-        :silent => :silence
-        :interrupted => :interrupted
-      }
-
-      search.reply(reply, took)
-      outcomes.push(outcome)
-    }
-
-    if outcomes.all(outcome => outcome == :answered) {
+  for asking in askings {
+    calls = asking.run(edit site, edit search, [:silences, :interruptions])
+    expect not calls.any(call => call.was_settled)
+    if not calls.any(call => call.reply is :silence | :interrupted) {
       expect search.page().is_complete
-      expect totals_of(search.page()) == site.expected_page(offset, size)
+      expect totals_of(search.page()) == site.expected_page(asking.offset, asking.size)
     }
   }
 }

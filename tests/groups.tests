@@ -1,10 +1,8 @@
 // Lookups and checks that name many recipes.
 
 import ../src/protocol { GroupLookup, Lookup, Question, Scan }
-import ./site {
-  Fault, Few, Ranking, Site, Sketch, SmallId, knows_the_first, marks_of, ranking, site_from,
-  totals_of,
-}
+import ./asking { Asking, Call }
+import ./site { Few, Ranking, Site, Sketch, SmallId, marks_of, ranking, site_from, totals_of }
 
 fn five_recipes(check_limit: u32) -> Site {
   rating = ranking(1, [(1, 90), (2, 80), (3, 70), (4, 60), (5, 50)])
@@ -130,35 +128,23 @@ test "a scan stands in for a score that was left out" {
   expect site.asked.count(request => request is :look_up(_)) == 1
 }
 
-// Each of a page's calls has a byte, whose bits say which of its recipes are left out.
-data Visit { offset: Few, size: Few, fault: Fault?, gaps: List<u8> }
-
-fn leave_out<T>(edit answers: [T?], gaps: u8) -> List<Bool> {
-  for at, edit answer in answers {
-    if ((gaps >> (at % 8)) & 1) == 1 { answer = none }
-  }
-
-  answers.map(answer => answer is not none)
-}
-
 test "whatever is left out, a call only names what it may, and none follows a settled page" (
   sketches: List<Sketch>,
   forbidden: List<SmallId>,
   limits: [Few; 5],
-  visits: List<Visit>,
+  askings: List<Asking>,
 ) {
   var site = site_from(sketches, forbidden).with_limits(limits), search = site.search()
   var listed = Set<Int>(), told = Set<Question>(), ended = Set<Int>()
-  for visit in visits {
-    var missed = Set<Question>(), gaps = copy visit.gaps
-    site.faults = if visit.fault is some(fault) { [fault] } else { [] }
-    search.start_page(visit.offset, visit.size)
-    while search.next_request() is some(request) {
-      expect not knows_the_first(search, visit.offset + visit.size)
-      var reply = site.answer(request)
-      is_given: List<Bool> = match edit reply {
-        :scores(scores) => leave_out(edit scores, gaps.pop() else 0)
-        :verdicts(verdicts) => leave_out(edit verdicts, gaps.pop() else 0)
+  for drawn in askings {
+    asking = Asking { ..drawn, faults: drawn.faults.first_items(1) }
+    var missed = Set<Question>()
+    for call in asking.run(edit site, edit search, [:outage, :gaps]) {
+      Call { request, reply, was_settled } = call
+      expect not was_settled
+      is_given: List<Bool> = match reply {
+        :scores(scores) => scores.map(score => score is not none)
+        :verdicts(verdicts) => verdicts.map(verdict => verdict is not none)
         else => []
       }
 
@@ -191,8 +177,6 @@ test "whatever is left out, a call only names what it may, and none follows a se
         expect not told.has(question) and not missed.has(question)
         if is_given.get(at) == true { told.add(question) } else { missed.add(question) }
       }
-
-      search.reply(reply)
     }
   }
 }

@@ -2,8 +2,9 @@
 
 import ../src/page { Page, Place }
 import ../src/protocol { GroupLookup, Reply, Request, Scan }
+import ./asking { Asking, Call }
 import ./site {
-  Fault, Few, Ranking, Site, Sketch, SmallId, SmallTotal, marks_of, ranking, site_from, totals_of,
+  Few, Ranking, Site, Sketch, SmallId, SmallTotal, marks_of, ranking, site_from, totals_of,
 }
 
 test "paging gives what it would with no minimum, up to the last recipe that reaches it" (
@@ -115,26 +116,19 @@ fn Heard.could_use(self, site: Site, request: Request) -> Bool {
   }
 }
 
-data Visit { offset: Few, size: Few, faults: List<Fault>, healthy_calls: Few }
-
 test "in any outage, what falls short is neither asked about nor shown, and holds up no page" (
   sketches: List<Sketch>,
   forbidden: List<SmallId>,
   limits: [Few; 5],
   minimum: SmallTotal,
-  visits: List<Visit>,
+  askings: List<Asking>,
 ) {
   var site = Site { ..site_from(sketches, forbidden).with_limits(limits), minimum }
   var search = site.search(), heard = Heard { ceilings: site.rankings.map(each => each.max_score) }
-  for visit in visits {
-    search.start_page(visit.offset, visit.size)
-    site.asked.clear()
-    while search.next_request() is some(request) {
+  for asking in askings {
+    for Call { request, reply, .. } in asking.run(edit site, edit search, [:outage]) {
       expect heard.could_use(site, request)
-      site.faults = if site.asked.size < visit.healthy_calls { [] } else { visit.faults }
-      reply = site.answer(request)
       heard.add(request, reply)
-      search.reply(reply)
     }
 
     page = search.page()
@@ -143,7 +137,7 @@ test "in any outage, what falls short is neither asked about nor shown, and hold
       not has_failed and heard.could_reach(site, recipe)
     })
 
-    shows_them_all = hopefuls == visit.offset + page.places.size and not page.places.is_empty()
+    shows_them_all = hopefuls == asking.offset + page.places.size and not page.places.is_empty()
     if (hopefuls == 0 or shows_them_all) and not heard.could_reach(site, unlisted_recipe) {
       expect page.is_last
     }

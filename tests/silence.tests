@@ -1,40 +1,30 @@
 // Pages from sources that stop answering.
 
-import ../src/page { Page }
 import ../src/protocol { Batch, Request }
-import ../toprank { Search }
+import ./asking { Asking, Call }
 import ./site {
-  Fault, Few, Ranking, Site, Sketch, SmallId, SmallTotal, knows_the_first, marks_of, numbered,
-  ranking, site_from, totals_of,
+  Fault, Few, Ranking, Site, Sketch, SmallId, SmallTotal, marks_of, numbered, ranking, site_from,
+  totals_of,
 }
-
-// The faults begin after `healthy_calls`, and the caller gives up after `calls`.
-data Attempt { offset: Few, size: Few, faults: List<Fault>, healthy_calls: Few, calls: u8 }
 
 test "whatever goes unanswered, a page tells no lies, and a later one recovers" (
   sketches: List<Sketch>,
   forbidden: List<SmallId>,
   limits: [Few; 5],
-  attempts: List<Attempt>,
+  askings: List<Asking>,
   minimum: SmallTotal,
 ) {
   single = Site { ..site_from(sketches, forbidden), minimum: each(0, minimum) }
   var site = each(single, single.with_limits(limits)), search = site.search(), passed = Set<Int>()
   truth = site.score_everything()
   allowed = Site { ..site, minimum: 0 }.score_everything()
-  for attempt in attempts {
-    search.start_page(attempt.offset, attempt.size)
-    for call in 0..attempt.calls {
-      site.faults = if call < attempt.healthy_calls { [] } else { attempt.faults }
-      request = search.next_request() else break
-      reply = site.answer(request)
+  for asking in askings {
+    for Call { request, reply, .. } in asking.run(edit site, edit search, [:outage, :giving_up]) {
       if request is :check(recipes) and reply is :verdicts(verdicts) {
         for at, recipe in recipes {
           if verdicts[at] == true { passed.add(recipe) }
         }
       }
-
-      search.reply(reply)
     }
 
     page = search.page()
@@ -44,14 +34,14 @@ test "whatever goes unanswered, a page tells no lies, and a later one recovers" 
         id == place.recipe and place.min_total <= total <= place.max_total
       })
 
-      if place.is_certain { expect truth[attempt.offset + index].0 == place.recipe }
+      if place.is_certain { expect truth[asking.offset + index].0 == place.recipe }
     }
 
     if page.is_complete {
-      expect totals_of(page) == site.expected_page(attempt.offset, attempt.size)
+      expect totals_of(page) == site.expected_page(asking.offset, asking.size)
     }
 
-    if page.is_last { expect truth.size <= attempt.offset + attempt.size }
+    if page.is_last { expect truth.size <= asking.offset + asking.size }
   }
 
   site.faults = []
@@ -156,19 +146,15 @@ fn is_retry_of(request: Request, missed: Request) -> Bool {
 test "with flaky sources, a page repeats no answered or missed call, and stops once it's settled" (
   sketches: List<Sketch>,
   forbidden: List<SmallId>,
-  pages: List<(Few, Few, List<Bool>)>,
+  askings: List<Asking>,
 ) {
   var site = site_from(sketches, forbidden), search = site.search(), answered = List<Request>()
-  for (offset, size, is_silent) in pages {
-    var missed = List<Request>(), calls = 0
-    search.start_page(offset, size)
-    while search.next_request() is some(request) {
+  for asking in askings {
+    var missed = List<Request>()
+    for Call { request, reply, was_settled } in asking.run(edit site, edit search, [:silences]) {
       expect not answered.has(request) and not missed.any(miss => is_retry_of(request, miss))
-      expect not knows_the_first(search, offset + size)
-      reply = if is_silent.get(calls) == true { :silence } else { site.answer(request) }
+      expect not was_settled
       if reply is :silence { missed.push(request) } else { answered.push(request) }
-      search.reply(reply)
-      calls += 1
     }
 
     if missed.is_empty() { expect search.page().is_complete }

@@ -130,12 +130,6 @@ pub fn Site.expected_page(self, offset: Int, size: Int) -> List<(Int, Int)> {
   all[min(offset, all.size)..min(offset + size, all.size)]
 }
 
-pub fn knows_the_first(search: Search, count: Int) -> Bool {
-  var probe = copy search
-  probe.start_page(0, count)
-  probe.page().is_complete
-}
-
 pub fn marks_of(page: Page) -> List<(Int, Bool)> {
   page.places.map(place => (place.recipe, place.is_certain))
 }
