@@ -81,8 +81,11 @@ pub spec fn Search.has_missed(self, question: Question) -> Bool {
 // Whether every request of this page has had an answer.
 pub spec fn Search.has_missed_nothing(self) -> Bool { @planner.outages.is_clear() }
 
-// Whether a page has been interrupted or left unfinished, so that later ones may put off retries.
-pub spec fn Search.has_run_out_of_time(self) -> Bool { @planner.retries.has_run_out_of_time() }
+// Whether this page is sharing its time between retries and new calls, or has been interrupted, so
+// that the next one may. It turns false again when a page starts with nothing to retry.
+pub spec fn Search.may_share_time(self) -> Bool {
+  @planner.retries.time_share.is_on or @planner.retries.time_share.was_interrupted
+}
 
 // Whether the search knows the recipe and the total at every position up to the end of this page.
 pub spec fn Search.is_settled(self) -> Bool { @evidence.is_settled(@offset + @size) }
@@ -107,7 +110,7 @@ export fn Search.new(
     result.minimum() == minimum and every recipe: RecipeId { not result.has_passed(recipe) }
   }
 
-  claim if succeeds { not result.has_run_out_of_time() }
+  claim if succeeds { not result.may_share_time() }
   claim every catalog: Catalog {
     if succeeds
         and catalog.is_described_by(sources.map(source => source.criterion))
@@ -142,7 +145,7 @@ export fn Search.start_page(edit self, offset: Int, size: Int) fails Problem {
     @offset == offset and @size == size and @has_missed_nothing()
   }
 
-  claim if @has_run_out_of_time() { (old self).has_run_out_of_time() or old @pending is not none }
+  claim if @may_share_time() { (old self).may_share_time() or old @pending is not none }
   claim identical(@evidence, old @evidence)
   claim every catalog: Catalog {
     if (old self).agrees_with(catalog) { @agrees_with(catalog) }
@@ -180,11 +183,11 @@ export fn Search.next_request(edit self) -> Request? fails Problem {
   // While the sources answer, it asks until the page is settled. That it then stops is only tested
   // for a page that's putting off retries.
   claim if succeeds and @has_missed_nothing() and result is none { @is_settled() }
-  claim if succeeds and @has_missed_nothing() and @is_settled() and not @has_run_out_of_time() {
+  claim if succeeds and @has_missed_nothing() and @is_settled() and not @may_share_time() {
     result is none
   }
 
-  claim @has_run_out_of_time() == (old self).has_run_out_of_time()
+  claim @may_share_time() == (old self).may_share_time()
   claim identical(@planner.outages, old @planner.outages)
 
   @check_consistent()
@@ -240,7 +243,7 @@ export fn Search.reply(edit self, reply: Reply, took: Elapsed = 0) fails Problem
       and (not (old self).has_missed(other) or @has_missed(other))
   }
 
-  claim if @has_run_out_of_time() { (old self).has_run_out_of_time() or reply is :interrupted }
+  claim if @may_share_time() { (old self).may_share_time() or reply is :interrupted }
 
   // An answer never counts as a miss.
   claim if reply.is_answer() and (old self).has_missed_nothing() { @has_missed_nothing() }

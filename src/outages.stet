@@ -1,6 +1,6 @@
 // Remembers what has gone unanswered on this page, so that the search works around it.
 
-import ./protocol { Lookup, Question, Request }
+import ./protocol { Lookup, Question, Request, Scan }
 import ./reading { RecipeId }
 import ./retries { Retries }
 
@@ -49,23 +49,23 @@ pub fn Outages.note_verdict(edit self) {
 }
 
 pub fn Outages.can_scan(self, retries: Retries, source: Size) -> Bool {
-  not @scans.has(source) and not retries.puts_off_scans(source)
+  not @scans.has(source) and not retries.puts_off(:scan(Scan { source, offset: 0 }))
 }
 
 pub fn Outages.can_look_up(self, retries: Retries, source: Size, recipe: RecipeId) -> Bool {
   not @lookups.has(source)
     and not @left_out.has(Lookup { source, recipe })
-    and not retries.puts_off_lookups(source)
+    and not retries.puts_off(:look_up(Lookup { source, recipe }))
 }
 
 pub fn Outages.can_check(self, retries: Retries, recipe: RecipeId) -> Bool {
-  if @checks.has(recipe) { return false }
-  turn = retries.turn_of(:check(recipe)) else return not @is_checker_down()
-  if not retries.is_waiting(turn) { return @can_retry_checks() }
-  if retries.is_putting_off() { return false }
-
-  // The last retry is kept for a check whose turn has come.
-  not @is_checker_down() and @repeat_misses_in_a_row < @retry_patience() - 1
+  if @checks.has(recipe) or retries.puts_off(:check(recipe)) { return false }
+  match retries.turns.status_of(:check(recipe)) {
+    :new => not @is_checker_down()
+    // The last retry is kept for a check whose turn has come.
+    :waiting(_) => not @is_checker_down() and @repeat_misses_in_a_row < @retry_patience() - 1
+    :due => @can_retry_checks()
+  }
 }
 
 pub fn Outages.can_retry_checks(self) -> Bool { @repeat_misses_in_a_row < @retry_patience() }

@@ -53,7 +53,7 @@ pub spec fn Planner.follows(self, evidence: Evidence, stale: RecipeId?) -> Bool 
 
 // Whether this page has missed no call, and isn't putting any off.
 pub spec fn Planner.is_unhindered(self) -> Bool {
-  @outages.is_clear() and not @retries.is_putting_off()
+  @outages.is_clear() and not @retries.may_put_off()
 }
 
 pub fn Planner.new(
@@ -137,7 +137,7 @@ pub fn Planner.note_missing_verdict(edit self, recipe: RecipeId) {
 pub fn Planner.note_silence(edit self, request: Request) {
   proved require if request is :check(recipes) { recipes.size > 0 }
 
-  @outages.note_silence(request, @retries.is_retry(request))
+  @outages.note_silence(request, @retries.turns.kind_of(request) is :retry)
 }
 
 // Call this last for each reply.
@@ -159,7 +159,7 @@ pub fn Planner.next_request(edit self, evidence: Evidence) -> Request? {
   claim if @is_unhindered() and evidence.is_settled(@wanted) { result is none }
 
   question = try @next_question(evidence)
-  is_alone = not @retries.can_share_call(question)
+  is_alone = @retries.suspects.has(question)
   match question {
     :scan(next) => :scan(next)
     :look_up(Lookup { source, recipe }) if is_alone =>
@@ -169,7 +169,7 @@ pub fn Planner.next_request(edit self, evidence: Evidence) -> Request? {
       recipes = @backlog.group_with(evidence, source, recipe, other => {
         @queue.has(evidence, other)
           and @outages.can_look_up(@retries, source, other)
-          and @retries.can_share_call(:look_up(Lookup { source, recipe: other }))
+          and not @retries.suspects.has(:look_up(Lookup { source, recipe: other }))
       })
 
       :look_up(GroupLookup { source, recipes })
@@ -177,7 +177,7 @@ pub fn Planner.next_request(edit self, evidence: Evidence) -> Request? {
     :check(recipe) => :check(@backlog.group_with(evidence, none, recipe, other => {
       @queue.has(evidence, other)
         and @outages.can_check(@retries, other)
-        and @retries.can_share_call(:check(other))
+        and not @retries.suspects.has(:check(other))
     }))
   }
 }
@@ -195,13 +195,12 @@ fn Planner.next_question(edit self, evidence: Evidence) -> Question? {
   claim if @is_unhindered() and evidence.is_settled(@wanted) { result is none }
 
   loop {
-    decreases @retries.turns_left()
+    decreases @retries.turns.count_left()
 
     question = @walk_down(evidence)
     check_turn = if @outages.can_retry_checks() { @first_turn } else { none }
-    turn = @retries.next_turn(question, check_turn) else return question
+    if not @retries.go_back_before(question, check_turn) { return question }
     @take_up_doubts(evidence)
-    @retries.go_back_for(turn)
   }
 }
 
@@ -243,9 +242,9 @@ fn Planner.walk_down(edit self, evidence: Evidence) -> Question? {
 // Returns whether to go on past a recipe that can't be checked now. Once the checker is down,
 // that's only worth doing on the way back to a retry.
 fn Planner.pass_over(edit self, recipe: RecipeId) -> Bool {
-  turn = @retries.turn_of(:check(recipe)) else return not @outages.is_checker_down()
-  if @retries.is_waiting(turn) { @first_turn = min(@first_turn else turn, turn) }
-  not @outages.is_checker_down() or @retries.is_going_back()
+  status = @retries.turns.status_of(:check(recipe))
+  if status is :waiting(turn) { @first_turn = min(@first_turn else turn, turn) }
+  not @outages.is_checker_down() or (status is not :new and @retries.turns.has_gone_back_for_any())
 }
 
 // After a guess, one more recipe is needed, since lowering its bound may yet prove that guess.
