@@ -83,9 +83,7 @@ pub spec fn Search.has_missed_nothing(self) -> Bool { @planner.outages.is_clear(
 
 // Whether this page is sharing its time between retries and new calls, or has been interrupted, so
 // that the next one may. It turns false again when a page starts with nothing to retry.
-pub spec fn Search.may_share_time(self) -> Bool {
-  @planner.retries.time_share.is_on or @planner.retries.time_share.was_interrupted
-}
+pub spec fn Search.may_share_time(self) -> Bool { @planner.retries.may_share_time() }
 
 // Whether the search knows the recipe and the total at every position up to the end of this page.
 pub spec fn Search.is_settled(self) -> Bool { @evidence.is_settled(@offset + @size) }

@@ -1,8 +1,7 @@
 // Remembers what has gone unanswered on this page, so that the search works around it.
 
-import ./protocol { Lookup, Question, Request, Scan }
+import ./protocol { Lookup, Question, Request }
 import ./reading { RecipeId }
-import ./retries { Retries }
 
 // How many dietary checks in a row may go unanswered before a page stops asking. One miss may be
 // about a single recipe, but without a limit a dead checker would be asked about every one.
@@ -48,35 +47,23 @@ pub fn Outages.note_verdict(edit self) {
   @repeat_misses_in_a_row = 0
 }
 
-pub fn Outages.can_scan(self, retries: Retries, source: Size) -> Bool {
-  not @scans.has(source) and not retries.puts_off(:scan(Scan { source, offset: 0 }))
-}
-
-pub fn Outages.can_look_up(self, retries: Retries, source: Size, recipe: RecipeId) -> Bool {
-  not @lookups.has(source)
-    and not @left_out.has(Lookup { source, recipe })
-    and not retries.puts_off(:look_up(Lookup { source, recipe }))
-}
-
-pub fn Outages.can_check(self, retries: Retries, recipe: RecipeId) -> Bool {
-  if @checks.has(recipe) or retries.puts_off(:check(recipe)) { return false }
-  match retries.turns.status_of(:check(recipe)) {
-    :new => not @is_checker_down()
-    // The last retry is kept for a check whose turn has come.
-    :waiting(_) => not @is_checker_down() and @repeat_misses_in_a_row < @retry_patience() - 1
-    :due => @can_retry_checks()
+// A page doesn't ask again for what it has missed.
+pub fn Outages.rules_out(self, question: Question) -> Bool {
+  match question {
+    :scan(scan) => @scans.has(scan.source)
+    :look_up(lookup) => @lookups.has(lookup.source) or @left_out.has(lookup)
+    :check(recipe) => @checks.has(recipe)
   }
 }
 
-pub fn Outages.can_retry_checks(self) -> Bool { @repeat_misses_in_a_row < @retry_patience() }
-
-// There's always one retry besides the last, so that a checker that has recovered is noticed at
-// once.
-fn Outages.retry_patience(self) -> Patience { max(@patience, 2) }
-
 pub fn Outages.is_checker_down(self) -> Bool { @first_misses_in_a_row >= @patience }
 
+// How many more retries of checks may go unanswered. There are at least two to begin with, since
+// the last is kept back, and a checker that has recovered should be noticed at once.
+pub fn Outages.retries_left(self) -> Int { max(@patience, 2) - @repeat_misses_in_a_row }
+
 // Whether this page has had no answer to this question, or to a whole scan or lookup like it.
+// The claims check `rules_out` against this, so neither may call the other.
 pub spec fn Outages.has_missed(self, question: Question) -> Bool {
   match question {
     :scan(scan) => @scans.has(scan.source)

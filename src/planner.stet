@@ -33,8 +33,6 @@ pub type Planner {
   // be shown.
   in_doubt: List<RecipeId> = [],
   guesses: Int = 0,
-  // The first turn that any of their checks is waiting for.
-  first_turn: Int? = none,
 }
 
 // Whether the planner's records are true of the evidence. It allows for one `stale` recipe, which
@@ -53,7 +51,7 @@ pub spec fn Planner.follows(self, evidence: Evidence, stale: RecipeId?) -> Bool 
 
 // Whether this page has missed no call, and isn't putting any off.
 pub spec fn Planner.is_unhindered(self) -> Bool {
-  @outages.is_clear() and not @retries.may_put_off()
+  @outages.is_clear() and @retries.puts_nothing_off()
 }
 
 pub fn Planner.new(
@@ -98,7 +96,6 @@ fn Planner.take_up_doubts(edit self, evidence: Evidence) {
 
   @in_doubt.clear()
   @guesses = 0
-  @first_turn = none
   @backlog.take_up_refused(evidence)
 }
 
@@ -137,7 +134,7 @@ pub fn Planner.note_missing_verdict(edit self, recipe: RecipeId) {
 pub fn Planner.note_silence(edit self, request: Request) {
   proved require if request is :check(recipes) { recipes.size > 0 }
 
-  @outages.note_silence(request, @retries.turns.kind_of(request) is :retry)
+  @outages.note_silence(request, @retries.kind_of(request) is :retry)
 }
 
 // Call this last for each reply.
@@ -159,7 +156,7 @@ pub fn Planner.next_request(edit self, evidence: Evidence) -> Request? {
   claim if @is_unhindered() and evidence.is_settled(@wanted) { result is none }
 
   question = try @next_question(evidence)
-  is_alone = @retries.suspects.has(question)
+  is_alone = not @retries.can_share_call(question)
   match question {
     :scan(next) => :scan(next)
     :look_up(Lookup { source, recipe }) if is_alone =>
@@ -168,16 +165,16 @@ pub fn Planner.next_request(edit self, evidence: Evidence) -> Request? {
     :look_up(Lookup { source, recipe }) => {
       recipes = @backlog.group_with(evidence, source, recipe, other => {
         @queue.has(evidence, other)
-          and @outages.can_look_up(@retries, source, other)
-          and not @retries.suspects.has(:look_up(Lookup { source, recipe: other }))
+          and @retries.allows(@outages, look_up(source, other))
+          and @retries.can_share_call(:look_up(Lookup { source, recipe: other }))
       })
 
       :look_up(GroupLookup { source, recipes })
     }
     :check(recipe) => :check(@backlog.group_with(evidence, none, recipe, other => {
       @queue.has(evidence, other)
-        and @outages.can_check(@retries, other)
-        and not @retries.suspects.has(:check(other))
+        and @retries.allows(@outages, :check(other))
+        and @retries.can_share_call(:check(other))
     }))
   }
 }
@@ -195,11 +192,10 @@ fn Planner.next_question(edit self, evidence: Evidence) -> Question? {
   claim if @is_unhindered() and evidence.is_settled(@wanted) { result is none }
 
   loop {
-    decreases @retries.turns.count_left()
+    decreases @retries.turns_left()
 
     question = @walk_down(evidence)
-    check_turn = if @outages.can_retry_checks() { @first_turn } else { none }
-    if not @retries.go_back_before(question, check_turn) { return question }
+    if not @retries.go_back_before(@outages, question) { return question }
     @take_up_doubts(evidence)
   }
 }
@@ -230,7 +226,11 @@ fn Planner.walk_down(edit self, evidence: Evidence) -> Question? {
     }
 
     if @ask_about(evidence, leader.recipe) is some(question) { return question }
-    if evidence.seen[leader.recipe] == :unchecked and not @pass_over(leader.recipe) { return none }
+    if evidence.seen[leader.recipe] == :unchecked
+        and not @retries.pass_over(@outages, leader.recipe) {
+      return none
+    }
+
     spec before = @queue
     @retire(evidence, leader)
     proof one_less_is_waiting(evidence, before, @queue, leader.recipe)
@@ -239,13 +239,7 @@ fn Planner.walk_down(edit self, evidence: Evidence) -> Question? {
   none
 }
 
-// Returns whether to go on past a recipe that can't be checked now. Once the checker is down,
-// that's only worth doing on the way back to a retry.
-fn Planner.pass_over(edit self, recipe: RecipeId) -> Bool {
-  status = @retries.turns.status_of(:check(recipe))
-  if status is :waiting(turn) { @first_turn = min(@first_turn else turn, turn) }
-  not @outages.is_checker_down() or (status is not :new and @retries.turns.has_gone_back_for_any())
-}
+fn Planner.can_ask(self, question: Question) -> Bool { @retries.allows(@outages, question) }
 
 // After a guess, one more recipe is needed, since lowering its bound may yet prove that guess.
 fn Planner.needs_more(self) -> Bool {
@@ -291,7 +285,7 @@ fn Planner.ask_about_unseen(self, evidence: Evidence, leader: RecipeId?) -> Ques
   // reached, when it may still list a recipe that no other does.
   is_at_zero = evidence.threshold() == 0
   useful = sources_of(evidence).filter(source => {
-    @outages.can_scan(@retries, source)
+    @can_ask(scan(evidence, source))
       and may_hide_rival(evidence.readings[source], leader)
       and (is_at_zero or evidence.headroom(source) > 0)
   })
@@ -322,10 +316,10 @@ fn Planner.ask_about(self, evidence: Evidence, recipe: RecipeId) -> Question? {
   }
 
   proof exact_means_no_gaps(evidence, recipe)
-  needs_check = evidence.seen[recipe] == :unchecked and @outages.can_check(@retries, recipe)
+  needs_check = evidence.seen[recipe] == :unchecked and @can_ask(:check(recipe))
   gaps = sources_of(evidence).filter(source => {
     is_gap(evidence, source, recipe)
-      and (@outages.can_scan(@retries, source) or @outages.can_look_up(@retries, source, recipe))
+      and (@can_ask(scan(evidence, source)) or @can_ask(look_up(source, recipe)))
   })
 
   source = gaps.min_by(gap => @budget.lookup_cost_per_point(evidence, gap)) else {
@@ -333,12 +327,12 @@ fn Planner.ask_about(self, evidence: Evidence, recipe: RecipeId) -> Question? {
   }
 
   if needs_check and @budget.prefers_check(source) { return :check(recipe) }
-  if not @outages.can_look_up(@retries, source, recipe) { return scan(evidence, source) }
-  if @outages.can_scan(@retries, source) and @budget.prefers_scan(source) {
+  if not @can_ask(look_up(source, recipe)) { return scan(evidence, source) }
+  if @can_ask(scan(evidence, source)) and @budget.prefers_scan(source) {
     return scan(evidence, source)
   }
 
-  :look_up(Lookup { source, recipe })
+  look_up(source, recipe)
 }
 
 // Whether this source's score for the recipe is unknown, and could change its total.
@@ -370,6 +364,8 @@ pub spec fn Planner.may_send(self, evidence: Evidence, request: Request) -> Bool
 fn scan(evidence: Evidence, source: Size) -> Question {
   :scan(Scan { source, offset: evidence.readings[source].depth })
 }
+
+fn look_up(source: Size, recipe: RecipeId) -> Question { :look_up(Lookup { source, recipe }) }
 
 fn sources_of(evidence: Evidence) -> List<Size> {
   List.filled_by(evidence.readings.size, source => source)
