@@ -261,28 +261,24 @@ export fn Search.reply(edit self, reply: Reply, took: Elapsed = 0) fails Problem
   }
 
   request = @pending.take() else fail :unexpected_reply
-  match (request, reply) {
-    (_, :silence | :interrupted) => @planner.note_silence(request)
-    // Asking again after a batch that made no progress could go on forever.
-    (:scan(_), :batch(_)) if reply.is_blank() => @planner.note_silence(request)
-    (:scan(scan), :batch(batch)) => @add_batch(scan.source, batch)
-    (:look_up(group), :scores(scores)) if scores.size == group.recipes.size => {
-      if reply.is_blank() { @planner.note_silence(request) } else { @add_scores(group, scores) }
-    }
-    (:check(recipes), :verdicts(verdicts)) if verdicts.size == recipes.size => {
-      if reply.is_blank() {
-        @planner.note_silence(request)
-      } else {
-        @add_verdicts(recipes, verdicts)
-      }
-    }
-    else => {
-      @pending = request
-      fail :unexpected_reply
-    }
+  if not reply.fits(request) {
+    @pending = request
+    fail :unexpected_reply
   }
 
-  @planner.note_reply(request, reply, took)
+  if reply.is_blank() {
+    @planner.note_miss(request, reply is :interrupted, took)
+  } else {
+    match (request, reply) {
+      (:scan(scan), :batch(batch)) => @add_batch(scan.source, batch)
+      (:look_up(group), :scores(scores)) => @add_scores(group, scores)
+      (:check(recipes), :verdicts(verdicts)) => @add_verdicts(recipes, verdicts)
+      else => panic("the reply fits its request")
+    }
+
+    @planner.note_answer(request, reply, took)
+  }
+
   proof fewer_questions_are_left(old self, self, request)
   @check_consistent()
 }

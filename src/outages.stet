@@ -2,6 +2,7 @@
 
 import ./protocol { Lookup, Question, Request }
 import ./reading { RecipeId }
+import ./turns { CallKind }
 
 // How many dietary checks in a row may go unanswered before a page stops asking. One miss may be
 // about a single recipe, but without a limit a dead checker would be asked about every one.
@@ -25,7 +26,7 @@ pub fn Outages.new(patience: Patience) -> Outages { Outages { patience } }
 
 pub fn Outages.start_page(edit self) { self = Outages.new(@patience) }
 
-pub fn Outages.note_silence(edit self, request: Request, is_retry: Bool) {
+pub fn Outages.note_miss(edit self, request: Request, kind: CallKind) {
   proved require if request is :check(recipes) { recipes.size > 0 }
 
   match request {
@@ -33,7 +34,10 @@ pub fn Outages.note_silence(edit self, request: Request, is_retry: Bool) {
     :look_up(group) => @lookups.add(group.source)
     :check(recipes) => {
       @checks.extend(recipes)
-      if is_retry { @repeat_misses_in_a_row += 1 } else { @first_misses_in_a_row += 1 }
+      match kind {
+        :new => @first_misses_in_a_row += 1
+        :retry => @repeat_misses_in_a_row += 1
+      }
     }
   }
 }

@@ -131,15 +131,14 @@ pub fn Planner.note_missing_verdict(edit self, recipe: RecipeId) {
   @outages.note_missing_verdict(recipe)
 }
 
-pub fn Planner.note_silence(edit self, request: Request) {
+pub fn Planner.note_miss(edit self, request: Request, was_interrupted: Bool, took: Elapsed) {
   proved require if request is :check(recipes) { recipes.size > 0 }
 
-  @outages.note_silence(request, @retries.kind_of(request) is :retry)
+  @retries.note_miss(edit @outages, request, was_interrupted, took)
 }
 
-// Call this last for each reply.
-pub fn Planner.note_reply(edit self, request: Request, reply: Reply, took: Elapsed) {
-  @retries.note_reply(request, reply, took)
+pub fn Planner.note_answer(edit self, request: Request, reply: Reply, took: Elapsed) {
+  @retries.note_answer(request, reply, took)
 }
 
 // Returns none when there's nothing more to ask for this page.

@@ -52,7 +52,18 @@ pub type Reply =
 // A length of time, in any unit, so long as a search uses the same one throughout.
 pub type Elapsed = Int where it >= 0
 
-// Whether it gives nothing that was asked, which makes its call unanswered.
+// Whether it's of the right kind for the request, with one item for each recipe.
+pub fn Reply.fits(self, request: Request) -> Bool {
+  match self {
+    :batch(_) => request is :scan(_)
+    :scores(scores) => request is :look_up(group) and scores.size == group.recipes.size
+    :verdicts(verdicts) => request is :check(recipes) and verdicts.size == recipes.size
+    :silence | :interrupted => true
+  }
+}
+
+// Whether it gives nothing that was asked, which makes its call unanswered. That includes a batch
+// that makes no progress, since asking again after each of those could go on forever.
 pub fn Reply.is_blank(self) -> Bool {
   match self {
     :batch(batch) => batch.entries.is_empty() and not batch.is_last

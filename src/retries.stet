@@ -9,7 +9,7 @@ import ./protocol { Elapsed, Question, Reply, Request }
 import ./reading { RecipeId }
 import ./suspects { Suspects }
 import ./time_share { TimeShare }
-import ./turns { CallKind, Turn, Turns }
+import ./turns { Turn, Turns }
 
 pub type Retries {
   turns: Turns = Turns.new(),
@@ -27,20 +27,30 @@ pub fn Retries.start_page(edit self, was_unfinished: Bool) {
   @passed_over = none
 }
 
-pub fn Retries.note_reply(edit self, request: Request, reply: Reply, took: Elapsed) {
-  if reply is :interrupted and not @time_share.note_interruption(took) { return }
+// A call that got no answer is always an outage of its own page. If it was interrupted, later pages
+// may make it as if it hadn't been made.
+pub fn Retries.note_miss(
+  edit self,
+  edit outages: Outages,
+  request: Request,
+  was_interrupted: Bool,
+  took: Elapsed,
+) {
+  proved require if request is :check(recipes) { recipes.size > 0 }
+
   kind = @turns.kind_of(request)
-  if reply.is_blank() {
-    @time_share.note_miss(kind, took)
-    @turns.note_miss(request)
-    @suspects.note_miss(request)
-  } else {
-    @time_share.note_answer(kind, took)
-    @turns.note_answer(request, reply)
-  }
+  outages.note_miss(request, kind)
+  if was_interrupted and not @time_share.note_interruption(took) { return }
+  @time_share.note_miss(kind, took)
+  @turns.note_miss(request)
+  @suspects.note_miss(request)
 }
 
-pub fn Retries.kind_of(self, request: Request) -> CallKind { @turns.kind_of(request) }
+pub fn Retries.note_answer(edit self, request: Request, reply: Reply, took: Elapsed) {
+  kind = @turns.kind_of(request)
+  @time_share.note_answer(kind, took)
+  @turns.note_answer(request, reply)
+}
 
 pub fn Retries.can_share_call(self, question: Question) -> Bool { not @suspects.has(question) }
 
