@@ -11,7 +11,9 @@ import ./evidence {
   Evidence, Standing, exact_means_no_gaps, proved_orders_agree, threshold_needs_headroom,
 }
 import ./outages { Outages }
-import ./protocol { Elapsed, GroupLookup, Limit, Lookup, Question, Reply, Request, Scan, is_group }
+import ./protocol {
+  Elapsed, GroupLookup, Limit, Lookup, Question, Reply, Request, Scan, Topic, is_group,
+}
 import ./queue { Queue, news_leaves_one_stale }
 import ./reading { Reading, RecipeId }
 import ./retries { Retries }
@@ -154,28 +156,29 @@ pub fn Planner.next_request(edit self, evidence: Evidence) -> Request? {
   claim if result is none and @outages.is_clear() { evidence.settles(@leaders, @wanted) }
   claim if @is_unhindered() and evidence.is_settled(@wanted) { result is none }
 
-  question = try @next_question(evidence)
-  is_alone = not @retries.can_share_call(question)
-  match question {
+  match try @next_question(evidence) {
     :scan(next) => :scan(next)
-    :look_up(Lookup { source, recipe }) if is_alone =>
-      :look_up(GroupLookup { source, recipes: [recipe] })
-    :check(recipe) if is_alone => :check([recipe])
-    :look_up(Lookup { source, recipe }) => {
-      recipes = @backlog.group_with(evidence, source, recipe, other => {
-        @queue.has(evidence, other)
-          and @retries.allows(@outages, look_up(source, other))
-          and @retries.can_share_call(:look_up(Lookup { source, recipe: other }))
-      })
-
-      :look_up(GroupLookup { source, recipes })
-    }
-    :check(recipe) => :check(@backlog.group_with(evidence, none, recipe, other => {
-      @queue.has(evidence, other)
-        and @retries.allows(@outages, :check(other))
-        and @retries.can_share_call(:check(other))
-    }))
+    :look_up(Lookup { source, recipe }) =>
+      :look_up(GroupLookup { source, recipes: @group_around(evidence, :score_in(source), recipe) })
+    :check(recipe) => :check(@group_around(evidence, :verdict, recipe))
   }
+}
+
+// Returns the recipes for one call, starting with the one that's needed.
+fn Planner.group_around(
+  edit self,
+  evidence: Evidence,
+  topic: Topic,
+  needed: RecipeId,
+) -> List<RecipeId> {
+  if not @retries.can_share_call(topic.about(needed)) { return [needed] }
+  @backlog.take_up_named(evidence)
+  @backlog.group_with(evidence, topic, needed, other => {
+    question = topic.about(other)
+    @queue.has(evidence, other)
+      and @retries.allows(@outages, question)
+      and @retries.can_share_call(question)
+  })
 }
 
 fn Planner.next_question(edit self, evidence: Evidence) -> Question? {

@@ -11,6 +11,16 @@ pub data Lookup { source: Size, recipe: RecipeId }
 // One thing that a search may need to know.
 pub type Question = scan(Scan) | look_up(Lookup) | check(RecipeId)
 
+// What a lookup or a check asks of each recipe that it names.
+pub type Topic = score_in(Size) | verdict
+
+pub fn Topic.about(self, recipe: RecipeId) -> Question {
+  match self {
+    :score_in(source) => :look_up(Lookup { source, recipe })
+    :verdict => :check(recipe)
+  }
+}
+
 // Asks one source for the scores of these recipes.
 pub data GroupLookup { source: Size, recipes: List<RecipeId> }
 
