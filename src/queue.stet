@@ -2,8 +2,8 @@
 //
 // One scan lowers the best case of every recipe that lacks that ranking's score, so a single heap
 // would need constant repair. But recipes that lack the same scores all fall by the same amount. So
-// each such group has a heap of its own, ordered by worst case, and a scan never reorders it.
-// Many rankings make many groups, so those are in a heap too, which is only repaired at its top.
+// each such cohort has a heap of its own, ordered by worst case, and a scan never reorders it.
+// Many rankings make many cohorts, so those are in a heap too, which is only repaired at its top.
 
 import ./evidence { Evidence, Standing, outranks, same_gaps_same_doubt }
 import ./reading { RecipeId }
@@ -13,24 +13,28 @@ part proofs/queue
 // Whether each ranking's score is known.
 type Pattern = List<Bool>
 
-type Group {
-  // A recipe that joins a new group stays in its old one too, until it reaches the top there.
+type Cohort {
+  // A recipe that joins a new cohort stays in its old one too, until it reaches the top there.
   members: Heap<Standing> = Heap(),
   // No member's best case is above this. It may be out of date, and so too high.
   bound: Standing? = none,
 }
 
-// A group's bound. It lapses when the group gets a different one.
-data Bid { bound: Standing, group: Size }
+// A cohort's bound. It lapses when the cohort gets a different one.
+data Bid { bound: Standing, cohort: Size }
 
-pub type Queue { groups: Map<Pattern, Group>, bids: Heap<Bid>, pub readonly removed: Set<RecipeId> }
+pub type Queue {
+  cohorts: Map<Pattern, Cohort>,
+  bids: Heap<Bid>,
+  pub readonly removed: Set<RecipeId>,
+}
 
 // Whether the queue has each seen recipe that hasn't been removed, in its right place. It allows
 // for one `stale` recipe, which is waiting for its `update`.
 pub spec fn Queue.tracks(self, evidence: Evidence, stale: RecipeId?) -> Bool {
-  @has_sound_bids() and @has_sound_groups(evidence) and every recipe: RecipeId {
+  @has_sound_bids() and @has_sound_cohorts(evidence) and every recipe: RecipeId {
     if @is_waiting(evidence, recipe) and recipe != stale {
-      any index in 0..@groups.size { @holds(evidence, index, recipe) }
+      any index in 0..@cohorts.size { @holds(evidence, index, recipe) }
     }
   }
 }
@@ -53,7 +57,7 @@ pub fn Queue.new() -> Queue {
     if evidence.seen.is_empty() { result.tracks(evidence, none) }
   }
 
-  Queue { groups: Map(), bids: Heap(), removed: Set() }
+  Queue { cohorts: Map(), bids: Heap(), removed: Set() }
 }
 
 pub fn Queue.has(self, evidence: Evidence, recipe: RecipeId) -> Bool {
@@ -70,12 +74,12 @@ pub fn Queue.update(edit self, evidence: Evidence, recipe: RecipeId) {
 
   if @removed.has(recipe) { return }
   pattern = evidence.readings.map(reading => reading.knows(recipe))
-  index = @groups.position_or_insert(pattern, Group {})
-  edit group = @groups.value_at(index)
-  group.members.push(evidence.worst_case(recipe), outranks)
+  index = @cohorts.position_or_insert(pattern, Cohort {})
+  edit cohort = @cohorts.value_at(index)
+  cohort.members.push(evidence.worst_case(recipe), outranks)
 
   best = evidence.best_case(recipe)
-  if group.bound is some(bound) and not outranks(best, bound) { return }
+  if cohort.bound is some(bound) and not outranks(best, bound) { return }
   @set_bound(index, best)
 }
 
@@ -112,59 +116,59 @@ pub fn Queue.leader(edit self, evidence: Evidence) -> Standing? {
   }
 
   loop {
-    decreases (@stale_groups(evidence), @bids.size)
+    decreases (@stale_cohorts(evidence), @bids.size)
     invariant if (old self).tracks(evidence, none) { @tracks(evidence, none) }
 
     spec before = self
-    Bid { bound, group } = try @bids.peek()
-    if @groups.value_at(group).bound != bound {
+    Bid { bound, cohort } = try @bids.peek()
+    if @cohorts.value_at(cohort).bound != bound {
       @bids.pop(outbids)
       proof lapsed_bid_is_needless(evidence, before, self)
       continue
     }
 
-    best = @top_of_group(group, evidence).map(recipe => evidence.best_case(recipe))
-    proof top_member_is_best(evidence, self, group, best)
+    best = @top_of_cohort(cohort, evidence).map(recipe => evidence.best_case(recipe))
+    proof top_member_is_best(evidence, self, cohort, best)
     proof top_bid_is_best(evidence, self)
     if best == bound { return bound }
-    @set_bound(group, best)
-    proof one_less_is_stale(evidence, before, self, group)
+    @set_bound(cohort, best)
+    proof one_less_is_stale(evidence, before, self, cohort)
   }
 }
 
-fn Queue.set_bound(edit self, group: Size, bound: Standing?) {
-  claim @differs_only_in_group(old self, group)
-  claim @groups.value_at(group).bound == bound
-  claim identical(@groups.value_at(group).members, (old @groups).value_at(group).members)
+fn Queue.set_bound(edit self, cohort: Size, bound: Standing?) {
+  claim @differs_only_in_cohort(old self, cohort)
+  claim @cohorts.value_at(cohort).bound == bound
+  claim identical(@cohorts.value_at(cohort).members, (old @cohorts).value_at(cohort).members)
   claim if (old self).has_sound_bids() { @has_sound_bids() }
   claim every evidence: Evidence {
-    if (old self).tracks(evidence, none) and (old self).could_bound(evidence, group, bound) {
+    if (old self).tracks(evidence, none) and (old self).could_bound(evidence, cohort, bound) {
       @tracks(evidence, none)
     }
   }
 
-  @groups.value_at(group).bound = bound
-  if bound is some(standing) { @bids.push(Bid { bound: standing, group }, outbids) }
+  @cohorts.value_at(cohort).bound = bound
+  if bound is some(standing) { @bids.push(Bid { bound: standing, cohort }, outbids) }
 }
 
 fn outbids(a: Bid, b: Bid) -> Bool { outranks(a.bound, b.bound) }
 
-fn Queue.top_of_group(edit self, index: Size, evidence: Evidence) -> RecipeId? {
+fn Queue.top_of_cohort(edit self, index: Size, evidence: Evidence) -> RecipeId? {
   claim @differs_only_in_members(old self, index)
-  claim result == @groups.value_at(index).members.items().first()?.recipe
+  claim result == @cohorts.value_at(index).members.items().first()?.recipe
   claim if (old self).tracks(evidence, none) { @tracks(evidence, none) }
   claim @has_live_top(evidence, index)
   claim if (old self).has_live_top(evidence, index) { identical(self, old self) }
 
   loop {
-    decreases @groups.value_at(index).members.size
+    decreases @cohorts.value_at(index).members.size
     invariant @differs_only_in_members(old self, index)
     invariant if (old self).tracks(evidence, none) { @tracks(evidence, none) }
     invariant if (old self).has_live_top(evidence, index) { identical(self, old self) }
 
-    recipe = (try @groups.value_at(index).members.peek()).recipe
-    if not @removed.has(recipe) and fits(@groups.key_at(index), evidence, recipe) { return recipe }
-    @groups.value_at(index).members.pop(outranks)
+    recipe = (try @cohorts.value_at(index).members.peek()).recipe
+    if not @removed.has(recipe) and fits(@cohorts.key_at(index), evidence, recipe) { return recipe }
+    @cohorts.value_at(index).members.pop(outranks)
   }
 }
 
