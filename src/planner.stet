@@ -40,10 +40,14 @@ pub type Planner {
 // Whether the planner's records are true of the evidence. It allows for one `stale` recipe, which
 // has a score that the planner hasn't been told of yet.
 pub spec fn Planner.follows(self, evidence: Evidence, stale: RecipeId?) -> Bool {
+  @accounts_for(evidence, stale) and (@in_doubt.is_empty() or not @is_unhindered())
+}
+
+// Whether each contender is in the queue, is settled or is in doubt.
+spec fn Planner.accounts_for(self, evidence: Evidence, stale: RecipeId?) -> Bool {
   @queue.tracks(evidence, stale)
     and @leaders.size == @settled <= Size.max_items()
     and evidence.settles(@leaders, @settled)
-    and (@in_doubt.is_empty() or not @is_unhindered())
     and (every recipe in @in_doubt { evidence.is_contender(recipe) and not @leaders.has(recipe) })
     and every recipe: RecipeId {
       @queue.removed.has(recipe)
@@ -83,7 +87,7 @@ pub fn Planner.start_page(edit self, evidence: Evidence, wanted: Int, was_unfini
 
 // Puts what was in doubt back in the queue.
 fn Planner.take_up_doubts(edit self, evidence: Evidence) {
-  proved require @follows(evidence, none)
+  proved require @accounts_for(evidence, none)
 
   claim @follows(evidence, none) and @in_doubt.is_empty()
 
