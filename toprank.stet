@@ -12,7 +12,9 @@ import ./src/catalog { Catalog, highest_total, is_part_of }
 import ./src/evidence { Criterion, Evidence }
 import ./src/outages { Outages, Patience }
 import ./src/page { Page, page_of }
-import ./src/planner { Planner, score_leaves_one_stale, verdict_moves_nothing }
+import ./src/planner {
+  Planner, scan_leaves_one_stale, score_leaves_one_stale, verdict_moves_nothing,
+}
 import ./src/protocol {
   Batch, Elapsed, GroupLookup, Limit, Lookup, Question, Reply, Request, is_group,
 }
@@ -51,7 +53,9 @@ pub type Search {
   claim @planner.follows(@evidence, none) and @planner.wanted == @offset + @size
   claim if @pending is some(request) { @planner.may_send(@evidence, request) }
   claim if @pending is some(request) { @evidence.could_use_all(request) }
-  claim if @planner.is_unhindered() and @evidence.is_settled(@planner.wanted) { @pending is none }
+  claim if @planner.outages.is_clear() and @evidence.is_settled(@planner.wanted) {
+    @pending is none
+  }
 
 // Whether all that the search has been told is true of this catalog. It holds for a new search, and
 // after any truthful reply, so it holds whenever a page is read.
@@ -143,7 +147,9 @@ export fn Search.start_page(edit self, offset: Int, size: Int) fails Problem {
     @offset == offset and @size == size and @has_missed_nothing()
   }
 
+  // Only a page that was left unfinished, or a reply of `interrupted`, starts the sharing of time.
   claim if @may_share_time() { (old self).may_share_time() or old @pending is not none }
+
   claim identical(@evidence, old @evidence)
   claim every catalog: Catalog {
     if (old self).agrees_with(catalog) { @agrees_with(catalog) }
@@ -178,12 +184,8 @@ export fn Search.next_request(edit self) -> Request? fails Problem {
   // No call names a recipe that falls short, and no scan is just for those.
   claim if succeeds and result is some(request) { @evidence.could_use_all(request) }
 
-  // While the sources answer, it asks until the page is settled. That it then stops is only tested
-  // for a page that's putting off retries.
-  claim if succeeds and @has_missed_nothing() and result is none { @is_settled() }
-  claim if succeeds and @has_missed_nothing() and @is_settled() and not @may_share_time() {
-    result is none
-  }
+  // While the sources answer, it asks until the page is settled, and no longer.
+  claim if succeeds and @has_missed_nothing() { (result is none) == @is_settled() }
 
   claim @may_share_time() == (old self).may_share_time()
   claim identical(@planner.outages, old @planner.outages)
@@ -267,13 +269,18 @@ export fn Search.reply(edit self, reply: Reply, took: Elapsed = 0) fails Problem
   }
 
   if reply.is_blank() {
+    prove not reply.is_answer()
     @planner.note_miss(request, reply is :interrupted, took)
   } else {
     match (request, reply) {
       (:scan(scan), :batch(batch)) => @add_batch(scan.source, batch)
       (:look_up(group), :scores(scores)) => @add_scores(group, scores)
       (:check(recipes), :verdicts(verdicts)) => @add_verdicts(recipes, verdicts)
-      else => panic("the reply fits its request")
+      else => {
+        // The claims say nothing of a call that panics, so this has to be out of reach.
+        prove false
+        panic("the reply fits its request")
+      }
     }
 
     @planner.note_answer(request, reply, took)
@@ -316,7 +323,7 @@ fn Search.check_consistent(self) fails Problem {
 }
 
 fn Search.add_batch(edit self, source: Size, batch: Batch) {
-  proved require @pending is none and @evidence.is_safe_to_scan(source, @planner.leaders)
+  proved require @pending is none and @planner.may_read_on(@evidence, source)
 
   claim every question: Question {
     if (old self).was_told(question) { @was_told(question) }
@@ -335,7 +342,7 @@ fn Search.add_batch(edit self, source: Size, batch: Batch) {
   }
 
   for at, entry in batch.entries {
-    invariant @evidence.is_safe_to_scan(source, @planner.leaders)
+    invariant @planner.may_read_on(@evidence, source)
     invariant @has_read(source, old @evidence.readings[source].depth, batch.entries[..at])
     invariant every question: Question {
       if (old self).was_told(question) { @was_told(question) }
@@ -356,10 +363,12 @@ fn Search.add_batch(edit self, source: Size, batch: Batch) {
       return
     }
 
-    proof score_leaves_one_stale(
+    proof scan_leaves_one_stale(
       @planner,
       before,
       @evidence,
+      source,
+      entry,
       if is_news { entry.recipe } else { none },
     )
     if is_news { @planner.note_score(@evidence, entry.recipe) }
@@ -372,7 +381,7 @@ fn Search.add_batch(edit self, source: Size, batch: Batch) {
       return
     }
 
-    proof score_leaves_one_stale(@planner, before, @evidence, none)
+    proof scan_leaves_one_stale(@planner, before, @evidence, source, none, none)
   }
 
   @planner.note_scan(@evidence, source)
@@ -410,6 +419,7 @@ fn Search.add_scores(edit self, group: GroupLookup, scores: [Score?]) {
 
   for at, recipe in group.recipes {
     invariant @pending is none and @has_taken_scores(old self, group, scores, at)
+    invariant every named in group.recipes { @planner.is_waiting(@evidence, named) }
     invariant every catalog: Catalog {
       if (old self).agrees_with(catalog) and catalog.may_score(group, scores) {
         @agrees_with(catalog)
@@ -432,7 +442,14 @@ fn Search.add_scores(edit self, group: GroupLookup, scores: [Score?]) {
 }
 
 fn Search.add_score(edit self, lookup: Lookup, score: Score) {
-  proved require @pending is none
+  proved require @pending is none and @planner.is_waiting(@evidence, lookup.recipe)
+
+  claim identical(@evidence.seen, old @evidence.seen)
+  claim @contradiction is not none or @was_told(:look_up(lookup))
+  claim every other: Question {
+    @was_told(other) == (old self).was_told(other)
+      or (other == :look_up(lookup) and @was_told(other))
+  }
 
   Lookup { source, recipe } = lookup
   @evidence.add_score(source, recipe, score) catch conflict {
@@ -478,6 +495,6 @@ fn Search.add_verdict(edit self, recipe: RecipeId, has_passed: Bool) {
   proved require @pending is none and @planner.may_ask(@evidence, :check(recipe))
 
   @evidence.add_check(recipe, has_passed)
-  proof verdict_moves_nothing(@planner, old @evidence, @evidence)
+  proof verdict_moves_nothing(@planner, old @evidence, @evidence, recipe)
   @planner.note_verdict(recipe, has_passed)
 }

@@ -4,7 +4,7 @@ import ./catalog { Catalog, score_in }
 import ./protocol { GroupLookup, Question, Request }
 import ./reading { Conflict, Entry, Reading, RecipeId, Score, bounds_hold }
 
-part proofs/evidence, proofs/order
+part proofs/evidence, proofs/holdup, proofs/order
 
 pub type Weight = u32
 

@@ -8,14 +8,15 @@
 import ./backlog { Backlog }
 import ./budget { Budget }
 import ./evidence {
-  Evidence, Standing, exact_means_no_gaps, proved_orders_agree, threshold_needs_headroom,
+  Evidence, Standing, answer_keeps_holdup, exact_means_no_gaps, holdup_means_unsettled,
+  proved_orders_agree, scan_keeps_holdup, threshold_needs_headroom,
 }
 import ./outages { Outages }
 import ./protocol {
   Elapsed, GroupLookup, Limit, Lookup, Question, Reply, Request, Scan, Topic, is_group,
 }
 import ./queue { Queue, news_leaves_one_stale }
-import ./reading { Reading, RecipeId }
+import ./reading { Entry, Reading, RecipeId }
 import ./retries { Retries }
 
 part proofs/planner
@@ -40,7 +41,7 @@ pub type Planner {
 // Whether the planner's records are true of the evidence. It allows for one `stale` recipe, which
 // has a score that the planner hasn't been told of yet.
 pub spec fn Planner.follows(self, evidence: Evidence, stale: RecipeId?) -> Bool {
-  @accounts_for(evidence, stale) and (@in_doubt.is_empty() or not @is_unhindered())
+  @accounts_for(evidence, stale) and @has_cause_for_doubt(evidence)
 }
 
 // Whether each contender is in the queue, is settled or is in doubt.
@@ -158,7 +159,7 @@ pub fn Planner.next_request(edit self, evidence: Evidence) -> Request? {
   }
 
   claim if result is none and @outages.is_clear() { evidence.settles(@leaders, @wanted) }
-  claim if @is_unhindered() and evidence.is_settled(@wanted) { result is none }
+  claim if @outages.is_clear() and evidence.is_settled(@wanted) { result is none }
 
   match try @next_question(evidence) {
     :scan(next) => :scan(next)
@@ -195,7 +196,7 @@ fn Planner.next_question(edit self, evidence: Evidence) -> Question? {
   }
 
   claim if result is none and @outages.is_clear() { evidence.settles(@leaders, @wanted) }
-  claim if @is_unhindered() and evidence.is_settled(@wanted) { result is none }
+  claim if @outages.is_clear() and evidence.is_settled(@wanted) { result is none }
 
   loop {
     decreases @retries.turns_left()
@@ -217,7 +218,7 @@ fn Planner.walk_down(edit self, evidence: Evidence) -> Question? {
   }
 
   claim if result is none and @is_unhindered() { evidence.settles(@leaders, @wanted) }
-  claim if @is_unhindered() and evidence.is_settled(@wanted) { result is none }
+  claim if @outages.is_clear() and evidence.is_settled(@wanted) { result is none }
 
   while @needs_more() {
     decreases count_waiting(evidence, @queue)
@@ -238,6 +239,7 @@ fn Planner.walk_down(edit self, evidence: Evidence) -> Question? {
     }
 
     spec before = @queue
+    proof unasked_leader_is_ready_or_stuck(self, evidence, leader)
     @retire(evidence, leader)
     proof one_less_is_waiting(evidence, before, @queue, leader.recipe)
   }
@@ -256,7 +258,9 @@ fn Planner.needs_more(self) -> Bool {
 fn Planner.retire(edit self, evidence: Evidence, leader: Standing) {
   proved require @follows(evidence, none) and @queue.is_led_by(evidence, leader)
   proved require leader.total >= evidence.minimum
-  proved require is_ready(evidence, leader) or not @is_unhindered()
+  proved require if @outages.is_clear() and @in_doubt.is_empty() {
+    is_ready(evidence, leader) or @is_stuck_at(evidence, leader.recipe)
+  }
 
   claim @follows(evidence, none)
 
@@ -282,6 +286,11 @@ fn Planner.ask_about_unseen(self, evidence: Evidence, leader: RecipeId?) -> Ques
     (result is none)
       == (evidence.rules_out_unseen()
         or every reading in evidence.readings { not may_hide_rival(reading, leader) })
+  }
+
+  claim if evidence.rules_out_unseen() { result is none }
+  claim if @outages.is_clear() and result is none and leader is some(recipe) {
+    @cannot_lower_threshold(evidence, recipe)
   }
 
   proof threshold_needs_headroom(evidence)
@@ -317,9 +326,10 @@ fn Planner.ask_about(self, evidence: Evidence, recipe: RecipeId) -> Question? {
     @may_ask(evidence, question) and evidence.could_use(question)
   }
 
-  claim if @is_unhindered() {
-    (result is none) == (evidence.is_exact(recipe) and evidence.seen.get(recipe) != :unchecked)
-  }
+  spec is_known = evidence.is_exact(recipe) and evidence.seen.get(recipe) != :unchecked
+  claim if is_known { result is none }
+  claim if result is none and @is_unhindered() { is_known }
+  claim if result is none and @outages.is_clear() { @cannot_fill_gaps(evidence, recipe) }
 
   proof exact_means_no_gaps(evidence, recipe)
   needs_check = evidence.seen[recipe] == :unchecked and @can_ask(:check(recipe))
@@ -346,11 +356,16 @@ fn is_gap(evidence: Evidence, source: Size, recipe: RecipeId) -> Bool {
   evidence.headroom(source) > 0 and not evidence.readings[source].knows(recipe)
 }
 
+pub spec fn Planner.is_waiting(self, evidence: Evidence, recipe: RecipeId) -> Bool {
+  @queue.is_waiting(evidence, recipe)
+}
+
 // A question has to be for something new, and a scan has to start just where its ranking was left.
 pub spec fn Planner.may_ask(self, evidence: Evidence, question: Question) -> Bool {
   not evidence.answers(question) and not @outages.has_missed(question) and match question {
     :scan(Scan { source, offset }) => evidence.readings.get(source)?.depth == offset
       and (evidence.has_headroom(source) or evidence.highest_unseen() == 0)
+      and not @retries.puts_off_scans(source)
     :look_up(Lookup { source, recipe }) =>
       source < evidence.readings.size and @queue.is_waiting(evidence, recipe)
     :check(recipe) => @queue.is_waiting(evidence, recipe)

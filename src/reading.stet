@@ -190,6 +190,14 @@ pub spec fn Reading.narrows(self, earlier: Reading) -> Bool {
     }
 }
 
+// Whether the two have been read to the same point.
+pub spec fn Reading.is_level_with(self, other: Reading) -> Bool {
+  @ceiling == other.ceiling
+    and @is_finished == other.is_finished
+    and @ties_by_id == other.ties_by_id
+    and @last_recipe == other.last_recipe
+}
+
 // Whether all that has been taken in is true of this ranking.
 pub spec fn Reading.agrees_with(self, ranking: [Entry]) -> Bool {
   is_in_order(ranking, @ties_by_id)

@@ -47,6 +47,12 @@ pub fn Retries.note_miss(
 }
 
 pub fn Retries.note_answer(edit self, request: Request, reply: Reply, took: Elapsed) {
+  claim every source: Size {
+    if (old self).puts_off_scans(source) {
+      @puts_off_scans(source) or (request is :scan(scan) and scan.source == source)
+    }
+  }
+
   kind = @turns.kind_of(request)
   @time_share.note_answer(kind, took)
   @turns.note_answer(request, reply)
@@ -106,3 +112,7 @@ pub spec fn Retries.may_share_time(self) -> Bool {
 
 // Whether no retry is being kept waiting for the sake of the page's time.
 pub spec fn Retries.puts_nothing_off(self) -> Bool { not @time_share.is_on or @turns_left() <= 0 }
+
+pub spec fn Retries.puts_off_scans(self, source: Size) -> Bool {
+  @time_share.is_on and @turns.has_scans_waiting(source)
+}

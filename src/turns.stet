@@ -96,3 +96,7 @@ pub fn Turns.has_gone_back_for_any(self) -> Bool { @reached > 0 }
 pub fn Turns.has_gone_back_for_all(self) -> Bool { @reached >= @page_number }
 
 pub spec fn Turns.count_left(self) -> Int { @page_number - @reached }
+
+pub spec fn Turns.has_scans_waiting(self, source: Size) -> Bool {
+  @scans.get(source) is some(turn) and @reached < turn < @page_number
+}
