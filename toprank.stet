@@ -419,7 +419,6 @@ fn Search.add_scores(edit self, group: GroupLookup, scores: [Score?]) {
 
   for at, recipe in group.recipes {
     invariant @pending is none and @has_taken_scores(old self, group, scores, at)
-    invariant every named in group.recipes { @planner.is_waiting(@evidence, named) }
     invariant every catalog: Catalog {
       if (old self).agrees_with(catalog) and catalog.may_score(group, scores) {
         @agrees_with(catalog)

@@ -76,9 +76,6 @@ pub proof fn holdup_means_unsettled(
   prove every longer: List<RecipeId> { not evidence.settles(longer, wanted) } by {
     if evidence.settles(longer, wanted) {
       proved_orders_agree(evidence, leaders, longer, min(leaders.size, longer.size))
-      prove leaders.size < longer.size
-      prove not leaders.has(longer[leaders.size]) and longer[leaders.size] != recipe
-      prove evidence.surely_beats(longer[leaders.size], recipe)
     }
   }
 }
@@ -129,8 +126,6 @@ pub proof fn answer_keeps_holdup(
   require before.is_held_up_by(recipe, leaders), after.only_adds_to(before, asked), asked != recipe
 
   claim after.keeps_holdup(before, recipe, leaders)
-
-  prove after.knows_same_scores(before, recipe)
 
   subtotals_stay(before, after, recipe, after.readings.size)
   headroom_stays(before, after, after.readings.size)

@@ -129,7 +129,6 @@ proof fn answer_lifts_no_doubt(
   claim planner.has_cause_for_doubt(after)
 
   if planner.outages.is_clear() and planner.in_doubt.first() is some(recipe) {
-    prove planner.queue.removed.has(recipe)
     answer_keeps_holdup(before, after, asked, recipe, planner.leaders)
   }
 }

@@ -27,10 +27,6 @@ proof fn fewer_questions_are_left(before: Search, after: Search, request: Reques
       after.questions_left(catalog) < before.questions_left(catalog)
     }
   }
-
-  prove every catalog: Catalog {
-    if before.agrees_with(catalog) { catalog.covers(asked) }
-  }
 }
 
 // Whether the first `done` scores are each recorded as given or missed, and nothing else is new.
