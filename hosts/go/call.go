@@ -1,5 +1,8 @@
 package toprank
 
+// This file makes the calls that the library asks for, each of which has up to Query.Tries tries.
+// Whether a later page retries a call is up to the library.
+
 import (
 	"cmp"
 	"context"
@@ -9,82 +12,77 @@ import (
 	"time"
 )
 
-// A sender tells the engine what a call got, and how long the page has taken since its previous call.
-type sender func(took time.Duration) error
-
-// call gives a request its tries, and returns a sender of what they got. That may be something even
-// if there's an error, which says what went unanswered.
-func (s *Search) call(ctx context.Context, next request) (send sender, missed error) {
+// call gives a request its tries, and returns what they got. That may be something even if there's
+// an error, which says what went unanswered.
+func (s *Search) call(ctx context.Context, next request) (got reply, missed error) {
 	began := time.Now()
-	if send, missed = s.ask(ctx, next); send != nil {
-		return send, missed
-	}
-
-	// If the page ended before one try's time was up, the source may not be at fault.
-	interrupted := s.ended(ctx) != nil && time.Since(began) < s.query.Timeout
-	return func(took time.Duration) error { return s.engine.sendSilence(interrupted, took) }, missed
-}
-
-// ask returns no sender if the tries got nothing.
-func (s *Search) ask(ctx context.Context, next request) (send sender, missed error) {
 	switch next := next.(type) {
 	case scanRequest:
-		return s.scan(ctx, &s.query.Sources[next.source], next.offset)
+		source := &s.query.Sources[next.source]
+		entries, err := s.scan(ctx, source, next.offset)
+		got = entries
+		if err != nil {
+			missed = fmt.Errorf("scanning %q from %d: %w", source.Name, next.offset, err)
+		}
 	case lookupRequest:
 		source := &s.query.Sources[next.source]
-		scores, missing, err := gather(ctx, s, source.Lookup, source.GroupLookup, next.recipes)
+		scores, err := gather(ctx, s, source.Lookup, source.GroupLookup, next.recipes)
+		got = scores
 		if err != nil {
-			missed = fmt.Errorf("looking up %s in %q: %w", describeRecipes(missing), source.Name, err)
+			missed = fmt.Errorf("looking up %s in %q: %w", describeRecipes(scores.missing()), source.Name, err)
 		}
-		if len(missing) < len(next.recipes) {
-			send = func(took time.Duration) error { return s.engine.sendScores(scores, took) }
-		}
-		return send, missed
 	case checkRequest:
-		verdicts, missing, err := gather(ctx, s, s.query.Check, s.query.GroupCheck, next.recipes)
+		verdicts, err := gather(ctx, s, s.query.Check, s.query.GroupCheck, next.recipes)
+		got = verdicts
 		if err != nil {
-			missed = fmt.Errorf("checking %s: %w", describeRecipes(missing), err)
+			missed = fmt.Errorf("checking %s: %w", describeRecipes(verdicts.missing()), err)
 		}
-		if len(missing) < len(next.recipes) {
-			send = func(took time.Duration) error { return s.engine.sendVerdicts(verdicts, took) }
-		}
-		return send, missed
+	default:
+		panic("toprank: unknown kind of request")
 	}
-	panic("toprank: unknown kind of request")
+
+	if got.isBlank() {
+		// If the page ended before one try's time was up, the source may not be at fault.
+		got = silence{interrupted: s.ended(ctx) != nil && time.Since(began) < s.query.Timeout}
+	}
+	return got, missed
 }
 
-func (s *Search) scan(ctx context.Context, source *Source, offset int) (send sender, missed error) {
-	send, err := firstAnswer(ctx, s, func(ctx context.Context) (sender, error) {
-		entries, last, err := source.Scan(ctx, offset)
-		if err == nil && len(entries) == 0 && !last {
-			err = errNoProgress
+// scan returns the first batch that a try gets, or else the last try's error.
+func (s *Search) scan(ctx context.Context, source *Source, offset int) (batch, error) {
+	for tries := uint32(1); ; tries++ {
+		got, err := tryOnce(ctx, s, func(ctx context.Context) (batch, error) {
+			entries, last, err := source.Scan(ctx, offset)
+			return batch{entries, last}, err
+		})
+		if err == nil && !got.isBlank() {
+			return got, nil
 		}
-		return func(took time.Duration) error { return s.engine.sendBatch(entries, last, took) }, err
-	})
-	if err != nil {
-		return nil, fmt.Errorf("scanning %q from %d: %w", source.Name, offset, err)
-	}
-	return send, nil
-}
-
-// firstAnswer makes a call whose tries all ask the same thing.
-func firstAnswer[T any](ctx context.Context, s *Search, ask func(context.Context) (T, error)) (value T, err error) {
-	err = s.retry(ctx, func() error {
-		value, err = tryOnce(ctx, s, ask)
-		return err
-	})
-	return value, err
-}
-
-// retry repeats a try until it succeeds, its tries run out or its page ends. It returns the last
-// try's error.
-func (s *Search) retry(ctx context.Context, try func() error) (err error) {
-	for range s.query.Tries {
-		if err = try(); err == nil || s.ended(ctx) != nil {
-			break
+		if !s.mayTryAgain(ctx, tries) {
+			return batch{}, cmp.Or(err, errNoProgress)
 		}
 	}
-	return err
+}
+
+// gather makes one lookup or check, by its group form if it has one. If it returns an error, that's
+// the last try's, and some answers are missing.
+func gather[T any](ctx context.Context, s *Search, single singleFunc[T], group groupFunc[T], recipes []int64) (got answers[T], err error) {
+	got = noAnswers[T](recipes)
+	for tries := uint32(1); ; tries++ {
+		if group == nil {
+			got[0].value, err = tryOnce(ctx, s, func(ctx context.Context) (T, error) { return single(ctx, recipes[0]) })
+			got[0].given = err == nil
+		} else {
+			err = tryGroup(ctx, s, group, got)
+		}
+		if err == nil || !s.mayTryAgain(ctx, tries) {
+			return got, err
+		}
+	}
+}
+
+func (s *Search) mayTryAgain(ctx context.Context, triesSoFar uint32) bool {
+	return triesSoFar < s.query.Tries && s.ended(ctx) == nil
 }
 
 // tryOnce waits for one try until it times out or its page ends, and then cancels its context.

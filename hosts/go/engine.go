@@ -79,6 +79,24 @@ type lookupRequest struct {
 
 type checkRequest struct{ recipes []int64 }
 
+// A reply is a batch, the answers of a lookup or a check, or silence.
+type reply interface {
+	// isBlank says whether it gives nothing that was asked.
+	isBlank() bool
+}
+
+type batch struct {
+	entries []Entry
+	last    bool
+}
+
+func (b batch) isBlank() bool { return len(b.entries) == 0 && !b.last }
+
+// interrupted says that the page ended before the call had a fair chance.
+type silence struct{ interrupted bool }
+
+func (silence) isBlank() bool { return true }
+
 func newEngine(sources []Source, checkCost, checkLimit, patience uint32, minimum int64) (*engine, error) {
 	converted := make([]C.toprank_Source, len(sources))
 	names := make([]string, len(sources))
@@ -158,6 +176,21 @@ func convertRequest(next *C.toprank_Request) request {
 
 func convertRecipes(list *C.toprank_IntList) []int64 {
 	return slices.Clone(unsafe.Slice((*int64)(list.data), list.size))
+}
+
+// send answers the latest request. took is the time since the page's previous reply, or its start.
+func (e *engine) send(got reply, took time.Duration) error {
+	switch got := got.(type) {
+	case batch:
+		return e.sendBatch(got.entries, got.last, took)
+	case answers[uint32]:
+		return e.sendScores(got, took)
+	case answers[bool]:
+		return e.sendVerdicts(got, took)
+	case silence:
+		return e.sendSilence(got.interrupted, took)
+	}
+	panic("toprank: unknown kind of reply")
 }
 
 func (e *engine) sendBatch(entries []Entry, last bool, took time.Duration) error {

@@ -13,7 +13,7 @@ import (
 )
 
 // listed makes a source from entries that are already in order.
-func listed(weight uint32, batch int, entries ...Entry) Source {
+func listed(weight uint32, perScan int, entries ...Entry) Source {
 	scores := map[int64]uint32{}
 	for _, entry := range entries {
 		scores[entry.Recipe] = entry.Score
@@ -21,7 +21,7 @@ func listed(weight uint32, batch int, entries ...Entry) Source {
 	return Source{
 		Name: "listed", Weight: weight, MaxScore: 1000, ScanCost: 1, LookupCost: 1,
 		Scan: func(_ context.Context, offset int) ([]Entry, bool, error) {
-			end := min(offset+batch, len(entries))
+			end := min(offset+perScan, len(entries))
 			return entries[offset:end], end == len(entries), nil
 		},
 		Lookup: func(_ context.Context, recipe int64) (uint32, error) { return scores[recipe], nil },
@@ -29,19 +29,19 @@ func listed(weight uint32, batch int, entries ...Entry) Source {
 }
 
 // unpriced is a listed source with a weight of 1 and no prices.
-func unpriced(batch int, entries ...Entry) Source {
-	source := listed(1, batch, entries...)
+func unpriced(perScan int, entries ...Entry) Source {
+	source := listed(1, perScan, entries...)
 	source.ScanCost, source.LookupCost = 0, 0
 	return source
 }
 
 // numbered lists recipes 1 to count, and gives recipe n the score 1001 − n.
-func numbered(count int64, batch int) Source {
+func numbered(count int64, perScan int) Source {
 	var entries []Entry
 	for recipe := int64(1); recipe <= count; recipe++ {
 		entries = append(entries, Entry{recipe, uint32(1001 - recipe)})
 	}
-	return unpriced(batch, entries...)
+	return unpriced(perScan, entries...)
 }
 
 // placeOf is a recipe's place when a numbered source gives all of its total.

@@ -9,13 +9,44 @@ import (
 	"strings"
 )
 
+// A singleFunc is a Lookup or a Check.
+type singleFunc[T any] = func(ctx context.Context, recipe int64) (T, error)
+
 // A groupFunc is a GroupLookup or a GroupCheck.
 type groupFunc[T any] = func(ctx context.Context, recipes []int64) (map[int64]T, error)
 
 // An answer is what a call said of one of its recipes, if anything.
 type answer[T any] struct {
-	value T
-	given bool
+	recipe int64
+	value  T
+	given  bool
+}
+
+// answers are a lookup's scores or a check's verdicts, in the order of the request's recipes.
+type answers[T any] []answer[T]
+
+func noAnswers[T any](recipes []int64) answers[T] {
+	none := make(answers[T], len(recipes))
+	for i, recipe := range recipes {
+		none[i].recipe = recipe
+	}
+	return none
+}
+
+func (a answers[T]) isBlank() bool {
+	return !slices.ContainsFunc(a, func(each answer[T]) bool { return each.given })
+}
+
+// missing returns a new list each time, since a source might sort or overwrite the one that it's
+// given, even after its time is up.
+func (a answers[T]) missing() []int64 {
+	recipes := make([]int64, 0, len(a))
+	for _, each := range a {
+		if !each.given {
+			recipes = append(recipes, each.recipe)
+		}
+	}
+	return recipes
 }
 
 func limitOf[T any](group groupFunc[T], limit uint32) uint32 {
@@ -25,43 +56,23 @@ func limitOf[T any](group groupFunc[T], limit uint32) uint32 {
 	return cmp.Or(limit, 100)
 }
 
-// gather makes one lookup or check, by its group form if it has one, and returns the answers in the
-// order of the recipes. If it returns an error, that's the last try's, and some recipes are missing.
-func gather[T any](
-	ctx context.Context, s *Search, single func(context.Context, int64) (T, error), group groupFunc[T], recipes []int64,
-) (answers []answer[T], missing []int64, err error) {
-	if group == nil {
-		value, err := firstAnswer(ctx, s, func(ctx context.Context) (T, error) { return single(ctx, recipes[0]) })
-		if err != nil {
-			missing = recipes
-		}
-		return []answer[T]{{value, err == nil}}, missing, err
+// tryGroup makes one try for the answers that are missing, and fills in those that it gets.
+func tryGroup[T any](ctx context.Context, s *Search, group groupFunc[T], got answers[T]) error {
+	named := got.missing()
+	said, err := tryOnce(ctx, s, func(ctx context.Context) (map[int64]T, error) { return group(ctx, named) })
+	if err != nil {
+		return err
 	}
-
-	answers, missing = make([]answer[T], len(recipes)), recipes
-	err = s.retry(ctx, func() error {
-		// The source gets a copy, since it might sort or overwrite it, even after its time is up.
-		named := slices.Clone(missing)
-		said, err := tryOnce(ctx, s, func(ctx context.Context) (map[int64]T, error) { return group(ctx, named) })
-		if err != nil {
-			return err
+	for i := range got {
+		if got[i].given {
+			continue // This try didn't name it.
 		}
-
-		missing = nil
-		for i, recipe := range recipes {
-			if answers[i].given {
-				continue // This try didn't name it.
-			}
-			if answers[i].value, answers[i].given = said[recipe]; !answers[i].given {
-				missing = append(missing, recipe)
-			}
+		got[i].value, got[i].given = said[got[i].recipe]
+		if !got[i].given {
+			err = errLeftOut
 		}
-		if missing != nil {
-			return errLeftOut
-		}
-		return nil
-	})
-	return answers, missing, err
+	}
+	return err
 }
 
 func describeRecipes(recipes []int64) string {

@@ -237,12 +237,12 @@ func (s *Search) readPage(ctx context.Context, offset, size int) (Page, error) {
 			break
 		}
 
-		send, missed := s.call(ctx, next)
+		got, missed := s.call(ctx, next)
 		if missed != nil {
 			unanswered = append(unanswered, missed)
 		}
 		now := time.Now()
-		if err := send(now.Sub(previous)); err != nil {
+		if err := s.engine.send(got, now.Sub(previous)); err != nil {
 			return Page{}, err
 		}
 		previous = now
