@@ -97,10 +97,10 @@ type silence struct{ interrupted bool }
 
 func (silence) isBlank() bool { return true }
 
-func newEngine(sources []Source, checkCost, checkLimit, patience uint32, minimum int64) (*engine, error) {
-	converted := make([]C.toprank_Source, len(sources))
-	names := make([]string, len(sources))
-	for i, source := range sources {
+func newEngine(query Query) (*engine, error) {
+	converted := make([]C.toprank_Source, len(query.Sources))
+	names := make([]string, len(query.Sources))
+	for i, source := range query.Sources {
 		names[i] = source.Name
 		converted[i].criterion.weight = C.uint32_t(source.Weight)
 		converted[i].criterion.max_score = C.uint32_t(source.MaxScore)
@@ -114,8 +114,8 @@ func newEngine(sources []Source, checkCost, checkLimit, patience uint32, minimum
 	e := &engine{c: (*C.Engine)(C.calloc(1, C.sizeof_Engine)), names: names}
 	err := try(func() C.toprank_TryStatus {
 		return C.toprank_try_Search_new(
-			&e.c.heap, slice, C.uint32_t(checkCost), C.uint32_t(patience), C.uint32_t(checkLimit),
-			C.int64_t(minimum), &e.c.search)
+			&e.c.heap, slice, C.uint32_t(query.CheckCost), C.uint32_t(query.Patience), C.uint32_t(query.CheckLimit),
+			C.int64_t(query.Minimum), &e.c.search)
 	})
 	if err == nil && e.c.search.kind != C.toprank_SearchOrProblem_ok {
 		err = e.problem(&e.c.search.anon0[0])

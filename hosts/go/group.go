@@ -1,7 +1,6 @@
 package toprank
 
 import (
-	"cmp"
 	"context"
 	"fmt"
 	"slices"
@@ -47,13 +46,6 @@ func (a answers[T]) missing() []int64 {
 		}
 	}
 	return recipes
-}
-
-func limitOf[T any](group groupFunc[T], limit uint32) uint32 {
-	if group == nil {
-		return 1
-	}
-	return cmp.Or(limit, 100)
 }
 
 // tryGroup makes one try for the answers that are missing, and fills in those that it gets.

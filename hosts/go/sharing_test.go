@@ -26,7 +26,7 @@ func busySearch(t *testing.T, group *sync.WaitGroup) *Search {
 	return search
 }
 
-func TestAPageKeepsItsDeadlineWhileItWaitsForItsTurn(t *testing.T) {
+func TestAPageKeepsItsDeadlineWhileItWaitsForAnother(t *testing.T) {
 	synctest.Test(t, func(t *testing.T) {
 		var group sync.WaitGroup
 		search := busySearch(t, &group)

@@ -132,10 +132,10 @@ var (
 )
 
 // A Search remembers all that it has read, so that later pages cost less. Goroutines may share
-// one, and then take turns, so a Query's functions must not call their own Search.
+// one, but it reads one page at a time, so a Query's functions must not call their own Search.
 type Search struct {
 	query   Query
-	turn    chan struct{} // This is a lock, which unlike a mutex can be waited for with a deadline.
+	lock    chan struct{} // Unlike a mutex, this can be waited for with a deadline.
 	closed  chan struct{} // Close closes this first, to end the page that has the lock.
 	closing sync.Once
 	engine  *engine // This is nil once Close has freed it.
@@ -144,41 +144,62 @@ type Search struct {
 
 // New starts a search. It calls none of the query's functions yet.
 func New(query Query) (*Search, error) {
+	if err := query.validate(); err != nil {
+		return nil, err
+	}
+	query = query.withDefaults()
+	created, err := newEngine(query)
+	if err != nil {
+		return nil, err
+	}
+	search := &Search{query: query, lock: make(chan struct{}, 1), closed: make(chan struct{}), engine: created}
+	search.cleanup = runtime.AddCleanup(search, (*engine).free, created)
+	return search, nil
+}
+
+func (query Query) validate() error {
 	if query.Check == nil && query.GroupCheck == nil {
-		return nil, errors.New("toprank: a Query needs a Check, which may be AnyDiet, or a GroupCheck")
+		return errors.New("toprank: a Query needs a Check, which may be AnyDiet, or a GroupCheck")
 	}
 	if query.Timeout < 0 {
-		return nil, errors.New("toprank: a Timeout can't be negative")
+		return errors.New("toprank: a Timeout can't be negative")
 	}
 	for _, source := range query.Sources {
 		if source.Scan == nil || source.Lookup == nil && source.GroupLookup == nil {
-			return nil, fmt.Errorf("toprank: source %q needs a Scan and a Lookup or GroupLookup", source.Name)
+			return fmt.Errorf("toprank: source %q needs a Scan and a Lookup or GroupLookup", source.Name)
 		}
 	}
+	return nil
+}
 
+// withDefaults returns a copy that has its own list of sources, and every default filled in.
+func (query Query) withDefaults() Query {
 	query.Sources = slices.Clone(query.Sources)
 	for i, source := range query.Sources {
 		query.Sources[i].LookupLimit = limitOf(source.GroupLookup, source.LookupLimit)
 	}
 	query.CheckLimit = limitOf(query.GroupCheck, query.CheckLimit)
 	query.Tries = cmp.Or(query.Tries, 3)
+	query.Patience = cmp.Or(query.Patience, 3)
 	query.Timeout = cmp.Or(query.Timeout, time.Second)
-	created, err := newEngine(query.Sources, query.CheckCost, query.CheckLimit, cmp.Or(query.Patience, 3), query.Minimum)
-	if err != nil {
-		return nil, err
-	}
-	search := &Search{query: query, turn: make(chan struct{}, 1), closed: make(chan struct{}), engine: created}
-	search.cleanup = runtime.AddCleanup(search, (*engine).free, created)
-	return search, nil
+	return query
 }
 
-// Close ends any page that's under way or waiting for its turn, and frees the search's memory. It
+// To the library, a single lookup or check is a group with a limit of 1.
+func limitOf[T any](group groupFunc[T], limit uint32) uint32 {
+	if group == nil {
+		return 1
+	}
+	return cmp.Or(limit, 100)
+}
+
+// Close ends any page that's under way or waiting for another, and frees the search's memory. It
 // cancels the running try's context, and doesn't wait for that try to return. Closing twice, or from
 // several goroutines, is harmless.
 func (s *Search) Close() {
 	s.closing.Do(func() { close(s.closed) })
-	s.turn <- struct{}{}
-	defer s.endTurn()
+	s.lock <- struct{}{}
+	defer s.unlock()
 	if s.engine != nil {
 		s.cleanup.Stop()
 		s.engine.free()
@@ -211,10 +232,10 @@ func (s *Search) Page(ctx context.Context, offset, size int) (Page, error) {
 }
 
 func (s *Search) readPage(ctx context.Context, offset, size int) (Page, error) {
-	if err := s.awaitTurn(ctx); err != nil {
+	if err := s.awaitLock(ctx); err != nil {
 		return Page{Unanswered: []error{fmt.Errorf("waiting for another page: %w", err)}}, nil
 	}
-	defer s.endTurn()
+	defer s.unlock()
 	if s.isClosed() {
 		return Page{}, ErrClosed
 	}
@@ -257,21 +278,21 @@ func (s *Search) readPage(ctx context.Context, offset, size int) (Page, error) {
 	return page, err
 }
 
-// awaitTurn takes the lock, unless ctx ends first. A free lock is taken even if ctx has ended, so
+// awaitLock takes the lock, unless ctx ends first. A free lock is taken even if ctx has ended, so
 // that a caller with no time left still gets what's known.
-func (s *Search) awaitTurn(ctx context.Context) error {
+func (s *Search) awaitLock(ctx context.Context) error {
 	select {
-	case s.turn <- struct{}{}:
+	case s.lock <- struct{}{}:
 		return nil
 	default:
 	}
 
 	select {
-	case s.turn <- struct{}{}:
+	case s.lock <- struct{}{}:
 		return nil
 	case <-ctx.Done():
 		return ctx.Err()
 	}
 }
 
-func (s *Search) endTurn() { <-s.turn }
+func (s *Search) unlock() { <-s.lock }
