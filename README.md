@@ -1,10 +1,13 @@
 # toprank
-Finds the best recipes under a reader's own weights, from several rankings that it reads only as far
-as it has to. It's a Stet library for a Go program to call.
+This library finds the best recipes for a reader who cares about several things at once, such as rating,
+speed and ingredients on hand. It's written in Stet, for a Go program to call.
 
-A recipe's total is the sum of weight × score over the rankings, and ties go to the smaller id. The
-library keeps bounds on the totals, as in the threshold algorithm, and uses your prices to choose
-between scanning a ranking, looking up scores and making dietary checks.
+Your server keeps a ranking for each of those things, and the reader gives each ranking a weight. A recipe's
+total is the sum of weight × score over the rankings. Higher totals come first, ties go to the smaller id,
+and a recipe is only shown if it has passed the reader's dietary check.
+
+Scoring every recipe would be slow, so the library reads each ranking only as far as it has to. It keeps
+bounds on the totals, as in the threshold algorithm, and uses your prices to choose what to ask next.
 
 ## Build it and try it
 You need Stet, Go 1.25 or later, and a C compiler.
@@ -18,10 +21,16 @@ go run ./cmd/recipes -minimum 560     # the same, leaving out totals below 560
 go test ./...
 ```
 
-## Call it from Go
-In your own module, run `go mod edit -require toprank@v0.0.0 -replace toprank=PATH/hosts/go`.
+## Get a page of recipes
+Build the library as above. Then, in your own module, run
+`go mod edit -require toprank@v0.0.0 -replace toprank=PATH/hosts/go`, where PATH is this folder.
 Vendoring isn't supported, since `go mod vendor` leaves out the library's header. If you vendor your other
 modules, build with `-mod=mod`.
+
+A `Query` has a `Source` for each ranking. Its `Scan` lists the ranking's next entries, best first, and its
+`Lookup` gives one recipe's score. The query's `Check` says whether a recipe suits the reader's diet. Each of
+the three has a price, in any unit that you like. `New` starts a search, and `Page` takes an offset and a size.
+The search remembers what it has read, so keep it for the reader's next page.
 ```go
 package main
 
@@ -72,54 +81,85 @@ func main() {
 		log.Fatal(err)
 	}
 	for _, place := range page.Places {
-		fmt.Println(place.Recipe, place.MinTotal, place.Certain) // 2 230 true, then 3 99 true
+		fmt.Println(place.Recipe, place.MinTotal, place.Certain)
 	}
-	fmt.Println(page.Complete, page.Last) // true true
+	fmt.Println(page.Complete, page.Last)
 }
 ```
-- **Rankings have to keep still** during a search, so read them from a snapshot. Deleting a recipe moves
-  the later entries up, so the next scan can skip another, even for a page that's marked complete. A source
-  that's caught contradicting itself ends the search with `ErrContradiction`, but a change only shows if
-  two of its answers conflict. A ranking has to list every recipe that its lookups score above 0.
-- **Start a new search after a recipe is edited,** since only that is sure to notice. A verdict is kept for
-  the whole search, and a group check may fetch it pages before its recipe is shown.
-- **Each scan, lookup or check gets 3 tries in all,** unless you set `Tries`. A try misses if it fails,
-  panics or times out, or is a scan that returns nothing but says that the ranking goes on. It's then
-  made again at once, with the same arguments and a fresh `Timeout`, unless the page's context has
-  ended. An answer is never tried again, even if it's "unsuitable" or a contradiction.
-- **A call is unanswered if all its tries missed.** `Unanswered` has one error for it, which wraps its
-  last try's, and `Patience` counts it once. The search works around it and still returns a page, so
-  look at `Complete` and each place's `Certain`. Ask for that page again to retry.
-- **After an outage, ask again from the first page that wasn't complete.** A recipe may have moved up to
-  that page, and a later one doesn't say that an earlier one has changed.
-- **Asking again doesn't get past a lookup that always fails while its source's scans are down.** A page that
-  needs that score makes no more lookups there, so the recipes below it stay guesses until either recovers.
-- **Each try has one second, so set a longer `Timeout` if your sources are slower.** Whatever a try
-  returns after that is ignored. One that ignores its context is left running beside the next, so your
-  functions have to be safe to call from several goroutines.
-- **Give each page a deadline, since nothing else limits how long it waits.** Calls go one at a time,
-  and each that hangs costs `Tries` × `Timeout`, or 3 s by default. A hung source costs that twice, for a
-  scan and a lookup. Each hung check costs it once, and `Patience` only limits those that come in a row.
-  So one hung source and four hung checks take 18 s. The work around an unanswered scan can also take
-  very many calls, especially if `MaxScore` is far above the real scores.
+It prints the following. Recipe 1 fails its check, and recipe 3 scores 0 in the ranking that leaves it out.
+```text
+2 230 true
+3 99 true
+true true
+```
+
+## What a page tells you
+If a source stops answering or the deadline passes, `Page` returns what it knows, with no error. These fields
+say how far you can trust it.
+- **A place is `Certain`** if scoring every recipe would be sure to put that recipe in that position.
+- **Any other place is a guess.** Its recipe has passed its check, but an answer that's missing could move
+  it. Guesses follow the certain places, in order of the highest total that each could have.
+- **`MinTotal` and `MaxTotal` are the bounds** on a place's total. They can differ while one of its scores is
+  missing, even if the place is certain.
+- **A page is `Complete`** if it's just what scoring every recipe would give. Every place is then certain,
+  every total is exact, and no recipe is missing. While calls are answered in time, every page is complete.
+- **A page is `Last`** if it's certain that no recipe follows it. It may still have guesses. A page that ends
+  on the final recipe may not be marked `Last`, and then the next one is empty, and is.
+- **`Unanswered` has an error for each call that got no answer.** The page may be complete all the same.
+
+## Calls, tries and retries
+A **call** is one scan, lookup or check that the library asks for. A search makes one call at a time.
+
+A **try** is one run of your function for that call. Each call gets up to 3 tries, unless you set `Tries`, and
+each try gets one second, so set a longer `Timeout` if your sources are slower. A try misses if it fails,
+panics or times out, or is a scan that returns nothing but says that the ranking goes on. The next try then
+starts at once, with the same arguments and a fresh `Timeout`, unless the page's context has ended. An answer
+is never tried again, even if it's "unsuitable" or a contradiction.
+
+A call is **unanswered** if all of its tries missed. Its error in `Unanswered` wraps that of its last try. The
+page works around it, by using a source's lookups in place of its scans or the other way round, or by passing
+over a recipe that it can't check. Once `Patience` new checks in a row have gone unanswered, which is 3 unless
+you set it, the page makes no more new ones, and may come back short.
+
+A **retry** is a new call, with tries of its own, for something that an earlier page missed. A page never
+retries its own unanswered calls, so to retry them, ask for that page again.
+
+## During an outage
+- **Give each page a deadline, since nothing else limits how long it waits.** Each call that hangs costs
+  `Tries` × `Timeout`, or 3 s by default. A hung source costs that twice, for a scan and a lookup. Each hung
+  check costs it once, and `Patience` only limits those that come in a row. So one hung source and four hung
+  checks take 18 s. The work around an unanswered scan can also take very many calls, especially if
+  `MaxScore` is far above the real scores.
 - **If hung calls use up the deadline, ask again.** Later pages put off what was missed, for about as
   long as it took, and fill up from the other calls. The retries take turns in the remaining time, so a
   recovery is noticed, and a page may wait until its deadline even though it's full. Expect about one
   more asking for each hung call, and several if the deadline isn't well above `Tries` × `Timeout`.
+- **Asking again doesn't get past a lookup that always fails while its source's scans are down.** A page that
+  needs that score makes no more lookups there, so the recipes below it stay guesses until either recovers.
+- **After an outage, ask again from the first page that wasn't complete.** A page is a range of positions,
+  and only certain places are sure to stay put. So a guess may come again on a later page, or a recipe may
+  move up to a page that was already shown, and a later page doesn't say that an earlier one has changed.
+
+## What your server has to do
+- **Keep the rankings still** during a search, by reading them from a snapshot. Deleting a recipe moves
+  the later entries up, so the next scan can skip another, even for a page that's marked complete. A source
+  that's caught contradicting itself ends the search with `ErrContradiction`, but a change only shows if
+  two of its answers conflict. A ranking has to list every recipe that its lookups score above 0.
+- **Start a new search after a recipe is edited,** since only that is sure to notice. A check's verdict is
+  kept for the whole search, and a group check may fetch it pages before its recipe is shown.
+- **Make your functions safe to call from several goroutines.** Whatever a try returns after its `Timeout`
+  is ignored, but one that ignores its context is left running beside the next.
 - **Keep scans small,** such as a hundred entries. A deadline doesn't interrupt taking one in, which takes
   seconds for a million.
-- **Goroutines may share a search,** and take turns. A page whose context ends while it's waiting for
-  its turn comes back then, empty and incomplete.
-- **Call `Close` when the reader leaves.** It cancels the running try's context, and doesn't wait for
-  that try to return. The page under way, and any that are waiting, return `ErrClosed` with no places.
-  Closing twice, or from several goroutines, is harmless.
 - **Set `TiesByID`** if a ranking lists equal scores by rising id. Otherwise a search has to read to
   the end of a tie, which is long with scores such as stars. To stop inside a tie that spans
   several rankings, it has to be set for them all.
+- **Call `Close` when the reader leaves.** It cancels the running try's context, and doesn't wait for
+  that try to return. The page under way, and any that are waiting, return `ErrClosed` with no places.
+  Closing twice, or from several goroutines, is harmless.
 
-On the demo's million recipes, three pages of 20 read under 6% of the scores, and take 10 to 60 ms
-each besides the sources' own time. A search's memory, and each page's time, grow with the number of
-recipes that it has seen. Ranking all million takes about 10 s and 400 MB.
+Goroutines may share a search, but it reads one page at a time. A page whose context ends while it's waiting
+for another comes back then, empty and incomplete.
 
 ## Group calls
 If a database can answer for many recipes in one trip, offer a `GroupLookup` or a `GroupCheck`. The
@@ -157,17 +197,6 @@ query.GroupCheck = func(_ context.Context, recipes []int64) (map[int64]bool, err
 - **A price is for one call, and `Timeout` for one try,** however many recipes it names. Calls still go
   one at a time, and are filled up with recipes that the page may turn out not to need.
 
-These are the calls, scans included, for a first page of 20 from the demo's million recipes:
-
-| Diet | Single calls | Limits of 100 |
-|-|-:|-:|
-| Vegetarian | 8,656 | 829 |
-| Suits one recipe in 32 | 72,947 | 2,569 |
-
-With those limits, ranking all million takes the library about as long, and up to 100 MB more. With 8 or 16
-rankings, a page takes it about twice as long as with single calls. Larger limits bring in more scores that
-the page doesn't need, so with many rankings, limits of 1,000 can take it ten times as long.
-
 ## A minimum total
 With a strict diet, a search digs until its page is full, however poor the recipes get. To get a short
 page instead, set a minimum.
@@ -185,19 +214,28 @@ query.Minimum = 540 // A total of exactly 540 stays in. The default, 0, leaves n
 - **`New` refuses a negative minimum.** One above the highest possible total gives no results, and
   makes no call.
 
-On the demo's million recipes, with the diet that suits one in 32, a first page of 20 takes:
+## What a page costs
+On the demo's million recipes, three pages of 20 read under 6% of the scores, and take 10 to 60 ms each
+besides the sources' own time. A first page of 20 takes this many calls, scans included:
 
-| Minimum | Recipes shown | Single calls | Limits of 100 |
-|-:|-:|-:|-:|
-| 0 | 20 | 72,947 | 2,569 |
-| 540 | 2 | 43,580 | 1,427 |
+| Diet | Minimum | Recipes shown | Single calls | Groups, with limits of 100 |
+|-|-:|-:|-:|-:|
+| Vegetarian | 0 | 20 | 8,656 | 829 |
+| Suits one recipe in 32 | 0 | 20 | 72,947 | 2,569 |
+| Suits one recipe in 32 | 540 | 2 | 43,580 | 1,427 |
+
+A search's memory, and each page's time, grow with the number of recipes that it has seen. Ranking all
+million takes about 10 s and 400 MB. With limits of 100, that takes about as long, and up to 100 MB more.
+With those limits and 8 or 16 rankings, a page takes the library about twice as long as with single calls.
+Larger limits bring in more scores that the page doesn't need, so with many rankings, limits of 1,000 can
+take it ten times as long.
 
 ## What's proved
 These hold for any number of sources, any weights, limits and minimum, and any order of pages. The claims
 are in toprank.stet, and their terms are in src/catalog.stet, src/evidence.stet and src/page.stet.
-proved.stet puts them together, for the loop that a caller runs. A "call" here is one request from the
-library, however many tries the Go code gives it. "The bounds" are the lowest and highest totals that the
-library has worked out for each recipe, and an "unseen" recipe is one that no scan has listed yet.
+proved.stet puts them together, for the loop that a caller runs. "The bounds" are the lowest and highest
+totals that the library has worked out for each recipe, and an "unseen" recipe is one that no scan has
+listed yet. A page is "settled" once the bounds give the recipe and the total at every position up to its end.
 
 Whatever the sources say, and whichever calls go unanswered:
 - A recipe is only shown if its own dietary check was answered with a pass.
@@ -234,8 +272,8 @@ If each answer is true of rankings that don't change and are in the promised ord
 - If a page doesn't run out of time, and all of its calls are answered in full, it's complete, even if
   earlier pages missed some. So such pages neither skip nor repeat a recipe, and have the same recipes,
   totals and order whatever the limits.
-- Such a page stops asking as soon as the bounds give the recipe and the total at every position up to
-  its end, so long as no earlier page ran out of time.
+- A page that has missed nothing stops asking as soon as it's settled, even if earlier pages missed calls
+  or ran out of time.
 
 The bounds aren't always as tight as the answers allow. A recipe only wins a tie with unseen ones if each
 ranking in that tie has `TiesByID`, though one would be enough. And a guess may be shown even though the
@@ -255,9 +293,9 @@ memory, would end that search with an error.
   guesses, ranks just one recipe more than it needs, stops if it's settled, and keeps to `Patience`.
 - That asking for a page again brings each recipe whose own calls would be answered, whichever other checks
   fail or hang, and whichever pages come in between. That includes getting past a bad row in a group.
-- What follows a page that ran out of time: that later ones fill up around hung calls, notice a recovery,
-  and stop as soon as they're settled.
+- What follows a page that ran out of time: that later ones fill up around hung calls, and notice a recovery.
 - That every conflict among a source's answers is refused, and ends the search.
+- That the first example above prints what it says.
 - All of the Go code, including that a `Query`'s settings reach the library, what's in `Unanswered`,
   tries, timeouts, `Close`, and sharing a search among goroutines. It's also Go that finds each recipe
   in a group's answer, and ignores those that the try didn't name. Drawn queries over a simulated
