@@ -102,7 +102,8 @@ say how far you can trust it.
 - **`MinTotal` and `MaxTotal` are the bounds** on a place's total. They can differ while one of its scores is
   missing, even if the place is certain.
 - **A page is `Complete`** if it's just what scoring every recipe would give. Every place is then certain,
-  every total is exact, and no recipe is missing. While calls are answered in time, every page is complete.
+  every total is exact, and no recipe is missing. A page is always complete if its calls are answered in full
+  and in time.
 - **A page is `Last`** if it's certain that no recipe follows it. It may still have guesses. A page that ends
   on the final recipe may not be marked `Last`, and then the next one is empty, and is.
 - **`Unanswered` has an error for each call that got no answer.** The page may be complete all the same.
